@@ -1,0 +1,39 @@
+// The running mean and spread of a stream of numbers, by Welford's method.
+
+pub type Moments {
+  pub readonly count: Size = 0,
+  pub readonly mean: F64 = 0.0,
+  // The squared deviations add up to `squares * scale * scale`. Without the scale, numbers near
+  // 1e-200 would seem to have no spread, and numbers near 1e200 an infinite one.
+  scale: F64 = 0.0,
+  squares: F64 = 0.0,
+}
+
+pub fn Moments.new() -> Moments { Moments {} }
+
+pub fn Moments.add(edit self, x: F64) {
+  @count += 1
+  deviation = x - @mean
+  @mean += deviation / F64(@count)
+  if @count == 1 or deviation == 0.0 { return }
+
+  if deviation.abs() > @scale {
+    @squares *= (@scale / deviation).powi(2)
+    @scale = deviation.abs()
+  }
+
+  @squares += (deviation / @scale).powi(2) * F64(@count - 1) / F64(@count)
+}
+
+pub fn Moments.standard_deviation(self) -> F64 {
+  require @count >= 2
+
+  @scale * (@squares / F64(@count - 1)).sqrt()
+}
+
+// The standard error of the mean, if the numbers were independent.
+pub fn Moments.standard_error(self) -> F64 {
+  require @count >= 2
+
+  @standard_deviation() / F64(@count).sqrt()
+}

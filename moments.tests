@@ -1,0 +1,25 @@
+fn moments_of(xs: [F64]) -> Moments {
+  var moments = Moments()
+  for x in xs { moments.add(x) }
+  moments
+}
+
+test "agrees with the textbook's two passes" (first: i16, second: i16, rest: List<i16>) {
+  xs = ([first, second] + rest).map(x => F64(x))
+  mean = xs.sum() / F64(xs.size)
+  variance = xs.sum(x => (x - mean) * (x - mean)) / F64(xs.size - 1)
+
+  moments = moments_of(xs)
+  expect moments.mean.is_near(mean, 1e-9)
+  expect moments.standard_deviation().is_near(variance.sqrt(), 1e-9)
+  expect moments.standard_error().is_near((variance / F64(xs.size)).sqrt(), 1e-9)
+}
+
+test "a tiny or a huge unit keeps its spread" {
+  unit = each(1e-200, 1e200)
+  moments = moments_of([unit, 3.0 * unit, 5.0 * unit])
+  expect (moments.standard_deviation() / unit).is_near(2.0, 1e-12)
+}
+
+expect moments_of([1e12 + 1.0, 1e12 + 3.0, 1e12 + 5.0]).standard_deviation().is_near(2.0, 1e-12)
+expect moments_of([0.1, 0.1, 0.1]).standard_deviation() == 0.0
