@@ -15,3 +15,8 @@ pub fn evaluate<E>(inputs: [F64], simulate: fn([F64]) -> Output fails E) -> Outp
   if not output.value.is_finite() { fail Problem.output_not_finite(inputs) }
   output
 }
+
+// The one observation that a mirrored pair makes. Halving first keeps the sum from overflowing.
+pub fn average(first: Output, second: Output) -> Output {
+  Output { value: first.value / 2.0 + second.value / 2.0 }
+}

@@ -3,35 +3,57 @@
 pub module
 
 import random
+import ./budget
 import ./final_runs
 import ./model
+import ./pilot
+import ./plan
 import ./problem
 
 pub type Output = model.Output
+pub type Plan = plan.Plan
 pub type Problem = problem.Problem
+pub type Trial = plan.Trial
 
 pub data Setup {
   // How many random inputs one run of the model takes.
   inputs: Size,
-  // The most times that the model may be called.
+  // The most times that the model may be called, pilot included.
   budget: Int,
   // The same seed gives the same inputs, and different seeds give independent estimates.
   seed: Int,
+  // How much of the budget goes to the pilot. By default it's a tenth, from 32 to 10,000 runs.
+  pilot_runs: Int? = none,
 }
 
-pub data Report { estimate: F64, standard_error: F64, final_runs: Int }
+pub data Report {
+  estimate: F64,
+  standard_error: F64,
+  // What the final runs did.
+  plan: Plan,
+  // Every plan that the pilot tried, starting with plain runs.
+  trials: List<Trial>,
+  pilot_runs: Int,
+  final_runs: Int,
+}
 
 // Estimates the average of the model's value. The model gets `setup.inputs` independent numbers,
 // each uniform and strictly between 0 and 1. If it fails, so does this call, with the same failure.
 pub fn estimate<E>(setup: Setup, simulate: fn([F64]) -> Output fails E) -> Report
-    fails E | problem.Problem {
-  if setup.budget < 2 { fail Problem.budget_too_small(2) }
+    fails E | Problem {
+  split = budget.split(setup.budget, setup.pilot_runs)
 
-  var rng = random.new(setup.seed)
-  measurement = final_runs.measure(setup.inputs, setup.budget, edit rng, simulate)
+  // Each phase has its own generator, so the final runs are independent of the plan.
+  var pilot_rng = random.stream(setup.seed, 0), final_rng = random.stream(setup.seed, 1)
+  trials = pilot.run(setup.inputs, split.pilot_pairs, edit pilot_rng, simulate)
+  chosen = trials[plan.best(trials)].plan
+  measurement = final_runs.measure(chosen, setup.inputs, split.final_runs, edit final_rng, simulate)
   Report {
     estimate: measurement.estimate,
     standard_error: measurement.standard_error,
+    plan: chosen,
+    trials,
+    pilot_runs: 2 * split.pilot_pairs,
     final_runs: measurement.runs,
   }
 }

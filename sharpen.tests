@@ -15,8 +15,8 @@ test "a seed repeats its estimate, and another seed doesn't" {
 }
 
 test "a budget that's too small is refused before any run" {
-  setup = Setup { inputs: 1, budget: each(Int.min_value(), 0, 1), seed: 1 }
-  expect estimate(setup, _ => panic("the model ran")) fails :budget_too_small(2)
+  setup = Setup { inputs: 1, budget: each(Int.min_value(), 0, 39), seed: 1 }
+  expect estimate(setup, _ => panic("the model ran")) fails :budget_too_small(32, 8)
 }
 
 test "a value that isn't finite ends the estimate, and its inputs are reported" {
@@ -45,4 +45,67 @@ test "the model's own failure reaches the caller" {
     if u[0] > 0.9 { fail Crashed {} }
     Output { value: u[0] }
   }) fails Crashed {}
+}
+
+test "mirroring is used when it helps" {
+  report = estimate(Setup { inputs: 2, budget: 10_000, seed: each(0..5) }, product)
+  expect report.plan.is_mirrored
+}
+
+test "mirroring is left out when a pair is just the same run twice" {
+  setup = Setup { inputs: 2, budget: 10_000, seed: each(0..5) }
+  report = estimate(setup, u => Output { value: (u[0] - 0.5) * (u[1] - 0.5) })
+  expect not report.plan.is_mirrored
+}
+
+test "a model that never varies gets plain runs and an exact answer" {
+  value = each(0.0, 0.1, -1e300)
+  report = estimate(Setup { inputs: each(0, 2), budget: 400, seed: 1 }, _ => Output { value })
+  expect report.plan == Plan {} and report.estimate == value and report.standard_error == 0.0
+}
+
+type SmallBudget = Int where 40 <= it <= 3000
+
+test "the budget is spent but never exceeded" (runs: SmallBudget, seed: Int, is_even: Bool) {
+  var calls = 0
+  report = estimate(Setup { inputs: 2, budget: runs, seed }, u => {
+    calls += 1
+    if is_even { Output { value: (u[0] - 0.5).abs() } } else { product(u) }
+  })
+
+  expect runs - 1 <= calls <= runs
+  expect report.pilot_runs + report.final_runs == calls
+}
+
+// Estimates a model that's `during` for the pilot's 200 runs, and `after` from then on.
+fn estimate_in_phases(
+  seed: Int,
+  during: fn([F64]) -> Output,
+  after: fn([F64]) -> Output,
+) -> Report {
+  var calls = 0
+  estimate(Setup { inputs: 2, budget: 2000, seed, pilot_runs: 200 }, u => {
+    calls += 1
+    if calls <= 200 { during(u) } else { after(u) }
+  })
+}
+
+test "the final runs can't change the plan" (seed: Int) {
+  usual = estimate_in_phases(seed, product, product)
+  changed = estimate_in_phases(seed, product, u => Output { value: (u[1] - 0.5).abs() })
+  expect changed.plan == usual.plan and changed.trials == usual.trials
+}
+
+test "no pilot run enters the average" (seed: Int) {
+  report = estimate_in_phases(seed, product, _ => Output { value: 7.0 })
+  expect report.estimate == 7.0 and report.standard_error == 0.0
+}
+
+test "the final runs don't repeat the pilot's inputs" {
+  var seen = Set<u64>()
+  _ = estimate(Setup { inputs: 2, budget: 2000, seed: each(0..5) }, u => {
+    expect not seen.has(u[1].bits())
+    seen.add(u[1].bits())
+    product(u)
+  })
 }

@@ -1,0 +1,35 @@
+// Divides the budget between the pilot and the final runs.
+
+import ./problem { Problem }
+
+// These are the fewest runs with which every technique can be tried, and then used.
+pub const least_pilot_runs = 32
+pub const least_final_runs = 8
+
+// A larger pilot seldom finds a better plan, and its runs are lost to the average.
+const largest_default_pilot = 10_000
+
+pub data Split { pilot_pairs: Int, final_runs: Int }
+  where pilot_pairs >= least_pilot_runs / 2 and final_runs >= least_final_runs
+
+pub fn split(budget: Int, pilot_runs: Int?) -> Split fails Problem {
+  claim if succeeds { 2 * result.pilot_pairs + result.final_runs == budget }
+
+  wanted = pilot_runs else (budget / 10).clamp(least_pilot_runs, largest_default_pilot)
+  if wanted < least_pilot_runs { fail :pilot_too_small(least_pilot_runs) }
+
+  pilot_pairs = wanted / 2
+  if budget < least_final_runs or budget - least_final_runs < 2 * pilot_pairs {
+    fail :budget_too_small(pilot_runs: 2 * pilot_pairs, final_runs: least_final_runs)
+  }
+
+  Split { pilot_pairs, final_runs: budget - 2 * pilot_pairs }
+}
+
+expect split(40, none) == Split { pilot_pairs: 16, final_runs: 8 }
+expect split(1001, none) == Split { pilot_pairs: 50, final_runs: 901 }
+expect split(1_000_000, none) == Split { pilot_pairs: 5000, final_runs: 990_000 }
+expect split(1000, 993) == Split { pilot_pairs: 496, final_runs: 8 }
+expect split(1000, 994) fails :budget_too_small(pilot_runs: 994, final_runs: 8)
+expect split(1000, Int.max_value()) fails :budget_too_small(_, _)
+expect split(1000, 31) fails :pilot_too_small(32)
