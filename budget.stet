@@ -1,5 +1,6 @@
 // Divides the budget between the pilot and the final runs.
 
+import ./plan { SliceCount }
 import ./problem { Problem }
 
 // These are the fewest runs with which every technique can be tried, and then used.
@@ -25,6 +26,20 @@ pub fn split(budget: Int, pilot_runs: Int?) -> Split fails Problem {
 
   Split { pilot_pairs, final_runs: budget - 2 * pilot_pairs }
 }
+
+// More slices never add variance, but each needs enough runs to measure its own spread, both in the
+// pilot and for the standard error.
+pub fn Split.slice_count(self) -> SliceCount {
+  most = min(@pilot_pairs / 8, @final_runs / 32)
+  var slices: SliceCount = 4
+  while slices < 128 and 2 * slices <= most { slices *= 2 }
+  slices
+}
+
+expect split(40, none).slice_count() == 4
+expect split(10_000, none).slice_count() == 32
+expect split(10_000, 9700).slice_count() == 8
+expect split(Int.max_value(), none).slice_count() == 128
 
 expect split(40, none) == Split { pilot_pairs: 16, final_runs: 8 }
 expect split(1001, none) == Split { pilot_pairs: 50, final_runs: 901 }

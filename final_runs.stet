@@ -18,23 +18,36 @@ pub fn measure<E>(
   simulate: fn([F64]) -> Output fails E,
 ) -> Measurement {
   observations = most_runs / plan.runs_per_observation()
-  var inputs = List.filled(input_count, 0.0), values = Moments()
-  for _ in 0..observations {
+  var inputs = List.filled(input_count, 0.0), strata = List.filled(plan.stratum_count(), Moments())
+  for observation in 0..observations {
+    stratum = observation % strata.size
     uniform.fill(edit inputs, edit rng)
+    if plan.slicing is some(slicing) {
+      inputs[slicing.input] = uniform.draw_in_slice(stratum, slicing.slices, edit rng)
+    }
+
     var output = model.evaluate(inputs, simulate)
     if plan.is_mirrored {
       uniform.mirror(edit inputs)
       output = model.average(output, model.evaluate(inputs, simulate))
     }
 
-    values.add(output.value)
+    strata[stratum].add(output.value)
   }
 
-  standard_error = values.standard_error()
-  if not (values.mean.is_finite() and standard_error.is_finite()) { fail Problem.overflow }
-  Measurement {
-    estimate: values.mean,
-    standard_error,
-    runs: observations * plan.runs_per_observation(),
+  (estimate, standard_error) = combine(strata)
+  if not (estimate.is_finite() and standard_error.is_finite()) { fail Problem.overflow }
+  Measurement { estimate, standard_error, runs: observations * plan.runs_per_observation() }
+}
+
+// Returns the average and its standard error. The strata are equally likely, so they count equally,
+// even if some got one more observation than the others.
+fn combine(strata: [Moments]) -> (F64, F64) {
+  var means = Moments(), error = 0.0
+  for stratum in strata {
+    means.add(stratum.mean)
+    error = error.hypot(stratum.standard_error() / F64(strata.size))
   }
+
+  (means.mean, error)
 }

@@ -1,4 +1,7 @@
 import random
+import ./plan { Slicing }
+
+const quarters = Slicing { input: 0, slices: 4 }
 
 // Measures a model that ignores its inputs, and returns these values in turn.
 fn measure_values(plan: Plan, values: [F64]) -> Measurement {
@@ -26,4 +29,31 @@ test "the second run of a pair mirrors every input of the first" {
 
   expect seen.size == 100
   for pair in seen.chunks(2) { expect pair[1] == pair[0].map(u => 1.0 - u) }
+}
+
+test "slices count equally, and the gaps between them add no error" {
+  // The first slice gets 0, 3 and 6. The others get two values each, which are 2 apart.
+  values = [0.0, 9.0, 19.0, 30.0, 3.0, 11.0, 21.0, 32.0, 6.0]
+  found = measure_values(Plan { slicing: quarters }, values)
+  expect found.estimate.is_near((3.0 + 10.0 + 20.0 + 31.0) / 4.0, 1e-12)
+  expect found.standard_error.is_near((3.0 + 1.0 + 1.0 + 1.0).sqrt() / 4.0, 1e-12)
+}
+
+test "a mirrored pair is one observation within its slices too" {
+  // The outer slices' pairs average 1 and 3, and the inner slices' average 10 and 14.
+  values = [0.0, 2.0, -5.0, 25.0, 3.0, 3.0, 13.0, 15.0]
+  found = measure_values(Plan { is_mirrored: true, slicing: quarters }, values)
+  expect found.estimate.is_near(7.0, 1e-12)
+  expect found.standard_error.is_near((1.0 + 4.0).sqrt() / 2.0, 1e-12)
+}
+
+test "every slice gets the same share of the runs" {
+  plan = Plan { is_mirrored: each(false, true), slicing: Slicing { input: 1, slices: 8 } }
+  var rng = random.new(1), visits = List.filled(8, 0)
+  _ = measure(plan, 3, 80, edit rng, u => {
+    visits[uniform.slice_of(u[1], 8)] += 1
+    Output { value: 0.0 }
+  })
+
+  expect visits == List.filled(8, 10)
 }

@@ -3,13 +3,14 @@
 
 import random { Rng }
 import ./model { Output }
-import ./plan { Trial }
+import ./plan { SliceCount, Trial }
 import ./trials { Pair }
 import ./uniform
 
 pub fn run<E>(
   input_count: Size,
   pair_count: Int,
+  slices: SliceCount,
   edit rng: Rng,
   simulate: fn([F64]) -> Output fails E,
 ) -> List<Trial> {
@@ -17,10 +18,11 @@ pub fn run<E>(
   for _ in 0..pair_count {
     uniform.fill(edit inputs, edit rng)
     first = model.evaluate(inputs, simulate)
-    uniform.mirror(edit inputs)
-    second = model.evaluate(inputs, simulate)
-    pairs.push(Pair { first, second })
+    var mirrored = copy inputs
+    uniform.mirror(edit mirrored)
+    second = model.evaluate(mirrored, simulate)
+    pairs.push(Pair { inputs, first, second })
   }
 
-  trials.try_plans(pairs)
+  trials.try_plans(pairs, input_count, slices)
 }

@@ -1,13 +1,33 @@
 // What the final runs will do, and how that's chosen.
 
+// One input's range is cut into equal slices, and the runs visit them in turn.
+pub data Slicing { input: Size, slices: SliceCount }
+
+// A power of two divides the inputs' grid exactly, so no slice is likelier than another.
+pub type SliceCount = Int where it is 4 | 8 | 16 | 32 | 64 | 128
+
 pub data Plan {
   // Runs come in pairs, the second with `1 - u` for each input `u` of the first.
   is_mirrored: Bool = false,
+  slicing: Slicing? = none,
 }
 
 // How many runs make one independent observation.
 pub fn Plan.runs_per_observation(self) -> Int {
   if @is_mirrored { 2 } else { 1 }
+}
+
+// A stratum is a group of observations that are all drawn in the same way. It's usually a slice,
+// but a mirrored pair spans a slice and its mirror image, so those two make one stratum.
+pub fn Plan.stratum_count(self) -> Int {
+  slicing = @slicing else return 1
+  slicing.slices / @runs_per_observation()
+}
+
+// The stratum of an observation whose first run has its sliced input in this slice.
+pub fn Plan.stratum_of(self, slice: Int) -> Int {
+  slicing = @slicing else return 0
+  if @is_mirrored { min(slice, slicing.slices - 1 - slice) } else { slice }
 }
 
 // A plan that the pilot tried.

@@ -10,9 +10,12 @@ import ./pilot
 import ./plan
 import ./problem
 
+pub type SliceCount = plan.SliceCount
+
 pub type Output = model.Output
 pub type Plan = plan.Plan
 pub type Problem = problem.Problem
+pub type Slicing = plan.Slicing
 pub type Trial = plan.Trial
 
 pub data Setup {
@@ -45,7 +48,7 @@ pub fn estimate<E>(setup: Setup, simulate: fn([F64]) -> Output fails E) -> Repor
 
   // Each phase has its own generator, so the final runs are independent of the plan.
   var pilot_rng = random.stream(setup.seed, 0), final_rng = random.stream(setup.seed, 1)
-  trials = pilot.run(setup.inputs, split.pilot_pairs, edit pilot_rng, simulate)
+  trials = pilot.run(setup.inputs, split.pilot_pairs, split.slice_count(), edit pilot_rng, simulate)
   chosen = trials[plan.best(trials)].plan
   measurement = final_runs.measure(chosen, setup.inputs, split.final_runs, edit final_rng, simulate)
   Report {

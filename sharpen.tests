@@ -58,6 +58,17 @@ test "mirroring is left out when a pair is just the same run twice" {
   expect not report.plan.is_mirrored
 }
 
+test "the input that matters most is the one that's sliced" {
+  important = each(0..4)
+  report = estimate(Setup { inputs: 4, budget: 10_000, seed: 1 }, u => {
+    Output { value: 120.0 * (u[important] - 0.5).powi(2) + u.sum(x => (x - 0.5).abs()) }
+  })
+
+  expect report.plan.slicing == Slicing { input: important, slices: 32 }
+  expect report.estimate.is_near(11.0, 4.0 * report.standard_error)
+  expect report.standard_error < 0.01  // Plain runs would give 0.09.
+}
+
 test "a model that never varies gets plain runs and an exact answer" {
   value = each(0.0, 0.1, -1e300)
   report = estimate(Setup { inputs: each(0, 2), budget: 400, seed: 1 }, _ => Output { value })

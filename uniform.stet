@@ -1,6 +1,7 @@
 // Draws a model's inputs.
 
 import random { Rng }
+import ./plan { SliceCount }
 
 // An input is the midpoint of one of this many equal cells, so it's never 0 or 1, and its
 // mirror image is exactly another midpoint.
@@ -12,9 +13,30 @@ pub fn fill(edit inputs: [F64], edit rng: Rng) {
   for edit input in inputs { input = midpoint(rng.below(cells)) }
 }
 
+// Draws an input from one slice. The slices are numbered from 0.
+pub fn draw_in_slice(slice: Int, slices: SliceCount, edit rng: Rng) -> F64 {
+  require 0 <= slice < slices
+
+  width = cells / slices
+  midpoint(slice * width + rng.below(width))
+}
+
+pub fn slice_of(input: F64, slices: SliceCount) -> Int {
+  (input * F64(slices)).floor().to_int(0, slices - 1) else panic("an input is between 0 and 1")
+}
+
 pub fn mirror(edit inputs: [F64]) {
   for edit input in inputs { input = 1.0 - input }
 }
 
 expect 1.0 - midpoint(0) == midpoint(cells - 1)
 expect midpoint(0) > 0.0 and midpoint(cells - 1) < 1.0
+
+test "a draw lands in its slice, and its mirror image in the opposite one" (seed: Int) {
+  var rng = random.new(seed)
+  slices: SliceCount = each(4, 128)
+  for slice in 0..slices {
+    input = draw_in_slice(slice, slices, edit rng)
+    expect slice_of(input, slices) == slice and slice_of(1.0 - input, slices) == slices - 1 - slice
+  }
+}
