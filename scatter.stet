@@ -1,0 +1,103 @@
+// Least squares on the pilot's observations, within their strata.
+
+import math
+
+// An observation's helpers, and then its value.
+pub type Row = List<F64>
+
+// The sums of the products of each two columns, with every row measured from its own stratum's
+// mean. What differs between strata is left out, as it is from a sliced estimate's error.
+pub type Scatter {
+  // Only the upper triangle is filled in.
+  sums: List<List<F64>>,
+  // The degrees of freedom, which are the rows less the means that were taken from them.
+  pub readonly freedom: Int,
+}
+
+pub fn Scatter.empty(width: Int) -> Scatter {
+  Scatter { sums: List.filled(width, List.filled(width, 0.0)), freedom: 0 }
+}
+
+// `strata[i]` is the stratum of `rows[i]`.
+pub fn Scatter.of(rows: [Row], strata: [Int], stratum_count: Int) -> Scatter {
+  require not rows.is_empty() and strata.size == rows.size
+
+  width = rows[0].size
+  var scatter = Scatter.empty(width), deviations = List.filled(width, 0.0)
+  var means = List.filled(stratum_count, List.filled(width, 0.0))
+  var counts = List.filled(stratum_count, 0)
+  for at, row in rows {
+    // This is Welford's update, which loses no digits to a large mean.
+    counts[strata[at]] += 1
+    count = F64(counts[strata[at]])
+    edit mean = means[strata[at]]
+    for i in 0..width {
+      deviations[i] = row[i] - mean[i]
+      mean[i] += deviations[i] / count
+    }
+
+    for i in 0..width {
+      add_scaled(edit scatter.sums[i][i..], deviations[i] * (count - 1.0) / count, deviations[i..])
+    }
+  }
+
+  scatter.freedom = rows.size - counts.count(count => count > 0)
+  scatter
+}
+
+pub fn Scatter.add(edit self, other: Scatter) {
+  for i, sums in other.sums { add_scaled(edit @sums[i], 1.0, sums) }
+  @freedom += other.freedom
+}
+
+pub fn Scatter.variance(self, column: Int) -> F64 { @sums[column][column] / F64(@freedom) }
+
+// Returns the coefficients with which these helpers best predict the value. `helpers` has to be in
+// rising order. Returns none if a helper's variance, beyond what the earlier ones explain, is no
+// more than its `noise`, because its coefficient would then be fitted to rounding errors.
+pub fn Scatter.fit(self, helpers: [Int], noise: [F64]) -> List<F64>? {
+  // This is Gaussian elimination, on the upper triangle of a symmetric system.
+  var system = @select(helpers)
+  for i, helper in helpers {
+    pivot = system[i][i]
+    if pivot <= noise[helper] * F64(@freedom) { return none }
+    for j in i + 1..helpers.size {
+      system.edit_two(
+        i,
+        j,
+        (above, row) => add_scaled(edit row[j..], -above[j] / pivot, above[j..]),
+      )
+    }
+  }
+
+  var coefficients = List.filled(helpers.size, 0.0)
+  for i in reverse 0..helpers.size {
+    explained = math.dot(system[i][i + 1..helpers.size], coefficients[i + 1..])
+    coefficients[i] = (system[i][helpers.size] - explained) / system[i][i]
+  }
+
+  coefficients
+}
+
+// The sum of squares that's left in the value, once these multiples of the helpers are subtracted.
+pub fn Scatter.residual(self, helpers: [Int], coefficients: [F64]) -> F64 {
+  weights = coefficients.map(coefficient => -coefficient) + [1.0]
+  var total = 0.0
+  for i, sums in @select(helpers) {
+    total += weights[i] * (sums[i] * weights[i] + 2.0 * math.dot(sums[i + 1..], weights[i + 1..]))
+  }
+
+  total
+}
+
+// The sums for just these helpers and the value.
+fn Scatter.select(self, helpers: [Int]) -> List<List<F64>> {
+  columns = helpers + [@sums.size - 1]
+  columns.map(i => columns.map(j => @sums[i][j]))
+}
+
+fn add_scaled(edit totals: [F64], factor: F64, terms: [F64]) {
+  require totals.size == terms.size
+
+  for i in 0..totals.size { totals[i] += factor * terms[i] }
+}
