@@ -82,12 +82,14 @@ pub fn Scatter.fit(self, helpers: [Int], noise: [F64]) -> List<F64>? {
 // The sum of squares that's left in the value, once these multiples of the helpers are subtracted.
 pub fn Scatter.residual(self, helpers: [Int], coefficients: [F64]) -> F64 {
   weights = coefficients.map(coefficient => -coefficient) + [1.0]
-  var total = 0.0
+  var total = 0.0, magnitude = 0.0
   for i, sums in @select(helpers) {
     total += weights[i] * (sums[i] * weights[i] + 2.0 * math.dot(sums[i + 1..], weights[i + 1..]))
+    magnitude += weights[i] * sums[i] * weights[i]
   }
 
-  total
+  // Where large terms cancel, what's left may be only their rounding errors, or even negative.
+  if total <= 1e-14 * magnitude { 0.0 } else { total }
 }
 
 // The sums for just these helpers and the value.

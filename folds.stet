@@ -1,0 +1,95 @@
+// Chooses helpers by cross-validation. On the runs that its coefficient was fitted to, even a
+// useless helper seems to help, so each is judged on runs that the fit didn't see.
+
+import ./scatter { Row, Scatter }
+
+const fold_count = 4
+
+// One part of the pilot, and all the rest of it.
+type Fold { held_out: Scatter, rest: Scatter }
+
+// `noise` has the variance below which each column is taken to hold only rounding errors.
+pub type Folds { folds: List<Fold>, whole: Scatter, noise: List<F64> }
+
+// Some helpers in rising order, their coefficients, and the variance that an observation has left.
+pub data Fit { helpers: List<Int>, coefficients: List<F64>, variance: F64 }
+
+// The rows of a pair stay in one fold, since either one gives away much about the other.
+pub fn Folds.new(
+  rows: [Row],
+  rows_per_pair: Int,
+  strata: [Int],
+  stratum_count: Int,
+  noise: [F64],
+) -> Folds {
+  pairs = rows.size / rows_per_pair
+  parts = List.filled_by(fold_count, part => {
+    start = pairs * part / fold_count * rows_per_pair
+    end = pairs * (part + 1) / fold_count * rows_per_pair
+    Scatter.of(rows[start..end], strata[start..end], stratum_count)
+  })
+
+  var folds = List<Fold>(), whole = Scatter.empty(noise.size)
+  for at, held_out in parts {
+    var rest = Scatter.empty(noise.size)
+    for other, part in parts {
+      if other != at { rest.add(part) }
+    }
+
+    folds.push(Fold { held_out, rest })
+    whole.add(held_out)
+  }
+
+  Folds { folds, whole, noise }
+}
+
+pub fn Folds.without_helpers(self) -> Fit { @fit([]) else panic("there was no helper to reject") }
+
+// Returns a fit that looks worse without any one of its helpers, and no better with one more.
+pub fn Folds.with_best_helpers(self) -> Fit {
+  // Some helpers only work together, so the search starts from all of them, if that beats none.
+  var best = @without_helpers(), all = copy best
+  for helper in 0..@helper_count() {
+    if @fit(all.helpers + [helper]) is some(larger) { all = larger }
+  }
+
+  if is_better(all, best) { best = all }
+
+  // Each change is an improvement, so no set of helpers comes up twice.
+  loop {
+    var has_changed = false
+    for helper in reverse 0..@helper_count() {
+      if @fit(toggled(best.helpers, helper)) is some(fit) and is_better(fit, best) {
+        best = fit
+        has_changed = true
+      }
+    }
+
+    if not has_changed { return best }
+  }
+}
+
+fn Folds.helper_count(self) -> Int { @noise.size - 1 }
+
+// Returns none if some helper can't be fitted without some fold. One that only varies in a single
+// fold would never be judged there, and its coefficient could be wild.
+fn Folds.fit(self, helpers: [Int]) -> Fit? {
+  var squares = 0.0
+  for fold in @folds {
+    squares += fold.held_out.residual(helpers, try fold.rest.fit(helpers, @noise))
+  }
+
+  // Differences below the noise aren't real, so those are made into ties.
+  variance = max(squares / F64(@whole.freedom), @noise[@helper_count()])
+  Fit { helpers, coefficients: try @whole.fit(helpers, @noise), variance }
+}
+
+fn is_better(fit: Fit, other: Fit) -> Bool {
+  fit.variance < other.variance
+    or (fit.variance == other.variance and fit.helpers.size < other.helpers.size)
+}
+
+fn toggled(helpers: [Int], helper: Int) -> List<Int> {
+  if helpers.has(helper) { return helpers.filter(other => other != helper) }
+  (helpers + [helper]).sorted()
+}
