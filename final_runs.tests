@@ -1,12 +1,14 @@
 import random
-import ./plan { Slicing }
+import ./plan { Correction, Slicing }
 
 const quarters = Slicing { input: 0, slices: 4 }
+
+fn without_helpers(inputs: Size) -> Shape { Shape { inputs, helper_means: [] } }
 
 // Measures a model that ignores its inputs, and returns these values in turn.
 fn measure_values(plan: Plan, values: [F64]) -> Measurement {
   var rng = random.new(1), next = 0
-  measure(plan, 1, values.size, edit rng, _ => {
+  measure(plan, without_helpers(1), values.size, edit rng, _ => {
     next += 1
     Output { value: values[next - 1] }
   })
@@ -22,7 +24,7 @@ test "a mirrored pair is one observation, and an odd run is left unused" {
 
 test "the second run of a pair mirrors every input of the first" {
   var rng = random.new(1), seen = List<List<F64>>()
-  _ = measure(Plan { is_mirrored: true }, 3, 100, edit rng, u => {
+  _ = measure(Plan { is_mirrored: true }, without_helpers(3), 100, edit rng, u => {
     seen.push(u)
     Output { value: 0.0 }
   })
@@ -50,10 +52,22 @@ test "a mirrored pair is one observation within its slices too" {
 test "every slice gets the same share of the runs" {
   plan = Plan { is_mirrored: each(false, true), slicing: Slicing { input: 1, slices: 8 } }
   var rng = random.new(1), visits = List.filled(8, 0)
-  _ = measure(plan, 3, 80, edit rng, u => {
+  _ = measure(plan, without_helpers(3), 80, edit rng, u => {
     visits[uniform.slice_of(u[1], 8)] += 1
     Output { value: 0.0 }
   })
 
   expect visits == List.filled(8, 10)
+}
+
+test "the plan's coefficient is used as it is, even where another would fit better" {
+  corrections: List<Correction> = [Correction { helper: 1, coefficient: 0.5 }]
+  plan = Plan { is_mirrored: each(false, true), corrections }
+  var rng = random.new(1), run = 0.0
+  found = measure(plan, Shape { inputs: 1, helper_means: [0.0, 2.5] }, 8, edit rng, _ => {
+    run += 1.0
+    Output { value: run, helpers: [100.0, run] }
+  })
+
+  expect found.estimate.is_near(4.5 - 0.5 * (4.5 - 2.5), 1e-12)
 }

@@ -6,10 +6,15 @@ pub data Slicing { input: Size, slices: SliceCount }
 // A power of two divides the inputs' grid exactly, so no slice is likelier than another.
 pub type SliceCount = Int where it is 4 | 8 | 16 | 32 | 64 | 128
 
+// Each observation has `coefficient * (helper - its known mean)` subtracted from it.
+pub data Correction { helper: Size, coefficient: F64 }
+
 pub data Plan {
   // Runs come in pairs, the second with `1 - u` for each input `u` of the first.
   is_mirrored: Bool = false,
   slicing: Slicing? = none,
+  // A helper that isn't listed is left out.
+  corrections: List<Correction> = [],
 }
 
 // How many runs make one independent observation.

@@ -12,6 +12,7 @@ import ./problem
 
 pub type SliceCount = plan.SliceCount
 
+pub type Correction = plan.Correction
 pub type Output = model.Output
 pub type Plan = plan.Plan
 pub type Problem = problem.Problem
@@ -25,6 +26,8 @@ pub data Setup {
   budget: Int,
   // The same seed gives the same inputs, and different seeds give independent estimates.
   seed: Int,
+  // The true average of each helper that the model returns. A wrong one biases the estimate.
+  helper_means: List<F64> = [],
   // How much of the budget goes to the pilot. By default it's a tenth, from 32 to 10,000 runs.
   pilot_runs: Int? = none,
 }
@@ -45,12 +48,17 @@ pub data Report {
 pub fn estimate<E>(setup: Setup, simulate: fn([F64]) -> Output fails E) -> Report
     fails E | Problem {
   split = budget.split(setup.budget, setup.pilot_runs)
+  if setup.helper_means.find_where(mean => not mean.is_finite()) is some(helper) {
+    fail Problem.helper_mean_not_finite(helper)
+  }
+
+  shape = model.Shape { inputs: setup.inputs, helper_means: setup.helper_means }
 
   // Each phase has its own generator, so the final runs are independent of the plan.
   var pilot_rng = random.stream(setup.seed, 0), final_rng = random.stream(setup.seed, 1)
-  trials = pilot.run(setup.inputs, split.pilot_pairs, split.slice_count(), edit pilot_rng, simulate)
+  trials = pilot.run(shape, split.pilot_pairs, split.slice_count(), edit pilot_rng, simulate)
   chosen = trials[plan.best(trials)].plan
-  measurement = final_runs.measure(chosen, setup.inputs, split.final_runs, edit final_rng, simulate)
+  measurement = final_runs.measure(chosen, shape, split.final_runs, edit final_rng, simulate)
   Report {
     estimate: measurement.estimate,
     standard_error: measurement.standard_error,

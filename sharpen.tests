@@ -31,12 +31,19 @@ test "a value that isn't finite ends the estimate, and its inputs are reported" 
 }
 
 test "values too far apart to subtract are refused" {
-  setup = Setup { inputs: 1, budget: 1000, seed: 1 }
+  expect estimate(Setup { inputs: 2, budget: 1000, seed: 1 }, u => {
+    Output { value: ((u[0] - 0.5) * (u[1] - 0.5)).sign() * F64.max_value() }
+  }) fails :overflow
+}
+
+test "the largest values are accepted if each pair cancels them" {
   var sign = 1.0
-  expect estimate(setup, _ => {
+  report = estimate(Setup { inputs: 1, budget: 1000, seed: 1 }, _ => {
     sign = -sign
     Output { value: sign * F64.max_value() }
-  }) fails :overflow
+  })
+
+  expect report.estimate == 0.0 and report.standard_error == 0.0
 }
 
 test "the model's own failure reaches the caller" {
@@ -69,6 +76,59 @@ test "the input that matters most is the one that's sliced" {
   expect report.standard_error < 0.01  // Plain runs would give 0.09.
 }
 
+// Averages to 1/4 + 3/12. Neither mirroring nor slicing one input removes the second helper's part.
+fn with_helpers(u: [F64]) -> Output {
+  wobble = (u[2] - u[3]).powi(2) / 2.0
+  Output { value: u[0] * u[1] + 3.0 * wobble, helpers: [u[4], wobble] }
+}
+
+fn helped_setup(seed: Int) -> Setup {
+  Setup { inputs: 5, budget: 10_000, seed, helper_means: [0.5, 1.0 / 12.0] }
+}
+
+test "a helper corrects the estimate by its part in the value" {
+  report = estimate(helped_setup(each(0..5)), with_helpers)
+  expect report.plan.corrections.any(c => c.helper == 1 and c.coefficient.is_near(3.0, 0.1))
+  expect report.estimate.is_near(0.5, 4.0 * report.standard_error)
+  expect report.standard_error < 0.0015  // Plain runs would give 0.0037.
+}
+
+test "a helper that mirroring cancels gets no coefficient from its rounding errors" {
+  // Such a coefficient would be huge, and would magnify any error in the last digits of the mean.
+  offset = each(0.0, 1e6, 1e12)
+  setup = Setup { inputs: 3, budget: 2000, seed: each(0..10), helper_means: [0.15 + offset] }
+  report = estimate(setup, u => {
+    Output { value: u[0] * u[1], helpers: [(1e6 + 0.3 * u[2]) - 1e6 + offset] }
+  })
+
+  expect report.trials.all(trial => not trial.plan.is_mirrored or trial.plan.corrections.is_empty())
+}
+
+test "changing the units changes nothing else" {
+  (unit, helper_unit) = each((1e-200, 1.0), (1e200, 1.0), (1.0, -1e-200), (1e200, 1e250))
+  setup = helped_setup(1)
+  usual = estimate(setup, with_helpers)
+  helper_means = setup.helper_means.map(mean => mean * helper_unit)
+  scaled = estimate(Setup { ..setup, helper_means }, u => {
+    output = with_helpers(u)
+    Output { value: output.value * unit, helpers: output.helpers.map(x => x * helper_unit) }
+  })
+
+  expect (scaled.estimate / unit).is_near(usual.estimate, 1e-12)
+  expect (scaled.standard_error / unit).is_near(usual.standard_error, 1e-12)
+}
+
+test "bad helpers and bad means are refused" {
+  setup = Setup { inputs: 2, budget: 100, seed: 1, helper_means: [0.5] }
+  expect estimate(setup, product) fails :wrong_helper_count(expected: 1, found: 0)
+
+  bad_helper = Output { value: 1.0, helpers: [F64.nan()] }
+  expect estimate(setup, _ => bad_helper) fails :output_not_finite(_)
+
+  bad_mean = Setup { ..setup, helper_means: [0.5, F64.infinity()] }
+  expect estimate(bad_mean, _ => panic("the model ran")) fails :helper_mean_not_finite(1)
+}
+
 test "a model that never varies gets plain runs and an exact answer" {
   value = each(0.0, 0.1, -1e300)
   report = estimate(Setup { inputs: each(0, 2), budget: 400, seed: 1 }, _ => Output { value })
@@ -95,20 +155,26 @@ fn estimate_in_phases(
   after: fn([F64]) -> Output,
 ) -> Report {
   var calls = 0
-  estimate(Setup { inputs: 2, budget: 2000, seed, pilot_runs: 200 }, u => {
+  estimate(Setup { ..helped_setup(seed), budget: 2000, pilot_runs: 200 }, u => {
     calls += 1
     if calls <= 200 { during(u) } else { after(u) }
   })
 }
 
-test "the final runs can't change the plan" (seed: Int) {
-  usual = estimate_in_phases(seed, product, product)
-  changed = estimate_in_phases(seed, product, u => Output { value: (u[1] - 0.5).abs() })
+test "the final runs can't change the plan or its coefficients" (seed: Int) {
+  usual = estimate_in_phases(seed, with_helpers, with_helpers)
+  changed = estimate_in_phases(seed, with_helpers, u => {
+    Output { ..with_helpers(u), value: (u[4] - 0.5).abs() }
+  })
+
   expect changed.plan == usual.plan and changed.trials == usual.trials
 }
 
 test "no pilot run enters the average" (seed: Int) {
-  report = estimate_in_phases(seed, product, _ => Output { value: 7.0 })
+  report = estimate_in_phases(seed, with_helpers, _ => {
+    Output { value: 7.0, helpers: [0.5, 1.0 / 12.0] }
+  })
+
   expect report.estimate == 7.0 and report.standard_error == 0.0
 }
 

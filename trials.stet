@@ -1,36 +1,110 @@
 // Works out from the pilot's runs how well each plan would do.
 
+import ./folds { Fit, Folds }
 import ./model { Output }
 import ./moments { Moments }
-import ./plan { Plan, SliceCount, Slicing, Trial }
+import ./plan { Correction, Plan, SliceCount, Slicing, Trial }
+import ./scatter { Row }
 import ./uniform
 
 // `inputs` are those of the first run.
 pub data Pair { inputs: List<F64>, first: Output, second: Output }
 
-// Returns a trial of each plan, with every plan after those that leave out one of its techniques.
-pub fn try_plans(pairs: [Pair], input_count: Size, slices: SliceCount) -> List<Trial> {
-  singles = pairs.flat_map(pair => [pair.first.value, pair.second.value])
-  averages = pairs.map(pair => model.average(pair.first, pair.second).value)
-  var plain = Moments()
-  for value in singles { plain.add(value) }
+// A variance is taken for rounding error if it's less than this share of its column's variance in
+// plain runs, or of the square of the column's largest number.
+const noise_share_of_variance = 1e-10
+const noise_share_of_square = 1e-28
 
-  var slicings: List<Slicing?> = [none]
-  for input in 0..input_count { slicings.push(Slicing { input, slices }) }
+// The pilot's outputs, as single runs and as the averages of pairs. Each column is divided by its
+// unit, which is its largest magnitude, so that the squares neither overflow nor vanish.
+type Table { singles: List<Row>, averages: List<Row>, units: List<F64>, noise: List<F64> }
 
+// Tries each combination of the three techniques. Every plan comes after those that leave out one
+// of its techniques, so the first is plain runs.
+pub fn try_plans(pairs: [Pair], slices: SliceCount) -> List<Trial> {
+  table = Table(pairs)
+  plain = folds_for(Plan {}, pairs, table.singles, table.noise).without_helpers().variance
   var trials = List<Trial>()
-  for slicing in slicings {
+  for uses_helpers in [false, true] {
     for is_mirrored in [false, true] {
-      plan = Plan { is_mirrored, slicing }
-      values = if is_mirrored { averages[..] } else { singles[..] }
-      variance = variance_within(values, strata_of(pairs, plan), plan, plain.standard_deviation())
+      rows = if is_mirrored { table.averages[..] } else { table.singles[..] }
+      unsliced = Plan { is_mirrored }
+      fit = fit_helpers(folds_for(unsliced, pairs, rows, table.noise), uses_helpers)
+      if is_new(fit, uses_helpers) { trials.push(table.trial(unsliced, fit, plain)) }
 
-      // A pair costs two runs, so it has to halve the variance just to break even.
-      trials.push(Trial { plan, relative_variance: variance * F64(plan.runs_per_observation()) })
+      // The input to slice is the one that best explains what the other techniques leave.
+      left = rows.map(row => List.filled(1, corrected(row, fit)))
+      sliced = best_slicing(unsliced, slices, pairs, left, table.noise.last_items(1)) else continue
+      refit = fit_helpers(folds_for(sliced, pairs, rows, table.noise), uses_helpers)
+      if is_new(refit, uses_helpers) { trials.push(table.trial(sliced, refit, plain)) }
     }
   }
 
   trials
+}
+
+fn Table.new(pairs: [Pair]) -> Table {
+  var singles = pairs.flat_map(pair => [row_of(pair.first), row_of(pair.second)])
+  var averages = pairs.map(pair => row_of(model.average(pair.first, pair.second)))
+  var units = List<F64>(), noise = List<F64>()
+  for column in 0..singles[0].size {
+    var unit = F64.smallest_normal(), moments = Moments()
+    for row in singles { unit = max(unit, row[column].abs()) }
+    for edit row in averages { row[column] /= unit }
+    for edit row in singles {
+      row[column] /= unit
+      moments.add(row[column])
+    }
+
+    variance = moments.standard_deviation().powi(2)
+    noise.push(max(noise_share_of_variance * variance, noise_share_of_square))
+    units.push(unit)
+  }
+
+  Table { singles, averages, units, noise }
+}
+
+fn row_of(output: Output) -> Row { output.helpers + [output.value] }
+
+// Adds the fit's helpers to the plan, in the model's own units.
+fn Table.trial(self, plan: Plan, fit: Fit, plain_variance: F64) -> Trial {
+  var corrections = List<Correction>()
+  for at, helper in fit.helpers {
+    coefficient = fit.coefficients[at] * (@units[@units.size - 1] / @units[helper])
+    corrections.push(Correction { helper, coefficient })
+  }
+
+  // A pair costs two runs, so it has to halve the variance just to break even.
+  relative_variance = fit.variance * F64(plan.runs_per_observation()) / plain_variance
+  Trial { plan: Plan { ..plan, corrections }, relative_variance }
+}
+
+fn fit_helpers(folds: Folds, uses_helpers: Bool) -> Fit {
+  if uses_helpers { folds.with_best_helpers() } else { folds.without_helpers() }
+}
+
+// If no helper was worth keeping, the combination has already been tried without them.
+fn is_new(fit: Fit, uses_helpers: Bool) -> Bool { not uses_helpers or not fit.helpers.is_empty() }
+
+fn corrected(row: Row, fit: Fit) -> F64 {
+  var value = row[row.size - 1]
+  for at, helper in fit.helpers { value -= fit.coefficients[at] * row[helper] }
+  value
+}
+
+// Returns the plan with the slicing that leaves the least variance, or none if there are no inputs.
+fn best_slicing(plan: Plan, slices: SliceCount, pairs: [Pair], rows: [Row], noise: [F64]) -> Plan? {
+  plans = List.filled_by(pairs[0].inputs.size, input => {
+    Plan { ..plan, slicing: Slicing { input, slices } }
+  })
+
+  variances = plans.map(sliced => folds_for(sliced, pairs, rows, noise).without_helpers().variance)
+  plans[try variances.find_min_by(variance => variance)]
+}
+
+// `rows` are the plan's observations, which are single runs unless it's mirrored.
+fn folds_for(plan: Plan, pairs: [Pair], rows: [Row], noise: [F64]) -> Folds {
+  Folds(rows, 2 / plan.runs_per_observation(), strata_of(pairs, plan), plan.stratum_count(), noise)
 }
 
 // Returns the stratum that each of the plan's observations happened to fall in.
@@ -44,15 +118,4 @@ fn strata_of(pairs: [Pair], plan: Plan) -> List<Int> {
   }
 
   strata
-}
-
-// The variance of the values around their own strata's means, with `unit` as one deviation.
-fn variance_within(values: [F64], strata: [Int], plan: Plan, unit: F64) -> F64 {
-  if unit == 0.0 { return 1.0 }
-
-  var groups = List.filled(plan.stratum_count(), Moments())
-  for at, value in values { groups[strata[at]].add(value) }
-  groups.retain(group => group.count >= 2)
-  squares = groups.sum(group => (group.standard_deviation() / unit).powi(2) * F64(group.count - 1))
-  squares / F64(groups.sum(group => group.count - 1))
 }
