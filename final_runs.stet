@@ -7,7 +7,13 @@ import ./plan { Plan }
 import ./problem { Problem }
 import ./uniform
 
-pub data Measurement { estimate: F64, standard_error: F64, runs: Int }
+pub data Measurement {
+  estimate: F64,
+  standard_error: F64,
+  runs: Int,
+  // About how many plain runs would give the same standard error.
+  equivalent_plain_runs: F64,
+}
 
 // Follows the plan for as many whole observations as fit in `most_runs`.
 pub fn measure<E>(
@@ -19,6 +25,10 @@ pub fn measure<E>(
 ) -> Measurement {
   observations = most_runs / plan.runs_per_observation()
   var inputs = List.filled(shape.inputs, 0.0), strata = List.filled(plan.stratum_count(), Moments())
+
+  // Taken together, the runs are spread as plain ones would be, until they're paired or corrected.
+  // Their values are halved here, so that no two are too far apart to subtract.
+  var halves = Moments()
   for observation in 0..observations {
     stratum = observation % strata.size
     uniform.fill(edit inputs, edit rng)
@@ -27,9 +37,12 @@ pub fn measure<E>(
     }
 
     var output = model.evaluate(shape, inputs, simulate)
+    halves.add(output.value / 2.0)
     if plan.is_mirrored {
       uniform.mirror(edit inputs)
-      output = model.average(output, model.evaluate(shape, inputs, simulate))
+      second = model.evaluate(shape, inputs, simulate)
+      halves.add(second.value / 2.0)
+      output = model.average(output, second)
     }
 
     strata[stratum].add(corrected(output, plan, shape))
@@ -37,7 +50,19 @@ pub fn measure<E>(
 
   (estimate, standard_error) = combine(strata)
   if not (estimate.is_finite() and standard_error.is_finite()) { fail Problem.overflow }
-  Measurement { estimate, standard_error, runs: observations * plan.runs_per_observation() }
+
+  runs = observations * plan.runs_per_observation()
+  equivalent_plain_runs = plain_runs_for(standard_error, halves)
+  Measurement { estimate, standard_error, runs, equivalent_plain_runs }
+}
+
+// Returns infinity if the plan removed all the error from values that did vary.
+fn plain_runs_for(standard_error: F64, halves: Moments) -> F64 {
+  half_deviation = halves.standard_deviation()
+
+  // Nothing varied, so nothing was gained or lost.
+  if half_deviation == 0.0 and standard_error == 0.0 { return F64(halves.count) }
+  4.0 * (half_deviation / standard_error).powi(2)
 }
 
 fn corrected(output: Output, plan: Plan, shape: Shape) -> F64 {

@@ -35,6 +35,10 @@ pub data Setup {
 pub data Report {
   estimate: F64,
   standard_error: F64,
+  // About how many more runs a plain average would need for the same standard error, after paying
+  // for the pilot. It's negative if the plan didn't earn the pilot back, and infinite if it removed
+  // all the error.
+  runs_saved: F64,
   // What the final runs did.
   plan: Plan,
   // Every plan that the pilot tried, starting with plain runs.
@@ -59,12 +63,14 @@ pub fn estimate<E>(setup: Setup, simulate: fn([F64]) -> Output fails E) -> Repor
   trials = pilot.run(shape, split.pilot_pairs, split.slice_count(), edit pilot_rng, simulate)
   chosen = trials[plan.best(trials)].plan
   measurement = final_runs.measure(chosen, shape, split.final_runs, edit final_rng, simulate)
+  pilot_runs = 2 * split.pilot_pairs
   Report {
     estimate: measurement.estimate,
     standard_error: measurement.standard_error,
+    runs_saved: measurement.equivalent_plain_runs - F64(pilot_runs + measurement.runs),
     plan: chosen,
     trials,
-    pilot_runs: 2 * split.pilot_pairs,
+    pilot_runs,
     final_runs: measurement.runs,
   }
 }

@@ -135,6 +135,30 @@ test "a model that never varies gets plain runs and an exact answer" {
   expect report.plan == Plan {} and report.estimate == value and report.standard_error == 0.0
 }
 
+test "the runs saved are those that plain runs would need, less all that were made" {
+  report = estimate(Setup { inputs: 2, budget: 10_000, seed: each(0..5) }, product)
+  plain_runs = (1.0 / 9.0 - 1.0 / 16.0) / report.standard_error.powi(2)
+  expect (report.runs_saved + 10_000.0).is_near(plain_runs, 0.05 * plain_runs)
+}
+
+test "plain runs save nothing, and the pilot is lost" {
+  // The pilot sees no variation, so it chooses plain runs.
+  spread = each(0.0, 1.0)
+  report = estimate_in_phases(
+    1,
+    _ => Output { value: 0.0, helpers: [0.0, 0.0] },
+    u => { Output { value: spread * u[0], helpers: [0.0, 0.0] } },
+  )
+
+  expect report.plan == Plan {} and report.runs_saved.is_near(-200.0, 1e-6)
+}
+
+test "no number of plain runs would match an exact answer" {
+  report = estimate(Setup { inputs: 1, budget: 100, seed: 1 }, u => Output { value: u[0] })
+  expect report.plan == Plan { is_mirrored: true }
+  expect report.estimate == 0.5 and report.runs_saved == F64.infinity()
+}
+
 type SmallBudget = Int where 40 <= it <= 3000
 
 test "the budget is spent but never exceeded" (runs: SmallBudget, seed: Int, is_even: Bool) {
