@@ -5,6 +5,7 @@ pub module
 import random
 import ./budget
 import ./final_runs
+import ./gaussian
 import ./model
 import ./pilot
 import ./plan
@@ -73,4 +74,12 @@ pub fn estimate<E>(setup: Setup, simulate: fn([F64]) -> Output fails E) -> Repor
     pilot_runs,
     final_runs: measurement.runs,
   }
+}
+
+// Turns one of a model's inputs into a standard normal number. It keeps the inputs' order, so a
+// mirrored input gives the opposite number, and a slice gives a range of numbers.
+pub fn normal(input: F64) -> F64 {
+  require 0.0 < input < 1.0
+
+  gaussian.quantile(input)
 }
