@@ -45,21 +45,22 @@ pub fn Folds.new(
 
 pub fn Folds.without_helpers(self) -> Fit { @fit([]) else panic("there was no helper to reject") }
 
-// Returns a fit that looks worse without any one of its helpers, and no better with one more.
+// Returns a fit that looks worse without any one of its helpers, and not clearly better with one
+// more.
 pub fn Folds.with_best_helpers(self) -> Fit {
   // Some helpers only work together, so the search starts from all of them, if that beats none.
-  var best = @without_helpers(), all = copy best
+  var best = @without_helpers(), all = @without_helpers()
   for helper in 0..@helper_count() {
-    if @fit(all.helpers + [helper]) is some(larger) { all = larger }
+    if @fit(toggled(all.helpers, helper)) is some(larger) { all = larger }
   }
 
-  if is_better(all, best) { best = all }
+  if @is_better(all, best) { best = all }
 
   // Each change is an improvement, so no set of helpers comes up twice.
   loop {
     var has_changed = false
     for helper in reverse 0..@helper_count() {
-      if @fit(toggled(best.helpers, helper)) is some(fit) and is_better(fit, best) {
+      if @fit(toggled(best.helpers, helper)) is some(fit) and @is_better(fit, best) {
         best = fit
         has_changed = true
       }
@@ -84,9 +85,12 @@ fn Folds.fit(self, helpers: [Int]) -> Fit? {
   Fit { helpers, coefficients: try @whole.fit(helpers, @noise), variance }
 }
 
-fn is_better(fit: Fit, other: Fit) -> Bool {
-  fit.variance < other.variance
-    or (fit.variance == other.variance and fit.helpers.size < other.helpers.size)
+fn Folds.is_better(self, fit: Fit, other: Fit) -> Bool { @cost(fit) < @cost(other) }
+
+// Each helper has to win by more than luck usually would, since a useless one that has a long tail
+// can add far more variance to the final runs than the pilot saw.
+fn Folds.cost(self, fit: Fit) -> F64 {
+  fit.variance.ln() + F64(fit.helpers.size) * (4.0 / F64(@whole.freedom)).log1p()
 }
 
 fn toggled(helpers: [Int], helper: Int) -> List<Int> {

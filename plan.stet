@@ -39,7 +39,7 @@ pub fn Plan.stratum_of(self, slice: Int) -> Int {
 pub data Trial {
   plan: Plan,
   // The plan's variance in the pilot, over that of as many plain runs. At 0.25, it needs a quarter
-  // as many runs for the same error.
+  // as many runs for the same error. A sliced plan's includes an allowance for luck.
   relative_variance: F64,
 }
 

@@ -210,3 +210,20 @@ test "the final runs don't repeat the pilot's inputs" {
     product(u)
   })
 }
+
+test "luck seldom gets a useless slicing or a useless helper into the plan" {
+  var sliced = 0, corrected = 0
+  for seed in 0..100 {
+    setup = Setup { inputs: 6, budget: 1008, seed, pilot_runs: 1000, helper_means: [1.0 / 3.0] }
+
+    // No one input says anything about this value's average, and nor does the helper.
+    report = estimate(setup, u => {
+      Output { value: (u[0] - 0.5) * (u[1] - 0.5), helpers: [u[2] * u[2]] }
+    })
+
+    if report.plan.slicing is not none { sliced += 1 }
+    if not report.plan.corrections.is_empty() { corrected += 1 }
+  }
+
+  expect sliced <= 15 and corrected <= 15
+}

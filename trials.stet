@@ -36,7 +36,11 @@ pub fn try_plans(pairs: [Pair], slices: SliceCount) -> List<Trial> {
       left = rows.map(row => List.filled(1, corrected(row, fit)))
       sliced = best_slicing(unsliced, slices, pairs, left, table.noise.last_items(1)) else continue
       refit = fit_helpers(folds_for(sliced, pairs, rows, table.noise), uses_helpers)
-      if is_new(refit, uses_helpers) { trials.push(table.trial(sliced, refit, plain)) }
+      if is_new(refit, uses_helpers) {
+        var trial = table.trial(sliced, refit, plain)
+        trial.relative_variance *= 1.0 + slicing_luck(pairs.size, pairs[0].inputs.size, slices)
+        trials.push(trial)
+      }
     }
   }
 
@@ -100,6 +104,15 @@ fn best_slicing(plan: Plan, slices: SliceCount, pairs: [Pair], rows: [Row], nois
 
   variances = plans.map(sliced => folds_for(sliced, pairs, rows, noise).without_helpers().variance)
   plans[try variances.find_min_by(variance => variance)]
+}
+
+// The share of the variance that the best of many inputs may seem to remove, even if slicing them
+// does nothing. Without an allowance for it, slicing would nearly always look worthwhile.
+fn slicing_luck(pair_count: Int, input_count: Int, slices: SliceCount) -> F64 {
+  // By chance, one input's share varies about this much, and the luckiest of n inputs is about
+  // sqrt(2 ln n) such deviations out. One more deviation is the margin.
+  deviation = 2.0 * F64(slices).sqrt() / F64(pair_count)
+  deviation * ((2.0 * F64(input_count).ln()).sqrt() + 1.0)
 }
 
 // `rows` are the plan's observations, which are single runs unless it's mirrored.
