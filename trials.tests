@@ -1,0 +1,59 @@
+import random
+
+// Pairs from a model of three inputs.
+fn pairs_of(count: Size, seed: Int, simulate: fn([F64]) -> Output) -> List<Pair> {
+  var rng = random.new(seed)
+  List.filled_by(count, _ => {
+    var inputs = List.filled(3, 0.0)
+    uniform.fill(edit inputs, edit rng)
+    Pair { inputs, first: simulate(inputs), second: simulate(inputs.map(u => 1.0 - u)) }
+  })
+}
+
+// Mirroring removes the slope, slices remove the valley, and the helper removes the saddle. Their
+// variances are 1/12, 1/12 and 1/9.
+fn three_parts(u: [F64]) -> Output {
+  saddle = (u[1] - 0.5) * (u[2] - 0.5)
+  Output { value: u[2] + 2.0 * (u[0] - 0.5).abs() + 4.0 * saddle, helpers: [saddle] }
+}
+
+test "each combination is tried in order, and scores about what it should" {
+  trials = try_plans(pairs_of(20_000, 1, three_parts), 128)
+  expect trials.map(trial => trial.plan.is_mirrored) == [false, false, true, true].repeat(2)
+  expect trials.map(trial => trial.plan.slicing is not none) == [false, true].repeat(4)
+  expect trials.map(trial => trial.plan.corrections.size) == [0, 0, 0, 0, 1, 1, 1, 1]
+
+  // These are in 36ths, of which plain runs have 10. Slicing can remove the slope instead.
+  for at, left in [10.0, 7.0, 14.0, 8.0, 6.0, 3.0, 6.0, 0.0] {
+    expect trials[at].relative_variance.is_near(left / 10.0, 0.03)
+  }
+}
+
+type Kind = zero | one | tiny | huge | small(i8)
+
+fn Kind.number(self) -> F64 {
+  match self {
+    :zero => 0.0
+    :one => 1.0
+    :tiny => 5e-324
+    :huge => -F64.max_value()
+    :small(n) => F64(n)
+  }
+}
+
+test "even the smallest pilot scores any finite outputs" (
+  first: Kind,
+  rest: List<Kind>,
+  seed: Int,
+) {
+  numbers = ([first] + rest).map(kind => kind.number())
+  var rng = random.new(seed)
+  pairs = pairs_of(16, seed, _ => {
+    row = List.filled_by(4, _ => numbers[rng.below(numbers.size)])
+    Output { value: row[0], helpers: row[1..] }
+  })
+
+  trials = try_plans(pairs, 4)
+  expect trials[0] == Trial { plan: Plan {}, relative_variance: 1.0 }
+  expect trials.all(trial => trial.relative_variance.is_finite() and trial.relative_variance > 0.0)
+}
