@@ -15,6 +15,8 @@ pub data Split { pilot_pairs: Int, final_runs: Int }
 
 pub fn split(budget: Int, pilot_runs: Int?) -> Split fails Problem {
   claim if succeeds { 2 * result.pilot_pairs + result.final_runs == budget }
+  claim if pilot_runs is none { succeeds == (budget >= 40) }
+  claim if pilot_runs is some(runs) { succeeds == (runs >= 32 and budget >= runs / 2 * 2 + 8) }
 
   wanted = pilot_runs else (budget / 10).clamp(least_pilot_runs, largest_default_pilot)
   if wanted < least_pilot_runs { fail :pilot_too_small(least_pilot_runs) }

@@ -23,6 +23,22 @@ pub fn measure<E>(
   edit rng: Rng,
   simulate: fn([F64]) -> Output fails E,
 ) -> Measurement {
+  require most_runs >= 0
+  claim model.evaluate.calls.size <= most_runs except [simulate]
+  claim if succeeds {
+    model.evaluate.calls.size == result.runs and result.runs >= most_runs - 1
+  } except [simulate]
+
+  claim if succeeds {
+    result.estimate.is_finite() and result.standard_error.is_finite()
+  }
+
+  // A mirrored pair counts as one observation, and any other run as one by itself.
+  claim before combine(strata) {
+    strata.sum(stratum => stratum.count) * (if plan.is_mirrored { 2 } else { 1 })
+      == model.evaluate.calls.size
+  } except [simulate]
+
   observations = most_runs / plan.runs_per_observation()
   var inputs = List.filled(shape.inputs, 0.0), strata = List.filled(plan.stratum_count(), Moments())
 

@@ -16,6 +16,12 @@ pub data Shape { inputs: Size, helper_means: List<F64> }
 // Every run has to go through here, because the claims about the budget count this function's
 // calls. A bad output ends the estimate, since skipping it would bias the average.
 pub fn evaluate<E>(shape: Shape, inputs: [F64], simulate: fn([F64]) -> Output fails E) -> Output {
+  claim if succeeds {
+    result.value.is_finite()
+      and result.helpers.size == shape.helper_means.size
+      and every helper in result.helpers { helper.is_finite() }
+  }
+
   output = simulate(inputs)
   if output.helpers.size != shape.helper_means.size {
     fail Problem.wrong_helper_count(expected: shape.helper_means.size, found: output.helpers.size)

@@ -14,6 +14,10 @@ pub fn run<E>(
   edit rng: Rng,
   simulate: fn([F64]) -> Output fails E,
 ) -> List<Trial> {
+  require pair_count >= 0
+  claim model.evaluate.calls.size <= 2 * pair_count except [simulate]
+  claim if succeeds { model.evaluate.calls.size == 2 * pair_count } except [simulate]
+
   var inputs = List.filled(shape.inputs, 0.0), pairs = List<Pair>()
   for _ in 0..pair_count {
     uniform.fill(edit inputs, edit rng)

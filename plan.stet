@@ -47,6 +47,16 @@ pub data Trial {
 // to come after those that leave out one of its techniques.
 pub fn best(trials: [Trial]) -> Int {
   require not trials.is_empty()
+  claim 0 <= result < trials.size
+  claim every trial in trials {
+    not (trial.relative_variance < trials[result].relative_variance)
+  }
+
+  claim if trials.all(trial => not trial.relative_variance.is_nan()) {
+    every earlier in trials[..result] {
+      trials[result].relative_variance < earlier.relative_variance
+    }
+  }
 
   var found = 0
   for at, trial in trials {

@@ -52,6 +52,30 @@ pub data Report {
 // each uniform and strictly between 0 and 1. If it fails, so does this call, with the same failure.
 pub fn estimate<E>(setup: Setup, simulate: fn([F64]) -> Output fails E) -> Report
     fails E | Problem {
+  // The budget is never exceeded, and the report says how much of it was spent.
+  claim model.evaluate.calls.size <= max(setup.budget, 0) except [simulate]
+  claim if succeeds {
+    model.evaluate.calls.size == result.pilot_runs + result.final_runs
+      and result.pilot_runs + result.final_runs >= setup.budget - 1
+  } except [simulate]
+
+  // The plan is one of the pilot's, and none looked better.
+  claim before final_runs.measure(followed) {
+    last pilot.run returned tried and identical(followed, tried[plan.best(tried)].plan)
+  } except [simulate]
+
+  // The report has the final runs' own figures, and the plan that they followed.
+  claim if succeeds {
+    last final_runs.measure(followed) returned measured
+      and identical(followed, result.plan)
+      and identical(measured.estimate, result.estimate)
+      and identical(measured.standard_error, result.standard_error)
+  } except [simulate]
+
+  claim if succeeds {
+    result.estimate.is_finite() and result.standard_error.is_finite()
+  }
+
   split = budget.split(setup.budget, setup.pilot_runs)
   if setup.helper_means.find_where(mean => not mean.is_finite()) is some(helper) {
     fail Problem.helper_mean_not_finite(helper)

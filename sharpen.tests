@@ -227,3 +227,31 @@ test "luck seldom gets a useless slicing or a useless helper into the plan" {
 
   expect sliced <= 15 and corrected <= 15
 }
+
+test "each technique in the plan looked better than doing without it" (
+  weights: [i8; 4],
+  seed: Int,
+) {
+  report = estimate(Setup { ..helped_setup(seed), budget: 1000 }, u => {
+    output = with_helpers(u)
+    parts = [u[4], (u[0] - 0.5).abs(), output.helpers[1], output.value]
+    Output { ..output, value: List.filled_by(4, at => F64(weights[at]) * parts[at]).sum() }
+  })
+
+  chosen =
+    report.trials.first_where(trial => trial.plan == report.plan) else panic("it wasn't tried")
+  for other in report.trials {
+    is_simpler = techniques(other.plan).size < techniques(chosen.plan).size
+      and techniques(other.plan).all(name => techniques(chosen.plan).has(name))
+    expect chosen.relative_variance <= other.relative_variance
+    expect not is_simpler or chosen.relative_variance < other.relative_variance
+  }
+}
+
+fn techniques(used: Plan) -> List<Text> {
+  var names = List<Text>()
+  if used.is_mirrored { names.push("mirroring") }
+  if used.slicing is not none { names.push("slices") }
+  if not used.corrections.is_empty() { names.push("helpers") }
+  names
+}
