@@ -17,3 +17,18 @@
 6. Whatever the plan, the estimate aims at the true average, and the standard error says how far
    off it's likely to be.
 7. I never get a NaN or an infinity as an estimate, and a bad run is never silently skipped.
+
+## Other rules that a user would notice
+- An odd `pilot_runs` is rounded down, since the pilot runs in pairs. At least 8 runs have to be
+  left after it.
+- A mirrored plan leaves an odd last run unused.
+- There are 4 to 128 slices, a power of two that grows with the pilot and the final runs. They count
+  equally, even if some get one more observation.
+- Slicing, and each helper, has to win by more than luck usually would, so a slight gain may be left
+  out of a small pilot's plan.
+- A helper is left out if it's constant, repeats other helpers, is canceled by the plan's mirroring,
+  or varied in only one quarter of the pilot.
+- If no helper is kept for a combination, `trials` lists that combination only without helpers.
+- A plan that leaves less than 1e-10 of the variance counts as exact, so nothing is added to it.
+- A model that never varies gets plain runs, a standard error of 0, and a saving of minus the pilot.
+- A model may have no inputs, and then no slicing is tried.

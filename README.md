@@ -1,3 +1,105 @@
 # sharpen
 
-A Stet package that gets more precision from each run of a simulation. SPEC.md describes it.
+A Stet package that gets more precision from each run of a simulation. You give it a function of
+random inputs and a budget of runs. A pilot tries three ways to cut the error, and the rest of the
+budget follows the plan that looked best. You get an estimate, its standard error, and about how
+many plain runs that saved.
+
+Add it to your program with `stet add PATH/TO/THIS/FOLDER vendor/sharpen`.
+
+```stet
+import vendor/sharpen { Output, Setup }
+
+// What is an option to buy a share at 100 worth, if the share's price is log-normal?
+fn payoff(inputs: [F64]) -> Output {
+  price = 100.0 * (0.2 * sharpen.normal(inputs[0]) - 0.02).exp()
+
+  // The price is known to average 100, so it can serve as a helper.
+  Output { value: max(price - 100.0, 0.0), helpers: [price] }
+}
+
+fn main() {
+  setup = Setup { inputs: 1, budget: 10_000, seed: 1, helper_means: [100.0] }
+  report = sharpen.estimate(setup, payoff)
+  Console.print("{report.estimate.to_fixed(3)} ± {report.standard_error.to_fixed(3)}")
+  Console.print("about {report.runs_saved.to_fixed(0)} plain runs saved")
+}
+```
+
+It prints this, and the exact answer is 7.966:
+
+```text
+7.964 ± 0.003
+about 16117212 plain runs saved
+```
+
+demo/main.stet is a larger example, which also prints what the pilot found. To build it, run
+`stet build demo/main.stet -o tmp/demo`.
+
+## Your model
+It gets a list of numbers, each uniform and strictly between 0 and 1, and should take all of its
+randomness from them. Turn each into what you need in a way that keeps its order, as
+`sharpen.normal(u)` does for a normal number, or `-u.ln() / rate` for a waiting time. It may be a
+closure and use ports. If it fails, `estimate` fails with the same failure.
+
+| In `Setup` | |
+|-|-|
+| `inputs` | How many numbers a run takes. If that varies, give the most that it could need. |
+| `budget` | The most calls of the model, pilot included. It has to be at least 40. |
+| `seed` | The same seed gives the same inputs. |
+| `helper_means` | Optional. The true average of each of the output's `helpers`, in order. |
+| `pilot_runs` | Optional, and at least 32. By default a tenth of the budget, from 32 to 10,000. |
+
+| In `Report` | |
+|-|-|
+| `estimate`, `standard_error` | These come from the final runs alone. |
+| `runs_saved` | The plain runs that would give the same error, less all the runs that were made. It's negative if the pilot wasn't earned back, and infinite if no error was left. |
+| `plan` | `is_mirrored`, the `slicing` if any, and the helpers' `corrections`. |
+| `trials` | The plans that the pilot tried, each with its variance relative to plain runs. |
+| `pilot_runs`, `final_runs` | How many calls were made. |
+
+`estimate` fails with a `sharpen.Problem` if the budget or the pilot is too small, a run returns the
+wrong number of helpers, a mean or an output isn't finite, or the arithmetic overflows.
+
+## The techniques
+- **Mirrored pairs** (antithetic variates). A run is repeated with `1 - u` for each input `u`, and
+  the pair's average is one observation.
+- **Slices** (stratified sampling). One input's range is cut into equal slices, which the runs visit
+  in turn. The pilot picks the input.
+- **Helpers** (control variates). Each observation is corrected by how far its helpers fell from
+  their known means. The pilot fits the coefficients, and judges them on runs that the fit didn't
+  see.
+
+They overlap, so the pilot scores every combination, on the same runs. The lowest variance per run
+wins, and a technique that only ties is left out.
+
+## What it can't know
+- **A wrong helper mean biases the estimate,** and the standard error won't show it.
+- **The standard error only reflects what the runs saw.** If a rare outcome never came up, it's too
+  small, or even 0. It's also rough with a long tail, or a budget under a few hundred, so that two
+  standard errors then cover the truth less often than 95% of the time.
+- **A small pilot can choose a poor plan.** That costs precision, but doesn't bias the estimate.
+
+## Cost
+A run with two inputs adds about 13 ns to the model's own time. The pilot's runs are kept in
+memory, and the final runs aren't. Choosing among 200 helpers takes about 2 seconds, and that grows
+steeply with their number.
+
+## What's proved
+- The model is never run more often than the budget allows, even if the call then fails. The report
+  counts the runs exactly, and at most one is left unused. The proof counts the calls of the one
+  function that runs the model, and tests count the model's own.
+- The final runs are given a plan from the pilot, and no plan had a lower score there. Of plans that
+  tie, it's the first that was tried. The scores, and that simpler plans come first, are only tested.
+- The report has that plan, and the estimate and standard error that the final runs gave.
+- Each mirrored pair adds one observation to the final average, any other final run adds one, and
+  there are no others.
+
+It's checked on every call that each output, the estimate and the standard error are finite.
+
+## What's only tested
+- Changing the final runs changes neither the plan nor its coefficients, and the pilot's values and
+  inputs don't reach the average.
+- All of the floating-point arithmetic, including `normal`. On five models with known answers, over
+  400 seeds each, the estimates show no bias, and the standard errors and the runs saved match the
+  real errors.
