@@ -1,0 +1,70 @@
+// Records every run of an estimate, so that a test can work the report out again by itself.
+
+import sharpen { Output, Plan, Report, Setup }
+
+pub data Run { inputs: List<F64>, output: Output }
+pub data Recording { report: Report, pilot: List<Run>, final: List<Run> }
+
+// How much of the value each technique could remove.
+pub data Weights { slope: i8, valley: i8, helpers: [i8; 4] }
+
+pub const helper_means: List<F64> = [0.0, 1.0 / 12.0, 2.0 / 3.0, 1.0 / 4.0]
+
+// Mirroring changes the last two helpers, but cancels none. No technique removes `rest`, so no
+// variance is near its rounding errors.
+fn mixture(weights: Weights, u: [F64]) -> Output {
+  centered = u.map(input => input - 0.5)
+  helpers: List<F64> = [
+    centered[1] * centered[2],
+    centered[0].powi(2),
+    (u[2] - u[3]).powi(2) + u[3],
+    u[0] * u[3],
+  ]
+  helped = List.filled_by(4, at => F64(weights.helpers[at]) * helpers[at]).sum()
+  slope = F64(weights.slope) * (u[1] + u[2])
+  valley = F64(weights.valley) * centered[3].abs()
+  rest = 4.0 * centered[0] * centered[2]
+  Output { value: slope + valley + helped + rest, helpers }
+}
+
+pub fn record(weights: Weights, budget: Int, pilot_runs: Int, seed: Int) -> Recording {
+  var runs = List<Run>()
+  report = sharpen.estimate(Setup { inputs: 4, budget, seed, helper_means, pilot_runs }, inputs => {
+    output = mixture(weights, inputs)
+    runs.push(Run { inputs, output })
+    output
+  })
+
+  Recording { report, pilot: runs[..pilot_runs / 2 * 2], final: runs[pilot_runs / 2 * 2..] }
+}
+
+// Each technique either pays off or doesn't, in every combination.
+pub fn every_mixture() -> List<Weights> {
+  List.filled_by(8, n => Weights {
+    slope: if n % 2 == 1 { 40 } else { 0 },
+    valley: if n / 2 % 2 == 1 { 12 } else { 0 },
+    helpers: if n / 4 == 1 { [30, 90, -20, 25] } else { [0; 4] },
+  })
+}
+
+pub fn mean(numbers: [F64]) -> F64 { numbers.sum() / F64(numbers.size) }
+
+// What the plan's corrections leave of a run's value.
+pub fn corrected(plan: Plan, run: Run) -> F64 {
+  run.output.value - plan.corrections.sum(correction => {
+    surplus = run.output.helpers[correction.helper] - helper_means[correction.helper]
+    correction.coefficient * surplus
+  })
+}
+
+// Names the stratum of an observation, which is one run or a pair, by the lowest slice that it's
+// in.
+pub fn stratum(plan: Plan, observation: [Run]) -> Int {
+  slicing = plan.slicing else return 0
+  lowest = observation.map(run => run.inputs[slicing.input]).min() else panic("there's no run")
+  (lowest * F64(slicing.slices)).to_int() else panic("an input isn't finite")
+}
+
+pub fn is_close(found: F64, expected: F64) -> Bool {
+  found.is_near(expected, 1e-9 * (1.0 + expected.abs()))
+}
