@@ -172,6 +172,51 @@ test "the budget is spent but never exceeded" (runs: SmallBudget, seed: Int, is_
   expect report.pilot_runs + report.final_runs == calls
 }
 
+// Each of these models gets a different plan, if the pilot is large enough to tell.
+type Shaped = sloped | valley | both | neither
+
+fn Shaped.output(self, u: [F64]) -> Output {
+  slope = if self is :sloped | :both { 9.0 * (u[0] + u[1]) } else { 0.0 }
+  valley = if self is :valley | :both { 3.0 * (u[0] - 0.5).abs() } else { 0.0 }
+  Output { value: slope + valley + (u[0] - 0.5) * (u[1] - 0.5) }
+}
+
+// Returns the plan. A stratum with under two observations would have no standard error.
+fn expect_split_kept(shaped: Shaped, pilot_runs: Int, final_runs: Int, seed: Int) -> Plan {
+  made_in_pilot = pilot_runs / 2 * 2
+  var calls = 0
+  report = estimate(
+    Setup { inputs: 2, budget: made_in_pilot + final_runs, seed, pilot_runs },
+    u => {
+      calls += 1
+      shaped.output(u)
+    },
+  )
+
+  unused = if report.plan.is_mirrored { final_runs % 2 } else { 0 }
+  expect report.pilot_runs == made_in_pilot and report.final_runs == final_runs - unused
+  expect calls == report.pilot_runs + report.final_runs
+  expect report.final_runs >= 2 * (report.plan.slicing?.slices else 1)
+  expect report.standard_error > 0.0
+  report.plan
+}
+
+test "any split of the budget is kept, and gives a standard error" (
+  shaped: Shaped,
+  pilot_runs: SmallBudget,
+  extra_final_runs: u8,
+  seed: Int,
+) {
+  _ = expect_split_kept(shaped, pilot_runs - 8, 8 + Int(extra_final_runs), seed)
+}
+
+test "a large pilot gets no more slices than the final runs can fill" {
+  (final_runs, slices) = each((8, 4), (9, 4), (255, 4), (256, 8), (4095, 64), (4096, 128))
+  shaped = each(Shaped.valley, :both)
+  plan = expect_split_kept(shaped, 2049, final_runs, 1)
+  expect plan.slicing?.slices == slices and plan.is_mirrored == (shaped == :both)
+}
+
 // Estimates a model that's `during` for the pilot's 200 runs, and `after` from then on.
 fn estimate_in_phases(
   seed: Int,
@@ -246,6 +291,33 @@ test "each technique in the plan looked better than doing without it" (
     expect chosen.relative_variance <= other.relative_variance
     expect not is_simpler or chosen.relative_variance < other.relative_variance
   }
+
+  // There was something to compare with. A plan may have no use for helpers, and isn't listed
+  // twice.
+  tried = report.trials.map(trial => techniques(trial.plan))
+  for technique in techniques(report.plan) {
+    others = techniques(report.plan).filter(name => name != technique)
+    expect tried.has(others) or tried.has(others.filter(name => name != "helpers"))
+  }
+}
+
+test "the report lists every combination that was tried, starting with plain runs" {
+  report = estimate(helped_setup(1), with_helpers)
+  expect report.trials.map(trial => techniques(trial.plan).join(" ")) == [
+    "",
+    "slices",
+    "mirroring",
+    "mirroring slices",
+    "helpers",
+    "slices helpers",
+    "mirroring helpers",
+    "mirroring slices helpers",
+  ]
+}
+
+test "with no inputs and no helpers, only mirroring is tried" {
+  report = estimate(Setup { inputs: 0, budget: 40, seed: 1 }, _ => Output { value: 1.0 })
+  expect report.trials.map(trial => trial.plan) == [Plan {}, Plan { is_mirrored: true }]
 }
 
 fn techniques(used: Plan) -> List<Text> {
