@@ -96,9 +96,9 @@ fn corrected(output: Output, plan: Plan, shape: Shape) -> F64 {
 fn combine(strata: [Moments]) -> (F64, F64) {
   var means = Moments(), error = 0.0
   for stratum in strata {
-    means.add(stratum.mean)
+    means.add(stratum.mean())
     error = error.hypot(stratum.standard_error() / F64(strata.size))
   }
 
-  (means.mean, error)
+  (means.mean(), error)
 }

@@ -118,6 +118,14 @@ test "changing the units changes nothing else" {
   expect (scaled.standard_error / unit).is_near(usual.standard_error, 1e-12)
 }
 
+test "a large offset moves the estimate by just that much" {
+  // A time in microseconds since 1970 is about this large, and floats there are a quarter apart.
+  offset = 1.8e15
+  setup = Setup { inputs: 2, budget: 20_000, seed: each(0..5) }
+  report = estimate(setup, u => Output { value: offset + 1000.0 * (u[0] - 0.5) * (u[1] - 0.5) })
+  expect (report.estimate - offset).abs() < 4.0 * report.standard_error
+}
+
 test "bad helpers and bad means are refused" {
   setup = Setup { inputs: 2, budget: 100, seed: 1, helper_means: [0.5] }
   expect estimate(setup, product) fails :wrong_helper_count(expected: 1, found: 0)
