@@ -28,6 +28,8 @@
   out of a small pilot's plan.
 - A helper is left out if it's constant, repeats other helpers, is canceled by the plan's mirroring,
   or varied in only one quarter of the pilot.
+- A helper is also left out if it's over 1e290 times as large or as small as the value, since its
+  coefficient might not fit in a float.
 - If no helper is kept for a combination, `trials` lists that combination only without helpers.
 - A plan that leaves less than 1e-10 of the variance counts as exact, so nothing is added to it.
 - A model that never varies gets plain runs, a standard error of 0, and a saving of minus the pilot.

@@ -105,7 +105,14 @@ test "a helper that mirroring cancels gets no coefficient from its rounding erro
 }
 
 test "changing the units changes nothing else" {
-  (unit, helper_unit) = each((1e-200, 1.0), (1e200, 1.0), (1.0, -1e-200), (1e200, 1e250))
+  (unit, helper_unit) = each(
+    (1e-200, 1.0),
+    (1e200, 1.0),
+    (1.0, -1e-200),
+    (1e200, 1e250),
+    (1e-140, 1e140),
+    (1e140, 1e-140),
+  )
   setup = helped_setup(1)
   usual = estimate(setup, with_helpers)
   helper_means = setup.helper_means.map(mean => mean * helper_unit)
@@ -116,6 +123,18 @@ test "changing the units changes nothing else" {
 
   expect (scaled.estimate / unit).is_near(usual.estimate, 1e-12)
   expect (scaled.standard_error / unit).is_near(usual.standard_error, 1e-12)
+}
+
+test "a helper whose coefficient wouldn't fit in a float is as good as none" {
+  // Mirroring only pays off beside the helper, so it has to go too.
+  (unit, helper_unit) = each((1e-200, 1e200), (1e200, 1e-200), (100.0, 1e-310))
+  report = estimate(Setup { inputs: 3, budget: 2000, seed: 1, helper_means: [0.0] }, u => {
+    saddle = (u[0] - 0.5) * (u[1] - 0.5)
+    Output { value: unit * (saddle + 0.1 * u[2]), helpers: [helper_unit * saddle] }
+  })
+
+  expect report.plan == Plan {}
+  expect (report.estimate / unit).is_near(0.05, 4.0 * report.standard_error / unit)
 }
 
 test "a large offset moves the estimate by just that much" {

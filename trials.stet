@@ -15,6 +15,10 @@ pub data Pair { inputs: List<F64>, first: Output, second: Output }
 const noise_share_of_variance = 1e-10
 const noise_share_of_square = 1e-28
 
+// A coefficient is scaled by the value's unit over its helper's. Past this ratio, either way up, it
+// could overflow or be rounded to 0, and the final runs wouldn't get the plan that was scored.
+const largest_unit_ratio = 1e290
+
 // The pilot's outputs, as single runs and as the averages of pairs. Each column is divided by its
 // unit, which is its largest magnitude, so that the squares neither overflow nor vanish.
 type Table { singles: List<Row>, averages: List<Row>, units: List<F64>, noise: List<F64> }
@@ -63,6 +67,12 @@ fn Table.new(pairs: [Pair]) -> Table {
     variance = moments.standard_deviation().powi(2)
     noise.push(max(noise_share_of_variance * variance, noise_share_of_square))
     units.push(unit)
+  }
+
+  // A helper that's all noise is never fitted.
+  for helper in 0..units.size - 1 {
+    ratio = units[units.size - 1] / units[helper]
+    if max(ratio, 1.0 / ratio) > largest_unit_ratio { noise[helper] = F64.infinity() }
   }
 
   Table { singles, averages, units, noise }
