@@ -17,9 +17,20 @@ pub fn run<E>(
   require pair_count >= 0
   claim model.evaluate.calls.size <= 2 * pair_count except [simulate]
   claim if succeeds { model.evaluate.calls.size == 2 * pair_count } except [simulate]
+  claim if succeeds {
+    last trials.try_plans returned tried and identical(tried, result)
+  } except [simulate]
+
+  claim if succeeds {
+    plan.has_simpler_plans_first(result)
+      and plan.lists_all_without_helpers(result, shape.inputs > 0)
+  }
 
   var inputs = List.filled(shape.inputs, 0.0), pairs = List<Pair>()
   for _ in 0..pair_count {
+    invariant inputs.size == shape.inputs
+      and every pair in pairs { pair.inputs.size == shape.inputs }
+
     uniform.fill(edit inputs, edit rng)
     first = model.evaluate(shape, inputs, simulate)
     var mirrored = copy inputs
@@ -28,5 +39,6 @@ pub fn run<E>(
     pairs.push(Pair { inputs, first, second })
   }
 
+  prove if pair_count > 0 { pairs[0].inputs.size == shape.inputs }
   trials.try_plans(pairs, slices)
 }

@@ -43,6 +43,38 @@ pub data Trial {
   relative_variance: F64,
 }
 
+// Whether the plan uses just these techniques.
+pub spec fn Plan.combines(self, mirroring: Bool, slices: Bool, helpers: Bool) -> Bool {
+  @is_mirrored == mirroring
+    and (@slicing is not none) == slices
+    and (@corrections.size > 0) == helpers
+}
+
+// Whether the plan leaves out some of the other's techniques, and adds none.
+pub spec fn Plan.is_simpler_than(self, other: Plan) -> Bool {
+  (other.is_mirrored or not @is_mirrored)
+    and (other.slicing is not none or @slicing is none)
+    and (other.corrections.size > 0 or @corrections.size == 0)
+    and not other.combines(@is_mirrored, @slicing is not none, @corrections.size > 0)
+}
+
+pub spec fn lists(trials: [Trial], mirroring: Bool, slices: Bool, helpers: Bool) -> Bool {
+  any trial in trials { trial.plan.combines(mirroring, slices, helpers) }
+}
+
+// Plain runs, mirroring, slices and the two together are all listed. Slices need an input.
+pub spec fn lists_all_without_helpers(trials: [Trial], has_inputs: Bool) -> Bool {
+  lists(trials, false, false, false)
+    and lists(trials, true, false, false)
+    and (not has_inputs or (lists(trials, false, true, false) and lists(trials, true, true, false)))
+}
+
+pub spec fn has_simpler_plans_first(trials: [Trial]) -> Bool {
+  trials.size > 0 and trials[0].plan.combines(false, false, false) and every i in 0..trials.size {
+    every j in i..trials.size { not trials[j].plan.is_simpler_than(trials[i].plan) }
+  }
+}
+
 // Returns the position of the trial that looked best. A tie goes to the earlier one, so a plan has
 // to come after those that leave out one of its techniques.
 pub fn best(trials: [Trial]) -> Int {
@@ -52,11 +84,13 @@ pub fn best(trials: [Trial]) -> Int {
     not (trial.relative_variance < trials[result].relative_variance)
   }
 
-  claim if trials.all(trial => not trial.relative_variance.is_nan()) {
-    every earlier in trials[..result] {
-      trials[result].relative_variance < earlier.relative_variance
-    }
+  claim every earlier in trials[..result] {
+    earlier.relative_variance.is_nan()
+      or trials[result].relative_variance < earlier.relative_variance
   }
+
+  // Any other trial has to beat the first, which it can't do if either score is NaN.
+  claim result == 0 or trials[result].relative_variance < trials[0].relative_variance
 
   var found = 0
   for at, trial in trials {
@@ -66,4 +100,9 @@ pub fn best(trials: [Trial]) -> Int {
   found
 }
 
-expect best([2.0, 0.5, 0.5, 1.0].map(v => Trial { plan: Plan {}, relative_variance: v })) == 1
+test "the first of the lowest scores wins, and a NaN never takes the lead" {
+  nan = F64.nan()
+  (scores, winner) =
+    each(([2.0, 0.5, 0.5, 1.0], 1), ([1.0, nan, 0.5, nan], 2), ([nan, 0.5, 0.2, nan], 0))
+  expect best(scores.map(score => Trial { plan: Plan {}, relative_variance: score })) == winner
+}

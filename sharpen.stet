@@ -64,6 +64,20 @@ pub fn estimate<E>(setup: Setup, simulate: fn([F64]) -> Output fails E) -> Repor
     last pilot.run returned tried and identical(followed, tried[plan.best(tried)].plan)
   } except [simulate]
 
+  // A technique that looked worse is left out. The plans without it were tried, and are reported.
+  claim if succeeds {
+    plan.lists_all_without_helpers(result.trials, setup.inputs > 0)
+      and plan.has_simpler_plans_first(result.trials)
+      and last pilot.run returned tried
+      and identical(tried, result.trials)
+  } except [simulate]
+
+  claim if succeeds {
+    any best in result.trials {
+      identical(best.plan, result.plan) and has_won(best, result.trials)
+    }
+  }
+
   // The report has the final runs' own figures, and the plan that they followed.
   claim if succeeds {
     last final_runs.measure(followed) returned measured
@@ -86,7 +100,9 @@ pub fn estimate<E>(setup: Setup, simulate: fn([F64]) -> Output fails E) -> Repor
   // Each phase has its own generator, so the final runs are independent of the plan.
   var pilot_rng = random.stream(setup.seed, 0), final_rng = random.stream(setup.seed, 1)
   trials = pilot.run(shape, split.pilot_pairs, split.slice_count(), edit pilot_rng, simulate)
-  chosen = trials[plan.best(trials)].plan
+  winner = plan.best(trials)
+  prove has_won(trials[winner], trials)
+  chosen = trials[winner].plan
   measurement = final_runs.measure(chosen, shape, split.final_runs, edit final_rng, simulate)
   pilot_runs = 2 * split.pilot_pairs
   Report {
@@ -98,6 +114,17 @@ pub fn estimate<E>(setup: Setup, simulate: fn([F64]) -> Output fails E) -> Repor
     pilot_runs,
     final_runs: measurement.runs,
   }
+}
+
+// No plan scored lower, and each simpler one scored higher, unless its score is NaN. Even then,
+// plain runs are only given up for a lower score.
+spec fn has_won(best: Trial, trials: [Trial]) -> Bool {
+  score = best.relative_variance
+  (best.plan.combines(false, false, false) or score < trials[0].relative_variance)
+    and every other in trials {
+      not (other.relative_variance < score)
+        and (not other.plan.is_simpler_than(best.plan) or not (other.relative_variance <= score))
+    }
 }
 
 // Turns one of a model's inputs into a standard normal number. It keeps the inputs' order, so a

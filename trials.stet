@@ -3,7 +3,10 @@
 import ./folds { Fit, Folds }
 import ./model { Output }
 import ./moments { Moments }
-import ./plan { Correction, Plan, SliceCount, Slicing, Trial }
+import ./plan {
+  Correction, Plan, SliceCount, Slicing, Trial, has_simpler_plans_first, lists,
+  lists_all_without_helpers,
+}
 import ./scatter { Row }
 import ./uniform
 
@@ -26,26 +29,69 @@ type Table { singles: List<Row>, averages: List<Row>, units: List<F64>, noise: L
 // Tries each combination of the three techniques. Every plan comes after those that leave out one
 // of its techniques, so the first is plain runs.
 pub fn try_plans(pairs: [Pair], slices: SliceCount) -> List<Trial> {
-  table = Table(pairs)
-  plain = folds_for(Plan {}, pairs, table.singles, table.noise).without_helpers().variance
-  var trials = List<Trial>()
-  for uses_helpers in [false, true] {
-    for is_mirrored in [false, true] {
-      rows = if is_mirrored { table.averages[..] } else { table.singles[..] }
-      unsliced = Plan { is_mirrored }
-      fit = fit_helpers(folds_for(unsliced, pairs, rows, table.noise), uses_helpers)
-      if is_new(fit, uses_helpers) { trials.push(table.trial(unsliced, fit, plain)) }
+  claim has_simpler_plans_first(result)
+  claim lists_all_without_helpers(result, pairs[0].inputs.size > 0)
 
-      // The input to slice is the one that best explains what the other techniques leave.
-      left = rows.map(row => List.filled(1, corrected(row, fit)))
-      sliced = best_slicing(unsliced, slices, pairs, left, table.noise.last_items(1)) else continue
-      refit = fit_helpers(folds_for(sliced, pairs, rows, table.noise), uses_helpers)
-      if is_new(refit, uses_helpers) {
-        var trial = table.trial(sliced, refit, plain)
-        trial.relative_variance *= 1.0 + slicing_luck(pairs.size, pairs[0].inputs.size, slices)
-        trials.push(trial)
+  // A combination with helpers is only missing if they were tried, and none was worth keeping.
+  claim every is_mirrored: Bool {
+    every is_sliced: Bool {
+      if pairs[0].inputs.size > 0 or not is_sliced {
+        lists(result, is_mirrored, is_sliced, true) or kept_no_helper(is_mirrored, is_sliced)
       }
     }
+  }
+
+  table = Table(pairs)
+  plain = table.fit(pairs, Plan {}, false).variance
+  table.try_slices(pairs, slices, plain, is_mirrored: false, uses_helpers: false)
+    + table.try_slices(pairs, slices, plain, is_mirrored: true, uses_helpers: false)
+    + table.try_slices(pairs, slices, plain, is_mirrored: false, uses_helpers: true)
+    + table.try_slices(pairs, slices, plain, is_mirrored: true, uses_helpers: true)
+}
+
+spec fn kept_no_helper(is_mirrored: Bool, is_sliced: Bool) -> Bool {
+  any Table.fit(_, _, tried, uses_helpers) returned fit {
+    uses_helpers and tried.combines(is_mirrored, is_sliced, false) and fit.helpers.is_empty()
+  }
+}
+
+// Tries these techniques without slices, and then with them. `plain` is the variance of plain runs.
+fn Table.try_slices(
+  self,
+  pairs: [Pair],
+  slices: SliceCount,
+  plain: F64,
+  is_mirrored: Bool,
+  uses_helpers: Bool,
+) -> List<Trial> {
+  claim every trial in result {
+    trial.plan.combines(is_mirrored, trial.plan.slicing is not none, uses_helpers)
+  }
+
+  claim every at, trial in result {
+    if trial.plan.slicing is none { at == 0 }
+  }
+
+  claim lists(result, is_mirrored, false, uses_helpers)
+    or (uses_helpers and kept_no_helper(is_mirrored, false))
+  claim if pairs[0].inputs.size > 0 {
+    lists(result, is_mirrored, true, uses_helpers)
+      or (uses_helpers and kept_no_helper(is_mirrored, true))
+  }
+
+  var trials = List<Trial>()
+  unsliced = Plan { is_mirrored }
+  fit = @fit(pairs, unsliced, uses_helpers)
+  if is_new(fit, uses_helpers) { trials.push(@trial(unsliced, fit, plain)) }
+
+  // The input to slice is the one that best explains what the other techniques leave.
+  left = @rows(unsliced).map(row => List.filled(1, corrected(row, fit)))
+  sliced = best_slicing(unsliced, slices, pairs, left, @noise.last_items(1)) else return trials
+  refit = @fit(pairs, sliced, uses_helpers)
+  if is_new(refit, uses_helpers) {
+    var trial = @trial(sliced, refit, plain)
+    trial.relative_variance *= 1.0 + slicing_luck(pairs.size, pairs[0].inputs.size, slices)
+    trials.push(trial)
   }
 
   trials
@@ -82,6 +128,9 @@ fn row_of(output: Output) -> Row { output.helpers + [output.value] }
 
 // Adds the fit's helpers to the plan, in the model's own units.
 fn Table.trial(self, plan: Plan, fit: Fit, plain_variance: F64) -> Trial {
+  claim result.plan.is_mirrored == plan.is_mirrored and result.plan.slicing == plan.slicing
+  claim result.plan.corrections.size == fit.helpers.size
+
   var corrections = List<Correction>()
   for at, helper in fit.helpers {
     coefficient = fit.coefficients[at] * (@units[@units.size - 1] / @units[helper])
@@ -93,7 +142,18 @@ fn Table.trial(self, plan: Plan, fit: Fit, plain_variance: F64) -> Trial {
   Trial { plan: Plan { ..plan, corrections }, relative_variance }
 }
 
-fn fit_helpers(folds: Folds, uses_helpers: Bool) -> Fit {
+// The plan's observations.
+fn Table.rows(self, plan: Plan) -> [Row] {
+  if plan.is_mirrored { @averages } else { @singles }
+}
+
+fn Table.fit(self, pairs: [Pair], plan: Plan, uses_helpers: Bool) -> Fit {
+  claim uses_helpers or result.helpers.is_empty()
+  claim if uses_helpers {
+    last Folds.with_best_helpers returned best and identical(best, result)
+  }
+
+  folds = folds_for(plan, pairs, @rows(plan), @noise)
   if uses_helpers { folds.with_best_helpers() } else { folds.without_helpers() }
 }
 
@@ -108,6 +168,11 @@ fn corrected(row: Row, fit: Fit) -> F64 {
 
 // Returns the plan with the slicing that leaves the least variance, or none if there are no inputs.
 fn best_slicing(plan: Plan, slices: SliceCount, pairs: [Pair], rows: [Row], noise: [F64]) -> Plan? {
+  claim (result is none) == (pairs[0].inputs.size == 0)
+  claim if result is some(sliced) {
+    sliced.combines(plan.is_mirrored, true, plan.corrections.size > 0)
+  }
+
   plans = List.filled_by(pairs[0].inputs.size, input => {
     Plan { ..plan, slicing: Slicing { input, slices } }
   })
