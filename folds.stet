@@ -48,6 +48,11 @@ pub fn Folds.without_helpers(self) -> Fit { @fit([]) else panic("there was no he
 // Returns a fit that looks worse without any one of its helpers, and not clearly better with one
 // more.
 pub fn Folds.with_best_helpers(self) -> Fit {
+  claim terminates
+  claim @fit(result.helpers) is some(fit) and identical(fit, result)
+  claim result.helpers.is_empty() or @is_better(result, @without_helpers())
+  claim every helper in 0..@helper_count() { not @would_improve(result, helper) }
+
   // Some helpers only work together, so the search starts from all of them, if that beats none.
   var best = @without_helpers(), all = @without_helpers()
   for helper in 0..@helper_count() {
@@ -58,8 +63,18 @@ pub fn Folds.with_best_helpers(self) -> Fit {
 
   // Each change is an improvement, so no set of helpers comes up twice.
   loop {
+    invariant @fit(best.helpers) is some(same) and identical(same, best)
+    invariant identical(best, @without_helpers()) or @is_better(best, @without_helpers())
+    decreases @cost(best).ordered_bits()
+
+    spec before = best
     var has_changed = false
     for helper in reverse 0..@helper_count() {
+      invariant @fit(best.helpers) is some(same) and identical(same, best)
+      invariant if has_changed { @is_better(best, before) } else { identical(best, before) }
+      invariant has_changed
+        or every tried in helper..@helper_count() { not @would_improve(best, tried) }
+
       if @fit(toggled(best.helpers, helper)) is some(fit) and @is_better(fit, best) {
         best = fit
         has_changed = true
@@ -70,11 +85,18 @@ pub fn Folds.with_best_helpers(self) -> Fit {
   }
 }
 
+// Whether it would be better to drop this helper from the fit, or to add it.
+spec fn Folds.would_improve(self, fit: Fit, helper: Int) -> Bool {
+  @fit(toggled(fit.helpers, helper)) is some(changed) and @is_better(changed, fit)
+}
+
 fn Folds.helper_count(self) -> Int { @noise.size - 1 }
 
 // Returns none if some helper can't be fitted without some fold. One that only varies in a single
 // fold would never be judged there, and its coefficient could be wild.
 fn Folds.fit(self, helpers: [Int]) -> Fit? {
+  claim if result is some(fit) { fit.helpers == helpers }
+
   var squares = 0.0
   for fold in @folds {
     squares += fold.held_out.residual(helpers, try fold.rest.fit(helpers, @noise))
@@ -94,6 +116,10 @@ fn Folds.cost(self, fit: Fit) -> F64 {
 }
 
 fn toggled(helpers: [Int], helper: Int) -> List<Int> {
+  claim every other: Int {
+    result.has(other) == (helpers.has(other) != (other == helper))
+  }
+
   if helpers.has(helper) { return helpers.filter(other => other != helper) }
   (helpers + [helper]).sorted()
 }
