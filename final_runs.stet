@@ -3,7 +3,7 @@
 import random { Rng }
 import ./model { Output, Shape }
 import ./moments { Moments }
-import ./plan { Plan }
+import ./plan { Correction, Plan }
 import ./problem { Problem }
 import ./uniform
 
@@ -39,6 +39,34 @@ pub fn measure<E>(
       == model.evaluate.calls.size
   } except [simulate]
 
+  // Each observation is made from the run or the pair that this call has just made, and no run is
+  // in two of them.
+  claim before corrected(output, followed, known) {
+    runs = model.evaluate.calls
+    identical(followed, plan)
+      and identical(known, shape)
+      and runs.size == (corrected.calls.size + 1) * (if plan.is_mirrored { 2 } else { 1 })
+      and runs[runs.size - 1].result is some(latest)
+      and if plan.is_mirrored {
+        runs[runs.size - 2].result is some(first) and output.is_between(first, latest)
+      } else {
+        identical(output, latest)
+      }
+  } except [simulate]
+
+  // The average is made from those observations alone, so no pilot run can be in it.
+  claim before combine(strata) {
+    every at, stratum in strata {
+      identical(stratum.numbers, dealt_to(at, strata.size, corrected.calls))
+    }
+  } except [simulate]
+
+  claim if succeeds {
+    last combine returned (estimate, standard_error)
+      and identical(result.estimate, estimate)
+      and identical(result.standard_error, standard_error)
+  } except [simulate]
+
   observations = most_runs / plan.runs_per_observation()
   var inputs = List.filled(shape.inputs, 0.0), strata = List.filled(plan.stratum_count(), Moments())
 
@@ -46,6 +74,12 @@ pub fn measure<E>(
   // Their values are halved here, so that no two are too far apart to subtract.
   var halves = Moments()
   for observation in 0..observations {
+    invariant corrected.calls.size == observation
+    invariant model.evaluate.calls.size == observation * (if plan.is_mirrored { 2 } else { 1 })
+    invariant every at, part in strata {
+      identical(part.numbers, dealt_to(at, strata.size, corrected.calls))
+    }
+
     stratum = observation % strata.size
     uniform.fill(edit inputs, edit rng)
     if plan.slicing is some(slicing) {
@@ -72,6 +106,17 @@ pub fn measure<E>(
   Measurement { estimate, standard_error, runs, equivalent_plain_runs }
 }
 
+// The observations that one stratum gets, when they're dealt out in turn.
+spec fn dealt_to(stratum: Int, strata: Int, observations: [CallOf<corrected>]) -> [F64] {
+  newest = observations.last() else return []
+  earlier = dealt_to(stratum, strata, observations[..observations.size - 1])
+  if strata > 0 and (observations.size - 1) % strata == stratum and newest.result is some(value) {
+    earlier + [value]
+  } else {
+    earlier
+  }
+}
+
 // Returns infinity if the plan removed all the error from values that did vary.
 fn plain_runs_for(standard_error: F64, halves: Moments) -> F64 {
   half_deviation = halves.standard_deviation()
@@ -82,13 +127,24 @@ fn plain_runs_for(standard_error: F64, halves: Moments) -> F64 {
 }
 
 fn corrected(output: Output, plan: Plan, shape: Shape) -> F64 {
+  claim identical(result, less_all(plan.corrections, output, shape.helper_means))
+
   var value = output.value
-  for correction in plan.corrections {
+  for at, correction in plan.corrections {
+    invariant identical(value, less_all(plan.corrections[..at], output, shape.helper_means))
+
     surplus = output.helpers[correction.helper] - shape.helper_means[correction.helper]
     value -= correction.coefficient * surplus
   }
 
   value
+}
+
+// The value, less each of the corrections.
+spec fn less_all(corrections: [Correction], output: Output, means: [F64]) -> F64 {
+  Correction { helper, coefficient } = corrections.last() else return output.value
+  surplus = (output.helpers.get(helper) else F64.nan()) - (means.get(helper) else F64.nan())
+  less_all(corrections[..corrections.size - 1], output, means) - coefficient * surplus
 }
 
 // Returns the average and its standard error. The strata are equally likely, so they count equally,

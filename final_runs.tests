@@ -1,5 +1,5 @@
 import random
-import ./plan { Correction, Slicing }
+import ./plan { Slicing }
 
 const quarters = Slicing { input: 0, slices: 4 }
 

@@ -34,9 +34,20 @@ pub fn evaluate<E>(shape: Shape, inputs: [F64], simulate: fn([F64]) -> Output fa
   output
 }
 
+// Whether the value and every helper are halfway between those of two runs.
+pub spec fn Output.is_between(self, first: Output, second: Output) -> Bool {
+  identical(@value, first.value / 2.0 + second.value / 2.0)
+    and @helpers.size == first.helpers.size
+    and @helpers.size == second.helpers.size
+    and every at, helper in @helpers {
+      identical(helper, first.helpers[at] / 2.0 + second.helpers[at] / 2.0)
+    }
+}
+
 // The one observation that a mirrored pair makes. Halving first keeps the sum from overflowing.
 pub fn average(take first: Output, second: Output) -> Output {
   require first.helpers.size == second.helpers.size
+  claim result.is_between(old first, second)
 
   first.value = first.value / 2.0 + second.value / 2.0
   for at, other in second.helpers { first.helpers[at] = first.helpers[at] / 2.0 + other / 2.0 }

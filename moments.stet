@@ -10,11 +10,17 @@ pub type Moments {
   // 1e-200 would seem to have no spread, and numbers near 1e200 an infinite one.
   scale: F64 = 0.0,
   squares: F64 = 0.0,
+  // All that was added, so that a claim can say what an average was made from.
+  pub readonly numbers: ProofOnly<List<F64>> = proof_only([]),
 }
+  claim @count == @numbers.size
 
 pub fn Moments.new() -> Moments { Moments {} }
 
 pub fn Moments.add(edit self, x: F64) {
+  claim identical(@numbers, old @numbers + [x])
+
+  @numbers = proof_only(@numbers + [x])
   @count += 1
   if @count == 1 { @first = x }
   share = 1.0 / F64(@count)

@@ -64,6 +64,21 @@ pub fn estimate<E>(setup: Setup, simulate: fn([F64]) -> Output fails E) -> Repor
     last pilot.run returned tried and identical(followed, tried[plan.best(tried)].plan)
   } except [simulate]
 
+  // The final runs are made once, after the pilot. Only the plan reaches them from it, and their
+  // inputs come from a generator that it never had.
+  claim before pilot.run(_, _, _, rng) {
+    identical(rng, random.stream(setup.seed, 0))
+      and pilot.run never called
+      and final_runs.measure never called
+  } except [simulate]
+
+  claim before final_runs.measure(_, shape, _, rng) {
+    identical(rng, random.stream(setup.seed, 1))
+      and shape.inputs == setup.inputs
+      and identical(shape.helper_means, setup.helper_means)
+      and final_runs.measure never called
+  } except [simulate]
+
   // A technique that looked worse is left out. The plans without it were tried, and are reported.
   claim if succeeds {
     plan.lists_all_without_helpers(result.trials, setup.inputs > 0)
@@ -84,6 +99,11 @@ pub fn estimate<E>(setup: Setup, simulate: fn([F64]) -> Output fails E) -> Repor
       and identical(followed, result.plan)
       and identical(measured.estimate, result.estimate)
       and identical(measured.standard_error, result.standard_error)
+      and measured.runs == result.final_runs
+      and identical(
+        result.runs_saved,
+        measured.equivalent_plain_runs - F64(model.evaluate.calls.size),
+      )
   } except [simulate]
 
   claim if succeeds {
