@@ -39,6 +39,17 @@ pub fn measure<E>(
       == model.evaluate.calls.size
   } except [simulate]
 
+  claim before model.evaluate(_, inputs) { uniform.are_inputs(inputs, shape.inputs) } except [
+    simulate,
+  ]
+
+  // The second run of a pair mirrors the first.
+  claim before model.evaluate(_, inputs) {
+    if plan.is_mirrored and model.evaluate.calls.size % 2 == 1 {
+      last model.evaluate(_, first) returned _ and uniform.mirrors(inputs, first)
+    }
+  } except [simulate]
+
   // Each observation is made from the run or the pair that this call has just made, and no run is
   // in two of them.
   claim before corrected(output, followed, known) {

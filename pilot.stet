@@ -26,8 +26,27 @@ pub fn run<E>(
       and plan.lists_all_without_helpers(result, shape.inputs > 0)
   }
 
+  claim before model.evaluate(_, inputs) { uniform.are_inputs(inputs, shape.inputs) } except [
+    simulate,
+  ]
+
+  // The second run of a pair mirrors the first.
+  claim before model.evaluate(_, inputs) {
+    if model.evaluate.calls.size % 2 == 1 {
+      last model.evaluate(_, first) returned _ and uniform.mirrors(inputs, first)
+    }
+  } except [simulate]
+
+  // The plans are tried on the pilot's own runs, and each of those is there once.
+  claim before trials.try_plans(pairs) {
+    pairs.size == pair_count
+      and every at, pair in pairs { is_made_by(pair, 2 * at, model.evaluate.calls) }
+  } except [simulate]
+
   var inputs = List.filled(shape.inputs, 0.0), pairs = List<Pair>()
-  for _ in 0..pair_count {
+  for made in 0..pair_count {
+    invariant pairs.size == made and model.evaluate.calls.size == 2 * made
+    invariant every at, pair in pairs { is_made_by(pair, 2 * at, model.evaluate.calls) }
     invariant inputs.size == shape.inputs
       and every pair in pairs { pair.inputs.size == shape.inputs }
 
@@ -41,4 +60,11 @@ pub fn run<E>(
 
   prove if pair_count > 0 { pairs[0].inputs.size == shape.inputs }
   trials.try_plans(pairs, slices)
+}
+
+// Whether the pair holds the outputs of the run at this position and the next.
+spec fn is_made_by(pair: Pair, at: Int, runs: [CallOf<model.evaluate>]) -> Bool {
+  0 <= at < runs.size - 1
+    and identical(runs[at].result, some(pair.first))
+    and identical(runs[at + 1].result, some(pair.second))
 }

@@ -59,6 +59,10 @@ pub fn estimate<E>(setup: Setup, simulate: fn([F64]) -> Output fails E) -> Repor
       and result.pilot_runs + result.final_runs >= setup.budget - 1
   } except [simulate]
 
+  claim before model.evaluate(_, inputs) {
+    inputs.size == setup.inputs and every input in inputs { 0.0 < input < 1.0 }
+  } except [simulate]
+
   // The plan is one of the pilot's, and none looked better.
   claim before final_runs.measure(followed) {
     last pilot.run returned tried and identical(followed, tried[plan.best(tried)].plan)

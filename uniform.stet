@@ -7,15 +7,35 @@ import ./plan { SliceCount }
 // mirror image is exactly another midpoint.
 const cells = 1 << 52
 
-fn midpoint(cell: Int) -> F64 { (F64(cell) + 0.5) / F64(cells) }
+// The first and the last midpoints are this far from 0 and 1.
+const margin = 0.5 / F64(cells)
+
+pub spec fn is_input(number: F64) -> Bool { margin <= number <= 1.0 - margin }
+
+pub spec fn are_inputs(numbers: [F64], count: Int) -> Bool {
+  numbers.size == count and every number in numbers { is_input(number) }
+}
+
+pub spec fn mirrors(second: [F64], first: [F64]) -> Bool {
+  second.size == first.size and every at, input in second { identical(input, 1.0 - first[at]) }
+}
+
+fn midpoint(cell: Int) -> F64 {
+  claim if 0 <= cell < cells { is_input(result) }
+
+  (F64(cell) + 0.5) / F64(cells)
+}
 
 pub fn fill(edit inputs: [F64], edit rng: Rng) {
+  claim are_inputs(inputs, (old inputs).size)
+
   for edit input in inputs { input = midpoint(rng.below(cells)) }
 }
 
 // Draws an input from one slice. The slices are numbered from 0.
 pub fn draw_in_slice(slice: Int, slices: SliceCount, edit rng: Rng) -> F64 {
   require 0 <= slice < slices
+  claim is_input(result)
 
   width = cells / slices
   midpoint(slice * width + rng.below(width))
@@ -26,6 +46,9 @@ pub fn slice_of(input: F64, slices: SliceCount) -> Int {
 }
 
 pub fn mirror(edit inputs: [F64]) {
+  claim mirrors(inputs, old inputs)
+  claim if are_inputs(old inputs, inputs.size) { are_inputs(inputs, inputs.size) }
+
   for edit input in inputs { input = 1.0 - input }
 }
 
