@@ -1,7 +1,9 @@
 // Chooses helpers by cross-validation. On the runs that its coefficient was fitted to, even a
 // useless helper seems to help, so each is judged on runs that the fit didn't see.
 
-import ./scatter { Row, Scatter }
+must only panic explicitly
+
+import ./scatter { Row, Scatter, are_below, have_width }
 
 const fold_count = 4
 
@@ -10,18 +12,28 @@ type Fold { held_out: Scatter, rest: Scatter }
 
 // `noise` has the variance below which each column is taken to hold only rounding errors.
 pub type Folds { folds: List<Fold>, whole: Scatter, noise: List<F64> }
+  claim @noise.size > 0 and @whole.width() == @noise.size
+  claim every fold in @folds {
+    fold.held_out.width() == @noise.size and fold.rest.width() == @noise.size
+  }
 
 // Some helpers in rising order, their coefficients, and the variance that an observation has left.
 pub data Fit { helpers: List<Int>, coefficients: List<F64>, variance: F64 }
+  where coefficients.size == helpers.size
 
 // The rows of a pair stay in one fold, since either one gives away much about the other.
 pub fn Folds.new(
   rows: [Row],
   rows_per_pair: Int,
   strata: [Int],
-  stratum_count: Int,
+  stratum_count: Size,
   noise: [F64],
 ) -> Folds {
+  require 1 <= rows_per_pair <= 2 and rows.size >= fold_count * rows_per_pair
+  require strata.size == rows.size and not noise.is_empty()
+  proved require have_width(rows, noise.size) and are_below(strata, stratum_count)
+  claim result.helper_count() == noise.size - 1
+
   pairs = rows.size / rows_per_pair
   parts = List.filled_by(fold_count, part => {
     start = pairs * part / fold_count * rows_per_pair
@@ -43,12 +55,13 @@ pub fn Folds.new(
   Folds { folds, whole, noise }
 }
 
-pub fn Folds.without_helpers(self) -> Fit { @fit([]) else panic("there was no helper to reject") }
+pub fn Folds.without_helpers(self) -> Fit { @fit([]) else never }
 
 // Returns a fit that looks worse without any one of its helpers, and not clearly better with one
 // more.
 pub fn Folds.with_best_helpers(self) -> Fit {
   claim terminates
+  claim are_below(result.helpers, @helper_count())
   claim @fit(result.helpers) is some(fit) and identical(fit, result)
   claim result.helpers.is_empty() or @is_better(result, @without_helpers())
   claim every helper in 0..@helper_count() { not @would_improve(result, helper) }
@@ -90,12 +103,14 @@ spec fn Folds.would_improve(self, fit: Fit, helper: Int) -> Bool {
   @fit(toggled(fit.helpers, helper)) is some(changed) and @is_better(changed, fit)
 }
 
-fn Folds.helper_count(self) -> Int { @noise.size - 1 }
+pub fn Folds.helper_count(self) -> Int { @noise.size - 1 }
 
 // Returns none if some helper can't be fitted without some fold. One that only varies in a single
 // fold would never be judged there, and its coefficient could be wild.
 fn Folds.fit(self, helpers: [Int]) -> Fit? {
+  proved require are_below(helpers, @helper_count())
   claim if result is some(fit) { fit.helpers == helpers }
+  claim if helpers.is_empty() { result is not none }
 
   var squares = 0.0
   for fold in @folds {

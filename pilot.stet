@@ -14,7 +14,7 @@ pub fn run<E>(
   edit rng: Rng,
   simulate: fn([F64]) -> Output fails E,
 ) -> List<Trial> {
-  require pair_count >= 0
+  require pair_count >= 4
   claim model.evaluate.calls.size <= 2 * pair_count except [simulate]
   claim if succeeds { model.evaluate.calls.size == 2 * pair_count } except [simulate]
   claim if succeeds {
@@ -48,7 +48,7 @@ pub fn run<E>(
     invariant pairs.size == made and model.evaluate.calls.size == 2 * made
     invariant every at, pair in pairs { is_made_by(pair, 2 * at, model.evaluate.calls) }
     invariant inputs.size == shape.inputs
-      and every pair in pairs { pair.inputs.size == shape.inputs }
+      and every pair in pairs { pair.has_shape(shape.inputs, shape.helper_means.size) }
 
     uniform.fill(edit inputs, edit rng)
     first = model.evaluate(shape, inputs, simulate)
@@ -58,7 +58,7 @@ pub fn run<E>(
     pairs.push(Pair { inputs, first, second })
   }
 
-  prove if pair_count > 0 { pairs[0].inputs.size == shape.inputs }
+  prove pairs[0].has_shape(shape.inputs, shape.helper_means.size)
   trials.try_plans(pairs, slices)
 }
 

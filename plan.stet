@@ -24,15 +24,25 @@ pub fn Plan.runs_per_observation(self) -> Int {
 
 // A stratum is a group of observations that are all drawn in the same way. It's usually a slice,
 // but a mirrored pair spans a slice and its mirror image, so those two make one stratum.
-pub fn Plan.stratum_count(self) -> Int {
+pub fn Plan.stratum_count(self) -> Size {
   slicing = @slicing else return 1
   slicing.slices / @runs_per_observation()
 }
 
 // The stratum of an observation whose first run has its sliced input in this slice.
 pub fn Plan.stratum_of(self, slice: Int) -> Int {
+  proved require if @slicing is some(slicing) { 0 <= slice < slicing.slices }
+  claim 0 <= result < @stratum_count()
+
   slicing = @slicing else return 0
   if @is_mirrored { min(slice, slicing.slices - 1 - slice) } else { slice }
+}
+
+// Whether the plan only names inputs and helpers that the model has, and has this many slices if
+// any.
+pub spec fn Plan.fits(self, input_count: Int, helper_count: Int, slices: Int) -> Bool {
+  (if @slicing is some(slicing) { slicing.input < input_count and slicing.slices == slices })
+    and every correction in @corrections { correction.helper < helper_count }
 }
 
 // A plan that the pilot tried.

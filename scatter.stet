@@ -1,5 +1,7 @@
 // Least squares on the pilot's observations, within their strata.
 
+must only panic explicitly
+
 import math
 
 // An observation's helpers, and then its value.
@@ -13,14 +15,32 @@ pub type Scatter {
   // The degrees of freedom, which are the rows less the means that were taken from them.
   pub readonly freedom: Int,
 }
+  claim is_square(@sums, @sums.size)
 
-pub fn Scatter.empty(width: Int) -> Scatter {
+spec fn is_square(rows: [Row], size: Int) -> Bool { rows.size == size and have_width(rows, size) }
+
+pub spec fn have_width(rows: [Row], width: Int) -> Bool {
+  every row in rows { row.size == width }
+}
+
+pub spec fn are_below(positions: [Int], limit: Int) -> Bool {
+  every position in positions { 0 <= position < limit }
+}
+
+pub fn Scatter.width(self) -> Size { @sums.size }
+
+pub fn Scatter.empty(width: Size) -> Scatter {
+  claim result.width() == width and result.freedom == 0
+
   Scatter { sums: List.filled(width, List.filled(width, 0.0)), freedom: 0 }
 }
 
 // `strata[i]` is the stratum of `rows[i]`.
-pub fn Scatter.of(rows: [Row], strata: [Int], stratum_count: Int) -> Scatter {
+pub fn Scatter.of(rows: [Row], strata: [Int], stratum_count: Size) -> Scatter {
   require not rows.is_empty() and strata.size == rows.size
+  proved require have_width(rows, rows[0].size) and are_below(strata, stratum_count)
+  claim result.width() == rows[0].size
+  claim rows.size - stratum_count <= result.freedom <= rows.size
 
   width = rows[0].size
   var scatter = Scatter.empty(width), deviations = List.filled(width, 0.0)
@@ -46,16 +66,21 @@ pub fn Scatter.of(rows: [Row], strata: [Int], stratum_count: Int) -> Scatter {
 }
 
 pub fn Scatter.add(edit self, other: Scatter) {
+  require other.width() == @width() and @freedom.checked_add(other.freedom) is not none
+  claim @width() == (old self).width() and @freedom == old @freedom + other.freedom
+
   for i, sums in other.sums { add_scaled(edit @sums[i], 1.0, sums) }
   @freedom += other.freedom
 }
-
-pub fn Scatter.variance(self, column: Int) -> F64 { @sums[column][column] / F64(@freedom) }
 
 // Returns the coefficients with which these helpers best predict the value. `helpers` has to be in
 // rising order. Returns none if a helper's variance, beyond what the earlier ones explain, is no
 // more than its `noise`, because its coefficient would then be fitted to rounding errors.
 pub fn Scatter.fit(self, helpers: [Int], noise: [F64]) -> List<F64>? {
+  proved require @width() == noise.size and noise.size > 0 and are_below(helpers, @width())
+  claim if result is some(fitted) { fitted.size == helpers.size }
+  claim if helpers.is_empty() { result is not none }
+
   // This is Gaussian elimination, on the upper triangle of a symmetric system.
   var system = @select(helpers)
   for i, helper in helpers {
@@ -81,6 +106,8 @@ pub fn Scatter.fit(self, helpers: [Int], noise: [F64]) -> List<F64>? {
 
 // The sum of squares that's left in the value, once these multiples of the helpers are subtracted.
 pub fn Scatter.residual(self, helpers: [Int], coefficients: [F64]) -> F64 {
+  proved require @width() > 0 and are_below(helpers, @width()) and coefficients.size == helpers.size
+
   weights = coefficients.map(coefficient => -coefficient) + [1.0]
   var total = 0.0, magnitude = 0.0
   for i, sums in @select(helpers) {
@@ -94,6 +121,9 @@ pub fn Scatter.residual(self, helpers: [Int], coefficients: [F64]) -> F64 {
 
 // The sums for just these helpers and the value.
 fn Scatter.select(self, helpers: [Int]) -> List<List<F64>> {
+  proved require @width() > 0 and are_below(helpers, @width())
+  claim is_square(result, helpers.size + 1)
+
   columns = helpers + [@sums.size - 1]
   columns.map(i => columns.map(j => @sums[i][j]))
 }

@@ -1,5 +1,7 @@
 import random
 
+fn Scatter.variance(self, column: Int) -> F64 { @sums[column][column] / F64(@freedom) }
+
 const noise: List<F64> = [1e-12, 1e-12, 1e-12]
 
 // Makes 60 rows from random numbers, in three strata that take turns.

@@ -1,5 +1,7 @@
 // Works out from the pilot's runs how well each plan would do.
 
+must only panic explicitly
+
 import ./folds { Fit, Folds }
 import ./model { Output }
 import ./moments { Moments }
@@ -7,11 +9,24 @@ import ./plan {
   Correction, Plan, SliceCount, Slicing, Trial, has_simpler_plans_first, lists,
   lists_all_without_helpers,
 }
-import ./scatter { Row }
+import ./scatter { Row, are_below, have_width }
 import ./uniform
 
 // `inputs` are those of the first run.
 pub data Pair { inputs: List<F64>, first: Output, second: Output }
+
+pub spec fn Pair.has_shape(self, input_count: Int, helper_count: Int) -> Bool {
+  uniform.are_inputs(@inputs, input_count)
+    and @first.helpers.size == helper_count
+    and @second.helpers.size == helper_count
+}
+
+// There's a pair for each fold, and they're all from one model.
+spec fn is_pilot(pairs: [Pair]) -> Bool {
+  pairs.size >= 4 and every pair in pairs {
+    pair.has_shape(pairs[0].inputs.size, pairs[0].first.helpers.size)
+  }
+}
 
 // A variance is taken for rounding error if it's less than this share of its column's variance in
 // plain runs, or of the square of the column's largest number.
@@ -25,10 +40,23 @@ const largest_unit_ratio = 1e290
 // The pilot's outputs, as single runs and as the averages of pairs. Each column is divided by its
 // unit, which is its largest magnitude, so that the squares neither overflow nor vanish.
 type Table { singles: List<Row>, averages: List<Row>, units: List<F64>, noise: List<F64> }
+  claim @units.size > 0 and @noise.size == @units.size and @singles.size == 2 * @averages.size
+  claim have_width(@singles, @units.size) and have_width(@averages, @units.size)
+
+spec fn Table.is_of(self, pairs: [Pair]) -> Bool {
+  is_pilot(pairs)
+    and @averages.size == pairs.size
+    and @units.size == pairs[0].first.helpers.size + 1
+}
 
 // Tries each combination of the three techniques. Every plan comes after those that leave out one
 // of its techniques, so the first is plain runs.
 pub fn try_plans(pairs: [Pair], slices: SliceCount) -> List<Trial> {
+  proved require is_pilot(pairs)
+  claim every trial in result {
+    trial.plan.fits(pairs[0].inputs.size, pairs[0].first.helpers.size, slices)
+  }
+
   claim has_simpler_plans_first(result)
   claim lists_all_without_helpers(result, pairs[0].inputs.size > 0)
 
@@ -64,8 +92,10 @@ fn Table.try_slices(
   is_mirrored: Bool,
   uses_helpers: Bool,
 ) -> List<Trial> {
+  proved require @is_of(pairs)
   claim every trial in result {
     trial.plan.combines(is_mirrored, trial.plan.slicing is not none, uses_helpers)
+      and trial.plan.fits(pairs[0].inputs.size, @units.size - 1, slices)
   }
 
   claim every at, trial in result {
@@ -98,10 +128,26 @@ fn Table.try_slices(
 }
 
 fn Table.new(pairs: [Pair]) -> Table {
-  var singles = pairs.flat_map(pair => [row_of(pair.first), row_of(pair.second)])
-  var averages = pairs.map(pair => row_of(model.average(pair.first, pair.second)))
+  proved require is_pilot(pairs)
+  claim result.is_of(pairs)
+
+  width = pairs[0].first.helpers.size + 1
+  var singles = List<Row>(), averages = List<Row>()
+  for at, pair in pairs {
+    invariant singles.size == 2 * at and averages.size == at
+    invariant have_width(singles, width) and have_width(averages, width)
+
+    singles.push(row_of(pair.first))
+    singles.push(row_of(pair.second))
+    averages.push(row_of(model.average(pair.first, pair.second)))
+  }
+
   var units = List<F64>(), noise = List<F64>()
-  for column in 0..singles[0].size {
+  for column in 0..width {
+    invariant singles.size == 2 * pairs.size and averages.size == pairs.size
+    invariant have_width(singles, width) and have_width(averages, width)
+    invariant units.size == column and noise.size == column
+
     var unit = F64.smallest_normal(), moments = Moments()
     for row in singles { unit = max(unit, row[column].abs()) }
     for edit row in averages { row[column] /= unit }
@@ -128,6 +174,8 @@ fn row_of(output: Output) -> Row { output.helpers + [output.value] }
 
 // Adds the fit's helpers to the plan, in the model's own units.
 fn Table.trial(self, plan: Plan, fit: Fit, plain_variance: F64) -> Trial {
+  proved require are_below(fit.helpers, @units.size - 1)
+  claim every correction in result.plan.corrections { correction.helper < @units.size - 1 }
   claim result.plan.is_mirrored == plan.is_mirrored and result.plan.slicing == plan.slicing
   claim result.plan.corrections.size == fit.helpers.size
 
@@ -148,6 +196,8 @@ fn Table.rows(self, plan: Plan) -> [Row] {
 }
 
 fn Table.fit(self, pairs: [Pair], plan: Plan, uses_helpers: Bool) -> Fit {
+  proved require @is_of(pairs) and can_slice(pairs, plan)
+  claim are_below(result.helpers, @units.size - 1)
   claim uses_helpers or result.helpers.is_empty()
   claim if uses_helpers {
     last Folds.with_best_helpers returned best and identical(best, result)
@@ -161,6 +211,8 @@ fn Table.fit(self, pairs: [Pair], plan: Plan, uses_helpers: Bool) -> Fit {
 fn is_new(fit: Fit, uses_helpers: Bool) -> Bool { not uses_helpers or not fit.helpers.is_empty() }
 
 fn corrected(row: Row, fit: Fit) -> F64 {
+  proved require row.size > 0 and are_below(fit.helpers, row.size - 1)
+
   var value = row[row.size - 1]
   for at, helper in fit.helpers { value -= fit.coefficients[at] * row[helper] }
   value
@@ -168,9 +220,13 @@ fn corrected(row: Row, fit: Fit) -> F64 {
 
 // Returns the plan with the slicing that leaves the least variance, or none if there are no inputs.
 fn best_slicing(plan: Plan, slices: SliceCount, pairs: [Pair], rows: [Row], noise: [F64]) -> Plan? {
+  proved require are_observations(rows, plan, pairs, noise.size)
   claim (result is none) == (pairs[0].inputs.size == 0)
   claim if result is some(sliced) {
     sliced.combines(plan.is_mirrored, true, plan.corrections.size > 0)
+      and sliced.slicing is some(slicing)
+      and slicing.input < pairs[0].inputs.size
+      and slicing.slices == slices
   }
 
   plans = List.filled_by(pairs[0].inputs.size, input => {
@@ -190,13 +246,34 @@ fn slicing_luck(pair_count: Int, input_count: Int, slices: SliceCount) -> F64 {
   deviation * ((2.0 * F64(input_count).ln()).sqrt() + 1.0)
 }
 
-// `rows` are the plan's observations, which are single runs unless it's mirrored.
+spec fn can_slice(pairs: [Pair], plan: Plan) -> Bool {
+  is_pilot(pairs) and if plan.slicing is some(slicing) { slicing.input < pairs[0].inputs.size }
+}
+
+// A plan's observations are single runs unless it's mirrored.
+spec fn are_observations(rows: [Row], plan: Plan, pairs: [Pair], width: Int) -> Bool {
+  is_pilot(pairs)
+    and rows.size == (if plan.is_mirrored { pairs.size } else { 2 * pairs.size })
+    and width > 0
+    and have_width(rows, width)
+}
+
 fn folds_for(plan: Plan, pairs: [Pair], rows: [Row], noise: [F64]) -> Folds {
+  proved require are_observations(rows, plan, pairs, noise.size) and can_slice(pairs, plan)
+  claim result.helper_count() == noise.size - 1
+
+  // The folds are cut between pairs.
+  claim before Folds.new(_, rows_per_pair) { rows_per_pair * pairs.size == rows.size }
+
   Folds(rows, 2 / plan.runs_per_observation(), strata_of(pairs, plan), plan.stratum_count(), noise)
 }
 
 // Returns the stratum that each of the plan's observations happened to fall in.
 fn strata_of(pairs: [Pair], plan: Plan) -> List<Int> {
+  proved require can_slice(pairs, plan)
+  claim result.size == if plan.is_mirrored { pairs.size } else { 2 * pairs.size }
+  claim are_below(result, plan.stratum_count())
+
   slicing = plan.slicing else return List.filled(2 * pairs.size / plan.runs_per_observation(), 0)
   var strata = List<Int>()
   for pair in pairs {

@@ -1,5 +1,7 @@
 // Draws a model's inputs.
 
+must only panic explicitly
+
 import random { Rng }
 import ./plan { SliceCount }
 
@@ -42,7 +44,10 @@ pub fn draw_in_slice(slice: Int, slices: SliceCount, edit rng: Rng) -> F64 {
 }
 
 pub fn slice_of(input: F64, slices: SliceCount) -> Int {
-  (input * F64(slices)).floor().to_int(0, slices - 1) else panic("an input is between 0 and 1")
+  proved require is_input(input)
+  claim 0 <= result < slices
+
+  (input * F64(slices)).floor().to_int(0, slices - 1) else never
 }
 
 pub fn mirror(edit inputs: [F64]) {
