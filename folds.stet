@@ -31,7 +31,7 @@ pub fn Folds.new(
 ) -> Folds {
   require 1 <= rows_per_pair <= 2 and rows.size >= fold_count * rows_per_pair
   require strata.size == rows.size and not noise.is_empty()
-  proved require have_width(rows, noise.size) and are_below(strata, stratum_count)
+  require have_width(rows, noise.size) and are_below(strata, stratum_count)
   claim result.helper_count() == noise.size - 1
 
   pairs = rows.size / rows_per_pair
@@ -107,8 +107,9 @@ pub fn Folds.helper_count(self) -> Int { @noise.size - 1 }
 
 // Returns none if some helper can't be fitted without some fold. One that only varies in a single
 // fold would never be judged there, and its coefficient could be wild.
+// allow(slow-guard): it goes through the same list anyway.
 fn Folds.fit(self, helpers: [Int]) -> Fit? {
-  proved require are_below(helpers, @helper_count())
+  require are_below(helpers, @helper_count())
   claim if result is some(fit) { fit.helpers == helpers }
   claim if helpers.is_empty() { result is not none }
 

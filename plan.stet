@@ -31,7 +31,7 @@ pub fn Plan.stratum_count(self) -> Size {
 
 // The stratum of an observation whose first run has its sliced input in this slice.
 pub fn Plan.stratum_of(self, slice: Int) -> Int {
-  proved require if @slicing is some(slicing) { 0 <= slice < slicing.slices }
+  require 0 <= slice < (@slicing?.slices else 1)
   claim 0 <= result < @stratum_count()
 
   slicing = @slicing else return 0

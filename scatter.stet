@@ -17,14 +17,12 @@ pub type Scatter {
 }
   claim is_square(@sums, @sums.size)
 
-spec fn is_square(rows: [Row], size: Int) -> Bool { rows.size == size and have_width(rows, size) }
+fn is_square(rows: [Row], size: Int) -> Bool { rows.size == size and have_width(rows, size) }
 
-pub spec fn have_width(rows: [Row], width: Int) -> Bool {
-  every row in rows { row.size == width }
-}
+pub fn have_width(rows: [Row], width: Int) -> Bool { rows.all(row => row.size == width) }
 
-pub spec fn are_below(positions: [Int], limit: Int) -> Bool {
-  every position in positions { 0 <= position < limit }
+pub fn are_below(positions: [Int], limit: Int) -> Bool {
+  positions.all(position => 0 <= position < limit)
 }
 
 pub fn Scatter.width(self) -> Size { @sums.size }
@@ -38,7 +36,7 @@ pub fn Scatter.empty(width: Size) -> Scatter {
 // `strata[i]` is the stratum of `rows[i]`.
 pub fn Scatter.of(rows: [Row], strata: [Int], stratum_count: Size) -> Scatter {
   require not rows.is_empty() and strata.size == rows.size
-  proved require have_width(rows, rows[0].size) and are_below(strata, stratum_count)
+  require have_width(rows, rows[0].size) and are_below(strata, stratum_count)
   claim result.width() == rows[0].size
   claim rows.size - stratum_count <= result.freedom <= rows.size
 
@@ -76,8 +74,10 @@ pub fn Scatter.add(edit self, other: Scatter) {
 // Returns the coefficients with which these helpers best predict the value. `helpers` has to be in
 // rising order. Returns none if a helper's variance, beyond what the earlier ones explain, is no
 // more than its `noise`, because its coefficient would then be fitted to rounding errors.
+// allow(slow-guard): it goes through the same list anyway.
 pub fn Scatter.fit(self, helpers: [Int], noise: [F64]) -> List<F64>? {
-  proved require @width() == noise.size and noise.size > 0 and are_below(helpers, @width())
+  require noise.size >= @width() - 1
+  require @width() > 0 and are_below(helpers, @width() - 1)
   claim if result is some(fitted) { fitted.size == helpers.size }
   claim if helpers.is_empty() { result is not none }
 
@@ -105,8 +105,9 @@ pub fn Scatter.fit(self, helpers: [Int], noise: [F64]) -> List<F64>? {
 }
 
 // The sum of squares that's left in the value, once these multiples of the helpers are subtracted.
+// allow(slow-guard): it goes through the same list anyway.
 pub fn Scatter.residual(self, helpers: [Int], coefficients: [F64]) -> F64 {
-  proved require @width() > 0 and are_below(helpers, @width()) and coefficients.size == helpers.size
+  require @width() > 0 and are_below(helpers, @width()) and coefficients.size == helpers.size
 
   weights = coefficients.map(coefficient => -coefficient) + [1.0]
   var total = 0.0, magnitude = 0.0
@@ -121,7 +122,7 @@ pub fn Scatter.residual(self, helpers: [Int], coefficients: [F64]) -> F64 {
 
 // The sums for just these helpers and the value.
 fn Scatter.select(self, helpers: [Int]) -> List<List<F64>> {
-  proved require @width() > 0 and are_below(helpers, @width())
+  require @width() > 0 and are_below(helpers, @width())
   claim is_square(result, helpers.size + 1)
 
   columns = helpers + [@sums.size - 1]

@@ -15,17 +15,17 @@ import ./uniform
 // `inputs` are those of the first run.
 pub data Pair { inputs: List<F64>, first: Output, second: Output }
 
-pub spec fn Pair.has_shape(self, input_count: Int, helper_count: Int) -> Bool {
+pub fn Pair.has_shape(self, input_count: Int, helper_count: Int) -> Bool {
   uniform.are_inputs(@inputs, input_count)
     and @first.helpers.size == helper_count
     and @second.helpers.size == helper_count
 }
 
 // There's a pair for each fold, and they're all from one model.
-spec fn is_pilot(pairs: [Pair]) -> Bool {
-  pairs.size >= 4 and every pair in pairs {
+fn is_pilot(pairs: [Pair]) -> Bool {
+  pairs.size >= 4 and pairs.all(pair => {
     pair.has_shape(pairs[0].inputs.size, pairs[0].first.helpers.size)
-  }
+  })
 }
 
 // A variance is taken for rounding error if it's less than this share of its column's variance in
@@ -39,20 +39,24 @@ const largest_unit_ratio = 1e290
 
 // The pilot's outputs, as single runs and as the averages of pairs. Each column is divided by its
 // unit, which is its largest magnitude, so that the squares neither overflow nor vanish.
-type Table { singles: List<Row>, averages: List<Row>, units: List<F64>, noise: List<F64> }
-  claim @units.size > 0 and @noise.size == @units.size and @singles.size == 2 * @averages.size
+type Table {
+  pairs: [Pair],
+  singles: List<Row>,
+  averages: List<Row>,
+  units: List<F64>,
+  noise: List<F64>,
+}
+  claim is_pilot(@pairs) and @averages.size == @pairs.size and @singles.size == 2 * @pairs.size
+  claim @units.size == @pairs[0].first.helpers.size + 1 and @noise.size == @units.size
   claim have_width(@singles, @units.size) and have_width(@averages, @units.size)
 
-spec fn Table.is_of(self, pairs: [Pair]) -> Bool {
-  is_pilot(pairs)
-    and @averages.size == pairs.size
-    and @units.size == pairs[0].first.helpers.size + 1
-}
+fn Table.input_count(self) -> Size { @pairs[0].inputs.size }
 
 // Tries each combination of the three techniques. Every plan comes after those that leave out one
 // of its techniques, so the first is plain runs.
+// allow(slow-guard): it goes through the same list anyway.
 pub fn try_plans(pairs: [Pair], slices: SliceCount) -> List<Trial> {
-  proved require is_pilot(pairs)
+  require is_pilot(pairs)
   claim every trial in result {
     trial.plan.fits(pairs[0].inputs.size, pairs[0].first.helpers.size, slices)
   }
@@ -70,15 +74,15 @@ pub fn try_plans(pairs: [Pair], slices: SliceCount) -> List<Trial> {
   }
 
   table = Table(pairs)
-  plain = table.fit(pairs, Plan {}, false).variance
-  table.try_slices(pairs, slices, plain, is_mirrored: false, uses_helpers: false)
-    + table.try_slices(pairs, slices, plain, is_mirrored: true, uses_helpers: false)
-    + table.try_slices(pairs, slices, plain, is_mirrored: false, uses_helpers: true)
-    + table.try_slices(pairs, slices, plain, is_mirrored: true, uses_helpers: true)
+  plain = table.fit(Plan {}, false).variance
+  table.try_slices(slices, plain, is_mirrored: false, uses_helpers: false)
+    + table.try_slices(slices, plain, is_mirrored: true, uses_helpers: false)
+    + table.try_slices(slices, plain, is_mirrored: false, uses_helpers: true)
+    + table.try_slices(slices, plain, is_mirrored: true, uses_helpers: true)
 }
 
 spec fn kept_no_helper(is_mirrored: Bool, is_sliced: Bool) -> Bool {
-  any Table.fit(_, _, tried, uses_helpers) returned fit {
+  any Table.fit(_, tried, uses_helpers) returned fit {
     uses_helpers and tried.combines(is_mirrored, is_sliced, false) and fit.helpers.is_empty()
   }
 }
@@ -86,16 +90,14 @@ spec fn kept_no_helper(is_mirrored: Bool, is_sliced: Bool) -> Bool {
 // Tries these techniques without slices, and then with them. `plain` is the variance of plain runs.
 fn Table.try_slices(
   self,
-  pairs: [Pair],
   slices: SliceCount,
   plain: F64,
   is_mirrored: Bool,
   uses_helpers: Bool,
 ) -> List<Trial> {
-  proved require @is_of(pairs)
   claim every trial in result {
     trial.plan.combines(is_mirrored, trial.plan.slicing is not none, uses_helpers)
-      and trial.plan.fits(pairs[0].inputs.size, @units.size - 1, slices)
+      and trial.plan.fits(@input_count(), @units.size - 1, slices)
   }
 
   claim every at, trial in result {
@@ -104,32 +106,31 @@ fn Table.try_slices(
 
   claim lists(result, is_mirrored, false, uses_helpers)
     or (uses_helpers and kept_no_helper(is_mirrored, false))
-  claim if pairs[0].inputs.size > 0 {
+  claim if @input_count() > 0 {
     lists(result, is_mirrored, true, uses_helpers)
       or (uses_helpers and kept_no_helper(is_mirrored, true))
   }
 
   var trials = List<Trial>()
   unsliced = Plan { is_mirrored }
-  fit = @fit(pairs, unsliced, uses_helpers)
+  fit = @fit(unsliced, uses_helpers)
   if is_new(fit, uses_helpers) { trials.push(@trial(unsliced, fit, plain)) }
 
-  // The input to slice is the one that best explains what the other techniques leave.
-  left = @rows(unsliced).map(row => List.filled(1, corrected(row, fit)))
-  sliced = best_slicing(unsliced, slices, pairs, left, @noise.last_items(1)) else return trials
-  refit = @fit(pairs, sliced, uses_helpers)
+  sliced = @best_slicing(unsliced, fit, slices) else return trials
+  refit = @fit(sliced, uses_helpers)
   if is_new(refit, uses_helpers) {
     var trial = @trial(sliced, refit, plain)
-    trial.relative_variance *= 1.0 + slicing_luck(pairs.size, pairs[0].inputs.size, slices)
+    trial.relative_variance *= 1.0 + slicing_luck(@pairs.size, @input_count(), slices)
     trials.push(trial)
   }
 
   trials
 }
 
+// allow(slow-guard): it goes through the same list anyway.
 fn Table.new(pairs: [Pair]) -> Table {
-  proved require is_pilot(pairs)
-  claim result.is_of(pairs)
+  require is_pilot(pairs)
+  claim identical(result.pairs, pairs)
 
   width = pairs[0].first.helpers.size + 1
   var singles = List<Row>(), averages = List<Row>()
@@ -167,14 +168,15 @@ fn Table.new(pairs: [Pair]) -> Table {
     if max(ratio, 1.0 / ratio) > largest_unit_ratio { noise[helper] = F64.infinity() }
   }
 
-  Table { singles, averages, units, noise }
+  Table { pairs, singles, averages, units, noise }
 }
 
 fn row_of(output: Output) -> Row { output.helpers + [output.value] }
 
 // Adds the fit's helpers to the plan, in the model's own units.
+// allow(slow-guard): it goes through the same list anyway.
 fn Table.trial(self, plan: Plan, fit: Fit, plain_variance: F64) -> Trial {
-  proved require are_below(fit.helpers, @units.size - 1)
+  require are_below(fit.helpers, @units.size - 1)
   claim every correction in result.plan.corrections { correction.helper < @units.size - 1 }
   claim result.plan.is_mirrored == plan.is_mirrored and result.plan.slicing == plan.slicing
   claim result.plan.corrections.size == fit.helpers.size
@@ -190,28 +192,29 @@ fn Table.trial(self, plan: Plan, fit: Fit, plain_variance: F64) -> Trial {
   Trial { plan: Plan { ..plan, corrections }, relative_variance }
 }
 
-// The plan's observations.
+// The plan's observations, which are single runs unless it's mirrored.
 fn Table.rows(self, plan: Plan) -> [Row] {
   if plan.is_mirrored { @averages } else { @singles }
 }
 
-fn Table.fit(self, pairs: [Pair], plan: Plan, uses_helpers: Bool) -> Fit {
-  proved require @is_of(pairs) and can_slice(pairs, plan)
+fn Table.fit(self, plan: Plan, uses_helpers: Bool) -> Fit {
+  require @can_slice(plan)
   claim are_below(result.helpers, @units.size - 1)
   claim uses_helpers or result.helpers.is_empty()
   claim if uses_helpers {
     last Folds.with_best_helpers returned best and identical(best, result)
   }
 
-  folds = folds_for(plan, pairs, @rows(plan), @noise)
+  folds = @folds_for(plan, @rows(plan), @noise)
   if uses_helpers { folds.with_best_helpers() } else { folds.without_helpers() }
 }
 
 // If no helper was worth keeping, the combination has already been tried without them.
 fn is_new(fit: Fit, uses_helpers: Bool) -> Bool { not uses_helpers or not fit.helpers.is_empty() }
 
+// allow(slow-guard): it goes through the same list anyway.
 fn corrected(row: Row, fit: Fit) -> F64 {
-  proved require row.size > 0 and are_below(fit.helpers, row.size - 1)
+  require row.size > 0 and are_below(fit.helpers, row.size - 1)
 
   var value = row[row.size - 1]
   for at, helper in fit.helpers { value -= fit.coefficients[at] * row[helper] }
@@ -219,21 +222,23 @@ fn corrected(row: Row, fit: Fit) -> F64 {
 }
 
 // Returns the plan with the slicing that leaves the least variance, or none if there are no inputs.
-fn best_slicing(plan: Plan, slices: SliceCount, pairs: [Pair], rows: [Row], noise: [F64]) -> Plan? {
-  proved require are_observations(rows, plan, pairs, noise.size)
-  claim (result is none) == (pairs[0].inputs.size == 0)
+// The variance is that of what the fit's helpers leave.
+// allow(slow-guard): it goes through the same list anyway.
+fn Table.best_slicing(self, plan: Plan, fit: Fit, slices: SliceCount) -> Plan? {
+  require are_below(fit.helpers, @units.size - 1)
+  claim (result is none) == (@input_count() == 0)
   claim if result is some(sliced) {
     sliced.combines(plan.is_mirrored, true, plan.corrections.size > 0)
       and sliced.slicing is some(slicing)
-      and slicing.input < pairs[0].inputs.size
+      and slicing.input < @input_count()
       and slicing.slices == slices
   }
 
-  plans = List.filled_by(pairs[0].inputs.size, input => {
-    Plan { ..plan, slicing: Slicing { input, slices } }
-  })
-
-  variances = plans.map(sliced => folds_for(sliced, pairs, rows, noise).without_helpers().variance)
+  left = @rows(plan).map(row => List.filled(1, corrected(row, fit)))
+  plans =
+    List.filled_by(@input_count(), input => Plan { ..plan, slicing: Slicing { input, slices } })
+  variances =
+    plans.map(sliced => @folds_for(sliced, left, @noise.last_items(1)).without_helpers().variance)
   plans[try variances.find_min_by(variance => variance)]
 }
 
@@ -246,37 +251,34 @@ fn slicing_luck(pair_count: Int, input_count: Int, slices: SliceCount) -> F64 {
   deviation * ((2.0 * F64(input_count).ln()).sqrt() + 1.0)
 }
 
-spec fn can_slice(pairs: [Pair], plan: Plan) -> Bool {
-  is_pilot(pairs) and if plan.slicing is some(slicing) { slicing.input < pairs[0].inputs.size }
+fn Table.can_slice(self, plan: Plan) -> Bool {
+  if plan.slicing is some(slicing) { slicing.input < @input_count() } else { true }
 }
 
-// A plan's observations are single runs unless it's mirrored.
-spec fn are_observations(rows: [Row], plan: Plan, pairs: [Pair], width: Int) -> Bool {
-  is_pilot(pairs)
-    and rows.size == (if plan.is_mirrored { pairs.size } else { 2 * pairs.size })
-    and width > 0
-    and have_width(rows, width)
-}
-
-fn folds_for(plan: Plan, pairs: [Pair], rows: [Row], noise: [F64]) -> Folds {
-  proved require are_observations(rows, plan, pairs, noise.size) and can_slice(pairs, plan)
+// `rows` has one row for each of the plan's observations.
+// allow(slow-guard): it goes through the same list anyway.
+fn Table.folds_for(self, plan: Plan, rows: [Row], noise: [F64]) -> Folds {
+  require @can_slice(plan) and rows.size == @rows(plan).size
+  require not noise.is_empty() and have_width(rows, noise.size)
   claim result.helper_count() == noise.size - 1
 
   // The folds are cut between pairs.
-  claim before Folds.new(_, rows_per_pair) { rows_per_pair * pairs.size == rows.size }
+  claim before Folds.new(_, rows_per_pair) { rows_per_pair * @pairs.size == rows.size }
 
-  Folds(rows, 2 / plan.runs_per_observation(), strata_of(pairs, plan), plan.stratum_count(), noise)
+  Folds(rows, 2 / plan.runs_per_observation(), @strata_of(plan), plan.stratum_count(), noise)
 }
 
 // Returns the stratum that each of the plan's observations happened to fall in.
-fn strata_of(pairs: [Pair], plan: Plan) -> List<Int> {
-  proved require can_slice(pairs, plan)
-  claim result.size == if plan.is_mirrored { pairs.size } else { 2 * pairs.size }
-  claim are_below(result, plan.stratum_count())
+fn Table.strata_of(self, plan: Plan) -> List<Int> {
+  require @can_slice(plan)
+  claim result.size == @rows(plan).size and are_below(result, plan.stratum_count())
 
-  slicing = plan.slicing else return List.filled(2 * pairs.size / plan.runs_per_observation(), 0)
+  slicing = plan.slicing else return List.filled(@rows(plan).size, 0)
   var strata = List<Int>()
-  for pair in pairs {
+  for at, pair in @pairs {
+    invariant strata.size == if plan.is_mirrored { at } else { 2 * at }
+    invariant are_below(strata, plan.stratum_count())
+
     slice = uniform.slice_of(pair.inputs[slicing.input], slicing.slices)
     strata.push(plan.stratum_of(slice))
     if not plan.is_mirrored { strata.push(plan.stratum_of(slicing.slices - 1 - slice)) }

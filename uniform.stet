@@ -12,10 +12,10 @@ const cells = 1 << 52
 // The first and the last midpoints are this far from 0 and 1.
 const margin = 0.5 / F64(cells)
 
-pub spec fn is_input(number: F64) -> Bool { margin <= number <= 1.0 - margin }
+pub fn is_input(number: F64) -> Bool { margin <= number <= 1.0 - margin }
 
-pub spec fn are_inputs(numbers: [F64], count: Int) -> Bool {
-  numbers.size == count and every number in numbers { is_input(number) }
+pub fn are_inputs(numbers: [F64], count: Int) -> Bool {
+  numbers.size == count and numbers.all(number => is_input(number))
 }
 
 pub spec fn mirrors(second: [F64], first: [F64]) -> Bool {
@@ -44,7 +44,7 @@ pub fn draw_in_slice(slice: Int, slices: SliceCount, edit rng: Rng) -> F64 {
 }
 
 pub fn slice_of(input: F64, slices: SliceCount) -> Int {
-  proved require is_input(input)
+  require is_input(input)
   claim 0 <= result < slices
 
   (input * F64(slices)).floor().to_int(0, slices - 1) else never
