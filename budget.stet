@@ -1,5 +1,7 @@
 // Divides the budget between the pilot and the final runs.
 
+must only panic explicitly
+
 import ./plan { SliceCount }
 import ./problem { Problem }
 
@@ -32,6 +34,8 @@ pub fn split(budget: Int, pilot_runs: Int?) -> Split fails Problem {
 // More slices never add variance, but each needs enough runs to measure its own spread, both in the
 // pilot and for the standard error.
 pub fn Split.slice_count(self) -> SliceCount {
+  claim 2 * result <= @final_runs and 4 * result <= @pilot_pairs
+
   most = min(@pilot_pairs / 8, @final_runs / 32)
   var slices: SliceCount = 4
   while slices < 128 and 2 * slices <= most { slices *= 2 }

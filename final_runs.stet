@@ -15,6 +15,13 @@ pub data Measurement {
   equivalent_plain_runs: F64,
 }
 
+// With fewer than two observations, a stratum would have no standard error.
+pub fn can_follow(plan: Plan, shape: Shape, most_runs: Int) -> Bool {
+  most_runs / plan.runs_per_observation() >= 2 * plan.stratum_count()
+    and (plan.slicing?.input else -1) < shape.inputs
+    and plan.corrections.all(correction => correction.helper < shape.helper_means.size)
+}
+
 // Follows the plan for as many whole observations as fit in `most_runs`.
 pub fn measure<E>(
   plan: Plan,
@@ -23,7 +30,7 @@ pub fn measure<E>(
   edit rng: Rng,
   simulate: fn([F64]) -> Output fails E,
 ) -> Measurement {
-  require most_runs >= 0
+  require can_follow(plan, shape, most_runs)
   claim model.evaluate.calls.size <= most_runs except [simulate]
   claim if succeeds {
     model.evaluate.calls.size == result.runs and result.runs >= most_runs - 1
@@ -49,6 +56,12 @@ pub fn measure<E>(
       last model.evaluate(_, first) returned _ and uniform.mirrors(inputs, first)
     }
   } except [simulate]
+
+  claim before combine(strata) {
+    every stratum in strata { stratum.count >= 2 }
+  } except [simulate]
+
+  claim before plain_runs_for(_, halves) { halves.count >= 2 } except [simulate]
 
   // Each observation is made from the run or the pair that this call has just made, and no run is
   // in two of them.
@@ -91,6 +104,11 @@ pub fn measure<E>(
       identical(part.numbers, dealt_to(at, strata.size, corrected.calls))
     }
 
+    invariant every at, part in strata {
+      part.count
+        >= (if observation > at + strata.size { 2 } else if observation > at { 1 } else { 0 })
+    }
+
     stratum = observation % strata.size
     uniform.fill(edit inputs, edit rng)
     if plan.slicing is some(slicing) {
@@ -130,6 +148,8 @@ spec fn dealt_to(stratum: Int, strata: Int, observations: [CallOf<corrected>]) -
 
 // Returns infinity if the plan removed all the error from values that did vary.
 fn plain_runs_for(standard_error: F64, halves: Moments) -> F64 {
+  require halves.count >= 2
+
   half_deviation = halves.standard_deviation()
 
   // Nothing varied, so nothing was gained or lost.
@@ -138,6 +158,8 @@ fn plain_runs_for(standard_error: F64, halves: Moments) -> F64 {
 }
 
 fn corrected(output: Output, plan: Plan, shape: Shape) -> F64 {
+  require output.helpers.size == shape.helper_means.size
+  require plan.corrections.all(correction => correction.helper < shape.helper_means.size)
   claim identical(result, less_all(plan.corrections, output, shape.helper_means))
 
   var value = output.value
@@ -161,6 +183,8 @@ spec fn less_all(corrections: [Correction], output: Output, means: [F64]) -> F64
 // Returns the average and its standard error. The strata are equally likely, so they count equally,
 // even if some got one more observation than the others.
 fn combine(strata: [Moments]) -> (F64, F64) {
+  require strata.all(stratum => stratum.count >= 2)
+
   var means = Moments(), error = 0.0
   for stratum in strata {
     means.add(stratum.mean())

@@ -1,6 +1,8 @@
 // Turns a uniform number into a normal one, by Wichura's algorithm AS 241 (Applied Statistics,
 // 1988). It has a ratio of two polynomials for each of three ranges.
 
+must only panic explicitly
+
 // The coefficients start from the constant term.
 type Ratio { above: [F64; 8], below: [F64; 8] }
 

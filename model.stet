@@ -1,5 +1,7 @@
 // Calls the user's model, and checks what it returns.
 
+must only panic explicitly
+
 import ./problem { Problem }
 
 // What one run of a model returns.

@@ -1,5 +1,7 @@
 // The running mean and spread of a stream of numbers, by Welford's method.
 
+must only panic explicitly
+
 pub type Moments {
   pub readonly count: Size = 0,
   // The mean is kept as an offset from the first number. If it were kept whole, a mean that's large

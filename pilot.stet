@@ -26,6 +26,12 @@ pub fn run<E>(
       and plan.lists_all_without_helpers(result, shape.inputs > 0)
   }
 
+  claim if succeeds {
+    every trial in result {
+      trial.plan.fits(shape.inputs, shape.helper_means.size, slices)
+    }
+  }
+
   claim before model.evaluate(_, inputs) { uniform.are_inputs(inputs, shape.inputs) } except [
     simulate,
   ]
@@ -40,6 +46,7 @@ pub fn run<E>(
   // The plans are tried on the pilot's own runs, and each of those is there once.
   claim before trials.try_plans(pairs) {
     pairs.size == pair_count
+      and trials.is_pilot(pairs)
       and every at, pair in pairs { is_made_by(pair, 2 * at, model.evaluate.calls) }
   } except [simulate]
 

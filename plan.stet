@@ -1,5 +1,7 @@
 // What the final runs will do, and how that's chosen.
 
+must only panic explicitly
+
 // One input's range is cut into equal slices, and the runs visit them in turn.
 pub data Slicing { input: Size, slices: SliceCount }
 

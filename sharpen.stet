@@ -2,6 +2,8 @@
 
 pub module
 
+must terminate
+
 import random
 import ./budget
 import ./final_runs
@@ -83,6 +85,12 @@ pub fn estimate<E>(setup: Setup, simulate: fn([F64]) -> Output fails E) -> Repor
       and final_runs.measure never called
   } except [simulate]
 
+  // The next two calls can't panic. A generic function keeps such guards even if they're proved.
+  claim before plan.best(tried) { tried.size > 0 } except [simulate]
+  claim before final_runs.measure(followed, shape, most_runs) {
+    final_runs.can_follow(followed, shape, most_runs)
+  } except [simulate]
+
   // A technique that looked worse is left out. The plans without it were tried, and are reported.
   claim if succeeds {
     plan.lists_all_without_helpers(result.trials, setup.inputs > 0)
@@ -106,7 +114,7 @@ pub fn estimate<E>(setup: Setup, simulate: fn([F64]) -> Output fails E) -> Repor
       and measured.runs == result.final_runs
       and identical(
         result.runs_saved,
-        measured.equivalent_plain_runs - F64(model.evaluate.calls.size),
+        measured.equivalent_plain_runs - (F64(result.pilot_runs) + F64(result.final_runs)),
       )
   } except [simulate]
 
@@ -132,7 +140,7 @@ pub fn estimate<E>(setup: Setup, simulate: fn([F64]) -> Output fails E) -> Repor
   Report {
     estimate: measurement.estimate,
     standard_error: measurement.standard_error,
-    runs_saved: measurement.equivalent_plain_runs - F64(pilot_runs + measurement.runs),
+    runs_saved: measurement.equivalent_plain_runs - (F64(pilot_runs) + F64(measurement.runs)),
     plan: chosen,
     trials,
     pilot_runs,

@@ -22,7 +22,7 @@ pub fn Pair.has_shape(self, input_count: Int, helper_count: Int) -> Bool {
 }
 
 // There's a pair for each fold, and they're all from one model.
-fn is_pilot(pairs: [Pair]) -> Bool {
+pub fn is_pilot(pairs: [Pair]) -> Bool {
   pairs.size >= 4 and pairs.all(pair => {
     pair.has_shape(pairs[0].inputs.size, pairs[0].first.helpers.size)
   })
@@ -61,6 +61,7 @@ pub fn try_plans(pairs: [Pair], slices: SliceCount) -> List<Trial> {
     trial.plan.fits(pairs[0].inputs.size, pairs[0].first.helpers.size, slices)
   }
 
+  claim terminates
   claim has_simpler_plans_first(result)
   claim lists_all_without_helpers(result, pairs[0].inputs.size > 0)
 
