@@ -74,27 +74,31 @@ pub fn Folds.with_best_helpers(self) -> Fit {
 
   if @is_better(all, best) { best = all }
 
-  // Each change is an improvement, so no set of helpers comes up twice.
+  // Each change lowers the cost. It's compared as an integer here, so that an importer's check sees
+  // that the loop ends.
+  var cost_bits = @cost(best).ordered_bits()
   loop {
+    invariant are_below(best.helpers, @helper_count())
     invariant @fit(best.helpers) is some(same) and identical(same, best)
     invariant identical(best, @without_helpers()) or @is_better(best, @without_helpers())
-    decreases @cost(best).ordered_bits()
+    invariant cost_bits == @cost(best).ordered_bits()
+    decreases cost_bits
 
     spec before = best
-    var has_changed = false
     for helper in reverse 0..@helper_count() {
+      invariant are_below(best.helpers, @helper_count())
       invariant @fit(best.helpers) is some(same) and identical(same, best)
-      invariant if has_changed { @is_better(best, before) } else { identical(best, before) }
-      invariant has_changed
+      invariant @is_better(best, before) or identical(best, before)
+      invariant @is_better(best, before)
         or every tried in helper..@helper_count() { not @would_improve(best, tried) }
 
-      if @fit(toggled(best.helpers, helper)) is some(fit) and @is_better(fit, best) {
-        best = fit
-        has_changed = true
-      }
+      if @fit(toggled(best.helpers, helper)) is some(fit) and @is_better(fit, best) { best = fit }
     }
 
-    if not has_changed { return best }
+    new_bits = @cost(best).ordered_bits()
+    prove if @is_better(best, before) { new_bits < cost_bits }
+    if new_bits >= cost_bits { return best }
+    cost_bits = new_bits
   }
 }
 
@@ -135,6 +139,8 @@ fn toggled(helpers: [Int], helper: Int) -> List<Int> {
   claim every other: Int {
     result.has(other) == (helpers.has(other) != (other == helper))
   }
+
+  claim every other in result { other == helper or helpers.has(other) }
 
   if helpers.has(helper) { return helpers.filter(other => other != helper) }
   (helpers + [helper]).sorted()
