@@ -104,6 +104,41 @@ test "a helper that mirroring cancels gets no coefficient from its rounding erro
   expect report.trials.all(trial => not trial.plan.is_mirrored or trial.plan.corrections.is_empty())
 }
 
+test "a plan counts as exact once it leaves less than 1e-10 of the variance" {
+  // Mirroring leaves a valley, with a quarter of `depth` squared as its share of the variance.
+  (depth, is_sliced) = each((1e-4, true), (4e-6, false))
+  report = estimate(Setup { inputs: 2, budget: 10_000, seed: 1 }, u => {
+    Output { value: u[0] + depth * (u[1] - 0.5).abs() }
+  })
+
+  expect report.plan.is_mirrored and (report.plan.slicing is not none) == is_sliced
+}
+
+test "a helper is used if it varies in its twelfth digit, but not in just its last" {
+  (step, is_used) = each((1e-12, true), (F64.epsilon(), false))
+
+  // The first helper is constant, and mustn't lend its idea of noise to the second.
+  setup = Setup { inputs: 2, budget: 2000, seed: 1, helper_means: [0.0, 1.0] }
+  report = estimate(setup, u => {
+    sign = ((u[0] - 0.5) * (u[1] - 0.5)).sign()
+    Output { value: sign, helpers: [0.0, 1.0 + step * sign] }
+  })
+
+  expect report.plan.corrections.any(correction => correction.helper == 1) == is_used
+}
+
+test "a helper that repeats another to six digits is left out" {
+  // Only their difference says anything about the value, and it's taken for rounding error.
+  (step, used) = each((1e-4, 2), (1e-6, 0))
+  setup = Setup { inputs: 4, budget: 10_000, seed: 1, helper_means: [0.0, 0.0, 0.0] }
+  report = estimate(setup, u => {
+    (common, value) = ((u[0] - 0.5) * (u[1] - 0.5), (u[2] - 0.5) * (u[3] - 0.5))
+    Output { value, helpers: [0.0, common, common + step * value] }
+  })
+
+  expect report.plan.corrections.size == used
+}
+
 test "changing the units changes nothing else" {
   (unit, helper_unit) = each(
     (1e-200, 1.0),

@@ -86,6 +86,18 @@ fn expect_plain_score(pilot: [Run], trial: Trial) {
   expect is_close(trial.relative_variance, score)
 }
 
+// Each helper that's kept pays its margin, and no other would.
+fn expect_best_helpers(pilot: [Run], plan: Plan) {
+  found = sample(pilot, Plan { ..plan, corrections: [] })
+  kept = plan.corrections.map(correction => Int(correction.helper))
+  margin = 1.0 + 4.0 / found.freedom
+  for helper in 0..4 {
+    others = kept.filter(other => other != helper)
+    pays = found.variance(others + [helper]) * margin < found.variance(others)
+    expect pays == kept.has(helper)
+  }
+}
+
 // The sliced input has to be the best for what the unsliced plan's helpers leave of the value.
 fn expect_best_input(recorded: Recording, plan: Plan, slicing: Slicing) {
   unsliced = recorded.report.trials.first_where(trial => {
@@ -106,6 +118,7 @@ fn expect_best_input(recorded: Recording, plan: Plan, slicing: Slicing) {
 fn expect_plain_trials(recorded: Recording) {
   for trial in recorded.report.trials {
     expect_plain_score(recorded.pilot, trial)
+    if not trial.plan.corrections.is_empty() { expect_best_helpers(recorded.pilot, trial.plan) }
     if trial.plan.slicing is some(slicing) { expect_best_input(recorded, trial.plan, slicing) }
   }
 }
