@@ -32,6 +32,7 @@ pub fn measure<E>(
 ) -> Measurement {
   require can_follow(plan, shape, most_runs)
   claim model.evaluate.calls.size <= most_runs except [simulate]
+  claim if succeeds { model.evaluate never failed } except [simulate]
   claim if succeeds {
     model.evaluate.calls.size == result.runs and result.runs >= most_runs - 1
   } except [simulate]

@@ -17,6 +17,7 @@ pub fn run<E>(
   require pair_count >= 4
   claim model.evaluate.calls.size <= 2 * pair_count except [simulate]
   claim if succeeds { model.evaluate.calls.size == 2 * pair_count } except [simulate]
+  claim if succeeds { model.evaluate never failed } except [simulate]
   claim if succeeds {
     last trials.try_plans returned tried and identical(tried, result)
   } except [simulate]

@@ -118,6 +118,9 @@ pub fn estimate<E>(setup: Setup, simulate: fn([F64]) -> Output fails E) -> Repor
       )
   } except [simulate]
 
+  // A bad run is never skipped.
+  claim if succeeds { model.evaluate never failed } except [simulate]
+
   claim if succeeds {
     result.estimate.is_finite() and result.standard_error.is_finite()
   }

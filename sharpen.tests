@@ -76,6 +76,32 @@ test "the input that matters most is the one that's sliced" {
   expect report.standard_error < 0.01  // Plain runs would give 0.09.
 }
 
+test "the last of many inputs can be the one that's sliced, beside a helper that can't be used" {
+  report = estimate(Setup { inputs: 50, budget: 4000, seed: 1, helper_means: [0.0] }, u => {
+    Output { value: (u[49] - 0.5).abs(), helpers: [0.0] }
+  })
+
+  expect report.plan.slicing?.input == 49
+}
+
+test "every input is spread over its whole range, and none follows the one before it" {
+  var seen = List<List<F64>>()
+  _ = estimate(Setup { inputs: 20, budget: 10_000, seed: 1 }, u => {
+    seen.push(u)
+    Output { value: 0.0 }
+  })
+
+  // These runs are plain, and each tolerance is about 4 standard deviations.
+  runs = seen[1000..]
+  for input in 0..20 {
+    expect (runs.sum(u => u[input]) / 9000.0).is_near(0.5, 0.012)
+    expect (runs.sum(u => (u[input] - 0.5).powi(2)) / 9000.0).is_near(1.0 / 12.0, 0.003)
+    expect (runs.sum(u => (u[input] - 0.5) * (u[(input + 1) % 20] - 0.5)) / 9000.0).abs() < 0.0035
+  }
+
+  expect runs.any(u => u.any(x => x < 1e-4)) and runs.any(u => u.any(x => x > 1.0 - 1e-4))
+}
+
 // Averages to 1/4 + 3/12. Neither mirroring nor slicing one input removes the second helper's part.
 fn with_helpers(u: [F64]) -> Output {
   wobble = (u[2] - u[3]).powi(2) / 2.0
@@ -187,8 +213,39 @@ test "bad helpers and bad means are refused" {
   bad_helper = Output { value: 1.0, helpers: [F64.nan()] }
   expect estimate(setup, _ => bad_helper) fails :output_not_finite(_)
 
-  bad_mean = Setup { ..setup, helper_means: [0.5, F64.infinity()] }
+  bad_mean = Setup { ..setup, helper_means: [0.5, each(F64.infinity(), F64.nan())] }
   expect estimate(bad_mean, _ => panic("the model ran")) fails :helper_mean_not_finite(1)
+}
+
+test "one bad run ends the estimate at once, wherever it comes" {
+  // These are the first and the second runs of a pair, at both ends of the pilot and the final
+  // runs.
+  bad_run = each(1, 2, 31, 32, 33, 34, 99, 100)
+  bad = each(
+    Output { value: F64.nan(), helpers: [0.0] },
+    Output { value: 0.0, helpers: [-F64.infinity()] },
+    Output { value: 0.0, helpers: [] },
+    Output { value: 0.0, helpers: [0.0, 0.0] },
+  )
+
+  var calls = 0, latest = List<F64>()
+  _ = estimate(Setup { inputs: 1, budget: 100, seed: 1, helper_means: [0.0] }, u => {
+    calls += 1
+    latest = u
+    if calls == bad_run { bad } else { Output { value: u[0], helpers: [0.0] } }
+  }) catch problem {
+    expect calls == bad_run
+    expect problem
+      == if bad.helpers.size == 1 {
+        Problem.output_not_finite(latest)
+      } else {
+        Problem.wrong_helper_count(expected: 1, found: bad.helpers.size)
+      }
+
+    return
+  }
+
+  panic("the bad run was accepted")
 }
 
 test "a model that never varies gets plain runs and an exact answer" {
@@ -320,8 +377,9 @@ test "the final runs don't repeat the pilot's inputs" {
 
 test "luck seldom gets a useless slicing or a useless helper into the plan" {
   var sliced = 0, corrected = 0
+  inputs: Size = each(6, 60)
   for seed in 0..100 {
-    setup = Setup { inputs: 6, budget: 1008, seed, pilot_runs: 1000, helper_means: [1.0 / 3.0] }
+    setup = Setup { inputs, budget: 1008, seed, pilot_runs: 1000, helper_means: [1.0 / 3.0] }
 
     // No one input says anything about this value's average, and nor does the helper.
     report = estimate(setup, u => {
