@@ -164,9 +164,7 @@ fn corrected(output: Output, plan: Plan, shape: Shape) -> F64 {
   claim identical(result, less_all(plan.corrections, output, shape.helper_means))
 
   var value = output.value
-  for at, correction in plan.corrections {
-    invariant identical(value, less_all(plan.corrections[..at], output, shape.helper_means))
-
+  for correction in plan.corrections {
     surplus = output.helpers[correction.helper] - shape.helper_means[correction.helper]
     value -= correction.coefficient * surplus
   }

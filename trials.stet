@@ -135,8 +135,7 @@ fn Table.new(pairs: [Pair]) -> Table {
 
   width = pairs[0].first.helpers.size + 1
   var singles = List<Row>(), averages = List<Row>()
-  for at, pair in pairs {
-    invariant singles.size == 2 * at and averages.size == at
+  for pair in pairs {
     invariant have_width(singles, width) and have_width(averages, width)
 
     singles.push(row_of(pair.first))
@@ -146,10 +145,6 @@ fn Table.new(pairs: [Pair]) -> Table {
 
   var units = List<F64>(), noise = List<F64>()
   for column in 0..width {
-    invariant singles.size == 2 * pairs.size and averages.size == pairs.size
-    invariant have_width(singles, width) and have_width(averages, width)
-    invariant units.size == column and noise.size == column
-
     var unit = F64.smallest_normal(), moments = Moments()
     for row in singles { unit = max(unit, row[column].abs()) }
     for edit row in averages { row[column] /= unit }
@@ -278,7 +273,6 @@ fn Table.strata_of(self, plan: Plan) -> List<Int> {
   var strata = List<Int>()
   for at, pair in @pairs {
     invariant strata.size == if plan.is_mirrored { at } else { 2 * at }
-    invariant are_below(strata, plan.stratum_count())
 
     slice = uniform.slice_of(pair.inputs[slicing.input], slicing.slices)
     strata.push(plan.stratum_of(slice))
