@@ -58,12 +58,6 @@ pub fn measure<E>(
     }
   } except [simulate]
 
-  claim before combine(strata) {
-    every stratum in strata { stratum.count >= 2 }
-  } except [simulate]
-
-  claim before plain_runs_for(_, halves) { halves.count >= 2 } except [simulate]
-
   // Each observation is made from the run or the pair that this call has just made, and no run is
   // in two of them.
   claim before corrected(output, followed, known) {
@@ -128,6 +122,8 @@ pub fn measure<E>(
     strata[stratum].add(corrected(output, plan, shape))
   }
 
+  // These are the `require`s of `combine` and `plain_runs_for`.
+  prove halves.count >= 2 and every stratum in strata { stratum.count >= 2 }
   (estimate, standard_error) = combine(strata)
   if not (estimate.is_finite() and standard_error.is_finite()) { fail Problem.overflow }
 

@@ -47,7 +47,6 @@ pub fn run<E>(
   // The plans are tried on the pilot's own runs, and each of those is there once.
   claim before trials.try_plans(pairs) {
     pairs.size == pair_count
-      and trials.is_pilot(pairs)
       and every at, pair in pairs { is_made_by(pair, 2 * at, model.evaluate.calls) }
   } except [simulate]
 
@@ -67,6 +66,9 @@ pub fn run<E>(
   }
 
   prove pairs[0].has_shape(shape.inputs, shape.helper_means.size)
+
+  // This is the `require` of `try_plans`.
+  prove trials.is_pilot(pairs)
   trials.try_plans(pairs, slices)
 }
 

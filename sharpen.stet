@@ -85,12 +85,6 @@ pub fn estimate<E>(setup: Setup, simulate: fn([F64]) -> Output fails E) -> Repor
       and final_runs.measure never called
   } except [simulate]
 
-  // The next two calls can't panic. A generic function keeps such guards even if they're proved.
-  claim before plan.best(tried) { tried.size > 0 } except [simulate]
-  claim before final_runs.measure(followed, shape, most_runs) {
-    final_runs.can_follow(followed, shape, most_runs)
-  } except [simulate]
-
   // A technique that looked worse is left out. The plans without it were tried, and are reported.
   claim if succeeds {
     plan.lists_all_without_helpers(result.trials, setup.inputs > 0)
@@ -135,9 +129,16 @@ pub fn estimate<E>(setup: Setup, simulate: fn([F64]) -> Output fails E) -> Repor
   // Each phase has its own generator, so the final runs are independent of the plan.
   var pilot_rng = random.stream(setup.seed, 0), final_rng = random.stream(setup.seed, 1)
   trials = pilot.run(shape, split.pilot_pairs, split.slice_count(), edit pilot_rng, simulate)
+
+  // `must only panic explicitly` can't use claims in a generic function, and every importer would
+  // have to prove a `proved require` again. So a step shows that each call meets its `require`.
+  prove trials.size > 0
   winner = plan.best(trials)
   prove has_won(trials[winner], trials)
   chosen = trials[winner].plan
+
+  // This is the `require` of `measure`.
+  prove final_runs.can_follow(chosen, shape, split.final_runs)
   measurement = final_runs.measure(chosen, shape, split.final_runs, edit final_rng, simulate)
   pilot_runs = 2 * split.pilot_pairs
   Report {
