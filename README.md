@@ -77,7 +77,8 @@ wins, and a technique that only ties is left out.
 - **A wrong helper mean biases the estimate,** and the standard error won't show it.
 - **The standard error only reflects what the runs saw.** If a rare outcome never came up, it's too
   small, or even 0. It's also rough with a long tail, or a budget under a few hundred, so that two
-  standard errors then cover the truth less often than 95% of the time.
+  standard errors then cover the truth less often than 95% of the time. It leaves out the rounding
+  of the estimate's last digits.
 - **A small pilot can choose a poor plan.** That costs precision, but doesn't bias the estimate.
 
 ## Cost
@@ -86,20 +87,47 @@ memory, and the final runs aren't. Choosing among 200 helpers takes about 2 seco
 steeply with their number.
 
 ## What's proved
-- The model is never run more often than the budget allows, even if the call then fails. The report
-  counts the runs exactly, and at most one is left unused. The proof counts the calls of the one
-  function that runs the model, and tests count the model's own.
-- The final runs are given a plan from the pilot, and no plan had a lower score there. Of plans that
-  tie, it's the first that was tried. The scores, and that simpler plans come first, are only tested.
-- The report has that plan, and the estimate and standard error that the final runs gave.
-- Each mirrored pair adds one observation to the final average, any other final run adds one, and
-  there are no others.
+The proofs count and follow the calls of the one function that runs the model, and tests count the
+model's own. They leave out any runs that your model makes by calling `estimate` itself.
 
-It's checked on every call that each output, the estimate and the standard error are finite.
+- **The budget.** The model is never run more often than the budget allows, even if the call then
+  fails. The report counts the runs exactly, and at most one is left unused.
+- **The plan comes from the pilot.** The plans are tried on the pilot's runs, before any final run
+  is made. The final runs are given one of those plans, and the report has it.
+- **No pilot run enters the final average.** Each number that's averaged is one final run, or the
+  middle of a final pair, less every one of the plan's corrections. Every final run is in exactly
+  one of them, and its inputs come from a generator that the pilot never had. The report has the
+  estimate and the standard error that were worked out from those numbers. That arithmetic is only
+  tested.
+- **A mirrored pair is one observation.** Its second run has `1 - u` for each input `u` of the
+  first. In the final runs, its value and all of its helpers are averaged.
+- **A technique that looked worse is left out.** `trials` has every combination of the techniques,
+  except for slices if there are no inputs, and those whose helpers were tried and none was kept. No
+  trial scored lower than the chosen one, and each that leaves out some of its techniques and adds
+  none scored higher. A NaN score is passed over, and plain runs are only given up for a lower
+  score. The scores themselves, and that none is NaN, are only tested.
+- **Each helper earned its place.** By the search's own measure, the helpers that it keeps beat
+  having none, and dropping or adding any one wouldn't be better. That measure is only tested.
+- **There's always a standard error.** However the budget is split, every slice, or mirrored pair of
+  slices, gets at least two observations.
+- **Inputs and bad runs.** The model gets `inputs` numbers, each strictly between 0 and 1. If any
+  run fails or has a bad output, `estimate` fails.
+- **The package's own loops end, and its indexes and contracts hold.** The one exception is a count
+  that would take 2^56 runs to overflow. `stet add` still reports a few guards, where the phases
+  call each other, because it doesn't use those proofs. Your model can still panic or never return,
+  `normal` panics unless its input is strictly between 0 and 1, and a huge pilot can run out of
+  memory.
+
+## What's checked on every call
+Each output, the estimate and the standard error are finite, or else `estimate` fails.
 
 ## What's only tested
-- Changing the final runs changes neither the plan nor its coefficients, and the pilot's values and
-  inputs don't reach the average.
-- All of the floating-point arithmetic, including `normal`. On five models with known answers, over
-  400 seeds each, the estimates show no bias, and the standard errors and the runs saved match the
-  real errors.
+- **The floating-point arithmetic.** Plain versions in tests/ work out the estimate, the standard
+  error and the runs saved again from the recorded runs. They do the same for each trial's score,
+  coefficients, helpers and sliced input.
+- **That the reports tell the truth.** On five models with known answers, over 400 seeds each, the
+  estimates show no bias, and the standard errors and the runs saved match the real errors. Other
+  tests try very large and very small units, and a large offset.
+- That the inputs are uniform and independent, and that a sliced input lands in its slice.
+- That a good model isn't refused.
+- `normal`.
