@@ -165,6 +165,19 @@ test "a helper that repeats another to six digits is left out" {
   expect report.plan.corrections.size == used
 }
 
+test "helpers that are much alike aren't taken to explain the value exactly" {
+  // No polynomial follows a step, but one that tries has huge coefficients that nearly cancel.
+  helper_means = List.filled_by(30, at => 1.0 / F64(at + 2))
+  report = estimate(Setup { inputs: 1, budget: 1000, seed: each(0..50), helper_means }, u => {
+    helpers = List.filled_by(30, at => u[0].pow(F64(at + 1)))
+    Output { value: if u[0] < 0.3 { 1.0 } else { 0.0 }, helpers }
+  })
+
+  expect report.trials.all(
+    trial => trial.plan.slicing is not none or trial.relative_variance > 1e-6
+  )
+}
+
 test "changing the units changes nothing else" {
   (unit, helper_unit) = each(
     (1e-200, 1.0),
