@@ -122,9 +122,14 @@ fn Folds.fit(self, helpers: [Int]) -> Fit? {
     squares += fold.held_out.residual(helpers, try fold.rest.fit(helpers, @noise))
   }
 
+  // These are the coefficients that a plan gets, and no fold has judged them. They only leave more
+  // than the folds' did if rounding has spoiled them.
+  coefficients = try @whole.fit(helpers, @noise)
+  squares = max(squares, @whole.residual(helpers, coefficients))
+
   // Differences below the noise aren't real, so those are made into ties.
   variance = max(squares / F64(@whole.freedom), @noise[@helper_count()])
-  Fit { helpers, coefficients: try @whole.fit(helpers, @noise), variance }
+  Fit { helpers, coefficients, variance }
 }
 
 fn Folds.is_better(self, fit: Fit, other: Fit) -> Bool { @cost(fit) < @cost(other) }

@@ -116,8 +116,9 @@ pub fn Scatter.residual(self, helpers: [Int], coefficients: [F64]) -> F64 {
     magnitude += weights[i] * sums[i] * weights[i]
   }
 
-  // Where large terms cancel, what's left may be only their rounding errors, or even negative.
-  if total <= 1e-14 * magnitude { 0.0 } else { total }
+  // Where large terms cancel, their rounding errors could hide this much. Taking it for any less
+  // would favor the fits with the wildest coefficients.
+  max(total, 1e-14 * magnitude)
 }
 
 // The sums for just these helpers and the value.
