@@ -96,3 +96,8 @@ test "nor does one in a large pilot, whose sums have more rounding in them" {
 test "nor does one whose own coefficients are far wilder than those that the folds judged" {
   expect_no_flattery(:powers, 27, :kink, 78, 33)
 }
+
+test "nor does one in a huge pilot, where the rounding has kept on growing" {
+  set_time_limit(120s)
+  expect_no_flattery(:powers, 30, :step, 600_000, 1)
+}
