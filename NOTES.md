@@ -32,7 +32,7 @@
   coefficient might not fit in a float.
 - If no helper is kept for a combination, `trials` lists that combination only without helpers.
 - A plan that leaves less than 1e-10 of the variance counts as exact, so nothing is added to it.
-- Helpers whose corrections nearly cancel each other are scored as if they left at least 1e-14 of
-  those corrections' own variance, since rounding could hide that much.
+- Helpers whose corrections nearly cancel each other are scored as if they left about 1e-14 of
+  those corrections' own variance, or more in a large pilot, since rounding could hide that much.
 - A model that never varies gets plain runs, a standard error of 0, and a saving of minus the pilot.
 - A model may have no inputs, and then no slicing is tried.

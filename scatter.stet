@@ -116,9 +116,9 @@ pub fn Scatter.residual(self, helpers: [Int], coefficients: [F64]) -> F64 {
     magnitude += weights[i] * sums[i] * weights[i]
   }
 
-  // Where large terms cancel, their rounding errors could hide this much. Taking it for any less
-  // would favor the fits with the wildest coefficients.
-  max(total, 1e-14 * magnitude)
+  // Where large terms cancel, their rounding errors could hide this much, and those grow with the
+  // rows that were added up. Taking it for any less would favor the wildest coefficients.
+  max(total, (1e-14 + F64.epsilon() * F64(@freedom).sqrt()) * magnitude)
 }
 
 // The sums for just these helpers and the value.
