@@ -219,6 +219,19 @@ test "a large offset moves the estimate by just that much" {
   expect (report.estimate - offset).abs() < 4.0 * report.standard_error
 }
 
+test "a helper with a large offset doesn't make the estimate seem more precise than it is" {
+  // The helper is when a job ends, in milliseconds since 1970. Floats there are 0.00024 apart, so
+  // none is quite its mean.
+  start = 1.8e12
+  setup = Setup { inputs: 2, budget: 10_000, seed: 1, helper_means: [start + 1.0 / 6.0] }
+  report = estimate(setup, u => {
+    duration = (u[0] - u[1]).powi(2)
+    Output { value: duration, helpers: [start + duration] }
+  })
+
+  expect report.estimate.is_near(1.0 / 6.0, 4.0 * report.standard_error)
+}
+
 test "bad helpers and bad means are refused" {
   setup = Setup { inputs: 2, budget: 100, seed: 1, helper_means: [0.5] }
   expect estimate(setup, product) fails :wrong_helper_count(expected: 1, found: 0)
