@@ -34,5 +34,7 @@
 - A plan that leaves less than 1e-10 of the variance counts as exact, so nothing is added to it.
 - Helpers whose corrections nearly cancel each other are scored as if they left about 1e-14 of
   those corrections' own variance, or more in a large pilot, since rounding could hide that much.
+- The standard error allows for each helper's mean being off in its last digit, even if it's exact.
+  The pilot's scores don't, so a helper with a huge offset may be used though it limits the precision.
 - A model that never varies gets plain runs, a standard error of 0, and a saving of minus the pilot.
 - A model may have no inputs, and then no slicing is tried.

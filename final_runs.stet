@@ -81,9 +81,9 @@ pub fn measure<E>(
   } except [simulate]
 
   claim if succeeds {
-    last combine returned (estimate, standard_error)
+    last combine returned (estimate, sampling_error)
       and identical(result.estimate, estimate)
-      and identical(result.standard_error, standard_error)
+      and identical(result.standard_error, sampling_error.hypot(rounding_error(plan, shape)))
   } except [simulate]
 
   observations = most_runs / plan.runs_per_observation()
@@ -124,7 +124,8 @@ pub fn measure<E>(
 
   // These are the `require`s of `combine` and `plain_runs_for`.
   prove halves.count >= 2 and every stratum in strata { stratum.count >= 2 }
-  (estimate, standard_error) = combine(strata)
+  (estimate, sampling_error) = combine(strata)
+  standard_error = sampling_error.hypot(rounding_error(plan, shape))
   if not (estimate.is_finite() and standard_error.is_finite()) { fail Problem.overflow }
 
   runs = observations * plan.runs_per_observation()
@@ -173,6 +174,21 @@ spec fn less_all(corrections: [Correction], output: Output, means: [F64]) -> F64
   Correction { helper, coefficient } = corrections.last() else return output.value
   surplus = (output.helpers.get(helper) else F64.nan()) - (means.get(helper) else F64.nan())
   less_all(corrections[..corrections.size - 1], output, means) - coefficient * surplus
+}
+
+// About how far the corrections move the estimate because the helpers and their means are rounded.
+// That can be the same in every observation, so their spread doesn't show it, and more runs don't
+// shrink it.
+fn rounding_error(plan: Plan, shape: Shape) -> F64 {
+  require plan.corrections.all(correction => correction.helper < shape.helper_means.size)
+
+  var error = 0.0
+  for correction in plan.corrections {
+    last_digit = shape.helper_means[correction.helper] * F64.epsilon() / 2.0
+    error = error.hypot(correction.coefficient * last_digit)
+  }
+
+  error
 }
 
 // Returns the average and its standard error. The strata are equally likely, so they count equally,

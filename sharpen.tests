@@ -389,7 +389,8 @@ test "no pilot run enters the average" (seed: Int) {
     Output { value: 7.0, helpers: [0.5, 1.0 / 12.0] }
   })
 
-  expect report.estimate == 7.0 and report.standard_error == 0.0
+  // All that's left of the error is the rounding of the helpers' means.
+  expect report.estimate == 7.0 and report.standard_error < 1e-16
 }
 
 test "the final runs don't repeat the pilot's inputs" {
