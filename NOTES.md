@@ -7,6 +7,18 @@
   the part that made it worse.
 - **Does the pilot count against the budget, and against the runs saved?** It counts against both,
   so the saving is negative when nothing paid off.
+- **Should a helper's mean be refused if the runs plainly contradict it?** It's trusted. In the
+  README's example, a mean of 100.1 for 100 puts the estimate about 50 standard errors off. A check
+  could catch larger slips, but would now and then refuse a right mean with a long tail.
+- **Should a standard error of 0 be reported when only the plan made the runs agree?** It is, with
+  an infinite saving. For `u < 0.26` and a budget of 100, nearly half of all seeds report 0.25 ± 0,
+  since the runs can't tell it from `u < 0.25`. A floor on the error would hide exact answers too.
+- **Should a helper's margin grow with the number of helpers?** It doesn't. With 50 useless helpers
+  and a budget of 100, the plan typically has about 4 times the variance of plain runs, which the
+  standard error shows. A wider margin would lose more of the helpers that help a little.
+- **Do hundreds of helpers have to be quick?** The search refits from scratch for each one that it
+  tries, which takes about 12 seconds for 365 and 80 for 600. Updating one fit would be far faster,
+  but would gather more rounding, and the search would have to be proved again.
 
 ## Rules that must always hold
 1. My function is never called more often than my budget allows, pilot included.
@@ -24,8 +36,10 @@
 - A mirrored plan leaves an odd last run unused.
 - There are 4 to 128 slices, a power of two that grows with the pilot and the final runs. They count
   equally, even if some get one more observation.
-- Slicing, and each helper, has to win by more than luck usually would, so a slight gain may be left
-  out of a small pilot's plan.
+- Slicing, and each helper, has to win by a margin for luck, so a slight gain may be left out of a
+  small pilot's plan.
+- Each combination tries slicing just one input, which is the best for what the unsliced plan
+  leaves.
 - A helper is left out if it's constant, repeats other helpers, is canceled by the plan's mirroring,
   or varied in only one quarter of the pilot.
 - A helper is also left out if it's over 1e290 times as large or as small as the value, since its
@@ -35,6 +49,7 @@
 - Helpers whose corrections nearly cancel each other are scored as if they left about 1e-14 of
   those corrections' own variance, or more in a large pilot, since rounding could hide that much.
 - The standard error allows for each helper's mean being off in its last digit, even if it's exact.
-  The pilot's scores don't, so a helper with a huge offset may be used though it limits the precision.
+  The pilot's scores don't, so a helper with a huge offset may be used though it limits the
+  precision.
 - A model that never varies gets plain runs, a standard error of 0, and a saving of minus the pilot.
 - A model may have no inputs, and then no slicing is tried.

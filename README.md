@@ -52,8 +52,8 @@ closure and use ports. If it fails, `estimate` fails with the same failure.
 
 | In `Report` | |
 |-|-|
-| `estimate`, `standard_error` | These come from the final runs alone. |
-| `runs_saved` | The plain runs that would give the same error, less all the runs that were made. It's negative if the pilot wasn't earned back, and infinite if no error was left. |
+| `estimate`, `standard_error` | These come from the final runs, and none of the pilot's. |
+| `runs_saved` | The plain runs that would give the same error, less all the runs that were made. It's negative if the pilot wasn't earned back, and infinite if the standard error is 0. |
 | `plan` | `is_mirrored`, the `slicing` if any, and the helpers' `corrections`. |
 | `trials` | The plans that the pilot tried, each with its variance relative to plain runs. |
 | `pilot_runs`, `final_runs` | How many calls were made. |
@@ -74,31 +74,37 @@ They overlap, so the pilot scores every combination, on the same runs. The lowes
 wins, and a technique that only ties is left out.
 
 ## What it can't know
-- **A wrong helper mean biases the estimate,** and the standard error won't show it.
+- **A wrong helper mean biases the estimate,** and the standard error won't show it. Give each mean
+  with all the digits that you have.
 - **The standard error only reflects what the runs saw.** If a rare outcome never came up, it's too
-  small, or even 0. It's also rough with a long tail, or a budget under a few hundred, so that two
-  standard errors then cover the truth less often than 95% of the time. It leaves out the rounding
-  of the estimate's last digits.
-- **A small pilot can choose a poor plan.** That costs precision, but doesn't bias the estimate.
+  small, or even 0. That includes one that only a helper has, and a common one that's rare in one
+  slice, as when a yes-or-no value flips just past a slice's edge. So don't take a standard error of
+  0, or an infinite saving, as proof that the answer is exact. It's also rough with a long tail, or
+  a budget under a few hundred, so that two standard errors then cover the truth less often than 95%
+  of the time. It leaves out the rounding of the estimate's last digits.
+- **A small pilot can choose a poor plan,** even one that's several times worse than plain runs if
+  there are about as many helpers as pilot runs. That costs precision, but doesn't bias the
+  estimate.
 
 ## Cost
 A run with two inputs adds about 13 ns to the model's own time. The pilot's runs are kept in
 memory, and the final runs aren't. Choosing among 200 helpers takes about 2 seconds, and that grows
-steeply with their number.
+with the fourth power of their number, to over a minute for 600.
 
 ## What's proved
-The proofs count and follow the calls of the one function that runs the model, and tests count the
-model's own. They leave out any runs that your model makes by calling `estimate` itself.
+The proofs count and follow the calls of the one function that runs the model. It's only tested that
+this function runs the model once, on the inputs that it's given, and passes its output on
+unchanged. The proofs leave out any runs that your model makes by calling `estimate` itself.
 
 - **The budget.** The model is never run more often than the budget allows, even if the call then
   fails. The report counts the runs exactly, and at most one is left unused.
-- **The plan comes from the pilot.** The plans are tried on the pilot's runs, before any final run
-  is made. The final runs are given one of those plans, and the report has it.
+- **The plan comes from the pilot.** The plans are tried on the pilot's outputs, before any final
+  run is made. The final runs are given one of those plans, and the report has it.
 - **No pilot run enters the final average.** Each number that's averaged is one final run, or the
   middle of a final pair, less every one of the plan's corrections. Every final run is in exactly
   one of them, and its inputs come from a generator that the pilot never had. The report has the
-  estimate and the standard error that were worked out from those numbers. That arithmetic is only
-  tested.
+  estimate and the standard error that were worked out from those numbers, and the standard error
+  also allows for the rounding of the helpers' means. That arithmetic is only tested.
 - **A mirrored pair is one observation.** Its second run has `1 - u` for each input `u` of the
   first. In the final runs, its value and all of its helpers are averaged.
 - **A technique that looked worse is left out.** `trials` has every combination of the techniques,
@@ -124,10 +130,11 @@ Each output, the estimate and the standard error are finite, or else `estimate` 
 ## What's only tested
 - **The floating-point arithmetic.** Plain versions in tests/ work out the estimate, the standard
   error and the runs saved again from the recorded runs. They do the same for each trial's score,
-  coefficients, helpers and sliced input.
+  coefficients, helpers and sliced input. With helpers that are much alike, no plan scores better
+  than its coefficients really did in the pilot.
 - **That the reports tell the truth.** On five models with known answers, over 400 seeds each, the
   estimates show no bias, and the standard errors and the runs saved match the real errors. Other
-  tests try very large and very small units, and a large offset.
+  tests try very large and very small units, and a large offset in the value or the helpers.
 - That the inputs are uniform and independent, and that a sliced input lands in its slice.
 - That a good model isn't refused.
 - `normal`.
