@@ -1,24 +1,12 @@
 # Notes
 
 ## Open questions about the spec
-- **Does "looked worse" mean alone, or beside the other techniques?** The techniques overlap, so
-  the pilot judges whole plans, and a technique stays only if the plan looked better with it than
-  without it. So mirroring that's worse alone is still used if it wins once a helper has removed
-  the part that made it worse.
-- **Does the pilot count against the budget, and against the runs saved?** It counts against both,
-  so the saving is negative when nothing paid off.
 - **Should a helper's mean be refused if the runs plainly contradict it?** It's trusted. In the
   README's example, a mean of 100.1 for 100 puts the estimate about 50 standard errors off. A check
   could catch larger slips, but would now and then refuse a right mean with a long tail.
 - **Should a standard error of 0 be reported when only the plan made the runs agree?** It is, with
   an infinite saving. For `u < 0.26` and a budget of 100, nearly half of all seeds report 0.25 ± 0,
   since the runs can't tell it from `u < 0.25`. A floor on the error would hide exact answers too.
-- **Should a helper's margin grow with the number of helpers?** It doesn't. With 50 useless helpers
-  and a budget of 100, the plan typically has about 4 times the variance of plain runs, which the
-  standard error shows. A wider margin would lose more of the helpers that help a little.
-- **Do hundreds of helpers have to be quick?** The search refits from scratch for each one that it
-  tries, which takes about 12 seconds for 365 and 80 for 600. Updating one fit would be far faster,
-  but would gather more rounding, and the search would have to be proved again.
 
 ## Rules that must always hold
 1. My function is never called more often than my budget allows, pilot included.
@@ -31,13 +19,15 @@
 7. I never get a NaN or an infinity as an estimate, and a bad run is never silently skipped.
 
 ## Other rules that a user would notice
+- "Looked worse" is judged on whole plans. So mirroring that's worse alone is still used if it wins
+  once a helper has removed the part that made it worse.
 - An odd `pilot_runs` is rounded down, since the pilot runs in pairs. At least 8 runs have to be
   left after it.
 - A mirrored plan leaves an odd last run unused.
 - There are 4 to 128 slices, a power of two that grows with the pilot and the final runs. They count
   equally, even if some get one more observation.
 - Slicing, and each helper, has to win by a margin for luck, so a slight gain may be left out of a
-  small pilot's plan.
+  small pilot's plan. A helper's margin doesn't grow with the number of helpers.
 - Each combination tries slicing just one input, which is the best for what the unsliced plan
   leaves.
 - A helper is left out if it's constant, repeats other helpers, is canceled by the plan's mirroring,
