@@ -1,6 +1,7 @@
 // A helper whose stated mean the pilot contradicts mustn't correct the estimate.
 
-import sharpen { Output, Report, Setup }
+import sharpen { Correction, Output, Plan, Report, Setup, Trial }
+import ./recording { Run, Weights }
 
 // This is README.md's example, with a copy of the price as a helper for each of these means.
 fn option(helper_means: [F64]) -> Report {
@@ -35,4 +36,66 @@ test "a right mean that rests on an outcome that the runs never see isn't used" 
   })
 
   expect report.estimate.is_near(0.25, 1e-12)
+}
+
+// The same plan, for a model whose helpers are at these positions.
+fn renumbered(plan: Plan, positions: [Int]) -> Plan {
+  corrections = plan.corrections.map(c => Correction { ..c, helper: positions[c.helper] })
+  Plan { ..plan, corrections }
+}
+
+test "the report is that of the same model without the helpers that the pilot contradicts" (
+  weights: Weights,
+  slips: [i8; 4],
+  extra_pilot_runs: u8,
+  seed: Int,
+) {
+  // Each helper is doubted for some of these slips, and not for others.
+  helper_means = List.filled_by(4, at => recording.helper_means[at] + F64(slips[at]) / 200.0)
+  pilot_runs = 32 + Int(extra_pilot_runs)
+  setup = Setup { inputs: 4, budget: 400, seed, helper_means, pilot_runs }
+  var runs = List<Run>()
+  report = sharpen.estimate(setup, inputs => {
+    output = recording.mixture(weights, inputs)
+    runs.push(Run { inputs, output })
+    output
+  })
+
+  doubted = recording.doubted(runs[..pilot_runs / 2 * 2], helper_means)
+  kept = [0, 1, 2, 3].filter(helper => not doubted.has(helper))
+  kept_means = kept.map(at => helper_means[at])
+  without = sharpen.estimate(Setup { ..setup, helper_means: kept_means }, inputs => {
+    output = recording.mixture(weights, inputs)
+    Output { ..output, helpers: kept.map(at => output.helpers[at]) }
+  })
+
+  plan = renumbered(without.plan, kept)
+  trials = without.trials.map(trial => Trial { ..trial, plan: renumbered(trial.plan, kept) })
+  expect report == Report { ..without, plan, trials }
+  expect runs.size == without.pilot_runs + without.final_runs
+}
+
+// `10^power` is the helper's unit. The smallest are subnormal, and with the largest, two of its
+// values can be too far apart to subtract.
+type Power = Int where -310 <= it <= 308
+
+test "no stated mean, in any unit, moves the estimate by much of the value's spread" (
+  stated: F64,
+  power: Power,
+  seed: Int,
+) {
+  if not stated.is_finite() { return }
+
+  // The value averages 0, and its standard deviation is a third of its unit.
+  unit = 10.0.pow(F64(power))
+  value_unit = min(unit, 1e300)
+  mean = each(stated, stated.sin() * unit)
+  setup = Setup { inputs: 2, budget: 4000, seed, helper_means: [mean], pilot_runs: 2000 }
+  report = sharpen.estimate(setup, u => {
+    saddle = 4.0 * (u[0] - 0.5) * (u[1] - 0.5)
+    Output { value: value_unit * saddle, helpers: [unit * saddle] }
+  })
+
+  // A slip of about 0.05 can get through, and the pilot's own average is off by about 0.01.
+  expect (report.estimate / value_unit).abs() < 0.12
 }

@@ -1,12 +1,7 @@
 // Works a report's figures out again from the final runs, by the textbook's formulas. It shares no
 // code with the package, and mustn't, or one slip would be in both.
 
-import ./recording { Recording, Weights, corrected, is_close, mean }
-
-fn variance(numbers: [F64]) -> F64 {
-  center = mean(numbers)
-  numbers.sum(x => (x - center).powi(2)) / F64(numbers.size - 1)
-}
+import ./recording { Recording, Weights, corrected, is_close, mean, variance }
 
 fn expect_textbook_figures(recorded: Recording) {
   report = recorded.report

@@ -12,7 +12,7 @@ pub const helper_means: List<F64> = [0.0, 1.0 / 12.0, 2.0 / 3.0, 1.0 / 4.0]
 
 // Mirroring changes the last two helpers, but cancels none. No technique removes `rest`, so no
 // variance is near its rounding errors.
-fn mixture(weights: Weights, u: [F64]) -> Output {
+pub fn mixture(weights: Weights, u: [F64]) -> Output {
   centered = u.map(input => input - 0.5)
   helpers: List<F64> = [
     centered[1] * centered[2],
@@ -48,6 +48,20 @@ pub fn every_mixture() -> List<Weights> {
 }
 
 pub fn mean(numbers: [F64]) -> F64 { numbers.sum() / F64(numbers.size) }
+
+pub fn variance(numbers: [F64]) -> F64 {
+  center = mean(numbers)
+  numbers.sum(x => (x - center).powi(2)) / F64(numbers.size - 1)
+}
+
+// The positions of the helpers that README.md's rule doubts, by the textbook's formulas.
+pub fn doubted(pilot: [Run], stated_means: [F64]) -> List<Int> {
+  List.filled_by(stated_means.size, helper => helper).filter(helper => {
+    values = pilot.map(run => run.output.helpers[helper])
+    limit = 5.0 * variance(values).sqrt() / F64(pilot.size / 2).sqrt()
+    values.any(x => x != values[0]) and (mean(values) - stated_means[helper]).abs() > limit
+  })
+}
 
 // What the plan's corrections leave of a run's value.
 pub fn corrected(plan: Plan, run: Run) -> F64 {
