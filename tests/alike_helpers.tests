@@ -56,13 +56,23 @@ fn variance_left(pilot: [Run], plan: Plan) -> F64 {
   F64(runs_in_one) * squares / F64(pilot.size / runs_in_one - groups.size)
 }
 
+// The pilot can't contradict its own averages, so with these as the means, every helper is tried.
+fn pilot_averages(family: Family, count: Size, setup: Setup) -> List<F64> {
+  var seen = List<F64>()
+  report = sharpen.estimate(setup, inputs => {
+    seen.push(inputs[0])
+    Output { value: 0.0 }
+  })
+
+  List.filled_by(count, at => mean(seen[..report.pilot_runs].map(x => family.member(at, x))))
+}
+
 // Least squares never does better on runs that it didn't see than on those that it was fitted to.
 fn expect_no_flattery(family: Family, count: Size, curve: Curve, pilot_runs: Int, seed: Int) {
-  // The means play no part in the scores.
-  helper_means = List.filled(count, 0.0)
-  setup = Setup { inputs: 2, budget: pilot_runs + 500, seed, helper_means, pilot_runs }
   var runs = List<Run>()
-  report = sharpen.estimate(setup, inputs => {
+  setup = Setup { inputs: 2, budget: pilot_runs + 500, seed, pilot_runs }
+  helper_means = pilot_averages(family, count, setup)
+  report = sharpen.estimate(Setup { ..setup, helper_means }, inputs => {
     helpers = List.filled_by(count, at => family.member(at, inputs[0]))
     output = Output { value: curve.value(inputs), helpers }
     runs.push(Run { inputs, output })
