@@ -1,9 +1,6 @@
 # Notes
 
 ## Open questions about the spec
-- **Should a helper's mean be refused if the runs plainly contradict it?** It's trusted. In the
-  README's example, a mean of 100.1 for 100 puts the estimate about 50 standard errors off. A check
-  could catch larger slips, but would now and then refuse a right mean with a long tail.
 - **Should a standard error of 0 be reported when only the plan made the runs agree?** It is, with
   an infinite saving. For `u < 0.26` and a budget of 100, nearly half of all seeds report 0.25 ± 0,
   since the runs can't tell it from `u < 0.25`. A floor on the error would hide exact answers too.
@@ -17,6 +14,7 @@
 6. Whatever the plan, the estimate aims at the true average, and the standard error says how far
    off it's likely to be.
 7. I never get a NaN or an infinity as an estimate, and a bad run is never silently skipped.
+8. A helper whose mean the pilot contradicts never corrects my estimate, and the report names it.
 
 ## Other rules that a user would notice
 - "Looked worse" is judged on whole plans. So mirroring that's worse alone is still used if it wins

@@ -56,6 +56,7 @@ closure and use ports. If it fails, `estimate` fails with the same failure.
 | `runs_saved` | The plain runs that would give the same error, less all the runs that were made. It's negative if the pilot wasn't earned back, and infinite if the standard error is 0. |
 | `plan` | `is_mirrored`, the `slicing` if any, and the helpers' `corrections`. |
 | `trials` | The plans that the pilot tried, each with its variance relative to plain runs. |
+| `doubted_helpers` | The positions of the helpers whose means the pilot contradicted, in rising order and counted from 0. If it isn't empty, check those means. |
 | `pilot_runs`, `final_runs` | How many calls were made. |
 
 `estimate` fails with a `sharpen.Problem` if the budget or the pilot is too small, a run returns the
@@ -73,9 +74,19 @@ wrong number of helpers, a mean or an output isn't finite, or the arithmetic ove
 They overlap, so the pilot scores every combination, on the same runs. The lowest variance per run
 wins, and a technique that only ties is left out.
 
+## Doubted helpers
+A helper is doubted if its values in all the pilot's runs aren't all equal, and their average is
+further from its stated mean than 5 times their sample standard deviation, divided by the square
+root of the number of pilot pairs (half of `pilot_runs`). It's then in no trial and no plan, and the
+rest is chosen as if it weren't there. The call still succeeds and makes no extra runs, and the
+helper's outputs still have to be finite.
+
 ## What it can't know
-- **A wrong helper mean biases the estimate,** and the standard error won't show it. Give each mean
-  with all the digits that you have.
+- **A small slip in a helper's mean gets through and biases the estimate,** and the standard error
+  won't show it. In the example, a mean of 110 is doubted, but 100.1 isn't, and gives 8.121. Give
+  each mean with all the digits that you have.
+- **A right mean is sometimes doubted,** if the helper has a long tail that the pilot saw too little
+  of. That costs the helper's precision, but doesn't bias the estimate.
 - **The standard error only reflects what the runs saw.** If a rare outcome never came up, it's too
   small, or even 0. That includes one that only a helper has, and a common one that's rare in one
   slice, as when a yes-or-no value flips just past a slice's edge. So don't take a standard error of

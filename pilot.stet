@@ -2,10 +2,13 @@
 // plain run, so the same runs can try every plan.
 
 import random { Rng }
+import ./doubts
 import ./model { Output, Shape }
 import ./plan { SliceCount, Trial }
 import ./trials { Pair }
 import ./uniform
+
+pub data Findings { trials: List<Trial>, doubted_helpers: List<Int> }
 
 pub fn run<E>(
   shape: Shape,
@@ -13,22 +16,22 @@ pub fn run<E>(
   slices: SliceCount,
   edit rng: Rng,
   simulate: fn([F64]) -> Output fails E,
-) -> List<Trial> {
+) -> Findings {
   require pair_count >= 4
   claim model.evaluate.calls.size <= 2 * pair_count except [simulate]
   claim if succeeds { model.evaluate.calls.size == 2 * pair_count } except [simulate]
   claim if succeeds { model.evaluate never failed } except [simulate]
   claim if succeeds {
-    last trials.try_plans returned tried and identical(tried, result)
+    last trials.try_plans returned tried and identical(tried, result.trials)
   } except [simulate]
 
   claim if succeeds {
-    plan.has_simpler_plans_first(result)
-      and plan.lists_all_without_helpers(result, shape.inputs > 0)
+    plan.has_simpler_plans_first(result.trials)
+      and plan.lists_all_without_helpers(result.trials, shape.inputs > 0)
   }
 
   claim if succeeds {
-    every trial in result {
+    every trial in result.trials {
       trial.plan.fits(shape.inputs, shape.helper_means.size, slices)
     }
   }
@@ -67,9 +70,10 @@ pub fn run<E>(
 
   prove pairs[0].has_shape(shape.inputs, shape.helper_means.size)
 
-  // This is the `require` of `try_plans`.
-  prove trials.is_pilot(pairs)
-  trials.try_plans(pairs, slices)
+  // This is the `require` of `doubted_helpers` and `try_plans`.
+  prove trials.is_pilot(pairs) and pairs[0].first.helpers.size == shape.helper_means.size
+  doubted_helpers = doubts.doubted_helpers(pairs, shape.helper_means)
+  Findings { trials: trials.try_plans(pairs, slices, doubted_helpers), doubted_helpers }
 }
 
 // Whether the pair holds the outputs of the run at this position and the next.

@@ -29,7 +29,8 @@ pub data Setup {
   budget: Int,
   // The same seed gives the same inputs, and different seeds give independent estimates.
   seed: Int,
-  // The true average of each helper that the model returns. A wrong one biases the estimate.
+  // The true average of each helper that the model returns. A wrong one biases the estimate,
+  // unless it's so far off that the helper is doubted.
   helper_means: List<F64> = [],
   // How much of the budget goes to the pilot. By default it's a tenth, from 32 to 10,000 runs.
   pilot_runs: Int? = none,
@@ -46,6 +47,9 @@ pub data Report {
   plan: Plan,
   // Every plan that the pilot tried, starting with plain runs.
   trials: List<Trial>,
+  // The positions of the helpers whose means the pilot contradicted, in rising order and counted
+  // from 0. No trial or plan uses them.
+  doubted_helpers: List<Int>,
   pilot_runs: Int,
   final_runs: Int,
 }
@@ -67,7 +71,8 @@ pub fn estimate<E>(setup: Setup, simulate: fn([F64]) -> Output fails E) -> Repor
 
   // The plan is one of the pilot's, and none looked better.
   claim before final_runs.measure(followed) {
-    last pilot.run returned tried and identical(followed, tried[plan.best(tried)].plan)
+    last pilot.run returned found
+      and identical(followed, found.trials[plan.best(found.trials)].plan)
   } except [simulate]
 
   // The final runs are made once, after the pilot. Only the plan reaches them from it, and their
@@ -89,8 +94,8 @@ pub fn estimate<E>(setup: Setup, simulate: fn([F64]) -> Output fails E) -> Repor
   claim if succeeds {
     plan.lists_all_without_helpers(result.trials, setup.inputs > 0)
       and plan.has_simpler_plans_first(result.trials)
-      and last pilot.run returned tried
-      and identical(tried, result.trials)
+      and last pilot.run returned found
+      and identical(found.trials, result.trials)
   } except [simulate]
 
   claim if succeeds {
@@ -128,7 +133,8 @@ pub fn estimate<E>(setup: Setup, simulate: fn([F64]) -> Output fails E) -> Repor
 
   // Each phase has its own generator, so the final runs are independent of the plan.
   var pilot_rng = random.stream(setup.seed, 0), final_rng = random.stream(setup.seed, 1)
-  trials = pilot.run(shape, split.pilot_pairs, split.slice_count(), edit pilot_rng, simulate)
+  findings = pilot.run(shape, split.pilot_pairs, split.slice_count(), edit pilot_rng, simulate)
+  trials = findings.trials
 
   // `must only panic explicitly` can't use claims in a generic function, and every importer would
   // have to prove a `proved require` again. So a step shows that each call meets its `require`.
@@ -147,6 +153,7 @@ pub fn estimate<E>(setup: Setup, simulate: fn([F64]) -> Output fails E) -> Repor
     runs_saved: measurement.equivalent_plain_runs - (F64(pilot_runs) + F64(measurement.runs)),
     plan: chosen,
     trials,
+    doubted_helpers: findings.doubted_helpers,
     pilot_runs,
     final_runs: measurement.runs,
   }

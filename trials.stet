@@ -41,21 +41,24 @@ const largest_unit_ratio = 1e290
 // unit, which is its largest magnitude, so that the squares neither overflow nor vanish.
 type Table {
   pairs: [Pair],
+  // The model's position for the helper in each column. The value comes after them.
+  helpers: List<Int>,
   singles: List<Row>,
   averages: List<Row>,
   units: List<F64>,
   noise: List<F64>,
 }
   claim is_pilot(@pairs) and @averages.size == @pairs.size and @singles.size == 2 * @pairs.size
-  claim @units.size == @pairs[0].first.helpers.size + 1 and @noise.size == @units.size
+  claim are_below(@helpers, @pairs[0].first.helpers.size)
+  claim @units.size == @helpers.size + 1 and @noise.size == @units.size
   claim have_width(@singles, @units.size) and have_width(@averages, @units.size)
 
 fn Table.input_count(self) -> Size { @pairs[0].inputs.size }
 
 // Tries each combination of the three techniques. Every plan comes after those that leave out one
-// of its techniques, so the first is plain runs.
+// of its techniques, so the first is plain runs. The doubted helpers play no part.
 // allow(slow-guard): it goes through the same list anyway.
-pub fn try_plans(pairs: [Pair], slices: SliceCount) -> List<Trial> {
+pub fn try_plans(pairs: [Pair], slices: SliceCount, doubted: [Int]) -> List<Trial> {
   require is_pilot(pairs)
   claim every trial in result {
     trial.plan.fits(pairs[0].inputs.size, pairs[0].first.helpers.size, slices)
@@ -74,7 +77,7 @@ pub fn try_plans(pairs: [Pair], slices: SliceCount) -> List<Trial> {
     }
   }
 
-  table = Table(pairs)
+  table = Table(pairs, doubted)
   plain = table.fit(Plan {}, false).variance
   table.try_slices(slices, plain, is_mirrored: false, uses_helpers: false)
     + table.try_slices(slices, plain, is_mirrored: true, uses_helpers: false)
@@ -98,7 +101,7 @@ fn Table.try_slices(
 ) -> List<Trial> {
   claim every trial in result {
     trial.plan.combines(is_mirrored, trial.plan.slicing is not none, uses_helpers)
-      and trial.plan.fits(@input_count(), @units.size - 1, slices)
+      and trial.plan.fits(@input_count(), @pairs[0].first.helpers.size, slices)
   }
 
   claim every at, trial in result {
@@ -129,18 +132,23 @@ fn Table.try_slices(
 }
 
 // allow(slow-guard): it goes through the same list anyway.
-fn Table.new(pairs: [Pair]) -> Table {
+fn Table.new(pairs: [Pair], doubted: [Int]) -> Table {
   require is_pilot(pairs)
   claim identical(result.pairs, pairs)
 
-  width = pairs[0].first.helpers.size + 1
+  var helpers = List<Int>()
+  for helper in 0..pairs[0].first.helpers.size {
+    if not doubted.has(helper) { helpers.push(helper) }
+  }
+
+  width = helpers.size + 1
   var singles = List<Row>(), averages = List<Row>()
   for pair in pairs {
     invariant have_width(singles, width) and have_width(averages, width)
 
-    singles.push(row_of(pair.first))
-    singles.push(row_of(pair.second))
-    averages.push(row_of(model.average(pair.first, pair.second)))
+    singles.push(row_of(pair.first, helpers))
+    singles.push(row_of(pair.second, helpers))
+    averages.push(row_of(model.average(pair.first, pair.second), helpers))
   }
 
   var units = List<F64>(), noise = List<F64>()
@@ -164,23 +172,28 @@ fn Table.new(pairs: [Pair]) -> Table {
     if max(ratio, 1.0 / ratio) > largest_unit_ratio { noise[helper] = F64.infinity() }
   }
 
-  Table { pairs, singles, averages, units, noise }
+  Table { pairs, helpers, singles, averages, units, noise }
 }
 
-fn row_of(output: Output) -> Row { output.helpers + [output.value] }
+// allow(slow-guard): it goes through the same list anyway.
+fn row_of(output: Output, helpers: [Int]) -> Row {
+  require are_below(helpers, output.helpers.size)
 
-// Adds the fit's helpers to the plan, in the model's own units.
+  helpers.map(helper => output.helpers[helper]) + [output.value]
+}
+
+// Adds the fit's helpers to the plan, in the model's own units and positions.
 // allow(slow-guard): it goes through the same list anyway.
 fn Table.trial(self, plan: Plan, fit: Fit, plain_variance: F64) -> Trial {
   require are_below(fit.helpers, @units.size - 1)
-  claim every correction in result.plan.corrections { correction.helper < @units.size - 1 }
+  claim every correction in result.plan.corrections { @helpers.has(correction.helper) }
   claim result.plan.is_mirrored == plan.is_mirrored and result.plan.slicing == plan.slicing
   claim result.plan.corrections.size == fit.helpers.size
 
   var corrections = List<Correction>()
-  for at, helper in fit.helpers {
-    coefficient = fit.coefficients[at] * (@units[@units.size - 1] / @units[helper])
-    corrections.push(Correction { helper, coefficient })
+  for at, column in fit.helpers {
+    coefficient = fit.coefficients[at] * (@units[@units.size - 1] / @units[column])
+    corrections.push(Correction { helper: @helpers[column], coefficient })
   }
 
   // A pair costs two runs, so it has to halve the variance just to break even.

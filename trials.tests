@@ -18,7 +18,7 @@ fn three_parts(u: [F64]) -> Output {
 }
 
 test "each combination is tried in order, and scores about what it should" {
-  trials = try_plans(pairs_of(20_000, 1, three_parts), 128)
+  trials = try_plans(pairs_of(20_000, 1, three_parts), 128, [])
   expect trials.map(trial => trial.plan.is_mirrored) == [false, false, true, true].repeat(2)
   expect trials.map(trial => trial.plan.slicing is not none) == [false, true].repeat(4)
   expect trials.map(trial => trial.plan.corrections.size) == [0, 0, 0, 0, 1, 1, 1, 1]
@@ -53,7 +53,7 @@ test "even the smallest pilot scores any finite outputs" (
     Output { value: row[0], helpers: row[1..] }
   })
 
-  trials = try_plans(pairs, 4)
+  trials = try_plans(pairs, 4, [])
   expect trials[0] == Trial { plan: Plan {}, relative_variance: 1.0 }
   expect trials.all(trial => trial.relative_variance.is_finite() and trial.relative_variance > 0.0)
 }

@@ -18,14 +18,26 @@ fn figures(report: Report) -> Text {
 test "a mistyped mean is as good as no helper" {
   report = option([110.0])
   unhelped = option([])
+  expect report.doubted_helpers == [0]
   expect report.estimate == unhelped.estimate and report.standard_error == unhelped.standard_error
   expect report.plan == unhelped.plan
   expect report.trials.all(trial => trial.plan.corrections.is_empty())
 }
 
+test "a right mean isn't doubted" {
+  report = option([100.0])
+  expect report.doubted_helpers.is_empty()
+  expect figures(report) == "7.964 ± 0.003" and report.runs_saved.to_fixed(0) == "16117212"
+}
+
+test "a small slip gets through" {
+  report = option([100.1])
+  expect report.doubted_helpers.is_empty() and report.estimate.to_fixed(3) == "8.121"
+}
+
 test "a helper with the right mean is used in place of a copy with a wrong one" {
   report = option([110.0, 100.0])
-  expect figures(report) == "7.964 ± 0.003"
+  expect report.doubted_helpers == [0] and figures(report) == "7.964 ± 0.003"
   expect report.plan.corrections.map(correction => correction.helper) == [1]
 }
 
@@ -35,7 +47,22 @@ test "a right mean that rests on an outcome that the runs never see isn't used" 
     Output { value, helpers: [value + if u[1] < 0.000001 { 1_000_000.0 } else { 0.0 }] }
   })
 
-  expect report.estimate.is_near(0.25, 1e-12)
+  expect report.doubted_helpers == [0] and report.estimate.is_near(0.25, 1e-12)
+}
+
+test "a helper that never varies isn't doubted, whatever its mean" {
+  setup = Setup { inputs: 1, budget: 1000, seed: 1, helper_means: [9.0] }
+  report = sharpen.estimate(setup, _ => Output { value: 3.0, helpers: [7.0] })
+  expect report.estimate == 3.0 and report.standard_error == 0.0 and report.runs_saved == -100.0
+  expect report.doubted_helpers.is_empty()
+}
+
+test "a doubted helper's outputs still have to be finite" {
+  var calls = 0
+  expect sharpen.estimate(Setup { inputs: 1, budget: 100, seed: 1, helper_means: [9.0] }, u => {
+    calls += 1
+    Output { value: u[0], helpers: [if calls == 100 { F64.nan() } else { u[0] }] }
+  }) fails :output_not_finite(_)
 }
 
 // The same plan, for a model whose helpers are at these positions.
@@ -71,7 +98,7 @@ test "the report is that of the same model without the helpers that the pilot co
 
   plan = renumbered(without.plan, kept)
   trials = without.trials.map(trial => Trial { ..trial, plan: renumbered(trial.plan, kept) })
-  expect report == Report { ..without, plan, trials }
+  expect report == Report { ..without, plan, trials, doubted_helpers: doubted }
   expect runs.size == without.pilot_runs + without.final_runs
 }
 
@@ -89,7 +116,7 @@ test "no stated mean, in any unit, moves the estimate by much of the value's spr
   // The value averages 0, and its standard deviation is a third of its unit.
   unit = 10.0.pow(F64(power))
   value_unit = min(unit, 1e300)
-  mean = each(stated, stated.sin() * unit)
+  mean = each(stated, stated.sin_full_range() * unit)
   setup = Setup { inputs: 2, budget: 4000, seed, helper_means: [mean], pilot_runs: 2000 }
   report = sharpen.estimate(setup, u => {
     saddle = 4.0 * (u[0] - 0.5) * (u[1] - 0.5)

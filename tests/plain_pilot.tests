@@ -86,15 +86,16 @@ fn expect_plain_score(pilot: [Run], trial: Trial) {
   expect is_close(trial.relative_variance, score)
 }
 
-// Each helper that's kept pays its margin, and no other would.
+// Each helper that's kept pays its margin, and no other would, unless it's doubted.
 fn expect_best_helpers(pilot: [Run], plan: Plan) {
   found = sample(pilot, Plan { ..plan, corrections: [] })
   kept = plan.corrections.map(correction => Int(correction.helper))
   margin = 1.0 + 4.0 / found.freedom
+  doubted = recording.doubted(pilot, recording.helper_means)
   for helper in 0..4 {
     others = kept.filter(other => other != helper)
     pays = found.variance(others + [helper]) * margin < found.variance(others)
-    expect pays == kept.has(helper)
+    expect kept.has(helper) == (pays and not doubted.has(helper))
   }
 }
 
