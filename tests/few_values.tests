@@ -1,0 +1,51 @@
+// With only a few different values, a plan can make every observation agree by chance. The answer
+// mustn't then be called exact.
+
+import sharpen { Output, Report, Setup }
+
+fn chance(is_met: Bool) -> F64 {
+  if is_met { 1.0 } else { 0.0 }
+}
+
+// A budget of 100 leaves 68 final runs.
+fn small_setup(seed: Int) -> Setup { Setup { inputs: 1, budget: 100, seed } }
+
+fn chance_of_26_percent(seed: Int) -> Report {
+  sharpen.estimate(small_setup(seed), u => Output { value: chance(u[0] < 0.26) })
+}
+
+test "a chance that flips just past a slice's edge isn't exact" {
+  report = chance_of_26_percent(3)
+  expect report.estimate == 0.25 and report.standard_error == 1.0 / 68.0
+  expect report.runs_saved.round() == 780.0
+}
+
+test "no seed makes that chance more precise than one run" {
+  for seed in 0..1000 {
+    expect chance_of_26_percent(seed).standard_error >= 1.0 / 68.0
+  }
+}
+
+test "a chance that a helper matches in every run isn't exact" {
+  report = sharpen.estimate(Setup { ..small_setup(6), helper_means: [0.25] }, u => {
+    Output { value: chance(u[0] < 0.26), helpers: [chance(u[0] < 0.25)] }
+  })
+
+  expect report.doubted_helpers.is_empty()
+  expect report.estimate == 0.25 and report.standard_error == 1.0 / 68.0
+}
+
+test "the error of payout tiers is at least their whole range over the runs" {
+  report = sharpen.estimate(small_setup(3), u => {
+    Output { value: if u[0] < 0.26 { 20.0 } else if u[0] < 0.51 { 10.0 } else { 0.0 } }
+  })
+
+  expect report.estimate == 7.5 and report.standard_error == 20.0 / 68.0
+}
+
+test "an answer from many different values can still be exact" {
+  setup = Setup { inputs: 1, budget: 1000, seed: 1 }
+  report = sharpen.estimate(setup, u => Output { value: u[0] })
+  expect report.estimate == 0.5 and report.standard_error == 0.0
+  expect report.runs_saved == F64.infinity()
+}
