@@ -1,7 +1,7 @@
 // A helper whose stated mean the pilot contradicts mustn't correct the estimate.
 
 import sharpen { Correction, Output, Plan, Report, Setup, Trial }
-import ./recording { Run, Weights }
+import ./recording { Weights }
 
 // This is README.md's example, with a copy of the price as a helper for each of these means.
 fn option(helper_means: [F64]) -> Report {
@@ -81,14 +81,8 @@ test "the report is that of the same model without the helpers that the pilot co
   helper_means = List.filled_by(4, at => recording.helper_means[at] + F64(slips[at]) / 200.0)
   pilot_runs = 32 + Int(extra_pilot_runs)
   setup = Setup { inputs: 4, budget: 400, seed, helper_means, pilot_runs }
-  var runs = List<Run>()
-  report = sharpen.estimate(setup, inputs => {
-    output = recording.mixture(weights, inputs)
-    runs.push(Run { inputs, output })
-    output
-  })
-
-  doubted = recording.doubted(runs[..pilot_runs / 2 * 2], helper_means)
+  recorded = recording.record_model(setup, inputs => recording.mixture(weights, inputs))
+  doubted = recording.doubted(recorded.pilot, helper_means)
   kept = [0, 1, 2, 3].filter(helper => not doubted.has(helper))
   kept_means = kept.map(at => helper_means[at])
   without = sharpen.estimate(Setup { ..setup, helper_means: kept_means }, inputs => {
@@ -98,8 +92,8 @@ test "the report is that of the same model without the helpers that the pilot co
 
   plan = renumbered(without.plan, kept)
   trials = without.trials.map(trial => Trial { ..trial, plan: renumbered(trial.plan, kept) })
-  expect report == Report { ..without, plan, trials, doubted_helpers: doubted }
-  expect runs.size == without.pilot_runs + without.final_runs
+  expect recorded.report == Report { ..without, plan, trials, doubted_helpers: doubted }
+  expect recorded.final.size == without.final_runs
 }
 
 // `10^power` is the helper's unit. The smallest are subnormal, and with the largest, two of its

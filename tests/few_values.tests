@@ -49,3 +49,29 @@ test "an answer from many different values can still be exact" {
   expect report.estimate == 0.5 and report.standard_error == 0.0
   expect report.runs_saved == F64.infinity()
 }
+
+// The value flips just past the middle, so nearly every mirrored pair has one run of each kind.
+fn expect_not_exact(below: F64, above: F64, seed: Int) {
+  report = sharpen.estimate(small_setup(seed), u => {
+    Output { value: if u[0] < 0.500001 { below } else { above } }
+  })
+
+  expect report.standard_error > 0.0 and report.standard_error.is_finite()
+  expect report.runs_saved.is_finite()
+}
+
+test "a value that's one of two numbers is never called exact, whatever they are" (
+  below: F64,
+  above: F64,
+  seed: Int,
+) {
+  if below.is_finite() and above.is_finite() and below != above {
+    expect_not_exact(below, above, seed)
+  }
+}
+
+test "nor is one whose numbers are as near or as far apart as floats can be" {
+  (below, above) =
+    each((0.0, 5e-324), (1.0, 1.0.nextafter(2.0)), (-F64.max_value(), F64.max_value()))
+  expect_not_exact(below, above, 1)
+}

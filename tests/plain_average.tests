@@ -1,9 +1,19 @@
 // Works a report's figures out again from the final runs, by the textbook's formulas. It shares no
 // code with the package, and mustn't, or one slip would be in both.
 
+import sharpen { Output, Setup }
 import ./recording { Recording, Weights, corrected, is_close, mean, variance }
 
-fn expect_textbook_figures(recorded: Recording) {
+// One run's worth, if the final runs took from two to six different values.
+fn least_error(recorded: Recording) -> F64 {
+  var values = recorded.final.map(run => run.output.value).sorted()
+  values.dedup()
+  if values.size > 6 { return 0.0 }
+  (values[values.size - 1] - values[0]) / F64(recorded.final.size)
+}
+
+// Checks the estimate and its standard error, and returns the textbook's standard error.
+fn expect_textbook_answer(recorded: Recording) -> F64 {
   report = recorded.report
   plan = report.plan
   runs_in_one = if plan.is_mirrored { 2 } else { 1 }
@@ -17,11 +27,17 @@ fn expect_textbook_figures(recorded: Recording) {
   expect plan.slicing is none or strata.size * runs_in_one == plan.slicing?.slices
   expect is_close(report.estimate, mean(strata.map(values => mean(values))))
 
-  error = strata.sum(values => variance(values) / F64(values.size)).sqrt() / F64(strata.size)
+  spread = strata.sum(values => variance(values) / F64(values.size)).sqrt() / F64(strata.size)
+  error = max(spread, least_error(recorded))
   expect is_close(report.standard_error, error)
+  error
+}
 
+fn expect_textbook_figures(recorded: Recording) {
+  error = expect_textbook_answer(recorded)
   plain_runs = variance(recorded.final.map(run => run.output.value)) / error.powi(2)
-  expect is_close(report.runs_saved + F64(recorded.pilot.size + recorded.final.size), plain_runs)
+  runs_made = F64(recorded.pilot.size + recorded.final.size)
+  expect is_close(recorded.report.runs_saved + runs_made, plain_runs)
 }
 
 test "every kind of plan gives the textbook's figures" {
@@ -48,4 +64,39 @@ test "any mixture and budget gives the textbook's figures" (
   pilot_runs = 32 + Int(extra_pilot_runs)
   budget = pilot_runs + 8 + Int(extra_final_runs)
   expect_textbook_figures(recording.record(weights, budget, pilot_runs, seed))
+}
+
+// Each eighth of the input's range has a payout, but the edges between them are moved by up to 1%.
+// The helper has them where they were, and averages 0.
+fn record_tiers(payouts: [i8], shift: i8, setup: Setup) -> Recording {
+  tiers = payouts.map(payout => F64(payout))
+  recording.record_model(setup, u => {
+    helper = tiers[(8.0 * u[0]).to_int_clamped(0, 7)] - mean(tiers)
+    value = tiers[(8.0 * (u[0] - F64(shift) / 12_800.0)).to_int_clamped(0, 7)]
+    Output { value, helpers: List.filled(setup.helper_means.size, helper) }
+  })
+}
+
+type TierCount = Int where 1 <= it <= 8
+
+test "any payout tiers give the textbook's figures, but never less error than one run" (
+  drawn: [i8; 8],
+  count: TierCount,
+  shift: i8,
+  has_helper: Bool,
+  extra_pilot_runs: u8,
+  extra_final_runs: u8,
+  seed: Int,
+) {
+  pilot_runs = 32 + Int(extra_pilot_runs)
+  budget = pilot_runs + 8 + Int(extra_final_runs)
+  helper_means: List<F64> = if has_helper { [0.0] } else { [] }
+  setup = Setup { inputs: 1, budget, seed, helper_means, pilot_runs }
+  recorded = record_tiers(List.filled_by(8, at => drawn[at * count / 8]), shift, setup)
+  if least_error(recorded) > 0.0 {
+    expect_textbook_figures(recorded)
+  } else {
+    // The error may be all rounding, and then so are the runs saved.
+    _ = expect_textbook_answer(recorded)
+  }
 }

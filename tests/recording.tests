@@ -28,9 +28,16 @@ pub fn mixture(weights: Weights, u: [F64]) -> Output {
 }
 
 pub fn record(weights: Weights, budget: Int, pilot_runs: Int, seed: Int) -> Recording {
+  setup = Setup { inputs: 4, budget, seed, helper_means, pilot_runs }
+  record_model(setup, inputs => mixture(weights, inputs))
+}
+
+// `setup` has to give its `pilot_runs`.
+pub fn record_model(setup: Setup, simulate: fn([F64]) -> Output) -> Recording {
+  pilot_runs = setup.pilot_runs else panic("the pilot has no size")
   var runs = List<Run>()
-  report = sharpen.estimate(Setup { inputs: 4, budget, seed, helper_means, pilot_runs }, inputs => {
-    output = mixture(weights, inputs)
+  report = sharpen.estimate(setup, inputs => {
+    output = simulate(inputs)
     runs.push(Run { inputs, output })
     output
   })
