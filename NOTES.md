@@ -1,9 +1,7 @@
 # Notes
 
 ## Open questions about the spec
-- **Should a standard error of 0 be reported when only the plan made the runs agree?** It is, with
-  an infinite saving. For `u < 0.26` and a budget of 100, nearly half of all seeds report 0.25 ± 0,
-  since the runs can't tell it from `u < 0.25`. A floor on the error would hide exact answers too.
+None.
 
 ## Rules that must always hold
 1. My function is never called more often than my budget allows, pilot included.
@@ -15,6 +13,8 @@
    off it's likely to be.
 7. I never get a NaN or an infinity as an estimate, and a bad run is never silently skipped.
 8. A helper whose mean the pilot contradicts never corrects my estimate, and the report names it.
+9. When the final runs gave two to six different values, I'm never told that the error is less than
+   one run could make it.
 
 ## Other rules that a user would notice
 - "Looked worse" is judged on whole plans. So mirroring that's worse alone is still used if it wins
@@ -39,5 +39,6 @@
 - The standard error allows for each helper's mean being off in its last digit, even if it's exact.
   The pilot's scores don't, so a helper with a huge offset may be used though it limits the
   precision.
+- 0 and -0 count as one value. A least error that's too small for a float is rounded up to 5e-324.
 - A model that never varies gets plain runs, a standard error of 0, and a saving of minus the pilot.
 - A model may have no inputs, and then no slicing is tried.

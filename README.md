@@ -81,6 +81,13 @@ root of the number of pilot pairs (half of `pilot_runs`). It's then in no trial 
 rest is chosen as if it weren't there. The call still succeeds and makes no extra runs, and the
 helper's outputs still have to be finite.
 
+## The least error
+If the final runs' own values, before any pairing or correction, take from two to six different
+numbers, the standard error is at least the largest less the smallest, divided by the number of
+final runs. That's how far one different run could move their average. So a chance or a few payout
+tiers isn't called exact just because the plan made every observation agree. `runs_saved` follows
+from the standard error that's reported, and the estimate, the plan and the trials aren't affected.
+
 ## What it can't know
 - **A small slip in a helper's mean gets through and biases the estimate,** and the standard error
   won't show it. In the example, a mean of 110 is doubted, but 100.1 isn't, and gives 8.121. Give
@@ -88,11 +95,14 @@ helper's outputs still have to be finite.
 - **A right mean is sometimes doubted,** if the helper has a long tail that the pilot saw too little
   of. That costs the helper's precision, but doesn't bias the estimate.
 - **The standard error only reflects what the runs saw.** If a rare outcome never came up, it's too
-  small, or even 0. That includes one that only a helper has, and a common one that's rare in one
-  slice, as when a yes-or-no value flips just past a slice's edge. So don't take a standard error of
-  0, or an infinite saving, as proof that the answer is exact. It's also rough with a long tail, or
-  a budget under a few hundred, so that two standard errors then cover the truth less often than 95%
-  of the time. It leaves out the rounding of the estimate's last digits.
+  small. That includes one that only a helper has, if it doesn't get the helper doubted. It's also
+  rough with a long tail, or a budget under a few hundred, so that two standard errors then cover
+  the truth less often than 95% of the time. It leaves out the rounding of the estimate's last
+  digits.
+- **With one value in the final runs, or seven or more, there's no least error.** The standard error
+  can then be 0 though the estimate is wrong, as when a rare outcome never came up, or seven tiers
+  each end just past a slice's edge. So don't take a standard error of 0, or an infinite saving, as
+  proof that the answer is exact.
 - **A small pilot can choose a poor plan,** even one that's several times worse than plain runs if
   there are about as many helpers as pilot runs. That costs precision, but doesn't bias the
   estimate.

@@ -3,6 +3,7 @@
 import random { Rng }
 import ./model { Output, Shape }
 import ./moments { Moments }
+import ./outcomes { Outcomes }
 import ./plan { Correction, Plan }
 import ./problem { Problem }
 import ./uniform
@@ -83,7 +84,11 @@ pub fn measure<E>(
   claim if succeeds {
     last combine returned (estimate, sampling_error)
       and identical(result.estimate, estimate)
-      and identical(result.standard_error, sampling_error.hypot(rounding_error(plan, shape)))
+      and last Outcomes.least_error returned least
+      and identical(
+        result.standard_error,
+        max(sampling_error.hypot(rounding_error(plan, shape)), least),
+      )
   } except [simulate]
 
   observations = most_runs / plan.runs_per_observation()
@@ -91,7 +96,7 @@ pub fn measure<E>(
 
   // Taken together, the runs are spread as plain ones would be, until they're paired or corrected.
   // Their values are halved here, so that no two are too far apart to subtract.
-  var halves = Moments()
+  var halves = Moments(), outcomes = Outcomes()
   for observation in 0..observations {
     invariant corrected.calls.size == observation
     invariant model.evaluate.calls.size == observation * (if plan.is_mirrored { 2 } else { 1 })
@@ -112,10 +117,12 @@ pub fn measure<E>(
 
     var output = model.evaluate(shape, inputs, simulate)
     halves.add(output.value / 2.0)
+    outcomes.add(output.value)
     if plan.is_mirrored {
       uniform.mirror(edit inputs)
       second = model.evaluate(shape, inputs, simulate)
       halves.add(second.value / 2.0)
+      outcomes.add(second.value)
       output = model.average(output, second)
     }
 
@@ -125,10 +132,11 @@ pub fn measure<E>(
   // These are the `require`s of `combine` and `plain_runs_for`.
   prove halves.count >= 2 and every stratum in strata { stratum.count >= 2 }
   (estimate, sampling_error) = combine(strata)
-  standard_error = sampling_error.hypot(rounding_error(plan, shape))
+  runs = observations * plan.runs_per_observation()
+  measured_error = sampling_error.hypot(rounding_error(plan, shape))
+  standard_error = max(measured_error, outcomes.least_error(runs))
   if not (estimate.is_finite() and standard_error.is_finite()) { fail Problem.overflow }
 
-  runs = observations * plan.runs_per_observation()
   equivalent_plain_runs = plain_runs_for(standard_error, halves)
   Measurement { estimate, standard_error, runs, equivalent_plain_runs }
 }

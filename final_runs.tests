@@ -71,3 +71,25 @@ test "the plan's coefficient is used as it is, even where another would fit bett
 
   expect found.estimate.is_near(4.5 - 0.5 * (4.5 - 2.5), 1e-12)
 }
+
+// Each of these and its negative make a pair, so the pairs all average 0.
+fn measure_opposites(values: [F64]) -> Measurement {
+  measure_values(Plan { is_mirrored: true }, values.flat_map(value => [value, -value]))
+}
+
+test "six different values have a least error, and seven have none" {
+  expect measure_opposites([1.0, 2.0, 3.0, 1.0]).standard_error == 6.0 / 8.0
+  expect measure_opposites([1.0, 2.0, 3.0, 0.0]).standard_error == 0.0
+}
+
+test "0 and -0 are one value" { expect measure_opposites([0.0, 0.0]).standard_error == 0.0 }
+
+test "the least error is divided by the runs that were made, without an odd one that's unused" {
+  found = measure_values(Plan { is_mirrored: true }, [0.0, 1.0, 1.0, 0.0, 99.0])
+  expect found.standard_error == 1.0 / 4.0
+}
+
+test "the least error doesn't hide an overflow" {
+  values = [-F64.max_value(), F64.max_value()].repeat(4)
+  expect measure_values(Plan {}, values) fails :overflow
+}

@@ -43,7 +43,8 @@ test "the largest values are accepted if each pair cancels them" {
     Output { value: sign * F64.max_value() }
   })
 
-  expect report.estimate == 0.0 and report.standard_error == 0.0
+  // There are two values, and their range over the 900 final runs is the least error.
+  expect report.estimate == 0.0 and report.standard_error == F64.max_value() / 450.0
 }
 
 test "the model's own failure reaches the caller" {

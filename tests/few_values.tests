@@ -65,13 +65,11 @@ test "a value that's one of two numbers is never called exact, whatever they are
   above: F64,
   seed: Int,
 ) {
-  if below.is_finite() and above.is_finite() and below != above {
-    expect_not_exact(below, above, seed)
-  }
+  // The average of numbers that are too far apart to subtract may be refused as an overflow.
+  if (above - below).is_finite() and below != above { expect_not_exact(below, above, seed) }
 }
 
-test "nor is one whose numbers are as near or as far apart as floats can be" {
-  (below, above) =
-    each((0.0, 5e-324), (1.0, 1.0.nextafter(2.0)), (-F64.max_value(), F64.max_value()))
+test "nor is one whose numbers are as near as floats can be, or as far as can be subtracted" {
+  (below, above) = each((0.0, 5e-324), (1.0, 1.0.nextafter(2.0)), (0.0, F64.max_value()))
   expect_not_exact(below, above, 1)
 }
