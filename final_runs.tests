@@ -1,5 +1,5 @@
 import random
-import ./plan { Slicing }
+import ./plan { SliceCount, Slicing }
 
 const quarters = Slicing { input: 0, slices: 4 }
 
@@ -58,6 +58,23 @@ test "every slice gets the same share of the runs" {
   })
 
   expect visits == List.filled(8, 10)
+}
+
+test "no slice gets over one run more than another, for any slicing and number of runs" (
+  is_mirrored: Bool,
+  extra_runs: u8,
+  seed: Int,
+) {
+  slices: SliceCount = each(4, 8, 16, 32, 64, 128)
+  plan = Plan { is_mirrored, slicing: Slicing { input: 1, slices } }
+  var rng = random.new(seed), visits = List.filled(slices, 0)
+  found = measure(plan, without_helpers(3), 2 * slices + Int(extra_runs), edit rng, u => {
+    visits[uniform.slice_of(u[1], slices)] += 1
+    Output { value: 0.0 }
+  })
+
+  share = found.runs / slices
+  expect visits.all(count => share <= count <= share + 1)
 }
 
 test "the plan's coefficient is used as it is, even where another would fit better" {

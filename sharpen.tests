@@ -363,6 +363,21 @@ test "a large pilot gets no more slices than the final runs can fill" {
   expect plan.slicing?.slices == slices and plan.is_mirrored == (shaped == :both)
 }
 
+test "each of 128 slices gets its share of the final runs" {
+  var calls = 0, visits = List.filled(128, 0)
+  report = estimate(Setup { inputs: 1, budget: 100_000, seed: 1 }, u => {
+    calls += 1
+    if calls > 10_000 {
+      visits[(128.0 * u[0]).to_int() else panic("it isn't finite")] += 1
+    }
+
+    Output { value: u[0].exp() }
+  })
+
+  expect report.plan == Plan { is_mirrored: true, slicing: Slicing { input: 0, slices: 128 } }
+  expect report.final_runs == 90_000 and visits.all(count => count is 703 | 704)
+}
+
 // Estimates a model that's `during` for the pilot's 200 runs, and `after` from then on.
 fn estimate_in_phases(
   seed: Int,
