@@ -12,7 +12,10 @@ pub type Outcomes { pub readonly seen: List<F64> = [] }
 pub fn Outcomes.new() -> Outcomes { Outcomes {} }
 
 pub fn Outcomes.add(edit self, value: F64) {
-  if @seen.size <= most_outcomes and not @seen.has(value) { @seen.push(value) }
+  if @seen.size > most_outcomes { return }
+
+  // `has` would stop at a place that the processor can't predict, which doubles the cost of a run.
+  if @seen.count(other => other == value) == 0 { @seen.push(value) }
 }
 
 // How far one different run could move the average of this many, or 0 unless there were a few
