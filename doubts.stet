@@ -9,19 +9,38 @@ import ./trials { Pair, is_pilot }
 // allow(slow-guard): it goes through the same list anyway.
 pub fn doubted_helpers(pairs: [Pair], means: [F64]) -> List<Int> {
   require is_pilot(pairs) and pairs[0].first.helpers.size == means.size
+  claim every at, helper in result {
+    0 <= helper < means.size and (at == 0 or result[at - 1] < helper)
+  }
+
+  claim every helper, mean in means {
+    result.has(helper) == contradicts(values_of(helper, pairs), mean)
+  }
 
   var doubted = List<Int>()
   for helper, mean in means {
-    var values = List<F64>()
-    for pair in pairs {
-      values.push(pair.first.helpers[helper])
-      values.push(pair.second.helpers[helper])
-    }
-
-    if contradicts(values, mean) { doubted.push(helper) }
+    if contradicts(values_of(helper, pairs), mean) { doubted.push(helper) }
   }
 
   doubted
+}
+
+// allow(slow-guard): it goes through the same list anyway.
+fn values_of(helper: Int, pairs: [Pair]) -> List<F64> {
+  require is_pilot(pairs) and 0 <= helper < pairs[0].first.helpers.size
+  claim result.size == 2 * pairs.size
+  claim every at, pair in pairs {
+    identical(result[2 * at], pair.first.helpers[helper])
+      and identical(result[2 * at + 1], pair.second.helpers[helper])
+  }
+
+  var values = List<F64>()
+  for pair in pairs {
+    values.push(pair.first.helpers[helper])
+    values.push(pair.second.helpers[helper])
+  }
+
+  values
 }
 
 // Whether a helper's values, two from each pair, are too far from its mean to put down to luck.

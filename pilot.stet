@@ -36,6 +36,21 @@ pub fn run<E>(
     }
   }
 
+  // Each helper is judged on the pilot's own runs, against its stated mean.
+  claim before doubts.doubted_helpers(pairs, means) {
+    identical(means, shape.helper_means)
+      and pairs.size == pair_count
+      and every at, pair in pairs { is_made_by(pair, 2 * at, model.evaluate.calls) }
+  } except [simulate]
+
+  claim if succeeds {
+    last doubts.doubted_helpers returned doubted and identical(doubted, result.doubted_helpers)
+  } except [simulate]
+
+  claim if succeeds {
+    every trial in result.trials { trial.plan.avoids(result.doubted_helpers) }
+  }
+
   claim before model.evaluate(_, inputs) { uniform.are_inputs(inputs, shape.inputs) } except [
     simulate,
   ]

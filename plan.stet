@@ -47,6 +47,11 @@ pub spec fn Plan.fits(self, input_count: Int, helper_count: Int, slices: Int) ->
     and every correction in @corrections { correction.helper < helper_count }
 }
 
+// Whether the plan corrects by none of these helpers.
+pub spec fn Plan.avoids(self, helpers: [Int]) -> Bool {
+  every correction in @corrections { not helpers.has(correction.helper) }
+}
+
 // A plan that the pilot tried.
 pub data Trial {
   plan: Plan,

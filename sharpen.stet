@@ -117,6 +117,19 @@ pub fn estimate<E>(setup: Setup, simulate: fn([F64]) -> Output fails E) -> Repor
       )
   } except [simulate]
 
+  // A helper that the pilot doubts is in no trial and no plan, and the report names it.
+  claim before pilot.run(shape) { identical(shape.helper_means, setup.helper_means) } except [
+    simulate,
+  ]
+  claim if succeeds {
+    last pilot.run returned found and identical(found.doubted_helpers, result.doubted_helpers)
+  } except [simulate]
+
+  claim if succeeds {
+    result.plan.avoids(result.doubted_helpers)
+      and every trial in result.trials { trial.plan.avoids(result.doubted_helpers) }
+  }
+
   // A bad run is never skipped.
   claim if succeeds { model.evaluate never failed } except [simulate]
 

@@ -64,6 +64,7 @@ pub fn try_plans(pairs: [Pair], slices: SliceCount, doubted: [Int]) -> List<Tria
     trial.plan.fits(pairs[0].inputs.size, pairs[0].first.helpers.size, slices)
   }
 
+  claim every trial in result { trial.plan.avoids(doubted) }
   claim terminates
   claim has_simpler_plans_first(result)
   claim lists_all_without_helpers(result, pairs[0].inputs.size > 0)
@@ -104,6 +105,10 @@ fn Table.try_slices(
       and trial.plan.fits(@input_count(), @pairs[0].first.helpers.size, slices)
   }
 
+  claim every trial in result {
+    every correction in trial.plan.corrections { @helpers.has(correction.helper) }
+  }
+
   claim every at, trial in result {
     if trial.plan.slicing is none { at == 0 }
   }
@@ -135,6 +140,9 @@ fn Table.try_slices(
 fn Table.new(pairs: [Pair], doubted: [Int]) -> Table {
   require is_pilot(pairs)
   claim identical(result.pairs, pairs)
+  claim every helper in 0..pairs[0].first.helpers.size {
+    result.helpers.has(helper) == not doubted.has(helper)
+  }
 
   var helpers = List<Int>()
   for helper in 0..pairs[0].first.helpers.size {
@@ -178,6 +186,7 @@ fn Table.new(pairs: [Pair], doubted: [Int]) -> Table {
 // allow(slow-guard): it goes through the same list anyway.
 fn row_of(output: Output, helpers: [Int]) -> Row {
   require are_below(helpers, output.helpers.size)
+  claim result.size == helpers.size + 1
 
   helpers.map(helper => output.helpers[helper]) + [output.value]
 }
