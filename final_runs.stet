@@ -91,6 +91,15 @@ pub fn measure<E>(
       )
   } except [simulate]
 
+  // The least error goes by every run's own value, before any pairing or correction.
+  claim before Outcomes.least_error(outcomes, runs) {
+    runs == model.evaluate.calls.size and are_values_of(outcomes.values, model.evaluate.calls)
+  } except [simulate]
+
+  claim if succeeds {
+    last Outcomes.least_error returned least and result.standard_error >= least
+  } except [simulate]
+
   observations = most_runs / plan.runs_per_observation()
   var inputs = List.filled(shape.inputs, 0.0), strata = List.filled(plan.stratum_count(), Moments())
 
@@ -100,6 +109,7 @@ pub fn measure<E>(
   for observation in 0..observations {
     invariant corrected.calls.size == observation
     invariant model.evaluate.calls.size == observation * (if plan.is_mirrored { 2 } else { 1 })
+    invariant are_values_of(outcomes.values, model.evaluate.calls)
     invariant every at, part in strata {
       identical(part.numbers, dealt_to(at, strata.size, corrected.calls))
     }
@@ -149,6 +159,12 @@ spec fn dealt_to(stratum: Int, strata: Int, observations: [CallOf<corrected>]) -
     earlier + [value]
   } else {
     earlier
+  }
+}
+
+spec fn are_values_of(values: [F64], runs: [CallOf<model.evaluate>]) -> Bool {
+  values.size == runs.size and every at, run in runs {
+    run.result is some(output) and identical(output.value, values[at])
   }
 }
 
