@@ -59,6 +59,19 @@ pub fn measure<E>(
     }
   } except [simulate]
 
+  // The slices are visited in turn. A mirrored plan starts its pairs in the lower half, and their
+  // second runs cover the upper half.
+  claim before model.evaluate(_, inputs) {
+    runs_in_one = if plan.is_mirrored { 2 } else { 1 }
+    made = model.evaluate.calls.size
+    if plan.slicing is some(slicing) and made % runs_in_one == 0 {
+      last uniform.draw_in_slice(slice, slices) returned drawn
+        and identical(inputs[slicing.input], drawn)
+        and slices == slicing.slices
+        and slice == made / runs_in_one % (slices / runs_in_one)
+    }
+  } except [simulate]
+
   // Each observation is made from the run or the pair that this call has just made, and no run is
   // in two of them.
   claim before corrected(output, followed, known) {
