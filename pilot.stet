@@ -71,9 +71,11 @@ pub fn run<E>(
   var inputs = List.filled(shape.inputs, 0.0), pairs = List<Pair>()
   for made in 0..pair_count {
     invariant pairs.size == made and model.evaluate.calls.size == 2 * made
-    invariant every at, pair in pairs { is_made_by(pair, 2 * at, model.evaluate.calls) }
     invariant inputs.size == shape.inputs
       and every pair in pairs { pair.has_shape(shape.inputs, shape.helper_means.size) }
+
+    // The pairs hold the runs in the order that they were made.
+    invariant every at, pair in pairs { is_made_by(pair, 2 * at, model.evaluate.calls) }
 
     uniform.fill(edit inputs, edit rng)
     first = model.evaluate(shape, inputs, simulate)
@@ -82,8 +84,6 @@ pub fn run<E>(
     second = model.evaluate(shape, mirrored, simulate)
     pairs.push(Pair { inputs, first, second })
   }
-
-  prove pairs[0].has_shape(shape.inputs, shape.helper_means.size)
 
   // This is the `require` of `doubted_helpers` and `try_plans`.
   prove trials.is_pilot(pairs) and pairs[0].first.helpers.size == shape.helper_means.size

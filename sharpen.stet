@@ -118,9 +118,10 @@ pub fn estimate<E>(setup: Setup, simulate: fn([F64]) -> Output fails E) -> Repor
   } except [simulate]
 
   // A helper that the pilot doubts is in no trial and no plan, and the report names it.
-  claim before pilot.run(shape) { identical(shape.helper_means, setup.helper_means) } except [
-    simulate,
-  ]
+  claim before pilot.run(shape) {
+    shape.inputs == setup.inputs and identical(shape.helper_means, setup.helper_means)
+  } except [simulate]
+
   claim if succeeds {
     last pilot.run returned found and identical(found.doubted_helpers, result.doubted_helpers)
   } except [simulate]
@@ -153,7 +154,6 @@ pub fn estimate<E>(setup: Setup, simulate: fn([F64]) -> Output fails E) -> Repor
   // have to prove a `proved require` again. So a step shows that each call meets its `require`.
   prove trials.size > 0
   winner = plan.best(trials)
-  prove has_won(trials[winner], trials)
   chosen = trials[winner].plan
 
   // This is the `require` of `measure`.
