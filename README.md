@@ -101,8 +101,8 @@ from the standard error that's reported, and the estimate, the plan and the tria
   digits.
 - **With one value in the final runs, or seven or more, there's no least error.** The standard error
   can then be 0 though the estimate is wrong, as when a rare outcome never came up, or seven tiers
-  each end just past a slice's edge. So don't take a standard error of 0, or an infinite saving, as
-  proof that the answer is exact.
+  each end just past a slice's edge, or a smooth value jumps there. So don't take a standard error
+  of 0, or an infinite saving, as proof that the answer is exact.
 - **A small pilot can choose a poor plan,** even one that's several times worse than plain runs if
   there are about as many helpers as pilot runs. That costs precision, but doesn't bias the
   estimate.
@@ -125,7 +125,19 @@ unchanged. The proofs leave out any runs that your model makes by calling `estim
   middle of a final pair, less every one of the plan's corrections. Every final run is in exactly
   one of them, and its inputs come from a generator that the pilot never had. The report has the
   estimate and the standard error that were worked out from those numbers, and the standard error
-  also allows for the rounding of the helpers' means. That arithmetic is only tested.
+  also allows for the rounding of the helpers' means and for the least error. That arithmetic is
+  only tested.
+- **A doubted helper is never used.** Each helper is judged on its values in all the pilot's runs,
+  against its stated mean. The report lists just those that are doubted, in rising order, and
+  they're in no trial and no plan. The judgment's arithmetic, and that the rest is chosen as if they
+  weren't there, are only tested.
+- **A few values are never called exact.** If the final runs' own values take from two to six
+  different numbers, the standard error is above 0, and at least their range over the number of
+  final runs. Otherwise there's no least error. For a range that's past the largest float, it's only
+  proved to be above 0, and the rest is tested.
+- **The final runs visit the slices in turn.** Each draws its sliced input from the next slice. A
+  mirrored plan's pairs do that over the lower half, and mirror it. That the draw lands in that
+  slice, and its mirror image in the opposite one, is only tested.
 - **A mirrored pair is one observation.** Its second run has `1 - u` for each input `u` of the
   first. In the final runs, its value and all of its helpers are averaged.
 - **A technique that looked worse is left out.** `trials` has every combination of the techniques,
@@ -151,8 +163,8 @@ Each output, the estimate and the standard error are finite, or else `estimate` 
 ## What's only tested
 - **The floating-point arithmetic.** Plain versions in tests/ work out the estimate, the standard
   error and the runs saved again from the recorded runs. They do the same for each trial's score,
-  coefficients, helpers and sliced input. With helpers that are much alike, no plan scores better
-  than its coefficients really did in the pilot.
+  coefficients, helpers and sliced input, and for which helpers are doubted. With helpers that are
+  much alike, no plan scores better than its coefficients really did in the pilot.
 - **That the reports tell the truth.** On five models with known answers, over 400 seeds each, the
   estimates show no bias, and the standard errors and the runs saved match the real errors. Other
   tests try very large and very small units, and a large offset in the value or the helpers.
