@@ -4,17 +4,23 @@
 None.
 
 ## Rules that must always hold
-1. My function is never called more often than my budget allows, pilot included.
+With several values, each of these holds for each value.
+
+1. My function is never called more often than my budget allows, pilot included, however many values
+   I ask for.
 2. The plan and its coefficients come only from pilot runs.
 3. No pilot run enters the final average.
-4. A technique that looked worse in the pilot is left out.
+4. A technique that looked worse in the pilot is left out. For several values, that goes by the
+   weighted average of their scores.
 5. A mirrored pair counts as one observation.
 6. Whatever the plan, the estimate aims at the true average, and the standard error says how far
-   off it's likely to be.
+   off it's likely to be, whichever value the plan suited.
 7. I never get a NaN or an infinity as an estimate, and a bad run is never silently skipped.
 8. A helper whose mean the pilot contradicts never corrects my estimate, and the report names it.
 9. When the final runs gave two to six different values, I'm never told that the error is less than
    one run could make it.
+10. A value of weight 0 never changes the choice or another value's figures, unless it fails the
+    call.
 
 ## Other rules that a user would notice
 - "Looked worse" is judged on whole plans. So mirroring that's worse alone is still used if it wins
@@ -27,12 +33,21 @@ None.
 - Slicing, and each helper, has to win by a margin for luck, so a slight gain may be left out of a
   small pilot's plan. A helper's margin doesn't grow with the number of helpers.
 - Each combination tries slicing just one input, which is the best for what the unsliced plan
-  leaves.
+  leaves. For several values, that's by the weighted average, each relative to its own plain runs.
 - A helper is left out if it's constant, repeats other helpers, is canceled by the plan's mirroring,
   or varied in only one quarter of the pilot.
 - A helper is also left out if it's over 1e290 times as large or as small as the value, since its
   coefficient might not fit in a float.
-- If no helper is kept for a combination, `trials` lists that combination only without helpers.
+- If no helper is kept for a combination, `trials` lists that combination only without helpers. A
+  helper that's only kept for a value of weight 0 doesn't count.
+- In a trial without helpers, a value of weight 0 is scored without them too. So its corrections in
+  the report may be in no trial.
+- If no weighted value varied in the pilot, the runs aren't mirrored or sliced, but a value of
+  weight 0 still gets the helpers that pay for it. The trials are then scored by the weights as they
+  were given.
+- A value has varied if any two of its pilot runs differ, however slightly. A weight of -0 is 0.
+- Bad weights are reported ahead of a bad setup, and a wrong number of values ahead of anything else
+  that's wrong with that run.
 - A plan that leaves less than 1e-10 of the variance counts as exact, so nothing is added to it.
 - Helpers whose corrections nearly cancel each other are scored as if they left about 1e-14 of
   those corrections' own variance, or more in a large pilot, since rounding could hide that much.
