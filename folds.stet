@@ -21,24 +21,27 @@ pub type Folds { folds: List<Fold>, whole: Scatter, noise: List<F64> }
 pub data Fit { helpers: List<Int>, coefficients: List<F64>, variance: F64 }
   where coefficients.size == helpers.size
 
-// The rows of a pair stay in one fold, since either one gives away much about the other.
+// `columns` picks the helpers from each row, and then one value. The rows of a pair stay in one
+// fold, since either one gives away much about the other.
 pub fn Folds.new(
   rows: [Row],
+  columns: [Int],
   rows_per_pair: Int,
   strata: [Int],
   stratum_count: Size,
   noise: [F64],
 ) -> Folds {
   require 1 <= rows_per_pair <= 2 and rows.size >= fold_count * rows_per_pair
-  require strata.size == rows.size and not noise.is_empty()
-  require have_width(rows, noise.size) and are_below(strata, stratum_count)
+  require strata.size == rows.size and not noise.is_empty() and columns.size == noise.size
+  require have_width(rows, rows[0].size) and are_below(columns, rows[0].size)
+  require are_below(strata, stratum_count)
   claim result.helper_count() == noise.size - 1
 
   pairs = rows.size / rows_per_pair
   parts = List.filled_by(fold_count, part => {
     start = pairs * part / fold_count * rows_per_pair
     end = pairs * (part + 1) / fold_count * rows_per_pair
-    Scatter.of(rows[start..end], strata[start..end], stratum_count)
+    Scatter.of(rows[start..end], columns, strata[start..end], stratum_count)
   })
 
   var folds = List<Fold>(), whole = Scatter.empty(noise.size)

@@ -1,7 +1,8 @@
 import random { Rng }
 
 fn folds_of(rows: [Row], rows_per_pair: Int = 1) -> Folds {
-  Folds(rows, rows_per_pair, List.filled(rows.size, 0), 1, List.filled(rows[0].size, 1e-12))
+  columns = List.filled_by(rows[0].size, column => column)
+  Folds(rows, columns, rows_per_pair, List.filled(rows.size, 0), 1, columns.map(_ => 1e-12))
 }
 
 fn sample(seed: Int, count: Size, row: fn(edit Rng, Int) -> Row) -> List<Row> {

@@ -4,7 +4,7 @@ must only panic explicitly
 
 import math
 
-// An observation's helpers, and then its value.
+// An observation's helpers and values.
 pub type Row = List<F64>
 
 // The sums of the products of each two columns, with every row measured from its own stratum's
@@ -33,14 +33,16 @@ pub fn Scatter.empty(width: Size) -> Scatter {
   Scatter { sums: List.filled(width, List.filled(width, 0.0)), freedom: 0 }
 }
 
-// `strata[i]` is the stratum of `rows[i]`.
-pub fn Scatter.of(rows: [Row], strata: [Int], stratum_count: Size) -> Scatter {
+// `columns` picks the helpers from each row, and then one value. `strata[i]` is the stratum of
+// `rows[i]`.
+pub fn Scatter.of(rows: [Row], columns: [Int], strata: [Int], stratum_count: Size) -> Scatter {
   require not rows.is_empty() and strata.size == rows.size
   require have_width(rows, rows[0].size) and are_below(strata, stratum_count)
-  claim result.width() == rows[0].size
+  require are_below(columns, rows[0].size)
+  claim result.width() == columns.size
   claim rows.size - stratum_count <= result.freedom <= rows.size
 
-  width = rows[0].size
+  width = columns.size
   var scatter = Scatter.empty(width), deviations = List.filled(width, 0.0)
   var means = List.filled(stratum_count, List.filled(width, 0.0))
   var counts = List.filled(stratum_count, 0)
@@ -49,8 +51,8 @@ pub fn Scatter.of(rows: [Row], strata: [Int], stratum_count: Size) -> Scatter {
     counts[strata[at]] += 1
     count = F64(counts[strata[at]])
     edit mean = means[strata[at]]
-    for i in 0..width {
-      deviations[i] = row[i] - mean[i]
+    for i, column in columns {
+      deviations[i] = row[column] - mean[i]
       mean[i] += deviations[i] / count
     }
 

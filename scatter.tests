@@ -29,13 +29,14 @@ test "an exact relation is found, whatever each stratum adds to it" (seed: Int) 
     [a + shift, c, a + b, 2.0 * a - 3.0 * (a + b) + 100.0 * shift]
   })
 
-  [first, second] = Scatter.of(rows, strata, 3).fit([0, 2], noise) else panic("there's no fit")
+  [first, second] =
+    Scatter.of(rows, [0, 1, 2, 3], strata, 3).fit([0, 2], noise) else panic("there's no fit")
   expect first.is_near(2.0, 1e-9) and second.is_near(-3.0, 1e-9)
 }
 
 test "the fit leaves less than any coefficients near it" (seed: Int) {
   (rows, strata) = sample(seed, (a, b, c, _) => [a, a * b, c, (a + b + c).exp()])
-  scatter = Scatter.of(rows, strata, 3)
+  scatter = Scatter.of(rows, [0, 1, 2, 3], strata, 3)
   fitted = scatter.fit([0, 1, 2], noise) else panic("there's no fit")
   least = plain_residual(rows, strata, [0, 1, 2], fitted)
   expect scatter.residual([0, 1, 2], fitted).is_near(least, 1e-9)
@@ -48,14 +49,20 @@ test "the fit leaves less than any coefficients near it" (seed: Int) {
 test "a helper that's constant, or a mix of the others, can't be fitted" (seed: Int) {
   is_constant = each(false, true)
   (rows, strata) = sample(seed, (a, b, c, _) => [a, b, if is_constant { 0.1 } else { a - b }, c])
-  scatter = Scatter.of(rows, strata, 3)
+  scatter = Scatter.of(rows, [0, 1, 2, 3], strata, 3)
   expect scatter.fit([0, 1, 2], noise) is none
   expect scatter.fit([0, 1], noise) is not none
 }
 
 test "each stratum that has rows costs one degree of freedom" {
-  var scatter = Scatter.of([[1.0], [3.0], [50.0]], [0, 0, 2], 4)
+  var scatter = Scatter.of([[1.0], [3.0], [50.0]], [0], [0, 0, 2], 4)
   expect scatter.freedom == 1 and scatter.variance(0) == 2.0
-  scatter.add(Scatter.of([[0.0], [4.0]], [0, 0], 4))
+  scatter.add(Scatter.of([[0.0], [4.0]], [0], [0, 0], 4))
   expect scatter.freedom == 2 and scatter.variance(0) == 5.0
+}
+
+test "columns that aren't picked play no part" (seed: Int) {
+  (wide, strata) = sample(seed, (a, b, c, _) => [a, b, F64.nan(), a * b + c, F64.infinity()])
+  narrow = wide.map(row => [row[0], row[1], row[3]].list())
+  expect Scatter.of(wide, [0, 1, 3], strata, 3) == Scatter.of(narrow, [0, 1, 2], strata, 3)
 }

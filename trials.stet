@@ -223,7 +223,8 @@ fn Table.fit(self, plan: Plan, uses_helpers: Bool) -> Fit {
     last Folds.with_best_helpers returned best and identical(best, result)
   }
 
-  folds = @folds_for(plan, @rows(plan), @noise)
+  columns = List.filled_by(@units.size, column => column)
+  folds = @folds_for(plan, @rows(plan), columns, @noise)
   if uses_helpers { folds.with_best_helpers() } else { folds.without_helpers() }
 }
 
@@ -255,8 +256,9 @@ fn Table.best_slicing(self, plan: Plan, fit: Fit, slices: SliceCount) -> Plan? {
   left = @rows(plan).map(row => List.filled(1, corrected(row, fit)))
   plans =
     List.filled_by(@input_count(), input => Plan { ..plan, slicing: Slicing { input, slices } })
-  variances =
-    plans.map(sliced => @folds_for(sliced, left, @noise.last_items(1)).without_helpers().variance)
+  variances = plans.map(
+    sliced => @folds_for(sliced, left, [0], @noise.last_items(1)).without_helpers().variance
+  )
   plans[try variances.find_min_by(variance => variance)]
 }
 
@@ -275,15 +277,23 @@ fn Table.can_slice(self, plan: Plan) -> Bool {
 
 // `rows` has one row for each of the plan's observations.
 // allow(slow-guard): it goes through the same list anyway.
-fn Table.folds_for(self, plan: Plan, rows: [Row], noise: [F64]) -> Folds {
+fn Table.folds_for(self, plan: Plan, rows: [Row], columns: [Int], noise: [F64]) -> Folds {
   require @can_slice(plan) and rows.size == @rows(plan).size
-  require not noise.is_empty() and have_width(rows, noise.size)
+  require not noise.is_empty() and columns.size == noise.size
+  require have_width(rows, rows[0].size) and are_below(columns, rows[0].size)
   claim result.helper_count() == noise.size - 1
 
   // The folds are cut between pairs.
-  claim before Folds.new(_, rows_per_pair) { rows_per_pair * @pairs.size == rows.size }
+  claim before Folds.new(_, _, rows_per_pair) { rows_per_pair * @pairs.size == rows.size }
 
-  Folds(rows, 2 / plan.runs_per_observation(), @strata_of(plan), plan.stratum_count(), noise)
+  Folds(
+    rows,
+    columns,
+    2 / plan.runs_per_observation(),
+    @strata_of(plan),
+    plan.stratum_count(),
+    noise,
+  )
 }
 
 // Returns the stratum that each of the plan's observations happened to fall in.
