@@ -1,35 +1,47 @@
 // The runs that make up the final average.
 
 import random { Rng }
-import ./model { Output, Shape }
+import ./model { Run, Shape }
 import ./moments { Moments }
 import ./outcomes { Outcomes }
-import ./plan { Correction, Plan }
+import ./plan { Correction, JointPlan }
 import ./problem { Problem }
 import ./uniform
 
-pub data Measurement {
+// The figures of each value, in order.
+pub data Measurement { values: List<Average>, runs: Int }
+
+pub data Average {
   estimate: F64,
   standard_error: F64,
-  runs: Int,
   // About how many plain runs would give the same standard error.
   equivalent_plain_runs: F64,
 }
 
+// One value's runs, before they're paired or corrected. Taken together, they're spread as plain
+// ones would be. The values are halved, so that no two are too far apart to subtract.
+type Spread { halves: Moments, outcomes: Outcomes }
+  claim @halves.count == @outcomes.values.size
+
 // With fewer than two observations, a stratum would have no standard error.
-pub fn can_follow(plan: Plan, shape: Shape, most_runs: Int) -> Bool {
-  most_runs / plan.runs_per_observation() >= 2 * plan.stratum_count()
+pub fn can_follow(plan: JointPlan, shape: Shape, most_runs: Int) -> Bool {
+  most_runs / plan.sampling().runs_per_observation() >= 2 * plan.sampling().stratum_count()
     and (plan.slicing?.input else -1) < shape.inputs
-    and plan.corrections.all(correction => correction.helper < shape.helper_means.size)
+    and plan.corrections.size == shape.values
+    and plan.corrections.all(own => can_correct(own, shape))
+}
+
+fn can_correct(corrections: [Correction], shape: Shape) -> Bool {
+  corrections.all(correction => correction.helper < shape.helper_means.size)
 }
 
 // Follows the plan for as many whole observations as fit in `most_runs`.
 pub fn measure<E>(
-  plan: Plan,
+  plan: JointPlan,
   shape: Shape,
   most_runs: Int,
   edit rng: Rng,
-  simulate: fn([F64]) -> Output fails E,
+  simulate: fn([F64]) -> Run fails E,
 ) -> Measurement {
   require can_follow(plan, shape, most_runs)
   claim model.evaluate.calls.size <= most_runs except [simulate]
@@ -39,11 +51,13 @@ pub fn measure<E>(
   } except [simulate]
 
   claim if succeeds {
-    result.estimate.is_finite() and result.standard_error.is_finite()
+    result.values.size == shape.values and every average in result.values {
+      average.estimate.is_finite() and average.standard_error.is_finite()
+    }
   }
 
   // A mirrored pair counts as one observation, and any other run as one by itself.
-  claim before combine(strata) {
+  claim before average_of(strata) {
     strata.sum(stratum => stratum.count) * (if plan.is_mirrored { 2 } else { 1 })
       == model.evaluate.calls.size
   } except [simulate]
@@ -87,12 +101,92 @@ pub fn measure<E>(
       }
   } except [simulate]
 
-  // The average is made from those observations alone, so no pilot run can be in it.
-  claim before combine(strata) {
-    every at, stratum in strata {
-      identical(stratum.numbers, dealt_to(at, strata.size, corrected.calls))
-    }
+  // Each value's average is made from those observations alone, so no pilot run can be in it.
+  claim before average_of(strata, _, corrections, known) {
+    value = average_of.calls.size
+    value < shape.values
+      and identical(corrections, plan.corrections[value])
+      and identical(known, shape)
+      and every at, stratum in strata {
+        identical(stratum.numbers, dealt_to(at, strata.size, value, corrected.calls))
+      }
   } except [simulate]
+
+  // Its least error goes by its own value in every run, before any pairing or correction.
+  claim before average_of(_, spread) {
+    are_values_of(spread.outcomes.values, average_of.calls.size, model.evaluate.calls)
+  } except [simulate]
+
+  claim if succeeds { are_results_of(result.values, average_of.calls) } except [simulate]
+
+  sampling = plan.sampling()
+  stratum_count = sampling.stratum_count()
+  observations = most_runs / sampling.runs_per_observation()
+  var inputs = List.filled(shape.inputs, 0.0)
+  var strata = List.filled(shape.values, List.filled(stratum_count, Moments()))
+  var spreads = List.filled(shape.values, Spread { halves: Moments(), outcomes: Outcomes() })
+  for observation in 0..observations {
+    stratum = observation % stratum_count
+    uniform.fill(edit inputs, edit rng)
+    if plan.slicing is some(slicing) {
+      inputs[slicing.input] = uniform.draw_in_slice(stratum, slicing.slices, edit rng)
+    }
+
+    var output = model.evaluate(shape, inputs, simulate)
+    note(edit spreads, output)
+    if plan.is_mirrored {
+      uniform.mirror(edit inputs)
+      second = model.evaluate(shape, inputs, simulate)
+      note(edit spreads, second)
+      output = model.average(output, second)
+    }
+
+    deal(edit strata, stratum, corrected(output, plan, shape))
+  }
+
+  var values = List<Average>()
+  for value, corrections in plan.corrections {
+    values.push(average_of(strata[value], spreads[value], corrections, shape))
+  }
+
+  Measurement { values, runs: observations * sampling.runs_per_observation() }
+}
+
+// Adds each of a run's values to its own spread.
+fn note(edit spreads: [Spread], run: Run) {
+  require spreads.size == run.value_count()
+
+  for value in 0..run.value_count() {
+    spreads[value].halves.add(run.value(value) / 2.0)
+    spreads[value].outcomes.add(run.value(value))
+  }
+}
+
+// Adds each of an observation's values to this one of the value's own strata.
+fn deal(edit strata: [List<Moments>], stratum: Int, observation: Run) {
+  require strata.size == observation.value_count()
+  require strata.all(own => 0 <= stratum < own.size)
+
+  for value in 0..observation.value_count() { strata[value][stratum].add(observation.value(value)) }
+}
+
+// Works out one value's figures.
+fn average_of(
+  strata: [Moments],
+  spread: Spread,
+  corrections: [Correction],
+  shape: Shape,
+) -> Average {
+  require spread.halves.count >= 2 and strata.all(stratum => stratum.count >= 2)
+  require can_correct(corrections, shape)
+  claim if succeeds {
+    result.estimate.is_finite() and result.standard_error.is_finite()
+  }
+
+  claim before combine(combined) { identical(combined, strata) }
+  claim before Outcomes.least_error(outcomes, runs) {
+    identical(outcomes, spread.outcomes) and runs == outcomes.values.size
+  }
 
   claim if succeeds {
     last combine returned (estimate, sampling_error)
@@ -100,85 +194,51 @@ pub fn measure<E>(
       and last Outcomes.least_error returned least
       and identical(
         result.standard_error,
-        max(sampling_error.hypot(rounding_error(plan, shape)), least),
+        max(sampling_error.hypot(rounding_error(corrections, shape)), least),
       )
-  } except [simulate]
-
-  // The least error goes by every run's own value, before any pairing or correction.
-  claim before Outcomes.least_error(outcomes, runs) {
-    runs == model.evaluate.calls.size and are_values_of(outcomes.values, model.evaluate.calls)
-  } except [simulate]
+  }
 
   claim if succeeds {
     last Outcomes.least_error returned least and result.standard_error >= least
-  } except [simulate]
-
-  observations = most_runs / plan.runs_per_observation()
-  var inputs = List.filled(shape.inputs, 0.0), strata = List.filled(plan.stratum_count(), Moments())
-
-  // Taken together, the runs are spread as plain ones would be, until they're paired or corrected.
-  // Their values are halved here, so that no two are too far apart to subtract.
-  var halves = Moments(), outcomes = Outcomes()
-  for observation in 0..observations {
-    invariant corrected.calls.size == observation
-    invariant model.evaluate.calls.size == observation * (if plan.is_mirrored { 2 } else { 1 })
-    invariant are_values_of(outcomes.values, model.evaluate.calls)
-    invariant every at, part in strata {
-      identical(part.numbers, dealt_to(at, strata.size, corrected.calls))
-    }
-
-    invariant every at, part in strata {
-      part.count
-        >= (if observation > at + strata.size { 2 } else if observation > at { 1 } else { 0 })
-    }
-
-    stratum = observation % strata.size
-    uniform.fill(edit inputs, edit rng)
-    if plan.slicing is some(slicing) {
-      inputs[slicing.input] = uniform.draw_in_slice(stratum, slicing.slices, edit rng)
-    }
-
-    var output = model.evaluate(shape, inputs, simulate)
-    halves.add(output.value / 2.0)
-    outcomes.add(output.value)
-    if plan.is_mirrored {
-      uniform.mirror(edit inputs)
-      second = model.evaluate(shape, inputs, simulate)
-      halves.add(second.value / 2.0)
-      outcomes.add(second.value)
-      output = model.average(output, second)
-    }
-
-    strata[stratum].add(corrected(output, plan, shape))
   }
 
-  // These are the `require`s of `combine` and `plain_runs_for`.
-  prove halves.count >= 2 and every stratum in strata { stratum.count >= 2 }
   (estimate, sampling_error) = combine(strata)
-  runs = observations * plan.runs_per_observation()
-  measured_error = sampling_error.hypot(rounding_error(plan, shape))
-  standard_error = max(measured_error, outcomes.least_error(runs))
+  measured_error = sampling_error.hypot(rounding_error(corrections, shape))
+  standard_error = max(measured_error, spread.outcomes.least_error(spread.halves.count))
   if not (estimate.is_finite() and standard_error.is_finite()) { fail Problem.overflow }
 
-  equivalent_plain_runs = plain_runs_for(standard_error, halves)
-  Measurement { estimate, standard_error, runs, equivalent_plain_runs }
+  equivalent_plain_runs = plain_runs_for(standard_error, spread.halves)
+  Average { estimate, standard_error, equivalent_plain_runs }
 }
 
-// The observations that one stratum gets, when they're dealt out in turn.
-spec fn dealt_to(stratum: Int, strata: Int, observations: [CallOf<corrected>]) -> [F64] {
+// What one stratum gets of one value, when the observations are dealt out in turn.
+spec fn dealt_to(
+  stratum: Int,
+  strata: Int,
+  value: Int,
+  observations: [CallOf<corrected>],
+) -> [F64] {
   newest = observations.last() else return []
-  earlier = dealt_to(stratum, strata, observations[..observations.size - 1])
-  if strata > 0 and (observations.size - 1) % strata == stratum and newest.result is some(value) {
-    earlier + [value]
+  earlier = dealt_to(stratum, strata, value, observations[..observations.size - 1])
+  is_its_turn = strata > 0 and (observations.size - 1) % strata == stratum
+  if is_its_turn and newest.result is some(run) and 0 <= value < run.value_count() {
+    earlier + [run.value(value)]
   } else {
     earlier
   }
 }
 
-spec fn are_values_of(values: [F64], runs: [CallOf<model.evaluate>]) -> Bool {
-  values.size == runs.size and every at, run in runs {
-    run.result is some(output) and identical(output.value, values[at])
+spec fn are_values_of(numbers: [F64], value: Int, runs: [CallOf<model.evaluate>]) -> Bool {
+  numbers.size == runs.size and every at, run in runs {
+    run.result is some(output)
+      and 0 <= value < output.value_count()
+      and identical(output.value(value), numbers[at])
   }
+}
+
+spec fn are_results_of(averages: [Average], calls: [CallOf<average_of>]) -> Bool {
+  averages.size == calls.size
+    and every at, call in calls { identical(call.result, some(averages[at])) }
 }
 
 // Returns infinity if the plan removed all the error from values that did vary.
@@ -192,35 +252,46 @@ fn plain_runs_for(standard_error: F64, halves: Moments) -> F64 {
   4.0 * (half_deviation / standard_error).powi(2)
 }
 
-fn corrected(output: Output, plan: Plan, shape: Shape) -> F64 {
-  require output.helpers.size == shape.helper_means.size
-  require plan.corrections.all(correction => correction.helper < shape.helper_means.size)
-  claim identical(result, less_all(plan.corrections, output, shape.helper_means))
-
-  var value = output.value
-  for correction in plan.corrections {
-    surplus = output.helpers[correction.helper] - shape.helper_means[correction.helper]
-    value -= correction.coefficient * surplus
+// Takes each value's own corrections from it.
+fn corrected(take output: Run, plan: JointPlan, shape: Shape) -> Run {
+  require output.has_shape(plan.corrections.size, shape.helper_means.size)
+  require plan.corrections.all(own => can_correct(own, shape))
+  claim result.value_count() == plan.corrections.size
+  claim every value, own in plan.corrections {
+    identical(
+      result.value(value),
+      less_all(own, (old output).value(value), (old output).helpers, shape.helper_means),
+    )
   }
 
-  value
+  for value in 0..output.value_count() {
+    var left = output.value(value)
+    for correction in plan.corrections[value] {
+      surplus = output.helpers[correction.helper] - shape.helper_means[correction.helper]
+      left -= correction.coefficient * surplus
+    }
+
+    output.set_value(value, left)
+  }
+
+  output
 }
 
 // The value, less each of the corrections.
-spec fn less_all(corrections: [Correction], output: Output, means: [F64]) -> F64 {
-  Correction { helper, coefficient } = corrections.last() else return output.value
-  surplus = (output.helpers.get(helper) else F64.nan()) - (means.get(helper) else F64.nan())
-  less_all(corrections[..corrections.size - 1], output, means) - coefficient * surplus
+spec fn less_all(corrections: [Correction], value: F64, helpers: [F64], means: [F64]) -> F64 {
+  Correction { helper, coefficient } = corrections.last() else return value
+  surplus = (helpers.get(helper) else F64.nan()) - (means.get(helper) else F64.nan())
+  less_all(corrections[..corrections.size - 1], value, helpers, means) - coefficient * surplus
 }
 
 // About how far the corrections move the estimate because the helpers and their means are rounded.
 // That can be the same in every observation, so their spread doesn't show it, and more runs don't
 // shrink it.
-fn rounding_error(plan: Plan, shape: Shape) -> F64 {
-  require plan.corrections.all(correction => correction.helper < shape.helper_means.size)
+fn rounding_error(corrections: [Correction], shape: Shape) -> F64 {
+  require can_correct(corrections, shape)
 
   var error = 0.0
-  for correction in plan.corrections {
+  for correction in corrections {
     last_digit = shape.helper_means[correction.helper] * F64.epsilon() / 2.0
     error = error.hypot(correction.coefficient * last_digit)
   }

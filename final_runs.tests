@@ -1,5 +1,5 @@
 import random
-import ./plan { SliceCount, Slicing }
+import ./plan { Plan, SliceCount, Slicing }
 
 const quarters = Slicing { input: 0, slices: 4 }
 
@@ -8,25 +8,34 @@ fn without_helpers(inputs: Size) -> Shape { Shape { inputs, helper_means: [] } }
 // Measures a model that ignores its inputs, and returns these values in turn.
 fn measure_values(plan: Plan, values: [F64]) -> Measurement {
   var rng = random.new(1), next = 0
-  measure(plan, without_helpers(1), values.size, edit rng, _ => {
+  measure(alone(plan), without_helpers(1), values.size, edit rng, _ => {
     next += 1
-    Output { value: values[next - 1] }
+    Run { first_value: values[next - 1] }
   })
+}
+
+fn alone(plan: Plan) -> JointPlan {
+  JointPlan {
+    is_mirrored: plan.is_mirrored,
+    slicing: plan.slicing,
+    corrections: [plan.corrections],
+  }
 }
 
 test "a mirrored pair is one observation, and an odd run is left unused" {
   // The pairs average 1, 1, 1 and 5, whose standard deviation is 2.
   found =
     measure_values(Plan { is_mirrored: true }, [0.0, 2.0, -9.0, 11.0, 1.0, 1.0, 4.0, 6.0, 99.0])
-  expect found.estimate.is_near(2.0, 1e-12) and found.standard_error.is_near(1.0, 1e-12)
+  expect found.values[0].estimate.is_near(2.0, 1e-12)
+    and found.values[0].standard_error.is_near(1.0, 1e-12)
   expect found.runs == 8
 }
 
 test "the second run of a pair mirrors every input of the first" {
   var rng = random.new(1), seen = List<List<F64>>()
-  _ = measure(Plan { is_mirrored: true }, without_helpers(3), 100, edit rng, u => {
+  _ = measure(alone(Plan { is_mirrored: true }), without_helpers(3), 100, edit rng, u => {
     seen.push(u)
-    Output { value: 0.0 }
+    Run { first_value: 0.0 }
   })
 
   expect seen.size == 100
@@ -37,24 +46,24 @@ test "slices count equally, and the gaps between them add no error" {
   // The first slice gets 0, 3 and 6. The others get two values each, which are 2 apart.
   values = [0.0, 9.0, 19.0, 30.0, 3.0, 11.0, 21.0, 32.0, 6.0]
   found = measure_values(Plan { slicing: quarters }, values)
-  expect found.estimate.is_near((3.0 + 10.0 + 20.0 + 31.0) / 4.0, 1e-12)
-  expect found.standard_error.is_near((3.0 + 1.0 + 1.0 + 1.0).sqrt() / 4.0, 1e-12)
+  expect found.values[0].estimate.is_near((3.0 + 10.0 + 20.0 + 31.0) / 4.0, 1e-12)
+  expect found.values[0].standard_error.is_near((3.0 + 1.0 + 1.0 + 1.0).sqrt() / 4.0, 1e-12)
 }
 
 test "a mirrored pair is one observation within its slices too" {
   // The outer slices' pairs average 1 and 3, and the inner slices' average 10 and 14.
   values = [0.0, 2.0, -5.0, 25.0, 3.0, 3.0, 13.0, 15.0]
   found = measure_values(Plan { is_mirrored: true, slicing: quarters }, values)
-  expect found.estimate.is_near(7.0, 1e-12)
-  expect found.standard_error.is_near((1.0 + 4.0).sqrt() / 2.0, 1e-12)
+  expect found.values[0].estimate.is_near(7.0, 1e-12)
+  expect found.values[0].standard_error.is_near((1.0 + 4.0).sqrt() / 2.0, 1e-12)
 }
 
 test "every slice gets the same share of the runs" {
   plan = Plan { is_mirrored: each(false, true), slicing: Slicing { input: 1, slices: 8 } }
   var rng = random.new(1), visits = List.filled(8, 0)
-  _ = measure(plan, without_helpers(3), 80, edit rng, u => {
+  _ = measure(alone(plan), without_helpers(3), 80, edit rng, u => {
     visits[uniform.slice_of(u[1], 8)] += 1
-    Output { value: 0.0 }
+    Run { first_value: 0.0 }
   })
 
   expect visits == List.filled(8, 10)
@@ -68,9 +77,9 @@ test "no slice gets over one run more than another, for any slicing and number o
   slices: SliceCount = each(4, 8, 16, 32, 64, 128)
   plan = Plan { is_mirrored, slicing: Slicing { input: 1, slices } }
   var rng = random.new(seed), visits = List.filled(slices, 0)
-  found = measure(plan, without_helpers(3), 2 * slices + Int(extra_runs), edit rng, u => {
+  found = measure(alone(plan), without_helpers(3), 2 * slices + Int(extra_runs), edit rng, u => {
     visits[uniform.slice_of(u[1], slices)] += 1
-    Output { value: 0.0 }
+    Run { first_value: 0.0 }
   })
 
   share = found.runs / slices
@@ -81,12 +90,12 @@ test "the plan's coefficient is used as it is, even where another would fit bett
   corrections: List<Correction> = [Correction { helper: 1, coefficient: 0.5 }]
   plan = Plan { is_mirrored: each(false, true), corrections }
   var rng = random.new(1), run = 0.0
-  found = measure(plan, Shape { inputs: 1, helper_means: [0.0, 2.5] }, 8, edit rng, _ => {
+  found = measure(alone(plan), Shape { inputs: 1, helper_means: [0.0, 2.5] }, 8, edit rng, _ => {
     run += 1.0
-    Output { value: run, helpers: [100.0, run] }
+    Run { first_value: run, helpers: [100.0, run] }
   })
 
-  expect found.estimate.is_near(4.5 - 0.5 * (4.5 - 2.5), 1e-12)
+  expect found.values[0].estimate.is_near(4.5 - 0.5 * (4.5 - 2.5), 1e-12)
 }
 
 // Each of these and its negative make a pair, so the pairs all average 0.
@@ -95,18 +104,55 @@ fn measure_opposites(values: [F64]) -> Measurement {
 }
 
 test "six different values have a least error, and seven have none" {
-  expect measure_opposites([1.0, 2.0, 3.0, 1.0]).standard_error == 6.0 / 8.0
-  expect measure_opposites([1.0, 2.0, 3.0, 0.0]).standard_error == 0.0
+  expect measure_opposites([1.0, 2.0, 3.0, 1.0]).values[0].standard_error == 6.0 / 8.0
+  expect measure_opposites([1.0, 2.0, 3.0, 0.0]).values[0].standard_error == 0.0
 }
 
-test "0 and -0 are one value" { expect measure_opposites([0.0, 0.0]).standard_error == 0.0 }
+test "0 and -0 are one value" {
+  expect measure_opposites([0.0, 0.0]).values[0].standard_error == 0.0
+}
 
 test "the least error is divided by the runs that were made, without an odd one that's unused" {
   found = measure_values(Plan { is_mirrored: true }, [0.0, 1.0, 1.0, 0.0, 99.0])
-  expect found.standard_error == 1.0 / 4.0
+  expect found.values[0].standard_error == 1.0 / 4.0
 }
 
 test "the least error doesn't hide an overflow" {
   values = [-F64.max_value(), F64.max_value()].repeat(4)
   expect measure_values(Plan {}, values) fails :overflow
+}
+
+test "each value has its own corrections, least error and plain runs" (
+  is_mirrored: Bool,
+  seed: Int,
+) {
+  corrections: List<List<Correction>> = [
+    [Correction { helper: 1, coefficient: 0.5 }],
+    [],
+    [Correction { helper: 0, coefficient: -2.0 }, Correction { helper: 1, coefficient: 1.0 }],
+  ]
+  plan = JointPlan { is_mirrored, slicing: quarters, corrections }
+  shape = Shape { inputs: 2, values: 3, helper_means: [0.5, 0.25] }
+  var rng = random.new(seed)
+  together = measure(plan, shape, 41, edit rng, three_values)
+  for value, own in corrections {
+    rng = random.new(seed)
+    found = measure(
+      JointPlan { ..plan, corrections: [own] },
+      Shape { ..shape, values: 1 },
+      41,
+      edit rng,
+      u => {
+        run = three_values(u)
+        Run { first_value: run.value(value), helpers: run.helpers }
+      },
+    )
+
+    expect found == Measurement { values: [together.values[value]], runs: together.runs }
+  }
+}
+
+fn three_values(u: [F64]) -> Run {
+  chance = if u[0] < 0.26 { 1.0 } else { 0.0 }
+  Run { first_value: u[0].exp(), other_values: [chance, u[1] / u[0]], helpers: [u[1], u[0] * u[1]] }
 }

@@ -12,46 +12,84 @@ pub data Output {
   helpers: List<F64> = [],
 }
 
+// A model's output as the package keeps it. The first value is apart from the others, because
+// making a list for a lone value would nearly double the package's cost for each run.
+pub data Run { first_value: F64, other_values: List<F64> = [], helpers: List<F64> = [] }
+
+pub fn Run.of_one(take output: Output) -> Run {
+  claim result.value_count() == 1 and identical(result.value(0), output.value)
+  claim identical(result.helpers, output.helpers)
+
+  Run { first_value: output.value, helpers: output.helpers }
+}
+
+pub fn Run.value_count(self) -> Int { 1 + @other_values.size }
+
+pub fn Run.value(self, at: Int) -> F64 {
+  require 0 <= at < @value_count()
+
+  if at == 0 { @first_value } else { @other_values[at - 1] }
+}
+
+pub fn Run.set_value(edit self, at: Int, value: F64) {
+  require 0 <= at < @value_count()
+
+  if at == 0 { @first_value = value } else { @other_values[at - 1] = value }
+}
+
+pub fn Run.has_shape(self, value_count: Int, helper_count: Int) -> Bool {
+  @value_count() == value_count and @helpers.size == helper_count
+}
+
+fn Run.is_finite(self) -> Bool {
+  @first_value.is_finite()
+    and @other_values.all(value => value.is_finite())
+    and @helpers.all(helper => helper.is_finite())
+}
+
 // What a model takes and returns.
-pub data Shape { inputs: Size, helper_means: List<F64> }
+pub data Shape { inputs: Size, values: Size = 1, helper_means: List<F64> }
 
 // Every run has to go through here, because the claims about the budget count this function's
 // calls. A bad output ends the estimate, since skipping it would bias the average.
-pub fn evaluate<E>(shape: Shape, inputs: [F64], simulate: fn([F64]) -> Output fails E) -> Output {
+pub fn evaluate<E>(shape: Shape, inputs: [F64], simulate: fn([F64]) -> Run fails E) -> Run {
   claim if succeeds {
-    result.value.is_finite()
-      and result.helpers.size == shape.helper_means.size
+    result.has_shape(shape.values, shape.helper_means.size)
+      and (every at in 0..shape.values { result.value(at).is_finite() })
       and every helper in result.helpers { helper.is_finite() }
   }
 
-  output = simulate(inputs)
-  if output.helpers.size != shape.helper_means.size {
-    fail Problem.wrong_helper_count(expected: shape.helper_means.size, found: output.helpers.size)
+  run = simulate(inputs)
+  if run.value_count() != shape.values { panic("a run's values are counted as it's made") }
+  if run.helpers.size != shape.helper_means.size {
+    fail Problem.wrong_helper_count(expected: shape.helper_means.size, found: run.helpers.size)
   }
 
-  if not (output.value.is_finite() and output.helpers.all(helper => helper.is_finite())) {
-    fail Problem.output_not_finite(inputs)
-  }
-
-  output
+  if not run.is_finite() { fail Problem.output_not_finite(inputs) }
+  run
 }
 
-// Whether the value and every helper are halfway between those of two runs.
-pub spec fn Output.is_between(self, first: Output, second: Output) -> Bool {
-  identical(@value, first.value / 2.0 + second.value / 2.0)
-    and @helpers.size == first.helpers.size
-    and @helpers.size == second.helpers.size
+// Whether every value and every helper is halfway between those of two runs.
+pub spec fn Run.is_between(self, first: Run, second: Run) -> Bool {
+  first.has_shape(@value_count(), @helpers.size)
+    and second.has_shape(@value_count(), @helpers.size)
+    and (every at in 0..@value_count() {
+      identical(@value(at), first.value(at) / 2.0 + second.value(at) / 2.0)
+    })
     and every at, helper in @helpers {
       identical(helper, first.helpers[at] / 2.0 + second.helpers[at] / 2.0)
     }
 }
 
 // The one observation that a mirrored pair makes. Halving first keeps the sum from overflowing.
-pub fn average(take first: Output, second: Output) -> Output {
-  require first.helpers.size == second.helpers.size
+pub fn average(take first: Run, second: Run) -> Run {
+  require second.has_shape(first.value_count(), first.helpers.size)
   claim result.is_between(old first, second)
 
-  first.value = first.value / 2.0 + second.value / 2.0
+  for at in 0..first.value_count() {
+    first.set_value(at, first.value(at) / 2.0 + second.value(at) / 2.0)
+  }
+
   for at, other in second.helpers { first.helpers[at] = first.helpers[at] / 2.0 + other / 2.0 }
   first
 }

@@ -2,13 +2,25 @@
 test "the model runs once on the given inputs, and any finite output is passed on as it is" (
   inputs: List<F64>,
   value: F64,
+  others: List<F64>,
   helpers: List<F64>,
   doublings: i8,
 ) {
   scale = 2.0.pow(F64(doublings))
-  output = Output { value: value * scale, helpers: helpers.map(helper => helper * scale) }
-  shape = Shape { inputs: inputs.size, helper_means: helpers.map(_ => 0.0) }
-  is_finite = output.value.is_finite() and output.helpers.all(helper => helper.is_finite())
+  output = Run {
+    first_value: value * scale,
+    other_values: others.map(other => other * scale),
+    helpers: helpers.map(helper => helper * scale),
+  }
+
+  shape = Shape {
+    inputs: inputs.size,
+    values: 1 + others.size,
+    helper_means: helpers.map(_ => 0.0),
+  }
+
+  is_finite =
+    ([output.first_value] + output.other_values + output.helpers).all(number => number.is_finite())
   var seen = List<List<u64>>()
   found = evaluate(shape, inputs, given => {
     seen.push(given.map(input => input.bits()))

@@ -3,7 +3,7 @@
 
 import random { Rng }
 import ./doubts
-import ./model { Output, Shape }
+import ./model { Run, Shape }
 import ./plan { SliceCount, Trial }
 import ./trials { Pair }
 import ./uniform
@@ -15,7 +15,7 @@ pub fn run<E>(
   pair_count: Int,
   slices: SliceCount,
   edit rng: Rng,
-  simulate: fn([F64]) -> Output fails E,
+  simulate: fn([F64]) -> Run fails E,
 ) -> Findings {
   require pair_count >= 4
   claim model.evaluate.calls.size <= 2 * pair_count except [simulate]

@@ -52,6 +52,17 @@ pub spec fn Plan.avoids(self, helpers: [Int]) -> Bool {
   every correction in @corrections { not helpers.has(correction.helper) }
 }
 
+// A plan for several values, which share the mirroring and the slices.
+pub data JointPlan {
+  is_mirrored: Bool = false,
+  slicing: Slicing? = none,
+  // Each value's own corrections, in the order of the values.
+  corrections: List<List<Correction>>,
+}
+
+// What the values share, as a plan with no corrections.
+pub fn JointPlan.sampling(self) -> Plan { Plan { is_mirrored: @is_mirrored, slicing: @slicing } }
+
 // A plan that the pilot tried.
 pub data Trial {
   plan: Plan,

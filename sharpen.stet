@@ -72,7 +72,7 @@ pub fn estimate<E>(setup: Setup, simulate: fn([F64]) -> Output fails E) -> Repor
   // The plan is one of the pilot's, and none looked better.
   claim before final_runs.measure(followed) {
     last pilot.run returned found
-      and identical(followed, found.trials[plan.best(found.trials)].plan)
+      and identical(followed, alone(found.trials[plan.best(found.trials)].plan))
   } except [simulate]
 
   // The final runs are made once, after the pilot. Only the plan reaches them from it, and their
@@ -107,13 +107,14 @@ pub fn estimate<E>(setup: Setup, simulate: fn([F64]) -> Output fails E) -> Repor
   // The report has the final runs' own figures, and the plan that they followed.
   claim if succeeds {
     last final_runs.measure(followed) returned measured
-      and identical(followed, result.plan)
-      and identical(measured.estimate, result.estimate)
-      and identical(measured.standard_error, result.standard_error)
+      and identical(followed, alone(result.plan))
+      and identical(measured.values[0].estimate, result.estimate)
+      and identical(measured.values[0].standard_error, result.standard_error)
       and measured.runs == result.final_runs
       and identical(
         result.runs_saved,
-        measured.equivalent_plain_runs - (F64(result.pilot_runs) + F64(result.final_runs)),
+        measured.values[0].equivalent_plain_runs
+          - (F64(result.pilot_runs) + F64(result.final_runs)),
       )
   } except [simulate]
 
@@ -147,7 +148,13 @@ pub fn estimate<E>(setup: Setup, simulate: fn([F64]) -> Output fails E) -> Repor
 
   // Each phase has its own generator, so the final runs are independent of the plan.
   var pilot_rng = random.stream(setup.seed, 0), final_rng = random.stream(setup.seed, 1)
-  findings = pilot.run(shape, split.pilot_pairs, split.slice_count(), edit pilot_rng, simulate)
+  findings = pilot.run(
+    shape,
+    split.pilot_pairs,
+    split.slice_count(),
+    edit pilot_rng,
+    inputs => model.Run.of_one(simulate(inputs)),
+  )
   trials = findings.trials
 
   // `must only panic explicitly` can't use claims in a generic function, and every importer would
@@ -157,18 +164,33 @@ pub fn estimate<E>(setup: Setup, simulate: fn([F64]) -> Output fails E) -> Repor
   chosen = trials[winner].plan
 
   // This is the `require` of `measure`.
-  prove final_runs.can_follow(chosen, shape, split.final_runs)
-  measurement = final_runs.measure(chosen, shape, split.final_runs, edit final_rng, simulate)
+  prove final_runs.can_follow(alone(chosen), shape, split.final_runs)
+  measurement = final_runs.measure(
+    alone(chosen),
+    shape,
+    split.final_runs,
+    edit final_rng,
+    inputs => model.Run.of_one(simulate(inputs)),
+  )
+  average = measurement.values[0]
   pilot_runs = 2 * split.pilot_pairs
   Report {
-    estimate: measurement.estimate,
-    standard_error: measurement.standard_error,
-    runs_saved: measurement.equivalent_plain_runs - (F64(pilot_runs) + F64(measurement.runs)),
+    estimate: average.estimate,
+    standard_error: average.standard_error,
+    runs_saved: average.equivalent_plain_runs - (F64(pilot_runs) + F64(measurement.runs)),
     plan: chosen,
     trials,
     doubted_helpers: findings.doubted_helpers,
     pilot_runs,
     final_runs: measurement.runs,
+  }
+}
+
+fn alone(own: Plan) -> plan.JointPlan {
+  plan.JointPlan {
+    is_mirrored: own.is_mirrored,
+    slicing: own.slicing,
+    corrections: [own.corrections],
   }
 }
 

@@ -3,7 +3,7 @@
 must only panic explicitly
 
 import ./folds { Fit, Folds }
-import ./model { Output }
+import ./model { Run }
 import ./moments { Moments }
 import ./plan {
   Correction, Plan, SliceCount, Slicing, Trial, has_simpler_plans_first, lists,
@@ -13,7 +13,7 @@ import ./scatter { Row, are_below, have_width }
 import ./uniform
 
 // `inputs` are those of the first run.
-pub data Pair { inputs: List<F64>, first: Output, second: Output }
+pub data Pair { inputs: List<F64>, first: Run, second: Run }
 
 pub fn Pair.has_shape(self, input_count: Int, helper_count: Int) -> Bool {
   uniform.are_inputs(@inputs, input_count)
@@ -184,11 +184,11 @@ fn Table.new(pairs: [Pair], doubted: [Int]) -> Table {
 }
 
 // allow(slow-guard): it goes through the same list anyway.
-fn row_of(output: Output, helpers: [Int]) -> Row {
+fn row_of(output: Run, helpers: [Int]) -> Row {
   require are_below(helpers, output.helpers.size)
   claim result.size == helpers.size + 1
 
-  helpers.map(helper => output.helpers[helper]) + [output.value]
+  helpers.map(helper => output.helpers[helper]) + [output.first_value]
 }
 
 // Adds the fit's helpers to the plan, in the model's own units and positions.

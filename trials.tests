@@ -1,7 +1,7 @@
 import random
 
 // Pairs from a model of three inputs.
-fn pairs_of(count: Size, seed: Int, simulate: fn([F64]) -> Output) -> List<Pair> {
+fn pairs_of(count: Size, seed: Int, simulate: fn([F64]) -> Run) -> List<Pair> {
   var rng = random.new(seed)
   List.filled_by(count, _ => {
     var inputs = List.filled(3, 0.0)
@@ -12,9 +12,9 @@ fn pairs_of(count: Size, seed: Int, simulate: fn([F64]) -> Output) -> List<Pair>
 
 // Mirroring removes the slope, slices remove the valley, and the helper removes the saddle. Their
 // variances are 1/12, 1/12 and 1/9.
-fn three_parts(u: [F64]) -> Output {
+fn three_parts(u: [F64]) -> Run {
   saddle = (u[1] - 0.5) * (u[2] - 0.5)
-  Output { value: u[2] + 2.0 * (u[0] - 0.5).abs() + 4.0 * saddle, helpers: [saddle] }
+  Run { first_value: u[2] + 2.0 * (u[0] - 0.5).abs() + 4.0 * saddle, helpers: [saddle] }
 }
 
 test "each combination is tried in order, and scores about what it should" {
@@ -50,7 +50,7 @@ test "even the smallest pilot scores any finite outputs" (
   var rng = random.new(seed)
   pairs = pairs_of(16, seed, _ => {
     row = List.filled_by(4, _ => numbers[rng.below(numbers.size)])
-    Output { value: row[0], helpers: row[1..] }
+    Run { first_value: row[0], helpers: row[1..] }
   })
 
   trials = try_plans(pairs, 4, [])
