@@ -28,3 +28,24 @@ Problem is Shown {
     }
   }
 }
+
+// The further ways in which an estimate of several values is refused. They aren't cases of
+// `Problem`, because a program that matches all of those would stop building.
+pub type JointProblem =
+  // There are no weights, or they're all 0.
+  | no_weight
+  // Holds the position of a weight that's negative or isn't finite.
+  | bad_weight(Int)
+  // A run didn't return one value for each weight.
+  | wrong_value_count(expected: Int, found: Int)
+
+JointProblem is Shown {
+  fn text(self) -> Text {
+    match self {
+      :no_weight => "at least one weight has to be above 0"
+      :bad_weight(value) => "weights[{value}] is negative or isn't finite"
+      :wrong_value_count(expected, found) =>
+        "the model returned {found.with_noun("value", "values")}, but weights has {expected}"
+    }
+  }
+}

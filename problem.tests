@@ -8,3 +8,9 @@ test "each message has its numbers in the right places" {
   expect Problem.output_not_finite([0.25]).text()
     == "the model's output isn't finite for the inputs [0.25]"
 }
+
+test "so has each message about several values" {
+  expect JointProblem.bad_weight(1).text() == "weights[1] is negative or isn't finite"
+  expect JointProblem.wrong_value_count(expected: 3, found: 2).text()
+    == "the model returned 2 values, but weights has 3"
+}

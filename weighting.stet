@@ -1,0 +1,50 @@
+// How much say each of several values has in the choice of a plan.
+
+must only panic explicitly
+
+import ./problem { JointProblem }
+
+pub fn check(weights: [F64]) fails JointProblem {
+  claim succeeds
+    == ((every weight in weights { weight.is_finite() and weight >= 0.0 })
+      and any weight in weights { weight > 0.0 })
+
+  if weights.find_where(weight => not weight.is_finite() or weight < 0.0) is some(at) {
+    fail :bad_weight(at)
+  }
+
+  if not weights.any(weight => weight > 0.0) { fail :no_weight }
+}
+
+// Returns each value's share of the say. One that never varied has none, unless no weighted value
+// did. Those then keep their say, since they all score best with plain runs.
+pub fn shares(weights: [F64], has_varied: [Bool]) -> List<F64> {
+  require has_varied.size == weights.size
+  claim result.size == weights.size
+
+  left = List.filled_by(weights.size, at => if has_varied[at] { weights[at] } else { 0.0 })
+  if left.any(weight => weight > 0.0) { over_largest(left) } else { over_largest(weights) }
+}
+
+// Only the ratios are kept, so that no sum overflows, and a lone weight becomes exactly 1.
+pub fn over_largest(weights: [F64]) -> List<F64> {
+  claim result.size == weights.size
+
+  largest = weights.max() else return []
+  weights.map(weight => weight / largest)
+}
+
+// A score with no share is passed over, so it has no effect even if it isn't finite.
+pub fn average(shares: [F64], scores: [F64]) -> F64 {
+  require scores.size == shares.size
+
+  var total = 0.0, whole = 0.0
+  for at, share in shares {
+    if share > 0.0 {
+      total += share * scores[at]
+      whole += share
+    }
+  }
+
+  total / whole
+}
