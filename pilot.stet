@@ -4,20 +4,21 @@
 import random { Rng }
 import ./doubts
 import ./model { Run, Shape }
-import ./plan { SliceCount, Trial }
+import ./plan { JointTrial, SliceCount }
 import ./trials { Pair }
 import ./uniform
 
-pub data Findings { trials: List<Trial>, doubted_helpers: List<Int> }
+pub data Findings { trials: List<JointTrial>, doubted_helpers: List<Int> }
 
 pub fn run<E>(
   shape: Shape,
+  weights: [F64],
   pair_count: Int,
   slices: SliceCount,
   edit rng: Rng,
   simulate: fn([F64]) -> Run fails E,
 ) -> Findings {
-  require pair_count >= 4
+  require pair_count >= 4 and weights.size == shape.values
   claim model.evaluate.calls.size <= 2 * pair_count except [simulate]
   claim if succeeds { model.evaluate.calls.size == 2 * pair_count } except [simulate]
   claim if succeeds { model.evaluate never failed } except [simulate]
@@ -32,7 +33,7 @@ pub fn run<E>(
 
   claim if succeeds {
     every trial in result.trials {
-      trial.plan.fits(shape.inputs, shape.helper_means.size, slices)
+      trial.plan.fits(shape.inputs, shape.values, shape.helper_means.size, slices)
     }
   }
 
@@ -63,16 +64,18 @@ pub fn run<E>(
   } except [simulate]
 
   // The plans are tried on the pilot's own runs, and each of those is there once.
-  claim before trials.try_plans(pairs) {
-    pairs.size == pair_count
+  claim before trials.try_plans(pairs, _, _, given) {
+    identical(given, weights)
+      and pairs.size == pair_count
       and every at, pair in pairs { is_made_by(pair, 2 * at, model.evaluate.calls) }
   } except [simulate]
 
   var inputs = List.filled(shape.inputs, 0.0), pairs = List<Pair>()
   for made in 0..pair_count {
     invariant pairs.size == made and model.evaluate.calls.size == 2 * made
-    invariant inputs.size == shape.inputs
-      and every pair in pairs { pair.has_shape(shape.inputs, shape.helper_means.size) }
+    invariant inputs.size == shape.inputs and every pair in pairs {
+      pair.has_shape(shape.inputs, shape.values, shape.helper_means.size)
+    }
 
     // The pairs hold the runs in the order that they were made.
     invariant every at, pair in pairs { is_made_by(pair, 2 * at, model.evaluate.calls) }
@@ -88,7 +91,7 @@ pub fn run<E>(
   // This is the `require` of `doubted_helpers` and `try_plans`.
   prove trials.is_pilot(pairs) and pairs[0].first.helpers.size == shape.helper_means.size
   doubted_helpers = doubts.doubted_helpers(pairs, shape.helper_means)
-  Findings { trials: trials.try_plans(pairs, slices, doubted_helpers), doubted_helpers }
+  Findings { trials: trials.try_plans(pairs, slices, doubted_helpers, weights), doubted_helpers }
 }
 
 // Whether the pair holds the outputs of the run at this position and the next.

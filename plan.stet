@@ -40,13 +40,6 @@ pub fn Plan.stratum_of(self, slice: Int) -> Int {
   if @is_mirrored { min(slice, slicing.slices - 1 - slice) } else { slice }
 }
 
-// Whether the plan only names inputs and helpers that the model has, and has this many slices if
-// any.
-pub spec fn Plan.fits(self, input_count: Int, helper_count: Int, slices: Int) -> Bool {
-  (if @slicing is some(slicing) { slicing.input < input_count and slicing.slices == slices })
-    and every correction in @corrections { correction.helper < helper_count }
-}
-
 // Whether the plan corrects by none of these helpers.
 pub spec fn Plan.avoids(self, helpers: [Int]) -> Bool {
   every correction in @corrections { not helpers.has(correction.helper) }
@@ -63,6 +56,36 @@ pub data JointPlan {
 // What the values share, as a plan with no corrections.
 pub fn JointPlan.sampling(self) -> Plan { Plan { is_mirrored: @is_mirrored, slicing: @slicing } }
 
+// The plan as one of its values sees it.
+pub fn JointPlan.for_value(self, value: Int) -> Plan {
+  require 0 <= value < @corrections.size
+
+  Plan { ..@sampling(), corrections: @corrections[value] }
+}
+
+// Whether the plan is for this many values, only names inputs and helpers that the model has, and
+// has this many slices if any.
+pub spec fn JointPlan.fits(
+  self,
+  input_count: Int,
+  value_count: Int,
+  helper_count: Int,
+  slices: Int,
+) -> Bool {
+  (if @slicing is some(slicing) { slicing.input < input_count and slicing.slices == slices })
+    and @corrections.size == value_count
+    and every own in @corrections {
+      every correction in own { correction.helper < helper_count }
+    }
+}
+
+// Whether no value is corrected by any of these helpers.
+pub spec fn JointPlan.avoids(self, helpers: [Int]) -> Bool {
+  every own in @corrections {
+    every correction in own { not helpers.has(correction.helper) }
+  }
+}
+
 // A plan that the pilot tried.
 pub data Trial {
   plan: Plan,
@@ -71,41 +94,86 @@ pub data Trial {
   relative_variance: F64,
 }
 
-// Whether the plan uses just these techniques.
-pub spec fn Plan.combines(self, mirroring: Bool, slices: Bool, helpers: Bool) -> Bool {
-  @is_mirrored == mirroring
-    and (@slicing is not none) == slices
-    and (@corrections.size > 0) == helpers
+// A plan that the pilot tried for several values.
+pub data JointTrial {
+  plan: JointPlan,
+  // The weighted average of `own_variances`, which is the score that the plan is chosen by.
+  relative_variance: F64,
+  // Each value's variance in the pilot, over that of as many plain runs of the same value.
+  own_variances: List<F64>,
 }
 
-// Whether the plan leaves out some of the other's techniques, and adds none.
-pub spec fn Plan.is_simpler_than(self, other: Plan) -> Bool {
-  (other.is_mirrored or not @is_mirrored)
-    and (other.slicing is not none or @slicing is none)
-    and (other.corrections.size > 0 or @corrections.size == 0)
-    and not other.combines(@is_mirrored, @slicing is not none, @corrections.size > 0)
+// What the rules of the choice need to know of a trial, whether it's for one value or several.
+pub trait Tried {
+  spec uses_mirroring(self) -> Bool
+  spec uses_slices(self) -> Bool
+  spec uses_helpers(self) -> Bool
+  spec score(self) -> F64
 }
 
-pub spec fn lists(trials: [Trial], mirroring: Bool, slices: Bool, helpers: Bool) -> Bool {
-  any trial in trials { trial.plan.combines(mirroring, slices, helpers) }
+pub Trial is Tried {
+  spec fn uses_mirroring(self) -> Bool { @plan.is_mirrored }
+  spec fn uses_slices(self) -> Bool { @plan.slicing is not none }
+  spec fn uses_helpers(self) -> Bool { @plan.corrections.size > 0 }
+  spec fn score(self) -> F64 { @relative_variance }
+}
+
+pub JointTrial is Tried {
+  spec fn uses_mirroring(self) -> Bool { @plan.is_mirrored }
+  spec fn uses_slices(self) -> Bool { @plan.slicing is not none }
+
+  spec fn uses_helpers(self) -> Bool {
+    any own in @plan.corrections { own.size > 0 }
+  }
+
+  spec fn score(self) -> F64 { @relative_variance }
+}
+
+// Whether the trial uses just these techniques.
+pub spec fn combines<T: Tried>(trial: T, mirroring: Bool, slices: Bool, helpers: Bool) -> Bool {
+  trial.uses_mirroring() == mirroring
+    and trial.uses_slices() == slices
+    and trial.uses_helpers() == helpers
+}
+
+// Whether the trial leaves out some of the other's techniques, and adds none.
+spec fn is_simpler<T: Tried>(trial: T, other: T) -> Bool {
+  (other.uses_mirroring() or not trial.uses_mirroring())
+    and (other.uses_slices() or not trial.uses_slices())
+    and (other.uses_helpers() or not trial.uses_helpers())
+    and not combines(other, trial.uses_mirroring(), trial.uses_slices(), trial.uses_helpers())
+}
+
+pub spec fn lists<T: Tried>(trials: [T], mirroring: Bool, slices: Bool, helpers: Bool) -> Bool {
+  any trial in trials { combines(trial, mirroring, slices, helpers) }
 }
 
 // Plain runs, mirroring, slices and the two together are all listed. Slices need an input.
-pub spec fn lists_all_without_helpers(trials: [Trial], has_inputs: Bool) -> Bool {
+pub spec fn lists_all_without_helpers<T: Tried>(trials: [T], has_inputs: Bool) -> Bool {
   lists(trials, false, false, false)
     and lists(trials, true, false, false)
     and (not has_inputs or (lists(trials, false, true, false) and lists(trials, true, true, false)))
 }
 
-pub spec fn has_simpler_plans_first(trials: [Trial]) -> Bool {
-  trials.size > 0 and trials[0].plan.combines(false, false, false) and every i in 0..trials.size {
-    every j in i..trials.size { not trials[j].plan.is_simpler_than(trials[i].plan) }
+pub spec fn has_simpler_plans_first<T: Tried>(trials: [T]) -> Bool {
+  trials.size > 0 and combines(trials[0], false, false, false) and every i in 0..trials.size {
+    every j in i..trials.size { not is_simpler(trials[j], trials[i]) }
   }
+}
+
+// No plan scored lower, and each simpler one scored higher, unless its score is NaN. Even then,
+// plain runs are only given up for a lower score.
+pub spec fn has_won<T: Tried>(best: T, trials: [T]) -> Bool {
+  (combines(best, false, false, false) or best.score() < trials[0].score())
+    and every other in trials {
+      not (other.score() < best.score())
+        and (not is_simpler(other, best) or not (other.score() <= best.score()))
+    }
 }
 
 // Returns the position of the trial that looked best. A tie goes to the earlier one, so a plan has
 // to come after those that leave out one of its techniques.
-pub fn best(trials: [Trial]) -> Int {
+pub fn best(trials: [JointTrial]) -> Int {
   require not trials.is_empty()
   claim 0 <= result < trials.size
   claim every trial in trials {
@@ -132,5 +200,8 @@ test "the first of the lowest scores wins, and a NaN never takes the lead" {
   nan = F64.nan()
   (scores, winner) =
     each(([2.0, 0.5, 0.5, 1.0], 1), ([1.0, nan, 0.5, nan], 2), ([nan, 0.5, 0.2, nan], 0))
-  expect best(scores.map(score => Trial { plan: Plan {}, relative_variance: score })) == winner
+  plan = JointPlan { corrections: [[]] }
+  trials =
+    scores.map(score => JointTrial { plan, relative_variance: score, own_variances: [score] })
+  expect best(trials) == winner
 }

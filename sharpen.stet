@@ -72,12 +72,12 @@ pub fn estimate<E>(setup: Setup, simulate: fn([F64]) -> Output fails E) -> Repor
   // The plan is one of the pilot's, and none looked better.
   claim before final_runs.measure(followed) {
     last pilot.run returned found
-      and identical(followed, alone(found.trials[plan.best(found.trials)].plan))
+      and identical(followed, found.trials[plan.best(found.trials)].plan)
   } except [simulate]
 
   // The final runs are made once, after the pilot. Only the plan reaches them from it, and their
   // inputs come from a generator that it never had.
-  claim before pilot.run(_, _, _, rng) {
+  claim before pilot.run(_, _, _, _, rng) {
     identical(rng, random.stream(setup.seed, 0))
       and pilot.run never called
       and final_runs.measure never called
@@ -95,19 +95,19 @@ pub fn estimate<E>(setup: Setup, simulate: fn([F64]) -> Output fails E) -> Repor
     plan.lists_all_without_helpers(result.trials, setup.inputs > 0)
       and plan.has_simpler_plans_first(result.trials)
       and last pilot.run returned found
-      and identical(found.trials, result.trials)
+      and identical(found.trials.map(alone), result.trials)
   } except [simulate]
 
   claim if succeeds {
     any best in result.trials {
-      identical(best.plan, result.plan) and has_won(best, result.trials)
+      identical(best.plan, result.plan) and plan.has_won(best, result.trials)
     }
   }
 
   // The report has the final runs' own figures, and the plan that they followed.
   claim if succeeds {
     last final_runs.measure(followed) returned measured
-      and identical(followed, alone(result.plan))
+      and identical(followed.for_value(0), result.plan)
       and identical(measured.values[0].estimate, result.estimate)
       and identical(measured.values[0].standard_error, result.standard_error)
       and measured.runs == result.final_runs
@@ -150,6 +150,7 @@ pub fn estimate<E>(setup: Setup, simulate: fn([F64]) -> Output fails E) -> Repor
   var pilot_rng = random.stream(setup.seed, 0), final_rng = random.stream(setup.seed, 1)
   findings = pilot.run(
     shape,
+    [1.0],
     split.pilot_pairs,
     split.slice_count(),
     edit pilot_rng,
@@ -164,9 +165,9 @@ pub fn estimate<E>(setup: Setup, simulate: fn([F64]) -> Output fails E) -> Repor
   chosen = trials[winner].plan
 
   // This is the `require` of `measure`.
-  prove final_runs.can_follow(alone(chosen), shape, split.final_runs)
+  prove final_runs.can_follow(chosen, shape, split.final_runs)
   measurement = final_runs.measure(
-    alone(chosen),
+    chosen,
     shape,
     split.final_runs,
     edit final_rng,
@@ -178,31 +179,18 @@ pub fn estimate<E>(setup: Setup, simulate: fn([F64]) -> Output fails E) -> Repor
     estimate: average.estimate,
     standard_error: average.standard_error,
     runs_saved: average.equivalent_plain_runs - (F64(pilot_runs) + F64(measurement.runs)),
-    plan: chosen,
-    trials,
+    plan: chosen.for_value(0),
+    trials: trials.map(alone),
     doubted_helpers: findings.doubted_helpers,
     pilot_runs,
     final_runs: measurement.runs,
   }
 }
 
-fn alone(own: Plan) -> plan.JointPlan {
-  plan.JointPlan {
-    is_mirrored: own.is_mirrored,
-    slicing: own.slicing,
-    corrections: [own.corrections],
-  }
-}
+fn alone(trial: plan.JointTrial) -> Trial {
+  require trial.plan.corrections.size == 1
 
-// No plan scored lower, and each simpler one scored higher, unless its score is NaN. Even then,
-// plain runs are only given up for a lower score.
-spec fn has_won(best: Trial, trials: [Trial]) -> Bool {
-  score = best.relative_variance
-  (best.plan.combines(false, false, false) or score < trials[0].relative_variance)
-    and every other in trials {
-      not (other.relative_variance < score)
-        and (not other.plan.is_simpler_than(best.plan) or not (other.relative_variance <= score))
-    }
+  Trial { plan: trial.plan.for_value(0), relative_variance: trial.relative_variance }
 }
 
 // Turns one of a model's inputs into a standard normal number. It keeps the inputs' order, so a

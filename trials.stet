@@ -6,25 +6,26 @@ import ./folds { Fit, Folds }
 import ./model { Run }
 import ./moments { Moments }
 import ./plan {
-  Correction, Plan, SliceCount, Slicing, Trial, has_simpler_plans_first, lists,
-  lists_all_without_helpers,
+  Correction, JointPlan, JointTrial, Plan, SliceCount, Slicing, combines, has_simpler_plans_first,
+  lists, lists_all_without_helpers,
 }
 import ./scatter { Row, are_below, have_width }
 import ./uniform
+import ./weighting
 
 // `inputs` are those of the first run.
 pub data Pair { inputs: List<F64>, first: Run, second: Run }
 
-pub fn Pair.has_shape(self, input_count: Int, helper_count: Int) -> Bool {
+pub fn Pair.has_shape(self, input_count: Int, value_count: Int, helper_count: Int) -> Bool {
   uniform.are_inputs(@inputs, input_count)
-    and @first.helpers.size == helper_count
-    and @second.helpers.size == helper_count
+    and @first.has_shape(value_count, helper_count)
+    and @second.has_shape(value_count, helper_count)
 }
 
 // There's a pair for each fold, and they're all from one model.
 pub fn is_pilot(pairs: [Pair]) -> Bool {
   pairs.size >= 4 and pairs.all(pair => {
-    pair.has_shape(pairs[0].inputs.size, pairs[0].first.helpers.size)
+    pair.has_shape(pairs[0].inputs.size, pairs[0].first.value_count(), pairs[0].first.helpers.size)
   })
 }
 
@@ -41,7 +42,7 @@ const largest_unit_ratio = 1e290
 // unit, which is its largest magnitude, so that the squares neither overflow nor vanish.
 type Table {
   pairs: [Pair],
-  // The model's position for the helper in each column. The value comes after them.
+  // The model's position for the helper in each column. The values come after them.
   helpers: List<Int>,
   singles: List<Row>,
   averages: List<Row>,
@@ -50,18 +51,28 @@ type Table {
 }
   claim is_pilot(@pairs) and @averages.size == @pairs.size and @singles.size == 2 * @pairs.size
   claim are_below(@helpers, @pairs[0].first.helpers.size)
-  claim @units.size == @helpers.size + 1 and @noise.size == @units.size
+  claim @units.size == @helpers.size + @pairs[0].first.value_count() and @noise.size == @units.size
   claim have_width(@singles, @units.size) and have_width(@averages, @units.size)
 
 fn Table.input_count(self) -> Size { @pairs[0].inputs.size }
+fn Table.value_count(self) -> Int { @pairs[0].first.value_count() }
+
+// What the values' variances are judged by. Each list has an item for each value.
+data Scoring { weights: [F64], shares: List<F64>, plain_variances: List<F64> }
+  where shares.size == weights.size and plain_variances.size == weights.size
 
 // Tries each combination of the three techniques. Every plan comes after those that leave out one
 // of its techniques, so the first is plain runs. The doubted helpers play no part.
 // allow(slow-guard): it goes through the same list anyway.
-pub fn try_plans(pairs: [Pair], slices: SliceCount, doubted: [Int]) -> List<Trial> {
-  require is_pilot(pairs)
+pub fn try_plans(
+  pairs: [Pair],
+  slices: SliceCount,
+  doubted: [Int],
+  weights: [F64],
+) -> List<JointTrial> {
+  require is_pilot(pairs) and weights.size == pairs[0].first.value_count()
   claim every trial in result {
-    trial.plan.fits(pairs[0].inputs.size, pairs[0].first.helpers.size, slices)
+    trial.plan.fits(pairs[0].inputs.size, weights.size, pairs[0].first.helpers.size, slices)
   }
 
   claim every trial in result { trial.plan.avoids(doubted) }
@@ -69,71 +80,92 @@ pub fn try_plans(pairs: [Pair], slices: SliceCount, doubted: [Int]) -> List<Tria
   claim has_simpler_plans_first(result)
   claim lists_all_without_helpers(result, pairs[0].inputs.size > 0)
 
-  // A combination with helpers is only missing if they were tried, and none was worth keeping.
+  // A combination with helpers is only missing if they were tried, and none was worth keeping for
+  // any value that has a weight.
   claim every is_mirrored: Bool {
     every is_sliced: Bool {
       if pairs[0].inputs.size > 0 or not is_sliced {
-        lists(result, is_mirrored, is_sliced, true) or kept_no_helper(is_mirrored, is_sliced)
+        lists(result, is_mirrored, is_sliced, true)
+          or kept_no_helper(is_mirrored, is_sliced, weights)
       }
     }
   }
 
   table = Table(pairs, doubted)
-  plain = table.fit(Plan {}, false).variance
-  table.try_slices(slices, plain, is_mirrored: false, uses_helpers: false)
-    + table.try_slices(slices, plain, is_mirrored: true, uses_helpers: false)
-    + table.try_slices(slices, plain, is_mirrored: false, uses_helpers: true)
-    + table.try_slices(slices, plain, is_mirrored: true, uses_helpers: true)
+  scoring = Scoring {
+    weights,
+    shares: weighting.shares(
+      weights,
+      List.filled_by(weights.size, value => has_varied(value, pairs)),
+    ),
+    plain_variances: table.fit_each(Plan {}, false).map(fit => fit.variance),
+  }
+
+  table.try_slices(slices, scoring, is_mirrored: false, uses_helpers: false)
+    + table.try_slices(slices, scoring, is_mirrored: true, uses_helpers: false)
+    + table.try_slices(slices, scoring, is_mirrored: false, uses_helpers: true)
+    + table.try_slices(slices, scoring, is_mirrored: true, uses_helpers: true)
 }
 
-spec fn kept_no_helper(is_mirrored: Bool, is_sliced: Bool) -> Bool {
-  any Table.fit(_, tried, uses_helpers) returned fit {
-    uses_helpers and tried.combines(is_mirrored, is_sliced, false) and fit.helpers.is_empty()
+spec fn kept_no_helper(is_mirrored: Bool, is_sliced: Bool, weights: [F64]) -> Bool {
+  any Table.fit_each(_, tried, uses_helpers) returned fits {
+    uses_helpers
+      and tried.is_mirrored == is_mirrored
+      and (tried.slicing is not none) == is_sliced
+      and fits.size == weights.size
+      and every value, fit in fits { fit.helpers.is_empty() or not (weights[value] > 0.0) }
   }
 }
 
-// Tries these techniques without slices, and then with them. `plain` is the variance of plain runs.
+// allow(slow-guard): it goes through the same list anyway.
+fn has_varied(value: Int, pairs: [Pair]) -> Bool {
+  require is_pilot(pairs) and 0 <= value < pairs[0].first.value_count()
+
+  start = pairs[0].first.value(value)
+  pairs.any(pair => pair.first.value(value) != start or pair.second.value(value) != start)
+}
+
+// Tries these techniques without slices, and then with them.
 fn Table.try_slices(
   self,
   slices: SliceCount,
-  plain: F64,
+  scoring: Scoring,
   is_mirrored: Bool,
   uses_helpers: Bool,
-) -> List<Trial> {
+) -> List<JointTrial> {
+  require scoring.weights.size == @value_count()
   claim every trial in result {
-    trial.plan.combines(is_mirrored, trial.plan.slicing is not none, uses_helpers)
-      and trial.plan.fits(@input_count(), @pairs[0].first.helpers.size, slices)
+    combines(trial, is_mirrored, trial.plan.slicing is not none, uses_helpers)
+      and trial.plan.fits(@input_count(), @value_count(), @pairs[0].first.helpers.size, slices)
   }
 
-  claim every trial in result {
-    every correction in trial.plan.corrections { @helpers.has(correction.helper) }
-  }
-
+  claim every trial in result { @has_helpers_of(trial.plan) }
   claim every at, trial in result {
     if trial.plan.slicing is none { at == 0 }
   }
 
   claim lists(result, is_mirrored, false, uses_helpers)
-    or (uses_helpers and kept_no_helper(is_mirrored, false))
+    or (uses_helpers and kept_no_helper(is_mirrored, false, scoring.weights))
   claim if @input_count() > 0 {
     lists(result, is_mirrored, true, uses_helpers)
-      or (uses_helpers and kept_no_helper(is_mirrored, true))
+      or (uses_helpers and kept_no_helper(is_mirrored, true, scoring.weights))
   }
 
-  var trials = List<Trial>()
+  var trials = List<JointTrial>()
   unsliced = Plan { is_mirrored }
-  fit = @fit(unsliced, uses_helpers)
-  if is_new(fit, uses_helpers) { trials.push(@trial(unsliced, fit, plain)) }
+  fits = @fit_each(unsliced, uses_helpers)
+  if scoring.is_new(fits, uses_helpers) { trials.push(@trial(unsliced, fits, scoring)) }
 
-  sliced = @best_slicing(unsliced, fit, slices) else return trials
-  refit = @fit(sliced, uses_helpers)
-  if is_new(refit, uses_helpers) {
-    var trial = @trial(sliced, refit, plain)
-    trial.relative_variance *= 1.0 + slicing_luck(@pairs.size, @input_count(), slices)
-    trials.push(trial)
-  }
-
+  sliced = @best_slicing(unsliced, fits, scoring, slices) else return trials
+  refits = @fit_each(sliced, uses_helpers)
+  if scoring.is_new(refits, uses_helpers) { trials.push(@trial(sliced, refits, scoring)) }
   trials
+}
+
+spec fn Table.has_helpers_of(self, plan: JointPlan) -> Bool {
+  every own in plan.corrections {
+    every correction in own { @helpers.has(correction.helper) }
+  }
 }
 
 // allow(slow-guard): it goes through the same list anyway.
@@ -149,7 +181,7 @@ fn Table.new(pairs: [Pair], doubted: [Int]) -> Table {
     if not doubted.has(helper) { helpers.push(helper) }
   }
 
-  width = helpers.size + 1
+  width = helpers.size + pairs[0].first.value_count()
   var singles = List<Row>(), averages = List<Row>()
   for pair in pairs {
     invariant have_width(singles, width) and have_width(averages, width)
@@ -174,40 +206,67 @@ fn Table.new(pairs: [Pair], doubted: [Int]) -> Table {
     units.push(unit)
   }
 
-  // A helper that's all noise is never fitted.
-  for helper in 0..units.size - 1 {
-    ratio = units[units.size - 1] / units[helper]
-    if max(ratio, 1.0 / ratio) > largest_unit_ratio { noise[helper] = F64.infinity() }
-  }
-
   Table { pairs, helpers, singles, averages, units, noise }
 }
 
 // allow(slow-guard): it goes through the same list anyway.
 fn row_of(output: Run, helpers: [Int]) -> Row {
   require are_below(helpers, output.helpers.size)
-  claim result.size == helpers.size + 1
+  claim result.size == helpers.size + output.value_count()
 
-  helpers.map(helper => output.helpers[helper]) + [output.first_value]
+  helpers.map(helper => output.helpers[helper]) + [output.first_value] + output.other_values
 }
 
-// Adds the fit's helpers to the plan, in the model's own units and positions.
+// Whether there's a fit for each value, by the table's helpers.
+fn Table.can_use(self, fits: [Fit]) -> Bool {
+  fits.size == @value_count() and fits.all(fit => are_below(fit.helpers, @helpers.size))
+}
+
+// Adds each value's helpers to the plan, and scores it.
 // allow(slow-guard): it goes through the same list anyway.
-fn Table.trial(self, plan: Plan, fit: Fit, plain_variance: F64) -> Trial {
-  require are_below(fit.helpers, @units.size - 1)
-  claim every correction in result.plan.corrections { @helpers.has(correction.helper) }
+fn Table.trial(self, plan: Plan, fits: [Fit], scoring: Scoring) -> JointTrial {
+  require @can_use(fits) and scoring.weights.size == fits.size
+  claim @has_helpers_of(result.plan)
   claim result.plan.is_mirrored == plan.is_mirrored and result.plan.slicing == plan.slicing
-  claim result.plan.corrections.size == fit.helpers.size
+  claim result.plan.corrections.size == fits.size
+  claim every value, fit in fits { result.plan.corrections[value].size == fit.helpers.size }
+
+  luck = if plan.slicing is some(slicing) {
+    slicing_luck(@pairs.size, @input_count(), slicing.slices)
+  } else {
+    0.0
+  }
+
+  var corrections = List<List<Correction>>(), own_variances = List<F64>()
+  for value, fit in fits {
+    corrections.push(@corrections(value, fit))
+
+    // A pair costs two runs, so it has to halve the variance just to break even.
+    per_run = fit.variance * F64(plan.runs_per_observation())
+    own_variances.push(per_run / scoring.plain_variances[value] * (1.0 + luck))
+  }
+
+  JointTrial {
+    plan: JointPlan { is_mirrored: plan.is_mirrored, slicing: plan.slicing, corrections },
+    relative_variance: weighting.average(scoring.shares, own_variances),
+    own_variances,
+  }
+}
+
+// The fit's helpers and coefficients, in the model's own units and positions.
+// allow(slow-guard): it goes through the same list anyway.
+fn Table.corrections(self, value: Int, fit: Fit) -> List<Correction> {
+  require 0 <= value < @value_count() and are_below(fit.helpers, @helpers.size)
+  claim result.size == fit.helpers.size
+  claim every correction in result { @helpers.has(correction.helper) }
 
   var corrections = List<Correction>()
   for at, column in fit.helpers {
-    coefficient = fit.coefficients[at] * (@units[@units.size - 1] / @units[column])
+    coefficient = fit.coefficients[at] * (@units[@helpers.size + value] / @units[column])
     corrections.push(Correction { helper: @helpers[column], coefficient })
   }
 
-  // A pair costs two runs, so it has to halve the variance just to break even.
-  relative_variance = fit.variance * F64(plan.runs_per_observation()) / plain_variance
-  Trial { plan: Plan { ..plan, corrections }, relative_variance }
+  corrections
 }
 
 // The plan's observations, which are single runs unless it's mirrored.
@@ -215,51 +274,102 @@ fn Table.rows(self, plan: Plan) -> [Row] {
   if plan.is_mirrored { @averages } else { @singles }
 }
 
-fn Table.fit(self, plan: Plan, uses_helpers: Bool) -> Fit {
+fn Table.fit_each(self, plan: Plan, uses_helpers: Bool) -> List<Fit> {
   require @can_slice(plan)
-  claim are_below(result.helpers, @units.size - 1)
+  claim @can_use(result)
+  claim uses_helpers or every fit in result { fit.helpers.is_empty() }
+  claim every value, fit in result { identical(fit, @fit(value, plan, uses_helpers)) }
+
+  List.filled_by(@value_count(), value => @fit(value, plan, uses_helpers))
+}
+
+// Fits one value, and reads no other's column.
+fn Table.fit(self, value: Int, plan: Plan, uses_helpers: Bool) -> Fit {
+  require 0 <= value < @value_count() and @can_slice(plan)
+  claim are_below(result.helpers, @helpers.size)
   claim uses_helpers or result.helpers.is_empty()
   claim if uses_helpers {
     last Folds.with_best_helpers returned best and identical(best, result)
   }
 
-  columns = List.filled_by(@units.size, column => column)
-  folds = @folds_for(plan, @rows(plan), columns, @noise)
+  own = @helpers.size + value
+  columns = List.filled_by(@helpers.size, column => column) + [own]
+
+  // A helper that's all noise is never fitted.
+  noise = columns.map(column => {
+    ratio = @units[own] / @units[column]
+    if max(ratio, 1.0 / ratio) > largest_unit_ratio { F64.infinity() } else { @noise[column] }
+  })
+
+  folds = @folds_for(plan, @rows(plan), columns, noise)
   if uses_helpers { folds.with_best_helpers() } else { folds.without_helpers() }
 }
 
-// If no helper was worth keeping, the combination has already been tried without them.
-fn is_new(fit: Fit, uses_helpers: Bool) -> Bool { not uses_helpers or not fit.helpers.is_empty() }
+// If no helper was worth keeping, the combination has already been tried without them. A value of
+// weight 0 doesn't count, since a trial that was listed for its sake might then win.
+fn Scoring.is_new(self, fits: [Fit], uses_helpers: Bool) -> Bool {
+  require fits.size == @weights.size
 
+  if not uses_helpers { return true }
+  for value, fit in fits {
+    if @weights[value] > 0.0 and not fit.helpers.is_empty() { return true }
+  }
+
+  false
+}
+
+// What the fit's helpers leave of this column.
 // allow(slow-guard): it goes through the same list anyway.
-fn corrected(row: Row, fit: Fit) -> F64 {
-  require row.size > 0 and are_below(fit.helpers, row.size - 1)
+fn corrected(row: Row, column: Int, fit: Fit) -> F64 {
+  require 0 <= column < row.size and are_below(fit.helpers, row.size)
 
-  var value = row[row.size - 1]
+  var value = row[column]
   for at, helper in fit.helpers { value -= fit.coefficients[at] * row[helper] }
   value
 }
 
 // Returns the plan with the slicing that leaves the least variance, or none if there are no inputs.
-// The variance is that of what the fit's helpers leave.
+// That's the weighted average, over the values, of what each one's helpers leave of its plain
+// runs'.
 // allow(slow-guard): it goes through the same list anyway.
-fn Table.best_slicing(self, plan: Plan, fit: Fit, slices: SliceCount) -> Plan? {
-  require are_below(fit.helpers, @units.size - 1)
+fn Table.best_slicing(
+  self,
+  plan: Plan,
+  fits: [Fit],
+  scoring: Scoring,
+  slices: SliceCount,
+) -> Plan? {
+  require @can_use(fits) and scoring.weights.size == fits.size
   claim (result is none) == (@input_count() == 0)
   claim if result is some(sliced) {
-    sliced.combines(plan.is_mirrored, true, plan.corrections.size > 0)
+    sliced.is_mirrored == plan.is_mirrored
+      and identical(sliced.corrections, plan.corrections)
       and sliced.slicing is some(slicing)
       and slicing.input < @input_count()
       and slicing.slices == slices
   }
 
-  left = @rows(plan).map(row => List.filled(1, corrected(row, fit)))
   plans =
     List.filled_by(@input_count(), input => Plan { ..plan, slicing: Slicing { input, slices } })
-  variances = plans.map(
-    sliced => @folds_for(sliced, left, [0], @noise.last_items(1)).without_helpers().variance
+
+  // A lone value's factor is exactly 1, so no rounding turns a narrow win into a tie.
+  factors = weighting.over_largest(
+    List.filled_by(fits.size, value => scoring.shares[value] / scoring.plain_variances[value])
   )
-  plans[try variances.find_min_by(variance => variance)]
+
+  var totals = List.filled(plans.size, 0.0)
+  for value, factor in factors {
+    if factor == 0.0 { continue }
+
+    column = @helpers.size + value
+    left = @rows(plan).map(row => List.filled(1, corrected(row, column, fits[value])))
+    for input, sliced in plans {
+      folds = @folds_for(sliced, left, [0], [@noise[column]])
+      totals[input] += factor * folds.without_helpers().variance
+    }
+  }
+
+  plans[try totals.find_min_by(total => total)]
 }
 
 // The share of the variance that the best of many inputs may seem to remove, even if slicing them
