@@ -2,13 +2,21 @@
 
 must only panic explicitly
 
-import ./problem { Problem }
+import ./problem { JointProblem, Problem }
 
 // What one run of a model returns.
 pub data Output {
   // The quantity whose average is wanted.
   value: F64,
   // Quantities from the same run whose true averages are known, in the order of `helper_means`.
+  helpers: List<F64> = [],
+}
+
+// What one run of a model with several values returns.
+pub data JointOutput {
+  // The quantities whose averages are wanted, in the order of the weights.
+  values: List<F64>,
+  // These are as in `Output`.
   helpers: List<F64> = [],
 }
 
@@ -21,6 +29,25 @@ pub fn Run.of_one(take output: Output) -> Run {
   claim identical(result.helpers, output.helpers)
 
   Run { first_value: output.value, helpers: output.helpers }
+}
+
+// The values are counted here and not in `evaluate`, so that asking for one value can't fail with a
+// `JointProblem`.
+pub fn Run.of_several(take output: JointOutput, count: Int) -> Run fails JointProblem {
+  require count >= 1
+  claim succeeds == ((old output).values.size == count)
+  claim if succeeds {
+    result.value_count() == count
+      and identical(result.helpers, (old output).helpers)
+      and every at, value in (old output).values { identical(result.value(at), value) }
+  }
+
+  if output.values.size != count {
+    fail :wrong_value_count(expected: count, found: output.values.size)
+  }
+
+  first_value = output.values.remove(0)
+  Run { first_value, other_values: output.values, helpers: output.helpers }
 }
 
 pub fn Run.value_count(self) -> Int { 1 + @other_values.size }

@@ -1,4 +1,4 @@
-// Estimates the average of a simulation, with its standard error.
+// Estimates the averages of a simulation's values, with their standard errors.
 
 pub module
 
@@ -12,10 +12,15 @@ import ./model
 import ./pilot
 import ./plan
 import ./problem
+import ./weighting
 
 pub type SliceCount = plan.SliceCount
 
 pub type Correction = plan.Correction
+pub type JointOutput = model.JointOutput
+pub type JointPlan = plan.JointPlan
+pub type JointProblem = problem.JointProblem
+pub type JointTrial = plan.JointTrial
 pub type Output = model.Output
 pub type Plan = plan.Plan
 pub type Problem = problem.Problem
@@ -54,10 +59,126 @@ pub data Report {
   final_runs: Int,
 }
 
+// The fields are as in `Report`, and all but `values` are the same for every value.
+pub data JointReport {
+  // Each value's own figures, in the order of the weights.
+  values: List<Figures>,
+  is_mirrored: Bool,
+  slicing: Slicing?,
+  trials: List<JointTrial>,
+  doubted_helpers: List<Int>,
+  pilot_runs: Int,
+  final_runs: Int,
+}
+
+// One of several values' figures, which are as in `Report`.
+pub data Figures {
+  estimate: F64,
+  standard_error: F64,
+  // This is less all the runs that were made, as if no other value had shared them.
+  runs_saved: F64,
+  corrections: List<Correction>,
+}
+
 // Estimates the average of the model's value. The model gets `setup.inputs` independent numbers,
 // each uniform and strictly between 0 and 1. If it fails, so does this call, with the same failure.
 pub fn estimate<E>(setup: Setup, simulate: fn([F64]) -> Output fails E) -> Report
     fails E | Problem {
+  // The budget is never exceeded, and the report says how much of it was spent.
+  claim model.evaluate.calls.size <= max(setup.budget, 0) except [simulate]
+  claim if succeeds {
+    model.evaluate.calls.size == result.pilot_runs + result.final_runs
+      and result.pilot_runs + result.final_runs >= setup.budget - 1
+  } except [simulate]
+
+  claim before model.evaluate(_, inputs) {
+    inputs.size == setup.inputs and every input in inputs { 0.0 < input < 1.0 }
+  } except [simulate]
+
+  // The report is that of a list of one value, so all that's claimed of that holds here too.
+  claim before estimate_runs(given) {
+    identical(given, setup) and estimate_runs never called
+  } except [simulate]
+
+  claim if succeeds {
+    last estimate_runs returned joint and result.says_the_same_as(joint)
+  } except [simulate]
+
+  // A technique that looked worse is left out. The plans without it were tried, and are reported.
+  claim if succeeds {
+    plan.lists_all_without_helpers(result.trials, setup.inputs > 0)
+      and plan.has_simpler_plans_first(result.trials)
+  }
+
+  claim if succeeds {
+    any best in result.trials {
+      identical(best.plan, result.plan) and plan.has_won(best, result.trials)
+    }
+  }
+
+  // A helper that the report names as doubted is in no trial and no plan.
+  claim if succeeds {
+    result.plan.avoids(result.doubted_helpers)
+      and every trial in result.trials { trial.plan.avoids(result.doubted_helpers) }
+  }
+
+  // A bad run is never skipped.
+  claim if succeeds { model.evaluate never failed } except [simulate]
+
+  claim if succeeds {
+    result.estimate.is_finite() and result.standard_error.is_finite()
+  }
+
+  joint = estimate_runs(setup, [1.0], inputs => model.Run.of_one(simulate(inputs)))
+  Figures { estimate, standard_error, runs_saved, corrections } = joint.values[0]
+  Report {
+    estimate,
+    standard_error,
+    runs_saved,
+    plan: Plan { is_mirrored: joint.is_mirrored, slicing: joint.slicing, corrections },
+    trials: joint.trials.map(trial => Trial {
+      plan: trial.plan.for_value(0),
+      relative_variance: trial.relative_variance,
+    }),
+    doubted_helpers: joint.doubted_helpers,
+    pilot_runs: joint.pilot_runs,
+    final_runs: joint.final_runs,
+  }
+}
+
+// Estimates the averages of several values from the same runs. The model is as for `estimate`, but
+// returns one value for each weight. The weights say how much each value counts in the choice of
+// the plan, and only their ratios matter.
+pub fn estimate_jointly<E>(
+  setup: Setup,
+  weights: [F64],
+  simulate: fn([F64]) -> JointOutput fails E,
+) -> JointReport fails E | Problem | JointProblem {
+  // The budget is never exceeded, however many values there are.
+  claim model.evaluate.calls.size <= max(setup.budget, 0) except [simulate]
+
+  // No run is made unless the weights are good.
+  claim before model.evaluate(_, _) { weighting.are_good(weights) } except [simulate]
+
+  // The report is passed on as it is, so all that's claimed of it holds here too.
+  claim before estimate_runs(given, weighted) {
+    identical(given, setup) and identical(weighted, weights) and estimate_runs never called
+  } except [simulate]
+
+  claim if succeeds {
+    last estimate_runs returned joint and identical(joint, result)
+  } except [simulate]
+
+  weighting.check(weights)
+  estimate_runs(setup, weights, inputs => model.Run.of_several(simulate(inputs), weights.size))
+}
+
+// Makes the pilot and the final runs, for both ways to ask.
+fn estimate_runs<E>(
+  setup: Setup,
+  weights: [F64],
+  simulate: fn([F64]) -> model.Run fails E,
+) -> JointReport fails E | Problem {
   // The budget is never exceeded, and the report says how much of it was spent.
   claim model.evaluate.calls.size <= max(setup.budget, 0) except [simulate]
   claim if succeeds {
@@ -95,32 +216,37 @@ pub fn estimate<E>(setup: Setup, simulate: fn([F64]) -> Output fails E) -> Repor
     plan.lists_all_without_helpers(result.trials, setup.inputs > 0)
       and plan.has_simpler_plans_first(result.trials)
       and last pilot.run returned found
-      and identical(found.trials.map(alone), result.trials)
+      and identical(found.trials, result.trials)
   } except [simulate]
 
   claim if succeeds {
     any best in result.trials {
-      identical(best.plan, result.plan) and plan.has_won(best, result.trials)
+      result.follows(best.plan) and plan.has_won(best, result.trials)
     }
   }
 
-  // The report has the final runs' own figures, and the plan that they followed.
+  // The report has each value's own figures from the final runs, and the plan that they followed.
   claim if succeeds {
     last final_runs.measure(followed) returned measured
-      and identical(followed.for_value(0), result.plan)
-      and identical(measured.values[0].estimate, result.estimate)
-      and identical(measured.values[0].standard_error, result.standard_error)
+      and result.follows(followed)
       and measured.runs == result.final_runs
-      and identical(
-        result.runs_saved,
-        measured.values[0].equivalent_plain_runs
-          - (F64(result.pilot_runs) + F64(result.final_runs)),
-      )
+      and measured.values.size == result.values.size
+      and every at, figures in result.values {
+        identical(figures.estimate, measured.values[at].estimate)
+          and identical(figures.standard_error, measured.values[at].standard_error)
+          and identical(
+            figures.runs_saved,
+            measured.values[at].equivalent_plain_runs
+              - (F64(result.pilot_runs) + F64(result.final_runs)),
+          )
+      }
   } except [simulate]
 
   // A helper that the pilot doubts is in no trial and no plan, and the report names it.
-  claim before pilot.run(shape) {
-    shape.inputs == setup.inputs and identical(shape.helper_means, setup.helper_means)
+  claim before pilot.run(shape, weighted) {
+    shape.inputs == setup.inputs
+      and identical(shape.helper_means, setup.helper_means)
+      and identical(weighted, weights)
   } except [simulate]
 
   claim if succeeds {
@@ -128,15 +254,20 @@ pub fn estimate<E>(setup: Setup, simulate: fn([F64]) -> Output fails E) -> Repor
   } except [simulate]
 
   claim if succeeds {
-    result.plan.avoids(result.doubted_helpers)
-      and every trial in result.trials { trial.plan.avoids(result.doubted_helpers) }
+    (every figures in result.values {
+      every correction in figures.corrections { not result.doubted_helpers.has(correction.helper) }
+    }) and every trial in result.trials { trial.plan.avoids(result.doubted_helpers) }
   }
 
   // A bad run is never skipped.
   claim if succeeds { model.evaluate never failed } except [simulate]
 
   claim if succeeds {
-    result.estimate.is_finite() and result.standard_error.is_finite()
+    result.values.size == weights.size
+      and (every trial in result.trials { trial.plan.corrections.size == weights.size })
+      and every figures in result.values {
+        figures.estimate.is_finite() and figures.standard_error.is_finite()
+      }
   }
 
   split = budget.split(setup.budget, setup.pilot_runs)
@@ -144,18 +275,16 @@ pub fn estimate<E>(setup: Setup, simulate: fn([F64]) -> Output fails E) -> Repor
     fail Problem.helper_mean_not_finite(helper)
   }
 
-  shape = model.Shape { inputs: setup.inputs, helper_means: setup.helper_means }
+  shape = model.Shape {
+    inputs: setup.inputs,
+    values: weights.size,
+    helper_means: setup.helper_means,
+  }
 
   // Each phase has its own generator, so the final runs are independent of the plan.
   var pilot_rng = random.stream(setup.seed, 0), final_rng = random.stream(setup.seed, 1)
-  findings = pilot.run(
-    shape,
-    [1.0],
-    split.pilot_pairs,
-    split.slice_count(),
-    edit pilot_rng,
-    inputs => model.Run.of_one(simulate(inputs)),
-  )
+  findings =
+    pilot.run(shape, weights, split.pilot_pairs, split.slice_count(), edit pilot_rng, simulate)
   trials = findings.trials
 
   // `must only panic explicitly` can't use claims in a generic function, and every importer would
@@ -166,31 +295,50 @@ pub fn estimate<E>(setup: Setup, simulate: fn([F64]) -> Output fails E) -> Repor
 
   // This is the `require` of `measure`.
   prove final_runs.can_follow(chosen, shape, split.final_runs)
-  measurement = final_runs.measure(
-    chosen,
-    shape,
-    split.final_runs,
-    edit final_rng,
-    inputs => model.Run.of_one(simulate(inputs)),
-  )
-  average = measurement.values[0]
+  measurement = final_runs.measure(chosen, shape, split.final_runs, edit final_rng, simulate)
   pilot_runs = 2 * split.pilot_pairs
-  Report {
-    estimate: average.estimate,
-    standard_error: average.standard_error,
-    runs_saved: average.equivalent_plain_runs - (F64(pilot_runs) + F64(measurement.runs)),
-    plan: chosen.for_value(0),
-    trials: trials.map(alone),
+  runs_made = F64(pilot_runs) + F64(measurement.runs)
+  JointReport {
+    values: List.filled_by(weights.size, at => Figures {
+      estimate: measurement.values[at].estimate,
+      standard_error: measurement.values[at].standard_error,
+      runs_saved: measurement.values[at].equivalent_plain_runs - runs_made,
+      corrections: chosen.corrections[at],
+    }),
+    is_mirrored: chosen.is_mirrored,
+    slicing: chosen.slicing,
+    trials,
     doubted_helpers: findings.doubted_helpers,
     pilot_runs,
     final_runs: measurement.runs,
   }
 }
 
-fn alone(trial: plan.JointTrial) -> Trial {
-  require trial.plan.corrections.size == 1
+// Whether this is the plan that the report gives.
+spec fn JointReport.follows(self, followed: JointPlan) -> Bool {
+  @is_mirrored == followed.is_mirrored
+    and @slicing == followed.slicing
+    and @values.size == followed.corrections.size
+    and every at, figures in @values { identical(figures.corrections, followed.corrections[at]) }
+}
 
-  Trial { plan: trial.plan.for_value(0), relative_variance: trial.relative_variance }
+spec fn Report.says_the_same_as(self, joint: JointReport) -> Bool {
+  joint.values.size == 1
+    and identical(@estimate, joint.values[0].estimate)
+    and identical(@standard_error, joint.values[0].standard_error)
+    and identical(@runs_saved, joint.values[0].runs_saved)
+    and identical(@plan.corrections, joint.values[0].corrections)
+    and @plan.is_mirrored == joint.is_mirrored
+    and @plan.slicing == joint.slicing
+    and @doubted_helpers == joint.doubted_helpers
+    and @pilot_runs == joint.pilot_runs
+    and @final_runs == joint.final_runs
+    and @trials.size == joint.trials.size
+    and every at, trial in joint.trials {
+      trial.plan.corrections.size == 1
+        and identical(@trials[at].plan, trial.plan.for_value(0))
+        and identical(@trials[at].relative_variance, trial.relative_variance)
+    }
 }
 
 // Turns one of a model's inputs into a standard normal number. It keeps the inputs' order, so a

@@ -4,10 +4,13 @@ must only panic explicitly
 
 import ./problem { JointProblem }
 
+pub spec fn are_good(weights: [F64]) -> Bool {
+  (every weight in weights { weight.is_finite() and weight >= 0.0 })
+    and any weight in weights { weight > 0.0 }
+}
+
 pub fn check(weights: [F64]) fails JointProblem {
-  claim succeeds
-    == ((every weight in weights { weight.is_finite() and weight >= 0.0 })
-      and any weight in weights { weight > 0.0 })
+  claim succeeds == are_good(weights)
 
   if weights.find_where(weight => not weight.is_finite() or weight < 0.0) is some(at) {
     fail :bad_weight(at)
