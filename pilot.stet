@@ -4,11 +4,11 @@
 import random { Rng }
 import ./doubts
 import ./model { Run, Shape }
-import ./plan { JointTrial, SliceCount }
+import ./plan { JointPlan, JointTrial, SliceCount }
 import ./trials { Pair }
 import ./uniform
 
-pub data Findings { trials: List<JointTrial>, doubted_helpers: List<Int> }
+pub data Findings { trials: List<JointTrial>, chosen: JointPlan, doubted_helpers: List<Int> }
 
 pub fn run<E>(
   shape: Shape,
@@ -36,6 +36,23 @@ pub fn run<E>(
       trial.plan.fits(shape.inputs, shape.values, shape.helper_means.size, slices)
     }
   }
+
+  // The plan is the one that looked best, and whatever is added to it comes from the same runs.
+  claim if succeeds {
+    result.trials.size > 0
+      and result.chosen.keeps_choice_of(result.trials[plan.best(result.trials)].plan, weights)
+      and result.chosen.fits(shape.inputs, shape.values, shape.helper_means.size, slices)
+      and result.chosen.avoids(result.doubted_helpers)
+  }
+
+  claim before trials.help_unweighted(_, pairs) {
+    pairs.size == pair_count
+      and every at, pair in pairs { is_made_by(pair, 2 * at, model.evaluate.calls) }
+  } except [simulate]
+
+  claim if succeeds {
+    last trials.help_unweighted returned helped and identical(helped, result.chosen)
+  } except [simulate]
 
   // Each helper is judged on the pilot's own runs, against its stated mean.
   claim before doubts.doubted_helpers(pairs, means) {
@@ -91,7 +108,14 @@ pub fn run<E>(
   // This is the `require` of `doubted_helpers` and `try_plans`.
   prove trials.is_pilot(pairs) and pairs[0].first.helpers.size == shape.helper_means.size
   doubted_helpers = doubts.doubted_helpers(pairs, shape.helper_means)
-  Findings { trials: trials.try_plans(pairs, slices, doubted_helpers, weights), doubted_helpers }
+  tried = trials.try_plans(pairs, slices, doubted_helpers, weights)
+
+  // These are the `require`s of `best` and `help_unweighted`.
+  prove tried.size > 0
+  winner = tried[plan.best(tried)].plan
+  prove winner.fits(shape.inputs, shape.values, shape.helper_means.size, slices)
+  chosen = trials.help_unweighted(winner, pairs, doubted_helpers, weights)
+  Findings { trials: tried, chosen, doubted_helpers }
 }
 
 // Whether the pair holds the outputs of the run at this position and the next.

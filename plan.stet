@@ -86,6 +86,17 @@ pub spec fn JointPlan.avoids(self, helpers: [Int]) -> Bool {
   }
 }
 
+// Whether this is the other plan, apart from the corrections of values that have no weight.
+pub spec fn JointPlan.keeps_choice_of(self, other: JointPlan, weights: [F64]) -> Bool {
+  @is_mirrored == other.is_mirrored
+    and @slicing == other.slicing
+    and @corrections.size == weights.size
+    and other.corrections.size == weights.size
+    and every value, weight in weights {
+      if weight > 0.0 { identical(@corrections[value], other.corrections[value]) }
+    }
+}
+
 // A plan that the pilot tried.
 pub data Trial {
   plan: Plan,

@@ -190,10 +190,11 @@ fn estimate_runs<E>(
     inputs.size == setup.inputs and every input in inputs { 0.0 < input < 1.0 }
   } except [simulate]
 
-  // The plan is one of the pilot's, and none looked better.
+  // The plan is the pilot's, and none of its trials looked better.
   claim before final_runs.measure(followed) {
     last pilot.run returned found
-      and identical(followed, found.trials[plan.best(found.trials)].plan)
+      and identical(followed, found.chosen)
+      and followed.keeps_choice_of(found.trials[plan.best(found.trials)].plan, weights)
   } except [simulate]
 
   // The final runs are made once, after the pilot. Only the plan reaches them from it, and their
@@ -221,7 +222,7 @@ fn estimate_runs<E>(
 
   claim if succeeds {
     any best in result.trials {
-      result.follows(best.plan) and plan.has_won(best, result.trials)
+      result.keeps_choice_of(best.plan, weights) and plan.has_won(best, result.trials)
     }
   }
 
@@ -285,15 +286,10 @@ fn estimate_runs<E>(
   var pilot_rng = random.stream(setup.seed, 0), final_rng = random.stream(setup.seed, 1)
   findings =
     pilot.run(shape, weights, split.pilot_pairs, split.slice_count(), edit pilot_rng, simulate)
-  trials = findings.trials
+  chosen = findings.chosen
 
   // `must only panic explicitly` can't use claims in a generic function, and every importer would
   // have to prove a `proved require` again. So a step shows that each call meets its `require`.
-  prove trials.size > 0
-  winner = plan.best(trials)
-  chosen = trials[winner].plan
-
-  // This is the `require` of `measure`.
   prove final_runs.can_follow(chosen, shape, split.final_runs)
   measurement = final_runs.measure(chosen, shape, split.final_runs, edit final_rng, simulate)
   pilot_runs = 2 * split.pilot_pairs
@@ -307,7 +303,7 @@ fn estimate_runs<E>(
     }),
     is_mirrored: chosen.is_mirrored,
     slicing: chosen.slicing,
-    trials,
+    trials: findings.trials,
     doubted_helpers: findings.doubted_helpers,
     pilot_runs,
     final_runs: measurement.runs,
@@ -320,6 +316,17 @@ spec fn JointReport.follows(self, followed: JointPlan) -> Bool {
     and @slicing == followed.slicing
     and @values.size == followed.corrections.size
     and every at, figures in @values { identical(figures.corrections, followed.corrections[at]) }
+}
+
+// The same, apart from the corrections of values that have no weight.
+spec fn JointReport.keeps_choice_of(self, tried: JointPlan, weights: [F64]) -> Bool {
+  @is_mirrored == tried.is_mirrored
+    and @slicing == tried.slicing
+    and @values.size == weights.size
+    and tried.corrections.size == weights.size
+    and every at, weight in weights {
+      if weight > 0.0 { identical(@values[at].corrections, tried.corrections[at]) }
+    }
 }
 
 spec fn Report.says_the_same_as(self, joint: JointReport) -> Bool {

@@ -1,6 +1,6 @@
 // Several values from the same runs, on models whose figures are known.
 
-import sharpen { Figures, JointOutput, JointReport, Setup, Slicing }
+import sharpen { Figures, JointOutput, JointReport, Output, Setup, Slicing }
 
 const first_in_32 = Slicing { input: 0, slices: 32 }
 
@@ -87,6 +87,38 @@ test "a light value may do worse than with plain runs, and its saving shows it" 
   expect shown(report.values[0], 12) == "1.500000000000 ± 0.000000000000"
   expect shown(report.values[1], 5) == "-0.00061 ± 0.00125"
   expect -5501.0 < report.values[1].runs_saved < -5500.0
+}
+
+fn curve_and_square(weights: [F64], curve: fn(F64) -> F64) -> JointReport {
+  sharpen.estimate_jointly(Setup { ..usual(2), helper_means: [1.0 / 3.0] }, weights, u => {
+    JointOutput { values: [curve(u[0]), u[1] * u[1]], helpers: [u[1] * u[1]] }
+  })
+}
+
+test "a value of weight 0 gets a helper that no other value uses" {
+  report = curve_and_square([1.0, each(0.0, -0.0)], x => x.exp())
+  expect report.is_mirrored and report.slicing == first_in_32
+  expect shown(report.values[0], 6) == "1.718268 ± 0.000066"
+  expect report.values[1].corrections.map(correction => correction.helper) == [0]
+  expect report.values[1].estimate.is_near(1.0 / 3.0, 1e-12)
+
+  alone = sharpen.estimate(Setup { ..usual(2), helper_means: [1.0 / 3.0] }, u => {
+    Output { value: u[0].exp(), helpers: [u[1] * u[1]] }
+  })
+
+  expect report.values[0] == Figures {
+    estimate: alone.estimate,
+    standard_error: alone.standard_error,
+    runs_saved: alone.runs_saved,
+    corrections: [],
+  }
+}
+
+test "it does so in plain runs too, if no weighted value varied" {
+  report = curve_and_square([1.0, 0.0], _ => 3.0)
+  expect not report.is_mirrored and report.slicing is none
+  expect report.values[0].corrections.is_empty()
+    and report.values[1].estimate.is_near(1.0 / 3.0, 1e-12)
 }
 
 fn slope_and_constant(weights: [F64]) -> JointReport {
