@@ -2,7 +2,7 @@
 // code with the package, and mustn't, or one slip would be in both.
 
 import sharpen { Output, Setup }
-import ./recording { Recording, Weights, corrected, is_close, mean, variance }
+import ./recording { Asked, Recording, Weights, corrected, is_close, mean, variance }
 
 // One run's worth, if the final runs took from two to six different values.
 fn least_error(recorded: Recording) -> F64 {
@@ -64,6 +64,23 @@ test "any mixture and budget gives the textbook's figures" (
   pilot_runs = 32 + Int(extra_pilot_runs)
   budget = pilot_runs + 8 + Int(extra_final_runs)
   expect_textbook_figures(recording.record(weights, budget, pilot_runs, seed))
+}
+
+test "each of several values gets the textbook's figures, from one budget" (
+  asked: [Asked; 4],
+  count: u8,
+  extra_pilot_runs: u8,
+  extra_final_runs: u8,
+  seed: Int,
+) {
+  pilot_runs = 32 + Int(extra_pilot_runs)
+  budget = pilot_runs + 8 + Int(extra_final_runs)
+  joint = recording.record_jointly(recording.some_of(asked, count), budget, pilot_runs, seed)
+  for recorded in joint.values {
+    expect budget - 1 <= recorded.pilot.size + recorded.final.size <= budget
+    expect recorded.final.size == joint.report.final_runs
+    expect_textbook_figures(recorded)
+  }
 }
 
 // Each eighth of the input's range has a payout, but the edges between them are moved by up to 1%.

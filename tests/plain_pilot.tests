@@ -1,8 +1,8 @@
 // Works the pilot's scores and coefficients out again from its runs, in the slowest and plainest
 // way. It shares no code with the package, and mustn't, or one slip would be in both.
 
-import sharpen { Correction, Plan, Slicing, Trial }
-import ./recording { Recording, Run, Weights, corrected, is_close, mean }
+import sharpen { Correction, JointPlan, Plan, Slicing, Trial }
+import ./recording { Asked, JointRecording, Recording, Run, Weights, corrected, is_close, mean }
 
 // An observation, less the mean of those in the same stratum and the same quarter of the pilot.
 data Deviation { quarter: Int, value: F64, helpers: List<F64> }
@@ -67,14 +67,20 @@ fn Sample.variance(self, helpers: [Int]) -> F64 {
   squares / @freedom
 }
 
-fn expect_plain_score(pilot: [Run], trial: Trial) {
-  plan = trial.plan
+fn expect_plain_coefficients(pilot: [Run], plan: Plan) {
   found = sample(pilot, Plan { ..plan, corrections: [] })
   helpers = plan.corrections.map(correction => Int(correction.helper))
   for at, coefficient in least_squares(found.deviations, helpers) {
     expect is_close(plan.corrections[at].coefficient, coefficient)
   }
+}
 
+fn expect_plain_score(pilot: [Run], trial: Trial) {
+  plan = trial.plan
+  expect_plain_coefficients(pilot, plan)
+
+  found = sample(pilot, Plan { ..plan, corrections: [] })
+  helpers = plan.corrections.map(correction => Int(correction.helper))
   var score = found.variance(helpers) / sample(pilot, Plan {}).variance([])
   if plan.is_mirrored { score *= 2.0 }
 
@@ -143,4 +149,86 @@ test "any mixture and pilot gets the plain version's trials" (
   seed: Int,
 ) {
   expect_plain_trials(recording.record(weights, 600, 32 + Int(extra_pilot_runs), seed))
+}
+
+fn weighted_average(weights: [F64], score: fn(Int) -> F64) -> F64 {
+  List.filled_by(weights.size, value => weights[value] * score(value)).sum() / weights.sum()
+}
+
+fn uses_helpers(plan: JointPlan) -> Bool { plan.corrections.any(own => not own.is_empty()) }
+
+// The sliced input has to be the best on average, for what each value's unsliced helpers leave.
+fn expect_best_shared_input(joint: JointRecording, plan: JointPlan, slicing: Slicing) {
+  unsliced = joint.report.trials.first_where(trial => {
+    trial.plan.slicing is none
+      and trial.plan.is_mirrored == plan.is_mirrored
+      and uses_helpers(trial.plan) == uses_helpers(plan)
+  })
+
+  scores = List.filled_by(4, input => weighted_average(joint.weights, value => {
+    corrections: List<Correction> = unsliced.map(trial => trial.plan.corrections[value]) else []
+    sliced = Plan {
+      is_mirrored: plan.is_mirrored,
+      slicing: Slicing { ..slicing, input },
+      corrections,
+    }
+
+    pilot = joint.values[value].pilot
+    sample(pilot, sliced).variance([]) / sample(pilot, Plan {}).variance([])
+  }))
+
+  expect scores.find_min_by(score => score) == slicing.input
+}
+
+fn expect_plain_joint_trials(joint: JointRecording) {
+  for at, trial in joint.report.trials {
+    for recorded in joint.values {
+      own = recorded.report.trials[at]
+      expect_plain_score(recorded.pilot, own)
+      if uses_helpers(trial.plan) { expect_best_helpers(recorded.pilot, own.plan) }
+    }
+
+    average = weighted_average(joint.weights, value => trial.own_variances[value])
+    expect is_close(trial.relative_variance, average)
+    if trial.plan.slicing is some(slicing) { expect_best_shared_input(joint, trial.plan, slicing) }
+  }
+}
+
+// The lowest score wins, and a value of weight 0 then gets whichever helpers pay for it.
+fn expect_plain_choice(joint: JointRecording) {
+  winner =
+    joint.report.trials.min_by(trial => trial.relative_variance) else panic("there's no trial")
+  expect joint.report.is_mirrored == winner.plan.is_mirrored
+    and joint.report.slicing == winner.plan.slicing
+  for value, recorded in joint.values {
+    if joint.weights[value] > 0.0 {
+      expect recorded.report.plan.corrections == winner.plan.corrections[value]
+    } else {
+      expect_best_helpers(recorded.pilot, recorded.report.plan)
+      expect_plain_coefficients(recorded.pilot, recorded.report.plan)
+    }
+  }
+}
+
+test "any values and weights get the plain version's trials and plan" (
+  asked: [Asked; 4],
+  count: u8,
+  extra_pilot_runs: u8,
+  seed: Int,
+) {
+  joint =
+    recording.record_jointly(recording.some_of(asked, count), 600, 32 + Int(extra_pilot_runs), seed)
+  expect_plain_joint_trials(joint)
+  expect_plain_choice(joint)
+}
+
+test "so does each kind of value beside each other kind" {
+  mixtures = recording.every_mixture()
+  asked = [
+    Asked { mixture: each(mixtures), weight: 1 },
+    Asked { mixture: each(mixtures), weight: each(0, 2) },
+  ]
+  joint = recording.record_jointly(asked, 500, 150, 2)
+  expect_plain_joint_trials(joint)
+  expect_plain_choice(joint)
 }

@@ -1,6 +1,6 @@
 // Records every run of an estimate, so that a test can work the report out again by itself.
 
-import sharpen { Output, Plan, Report, Setup }
+import sharpen { JointOutput, JointReport, Output, Plan, Report, Setup, Trial }
 
 pub data Run { inputs: List<F64>, output: Output }
 pub data Recording { report: Report, pilot: List<Run>, final: List<Run> }
@@ -43,6 +43,64 @@ pub fn record_model(setup: Setup, simulate: fn([F64]) -> Output) -> Recording {
   })
 
   Recording { report, pilot: runs[..pilot_runs / 2 * 2], final: runs[pilot_runs / 2 * 2..] }
+}
+
+// One of several values, and its weight. Small weights make zeros and ties common.
+pub data Asked { mixture: Weights, weight: Weight }
+pub type Weight = Int where 0 <= it <= 3
+
+// `values` has the same runs and report as each value sees them.
+pub data JointRecording { weights: List<F64>, report: JointReport, values: List<Recording> }
+
+// Returns from one to four values, and at least one of them has a weight.
+pub fn some_of(asked: [Asked; 4], count: u8) -> List<Asked> {
+  var kept = copy asked[..1 + count % 4]
+  if kept.all(value => value.weight == 0) { kept[0].weight = 1 }
+  kept
+}
+
+pub fn record_jointly(asked: [Asked], budget: Int, pilot_runs: Int, seed: Int) -> JointRecording {
+  weights = asked.map(value => F64(value.weight))
+  setup = Setup { inputs: 4, budget, seed, helper_means, pilot_runs }
+  var seen = List<List<F64>>()
+  report = sharpen.estimate_jointly(setup, weights, inputs => {
+    seen.push(inputs)
+    outputs = asked.map(value => mixture(value.mixture, inputs))
+    JointOutput { values: outputs.map(output => output.value), helpers: outputs[0].helpers }
+  })
+
+  values = List.filled_by(asked.size, at => {
+    runs = seen.map(inputs => Run { inputs, output: mixture(asked[at].mixture, inputs) })
+    Recording {
+      report: own_report(report, at),
+      pilot: runs[..pilot_runs / 2 * 2],
+      final: runs[pilot_runs / 2 * 2..],
+    }
+  })
+
+  JointRecording { weights, report, values }
+}
+
+// All that a report of several values says of one of them, with that one's own scores.
+pub fn own_report(joint: JointReport, value: Int) -> Report {
+  figures = joint.values[value]
+  Report {
+    estimate: figures.estimate,
+    standard_error: figures.standard_error,
+    runs_saved: figures.runs_saved,
+    plan: Plan {
+      is_mirrored: joint.is_mirrored,
+      slicing: joint.slicing,
+      corrections: figures.corrections,
+    },
+    trials: joint.trials.map(trial => Trial {
+      plan: trial.plan.for_value(value),
+      relative_variance: trial.own_variances[value],
+    }),
+    doubted_helpers: joint.doubted_helpers,
+    pilot_runs: joint.pilot_runs,
+    final_runs: joint.final_runs,
+  }
 }
 
 // Each technique either pays off or doesn't, in every combination.
