@@ -1,7 +1,8 @@
 // Repeats estimates whose true averages are known, to see that the reports tell the truth.
 
 import math { pi }
-import sharpen { Output, Plan, Setup }
+import sharpen { JointOutput, Output, Plan, Report, Setup }
+import ./recording
 
 const repeats = 400
 const budget = 2000
@@ -32,6 +33,11 @@ fn expect_honest(case: Case) -> List<Plan> {
     sharpen.estimate(Setup { inputs: 3, budget, seed, helper_means: case.helper_means }, case.model)
   })
 
+  expect_honest_reports(case, reports)
+  reports.map(report => report.plan)
+}
+
+fn expect_honest_reports(case: Case, reports: [Report]) {
   // Each tolerance is about 3.5 standard deviations of what it measures.
   errors = reports.map(report => report.estimate - case.mean)
   squared_errors = errors.sum(error => error * error)
@@ -45,7 +51,6 @@ fn expect_honest(case: Case) -> List<Plan> {
   // That many plain runs would really have had about the same error.
   plain_squared_errors = reports.sum(report => case.variance / (F64(budget) + report.runs_saved))
   expect (squared_errors / plain_squared_errors).is_near(1.0, 0.25)
-  reports.map(report => report.plan)
 }
 
 fn usually(plans: [Plan], holds: fn(Plan) -> Bool) -> Bool { plans.count(holds) > repeats * 3 / 4 }
@@ -78,4 +83,37 @@ test "reports are honest with all three, where mirroring alone would be worse" {
   expect usually(plans, plan => {
     plan.is_mirrored and plan.slicing?.input == 0 and plan.corrections.size == 1
   })
+}
+
+test "each of several values is honest, whichever of them the plan suits" {
+  circle = pi / 4.0
+  cases = [
+    Case { model: product, mean: 0.25, variance: 7.0 / 144.0 },
+    Case { model: saddle, mean: 0.0, variance: 1.0 / 144.0 },
+    Case { model: valley, mean: 0.25, variance: 1.0 / 48.0 + 1.0 / 144.0 },
+    Case { model: quarter_circle, mean: circle, variance: circle * (1.0 - circle) },
+  ]
+  (weights, is_mirrored) = each(
+    ([1.0, 0.0, 0.0, 0.0], true),
+    ([0.0, 1.0, 0.0, 0.0], false),
+    ([1.0, 1.0, 1.0, 1.0], false),
+    ([20.0, 1.0, 1.0, 1.0], true),
+  )
+  reports = List.filled_by(repeats, seed => {
+    sharpen.estimate_jointly(
+      Setup { inputs: 3, budget, seed, helper_means: [1.0 / 12.0] },
+      weights,
+      u => {
+        JointOutput {
+          values: cases.map(case => case.model(u).value),
+          helpers: [(u[0] - 0.5).powi(2)],
+        }
+      },
+    )
+  })
+
+  expect reports.count(report => report.is_mirrored == is_mirrored) > repeats * 3 / 4
+  for at, case in cases {
+    expect_honest_reports(case, reports.map(report => recording.own_report(report, at)))
+  }
 }

@@ -221,3 +221,20 @@ test "the other failures are as for one value" {
   ) fails :wrong_helper_count(expected: 0, found: 1)
   expect sharpen.estimate_jointly(usual(1), [1.0], _ => fail Crashed {}) fails Crashed {}
 }
+
+// This lists all the failures of `estimate`, so it stops building if one is added.
+fn advice(problem: sharpen.Problem) -> Text {
+  match problem {
+    :budget_too_small(_, _) | :pilot_too_small(_) | :helper_mean_not_finite(_) => "mend the setup"
+    :wrong_helper_count(_, _) | :output_not_finite(_) | :overflow => "mend the model"
+  }
+}
+
+test "a program that asks for one value has no new failure to handle" {
+  _ = sharpen.estimate(Setup { ..usual(1), budget: 0 }, u => Output { value: u[0] }) catch problem {
+    expect advice(problem) == "mend the setup"
+    return
+  }
+
+  panic("the budget was accepted")
+}
