@@ -126,6 +126,29 @@ pub fn measure<E>(
   var strata = List.filled(shape.values, List.filled(stratum_count, Moments()))
   var spreads = List.filled(shape.values, Spread { halves: Moments(), outcomes: Outcomes() })
   for observation in 0..observations {
+    invariant corrected.calls.size == observation
+    invariant model.evaluate.calls.size == observation * (if plan.is_mirrored { 2 } else { 1 })
+    invariant every value, spread in spreads {
+      are_values_of(spread.outcomes.values, value, model.evaluate.calls)
+    }
+
+    invariant every own in strata {
+      own.size == stratum_count and own.sum(part => part.count) == observation
+    }
+
+    invariant every value, own in strata {
+      every at, part in own {
+        identical(part.numbers, dealt_to(at, stratum_count, value, corrected.calls))
+      }
+    }
+
+    invariant every own in strata {
+      every at, part in own {
+        part.count
+          >= (if observation > at + stratum_count { 2 } else if observation > at { 1 } else { 0 })
+      }
+    }
+
     stratum = observation % stratum_count
     uniform.fill(edit inputs, edit rng)
     if plan.slicing is some(slicing) {
@@ -146,6 +169,8 @@ pub fn measure<E>(
 
   var values = List<Average>()
   for value, corrections in plan.corrections {
+    // This is the `require` of `average_of`.
+    prove spreads[value].halves.count >= 2 and every part in strata[value] { part.count >= 2 }
     values.push(average_of(strata[value], spreads[value], corrections, shape))
   }
 
@@ -155,6 +180,9 @@ pub fn measure<E>(
 // Adds each of a run's values to its own spread.
 fn note(edit spreads: [Spread], run: Run) {
   require spreads.size == run.value_count()
+  claim every value, spread in spreads {
+    identical(spread.outcomes.values, (old spreads)[value].outcomes.values + [run.value(value)])
+  }
 
   for value in 0..run.value_count() {
     spreads[value].halves.add(run.value(value) / 2.0)
@@ -166,6 +194,13 @@ fn note(edit spreads: [Spread], run: Run) {
 fn deal(edit strata: [List<Moments>], stratum: Int, observation: Run) {
   require strata.size == observation.value_count()
   require strata.all(own => 0 <= stratum < own.size)
+  claim every value, own in strata {
+    earlier = (old strata)[value]
+    own.size == earlier.size
+      and own.sum(part => part.count) == earlier.sum(part => part.count) + 1
+      and identical(own[stratum].numbers, earlier[stratum].numbers + [observation.value(value)])
+      and every at, part in own { at == stratum or identical(part, earlier[at]) }
+  }
 
   for value in 0..observation.value_count() { strata[value][stratum].add(observation.value(value)) }
 }
