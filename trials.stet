@@ -80,6 +80,11 @@ pub fn try_plans(
   claim has_simpler_plans_first(result)
   claim lists_all_without_helpers(result, pairs[0].inputs.size > 0)
 
+  // Each combination's score is the average of the values' own, by their shares of the weights.
+  claim last weighting.shares(given) returned shares
+    and identical(given, weights)
+    and every trial in result { is_scored_by(shares, trial) }
+
   // A combination with helpers is only missing if they were tried, and none was worth keeping for
   // any value that has a weight.
   claim every is_mirrored: Bool {
@@ -138,6 +143,11 @@ pub fn help_unweighted(
   plan
 }
 
+spec fn is_scored_by(shares: [F64], trial: JointTrial) -> Bool {
+  trial.own_variances.size == shares.size
+    and identical(trial.relative_variance, weighting.average_by(shares, trial.own_variances))
+}
+
 spec fn kept_no_helper(is_mirrored: Bool, is_sliced: Bool, weights: [F64]) -> Bool {
   any Table.fit_each(_, tried, uses_helpers) returned fits {
     uses_helpers
@@ -170,7 +180,10 @@ fn Table.try_slices(
       and trial.plan.fits(@input_count(), @value_count(), @pairs[0].first.helpers.size, slices)
   }
 
-  claim every trial in result { @has_helpers_of(trial.plan) }
+  claim every trial in result {
+    @has_helpers_of(trial.plan) and is_scored_by(scoring.shares, trial)
+  }
+
   claim every at, trial in result {
     if trial.plan.slicing is none { at == 0 }
   }
@@ -257,7 +270,7 @@ fn Table.can_use(self, fits: [Fit]) -> Bool {
 // allow(slow-guard): it goes through the same list anyway.
 fn Table.trial(self, plan: Plan, fits: [Fit], scoring: Scoring) -> JointTrial {
   require @can_use(fits) and scoring.weights.size == fits.size
-  claim @has_helpers_of(result.plan)
+  claim @has_helpers_of(result.plan) and is_scored_by(scoring.shares, result)
   claim result.plan.is_mirrored == plan.is_mirrored and result.plan.slicing == plan.slicing
   claim result.plan.corrections.size == fits.size
   claim every value, fit in fits { result.plan.corrections[value].size == fit.helpers.size }
@@ -309,7 +322,14 @@ fn Table.fit_each(self, plan: Plan, uses_helpers: Bool) -> List<Fit> {
   require @can_slice(plan)
   claim @can_use(result)
   claim uses_helpers or every fit in result { fit.helpers.is_empty() }
-  claim every value, fit in result { identical(fit, @fit(value, plan, uses_helpers)) }
+  claim every value, fit in result {
+    any Table.fit(_, fitted, tried, with_helpers) returned own {
+      fitted == value
+        and identical(tried, plan)
+        and with_helpers == uses_helpers
+        and identical(own, fit)
+    }
+  }
 
   List.filled_by(@value_count(), value => @fit(value, plan, uses_helpers))
 }
