@@ -156,21 +156,28 @@ pub fn measure<E>(
     }
 
     var output = model.evaluate(shape, inputs, simulate)
+
+    // This step and the next two are the `require`s of the calls that follow them.
+    prove spreads.size == output.value_count()
     note(edit spreads, output)
     if plan.is_mirrored {
       uniform.mirror(edit inputs)
       second = model.evaluate(shape, inputs, simulate)
+      prove spreads.size == second.value_count()
       note(edit spreads, second)
       output = model.average(output, second)
     }
 
-    deal(edit strata, stratum, corrected(output, plan, shape))
+    left = corrected(output, plan, shape)
+    prove strata.size == left.value_count() and every own in strata { 0 <= stratum < own.size }
+    deal(edit strata, stratum, left)
   }
 
   var values = List<Average>()
   for value, corrections in plan.corrections {
     // This is the `require` of `average_of`.
-    prove spreads[value].halves.count >= 2 and every part in strata[value] { part.count >= 2 }
+    prove spreads[value].halves.count >= 2 and strata[value].all(part => part.count >= 2)
+    prove can_correct(corrections, shape)
     values.push(average_of(strata[value], spreads[value], corrections, shape))
   }
 
@@ -202,7 +209,11 @@ fn deal(edit strata: [List<Moments>], stratum: Int, observation: Run) {
       and every at, part in own { at == stratum or identical(part, earlier[at]) }
   }
 
-  for value in 0..observation.value_count() { strata[value][stratum].add(observation.value(value)) }
+  for value in 0..observation.value_count() {
+    // This shows that the index fits.
+    prove 0 <= stratum < strata[value].size
+    strata[value][stratum].add(observation.value(value))
+  }
 }
 
 // Works out one value's figures.

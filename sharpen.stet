@@ -130,6 +130,9 @@ pub fn estimate<E>(setup: Setup, simulate: fn([F64]) -> Output fails E) -> Repor
   }
 
   joint = estimate_runs(setup, [1.0], inputs => model.Run.of_one(simulate(inputs)))
+
+  // This is the `require` of `for_value`.
+  prove every trial in joint.trials { trial.plan.corrections.size == 1 }
   Figures { estimate, standard_error, runs_saved, corrections } = joint.values[0]
   Report {
     estimate,
@@ -170,6 +173,9 @@ pub fn estimate_jointly<E>(
   } except [simulate]
 
   weighting.check(weights)
+
+  // This is the `require` of `of_several`.
+  prove weights.size >= 1
   estimate_runs(setup, weights, inputs => model.Run.of_several(simulate(inputs), weights.size))
 }
 
