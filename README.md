@@ -3,7 +3,7 @@
 A Stet package that gets more precision from each run of a simulation. You give it a function of
 random inputs and a budget of runs. A pilot tries three ways to cut the error, and the rest of the
 budget follows the plan that looked best. You get an estimate, its standard error, and about how
-many plain runs that saved.
+many plain runs that saved. One budget can also give [several values](#several-values).
 
 Add it to your program with `stet add PATH/TO/THIS/FOLDER vendor/sharpen`.
 
@@ -74,6 +74,63 @@ wrong number of helpers, a mean or an output isn't finite, or the arithmetic ove
 They overlap, so the pilot scores every combination, on the same runs. The lowest variance per run
 wins, and a technique that only ties is left out.
 
+## Several values
+`estimate_jointly` averages several values from the same runs. It takes the same setup, a weight for
+each value, and a model that returns a list of values. The budget still counts calls of the model.
+
+```stet
+import vendor/sharpen { JointOutput, Setup }
+
+// The payoffs at strikes of 90 and 110, and how much more the first is worth.
+fn payoffs(inputs: [F64]) -> JointOutput {
+  price = 100.0 * (0.2 * sharpen.normal(inputs[0]) - 0.02).exp()
+  (low, high) = (max(price - 90.0, 0.0), max(price - 110.0, 0.0))
+  JointOutput { values: [low, high, low - high], helpers: [price] }
+}
+
+fn main() {
+  setup = Setup { inputs: 1, budget: 10_000, seed: 1, helper_means: [100.0] }
+  report = sharpen.estimate_jointly(setup, [1.0, 1.0, 0.0], payoffs)
+  for value in report.values {
+    Console.print("{value.estimate.to_fixed(4)} ± {value.standard_error.to_fixed(4)}")
+  }
+}
+```
+
+It prints this, and the exact answers are 13.5891, 4.2920 and 9.2971:
+
+```text
+13.5889 ± 0.0028
+4.2917 ± 0.0027
+9.2972 ± 0.0014
+```
+
+- **The estimates' errors are related,** since they come from the same runs. So don't combine their
+  standard errors. To compare two values, return their difference as a third, as the example does.
+- **Parts needn't add up exactly to their total,** since each value has its own corrections.
+
+The values share the mirroring, the slices and the doubted helpers. A value's own score is its
+variance relative to plain runs of that value, so its units don't matter. The plan, and the input
+that it slices, are chosen by the weighted average of those scores, and only the weights' ratios
+matter. So one value may do worse than with plain runs, which its `runs_saved` shows.
+
+A value of weight 0 has no say in the choice, and nor has one that never varied in the pilot. It
+still gets its figures, with whichever helpers pay for it under the chosen mirroring and slices. If
+no weighted value varied, the runs are plain. A list of one value gives `estimate`'s figures.
+
+| In `JointReport` | |
+|-|-|
+| `values` | Each value's `estimate`, `standard_error`, `runs_saved` and `corrections`, in order. Each saving is less all the runs that were made. |
+| `is_mirrored`, `slicing` | What the final runs did. |
+| `trials` | Each has its `plan`, with a list of `corrections` for each value. `relative_variance` is its combined score, and `own_variances` has the values' own scores, which show which of them pull against each other. |
+| `doubted_helpers`, `pilot_runs`, `final_runs` | These are as in `Report`. |
+
+It fails as `estimate` does, even if it's a value of weight 0 that isn't finite or overflows. It
+also fails with a `sharpen.JointProblem` if a run returns the wrong number of values, or before any
+run if the weights are empty or all 0, or one is negative or isn't finite.
+
+The rest of this page applies to each value.
+
 ## Doubted helpers
 A helper is doubted if its values in all the pilot's runs aren't all equal, and their average is
 further from its stated mean than 5 times their sample standard deviation, divided by the square
@@ -108,21 +165,25 @@ from the standard error that's reported, and the estimate, the plan and the tria
   estimate.
 
 ## Cost
-A run with two inputs adds about 13 ns to the model's own time. The pilot's runs are kept in
-memory, and the final runs aren't. Choosing among 200 helpers takes about 2 seconds, and that grows
-with the fourth power of their number, to over a minute for 600.
+A run with two inputs adds about 13 ns to the model's own time. With a list of values it's about 20
+ns, and 9 ns more for each value. The pilot's runs are kept in memory, at about 20 bytes for each
+value in each run, and the final runs aren't. Choosing among 200 helpers takes up to about 2 seconds
+for each value, and that grows with the fourth power of their number, to over a minute for 600.
 
 ## What's proved
 The proofs count and follow the calls of the one function that runs the model. It's only tested that
 this function runs the model once, on the inputs that it's given, and passes its output on
-unchanged. The proofs leave out any runs that your model makes by calling `estimate` itself.
+unchanged. The proofs leave out any runs that your model makes by calling this package itself. They
+cover both ways to ask, and any number of values.
 
 - **The budget.** The model is never run more often than the budget allows, even if the call then
   fails. The report counts the runs exactly, and at most one is left unused.
 - **The plan comes from the pilot.** The plans are tried on the pilot's outputs, before any final
-  run is made. The final runs are given one of those plans, and the report has it.
+  run is made. The final runs are given one of those plans, and the report has it. The one change is
+  that a value of weight 0 has its corrections fitted again, to the same pilot runs. That it gets
+  those that pay for it is only tested.
 - **No pilot run enters the final average.** Each number that's averaged is one final run, or the
-  middle of a final pair, less every one of the plan's corrections. Every final run is in exactly
+  middle of a final pair, less every one of that value's corrections. Every final run is in exactly
   one of them, and its inputs come from a generator that the pilot never had. The report has the
   estimate and the standard error that were worked out from those numbers, and the standard error
   also allows for the rounding of the helpers' means and for the least error. That arithmetic is
@@ -141,32 +202,40 @@ unchanged. The proofs leave out any runs that your model makes by calling `estim
 - **A mirrored pair is one observation.** Its second run has `1 - u` for each input `u` of the
   first. In the final runs, its value and all of its helpers are averaged.
 - **A technique that looked worse is left out.** `trials` has every combination of the techniques,
-  except for slices if there are no inputs, and those whose helpers were tried and none was kept. No
-  trial scored lower than the chosen one, and each that leaves out some of its techniques and adds
-  none scored higher. A NaN score is passed over, and plain runs are only given up for a lower
-  score. The scores themselves, and that none is NaN, are only tested.
+  except for slices if there are no inputs, and those whose helpers were tried and none was kept for
+  a weighted value. No trial scored lower than the chosen one, and each that leaves out some of its
+  techniques and adds none scored higher. A NaN score is passed over, and plain runs are only given
+  up for a lower score. The scores themselves, and that none is NaN, are only tested.
+- **A value of weight 0 has no share in a plan's score.** That score is the average of the values'
+  own scores by their shares, and whatever a value with no share scores, it's the same. That the
+  other shares follow the weights, and that such a value changes no sliced input and no other
+  value's figures, are only tested.
 - **Each helper earned its place.** By the search's own measure, the helpers that it keeps beat
   having none, and dropping or adding any one wouldn't be better. That measure is only tested.
 - **There's always a standard error.** However the budget is split, every slice, or mirrored pair of
   slices, gets at least two observations.
 - **Inputs and bad runs.** The model gets `inputs` numbers, each strictly between 0 and 1. If any
-  run fails or has a bad output, `estimate` fails.
+  run fails or has a bad output, the call fails. Weights are refused just when they're bad, and the
+  model is then never run.
 - **The package's own loops end, and its indexes and contracts hold.** The one exception is a count
   that would take 2^56 runs to overflow. `stet add` still reports a few guards, where the phases
-  call each other, because it doesn't use those proofs. Your model can still panic or never return,
-  `normal` panics unless its input is strictly between 0 and 1, and a huge pilot can run out of
-  memory.
+  call each other, because it doesn't use those proofs. It also reports a `panic`, for a run whose
+  values weren't counted, and it's only tested that both ways to ask count them. Your model can
+  still panic or never return, `normal` panics unless its input is strictly between 0 and 1, and a
+  huge pilot can run out of memory.
 
 ## What's checked on every call
-Each output, the estimate and the standard error are finite, or else `estimate` fails.
+Each output, estimate and standard error is finite, or else the call fails.
 
 ## What's only tested
 - **The floating-point arithmetic.** Plain versions in tests/ work out the estimate, the standard
   error and the runs saved again from the recorded runs. They do the same for each trial's score,
   coefficients, helpers and sliced input, and for which helpers are doubted. With helpers that are
-  much alike, no plan scores better than its coefficients really did in the pilot.
+  much alike, no plan scores better than its coefficients really did in the pilot. For several
+  values, the plain versions also work out the combined scores and the choice.
 - **That the reports tell the truth.** On five models with known answers, over 400 seeds each, the
-  estimates show no bias, and the standard errors and the runs saved match the real errors. Other
+  estimates show no bias, and the standard errors and the runs saved match the real errors. So
+  do those of four values that are asked for together, under weights that suit different ones. Other
   tests try very large and very small units, and a large offset in the value or the helpers.
 - That the inputs are uniform and independent, and that a sliced input lands in its slice.
 - That a good model isn't refused.
