@@ -165,10 +165,10 @@ from the standard error that's reported, and the estimate, the plan and the tria
   estimate.
 
 ## Cost
-A run with two inputs adds about 13 ns to the model's own time. With a list of values it's about 20
-ns, and 9 ns more for each value. The pilot's runs are kept in memory, at about 20 bytes for each
-value in each run, and the final runs aren't. Choosing among 200 helpers takes up to about 2 seconds
-for each value, and that grows with the fourth power of their number, to over a minute for 600.
+A run with two inputs adds about 13 ns to the model's own time. Each further value adds about 9
+ns. The pilot's runs are kept in memory, where each further value takes about 20 bytes a run, and
+the final runs aren't. Choosing among 200 helpers takes up to about 2 seconds for each value, and
+that grows with the fourth power of their number, to over a minute for 600.
 
 ## What's proved
 The proofs count and follow the calls of the one function that runs the model. It's only tested that

@@ -21,7 +21,7 @@ pub data JointOutput {
 }
 
 // A model's output as the package keeps it. The first value is apart from the others, because
-// making a list for a lone value would nearly double the package's cost for each run.
+// making a list for a lone value would add about half to the package's cost for each run.
 pub data Run { first_value: F64, other_values: List<F64> = [], helpers: List<F64> = [] }
 
 pub fn Run.of_one(take output: Output) -> Run {
