@@ -157,18 +157,22 @@ pub fn measure<E>(
 
     var output = model.evaluate(shape, inputs, simulate)
 
-    // This step and the next two are the `require`s of the calls that follow them.
+    // This is the `require` of `note`.
     prove spreads.size == output.value_count()
     note(edit spreads, output)
     if plan.is_mirrored {
       uniform.mirror(edit inputs)
       second = model.evaluate(shape, inputs, simulate)
+
+      // This is the `require` of `note`.
       prove spreads.size == second.value_count()
       note(edit spreads, second)
       output = model.average(output, second)
     }
 
     left = corrected(output, plan, shape)
+
+    // This is the `require` of `deal`.
     prove strata.size == left.value_count() and every own in strata { 0 <= stratum < own.size }
     deal(edit strata, stratum, left)
   }
@@ -176,8 +180,9 @@ pub fn measure<E>(
   var values = List<Average>()
   for value, corrections in plan.corrections {
     // This is the `require` of `average_of`.
-    prove spreads[value].halves.count >= 2 and strata[value].all(part => part.count >= 2)
-    prove can_correct(corrections, shape)
+    prove spreads[value].halves.count >= 2
+      and strata[value].all(part => part.count >= 2)
+      and can_correct(corrections, shape)
     values.push(average_of(strata[value], spreads[value], corrections, shape))
   }
 

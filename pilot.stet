@@ -106,14 +106,15 @@ pub fn run<E>(
   }
 
   // This is the `require` of `doubted_helpers` and `try_plans`.
-  prove trials.is_pilot(pairs) and pairs[0].first.helpers.size == shape.helper_means.size
-  prove pairs[0].first.value_count() == weights.size
+  prove trials.is_pilot(pairs) and pairs[0].first.has_shape(weights.size, shape.helper_means.size)
   doubted_helpers = doubts.doubted_helpers(pairs, shape.helper_means)
   tried = trials.try_plans(pairs, slices, doubted_helpers, weights)
 
-  // These are the `require`s of `best` and `help_unweighted`.
+  // This is the `require` of `best`.
   prove tried.size > 0
   winner = tried[plan.best(tried)].plan
+
+  // This is the rest of the `require` of `help_unweighted`.
   prove winner.corrections.size == weights.size
     and (winner.slicing?.input else -1) < pairs[0].inputs.size
   chosen = trials.help_unweighted(winner, pairs, doubted_helpers, weights)
