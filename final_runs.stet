@@ -303,7 +303,8 @@ fn plain_runs_for(standard_error: F64, halves: Moments) -> F64 {
   4.0 * (half_deviation / standard_error).powi(2)
 }
 
-// Takes each value's own corrections from it.
+// Takes each value's own corrections from it. The first is set by its name, because setting it by
+// its position would keep the run out of the processor's registers.
 fn corrected(take output: Run, plan: JointPlan, shape: Shape) -> Run {
   require output.has_shape(plan.corrections.size, shape.helper_means.size)
   require plan.corrections.all(own => can_correct(own, shape))
@@ -315,17 +316,26 @@ fn corrected(take output: Run, plan: JointPlan, shape: Shape) -> Run {
     )
   }
 
-  for value in 0..output.value_count() {
-    var left = output.value(value)
-    for correction in plan.corrections[value] {
-      surplus = output.helpers[correction.helper] - shape.helper_means[correction.helper]
-      left -= correction.coefficient * surplus
-    }
-
-    output.set_value(value, left)
+  output.first_value = subtract(plan.corrections[0], output.first_value, output.helpers, shape)
+  for at in 0..output.other_values.size {
+    output.other_values[at] =
+      subtract(plan.corrections[at + 1], output.other_values[at], output.helpers, shape)
   }
 
   output
+}
+
+fn subtract(corrections: [Correction], value: F64, helpers: [F64], shape: Shape) -> F64 {
+  require helpers.size == shape.helper_means.size and can_correct(corrections, shape)
+  claim identical(result, less_all(corrections, value, helpers, shape.helper_means))
+
+  var left = value
+  for correction in corrections {
+    surplus = helpers[correction.helper] - shape.helper_means[correction.helper]
+    left -= correction.coefficient * surplus
+  }
+
+  left
 }
 
 // The value, less each of the corrections.

@@ -58,12 +58,6 @@ pub fn Run.value(self, at: Int) -> F64 {
   if at == 0 { @first_value } else { @other_values[at - 1] }
 }
 
-pub fn Run.set_value(edit self, at: Int, value: F64) {
-  require 0 <= at < @value_count()
-
-  if at == 0 { @first_value = value } else { @other_values[at - 1] = value }
-}
-
 pub fn Run.has_shape(self, value_count: Int, helper_count: Int) -> Bool {
   @value_count() == value_count and @helpers.size == helper_count
 }
@@ -113,8 +107,9 @@ pub fn average(take first: Run, second: Run) -> Run {
   require second.has_shape(first.value_count(), first.helpers.size)
   claim result.is_between(old first, second)
 
-  for at in 0..first.value_count() {
-    first.set_value(at, first.value(at) / 2.0 + second.value(at) / 2.0)
+  first.first_value = first.first_value / 2.0 + second.first_value / 2.0
+  for at, other in second.other_values {
+    first.other_values[at] = first.other_values[at] / 2.0 + other / 2.0
   }
 
   for at, other in second.helpers { first.helpers[at] = first.helpers[at] / 2.0 + other / 2.0 }
