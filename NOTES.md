@@ -1,13 +1,17 @@
 # Notes
 
 ## Open questions about the spec
-None.
+- **Do retries come out of the budget?** The ticket that added them doesn't say, and a retry is a
+  call of the model, so rule 1 says yes. Each one leaves a call fewer for the final runs, and none
+  is made that the budget can't pay for. So a failure in the budget's last run or pair can still
+  fail the whole call, however many retries are allowed. Avoiding that would take calls beyond the
+  budget (against rule 1), dropping the failed run (rule 7), or holding calls back (rule 12).
 
 ## Rules that must always hold
 With several values, each of these holds for each value.
 
-1. My function is never called more often than my budget allows, pilot included, however many values
-   I ask for.
+1. My function is never called more often than my budget allows, pilot and retries included,
+   however many values I ask for.
 2. The plan and its coefficients come only from pilot runs.
 3. No pilot run enters the final average.
 4. A technique that looked worse in the pilot is left out. For several values, that goes by the
@@ -21,15 +25,22 @@ With several values, each of these holds for each value.
    one run could make it.
 10. A value of weight 0 never changes the choice or another value's figures, unless it fails the
     call.
+11. A retry gets exactly the inputs of the try that failed.
+12. If my model never fails, allowing retries changes none of my figures.
 
 ## Other rules that a user would notice
 - "Looked worse" is judged on whole plans. So mirroring that's worse alone is still used if it wins
   once a helper has removed the part that made it worse.
 - An odd `pilot_runs` is rounded down, since the pilot runs in pairs. At least 8 runs have to be
   left after it.
-- A mirrored plan leaves an odd last run unused.
-- There are 4 to 128 slices, a power of two that grows with the pilot and the final runs. They count
-  equally, even if some get one more observation.
+- A mirrored plan leaves an odd last run unused, unless a retry takes it.
+- A retry is only made if the budget then still covers the rest of the pilot, the rest of a mirrored
+  pair, and 8 final runs in all, or two for each of the plan's slices if that's more. Otherwise the
+  call fails with the model's latest failure.
+- A failure is the model's own whatever its type, so a `Problem` from a model that calls this
+  package itself is retried.
+- There are 4 to 128 slices, a power of two that grows with the pilot and with the final runs that
+  its retries have left. They count equally, even if some get one more observation.
 - Slicing, and each helper, has to win by a margin for luck, so a slight gain may be left out of a
   small pilot's plan. A helper's margin doesn't grow with the number of helpers.
 - Each combination tries slicing just one input, which is the best for what the unsliced plan
@@ -55,5 +66,6 @@ With several values, each of these holds for each value.
   The pilot's scores don't, so a helper with a huge offset may be used though it limits the
   precision.
 - 0 and -0 count as one value. A least error that's too small for a float is rounded up to 5e-324.
-- A model that never varies gets plain runs, a standard error of 0, and a saving of minus the pilot.
+- A model that never varies gets plain runs, a standard error of 0, and a saving of minus the pilot
+  and the retries.
 - A model may have no inputs, and then no slicing is tried.
