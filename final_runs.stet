@@ -36,12 +36,13 @@ fn can_correct(corrections: [Correction], shape: Shape) -> Bool {
 }
 
 // Follows the plan for as many whole observations as fit in `most_runs`.
-pub fn measure<E>(
+pub fn measure<O, E>(
   plan: JointPlan,
   shape: Shape,
   most_runs: Int,
   edit rng: Rng,
-  simulate: fn([F64]) -> Run fails E,
+  simulate: fn([F64]) -> O fails E,
+  to_run: fn(take O) -> Run fails E,
 ) -> Measurement {
   require can_follow(plan, shape, most_runs)
   claim model.evaluate.calls.size <= most_runs except [simulate]
@@ -155,14 +156,14 @@ pub fn measure<E>(
       inputs[slicing.input] = uniform.draw_in_slice(stratum, slicing.slices, edit rng)
     }
 
-    var output = model.evaluate(shape, inputs, simulate)
+    var output = model.evaluate(shape, inputs, simulate, to_run)
 
     // This is the `require` of `note`.
     prove spreads.size == output.value_count()
     note(edit spreads, output)
     if plan.is_mirrored {
       uniform.mirror(edit inputs)
-      second = model.evaluate(shape, inputs, simulate)
+      second = model.evaluate(shape, inputs, simulate, to_run)
 
       // This is the `require` of `note`.
       prove spreads.size == second.value_count()

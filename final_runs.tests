@@ -5,10 +5,21 @@ const quarters = Slicing { input: 0, slices: 4 }
 
 fn without_helpers(inputs: Size) -> Shape { Shape { inputs, helper_means: [] } }
 
+// Measures a model that never fails, and whose outputs are already runs.
+fn measure_runs(
+  plan: JointPlan,
+  shape: Shape,
+  most_runs: Int,
+  edit rng: Rng,
+  simulate: fn([F64]) -> Run,
+) -> Measurement {
+  measure(plan, shape, most_runs, edit rng, simulate, run => run)
+}
+
 // Measures a model that ignores its inputs, and returns these values in turn.
 fn measure_values(plan: Plan, values: [F64]) -> Measurement {
   var rng = random.new(1), next = 0
-  measure(alone(plan), without_helpers(1), values.size, edit rng, _ => {
+  measure_runs(alone(plan), without_helpers(1), values.size, edit rng, _ => {
     next += 1
     Run { first_value: values[next - 1] }
   })
@@ -33,7 +44,7 @@ test "a mirrored pair is one observation, and an odd run is left unused" {
 
 test "the second run of a pair mirrors every input of the first" {
   var rng = random.new(1), seen = List<List<F64>>()
-  _ = measure(alone(Plan { is_mirrored: true }), without_helpers(3), 100, edit rng, u => {
+  _ = measure_runs(alone(Plan { is_mirrored: true }), without_helpers(3), 100, edit rng, u => {
     seen.push(u)
     Run { first_value: 0.0 }
   })
@@ -61,7 +72,7 @@ test "a mirrored pair is one observation within its slices too" {
 test "every slice gets the same share of the runs" {
   plan = Plan { is_mirrored: each(false, true), slicing: Slicing { input: 1, slices: 8 } }
   var rng = random.new(1), visits = List.filled(8, 0)
-  _ = measure(alone(plan), without_helpers(3), 80, edit rng, u => {
+  _ = measure_runs(alone(plan), without_helpers(3), 80, edit rng, u => {
     visits[uniform.slice_of(u[1], 8)] += 1
     Run { first_value: 0.0 }
   })
@@ -77,10 +88,16 @@ test "no slice gets over one run more than another, for any slicing and number o
   slices: SliceCount = each(4, 8, 16, 32, 64, 128)
   plan = Plan { is_mirrored, slicing: Slicing { input: 1, slices } }
   var rng = random.new(seed), visits = List.filled(slices, 0)
-  found = measure(alone(plan), without_helpers(3), 2 * slices + Int(extra_runs), edit rng, u => {
-    visits[uniform.slice_of(u[1], slices)] += 1
-    Run { first_value: 0.0 }
-  })
+  found = measure_runs(
+    alone(plan),
+    without_helpers(3),
+    2 * slices + Int(extra_runs),
+    edit rng,
+    u => {
+      visits[uniform.slice_of(u[1], slices)] += 1
+      Run { first_value: 0.0 }
+    },
+  )
 
   share = found.runs / slices
   expect visits.all(count => share <= count <= share + 1)
@@ -90,10 +107,16 @@ test "the plan's coefficient is used as it is, even where another would fit bett
   corrections: List<Correction> = [Correction { helper: 1, coefficient: 0.5 }]
   plan = Plan { is_mirrored: each(false, true), corrections }
   var rng = random.new(1), run = 0.0
-  found = measure(alone(plan), Shape { inputs: 1, helper_means: [0.0, 2.5] }, 8, edit rng, _ => {
-    run += 1.0
-    Run { first_value: run, helpers: [100.0, run] }
-  })
+  found = measure_runs(
+    alone(plan),
+    Shape { inputs: 1, helper_means: [0.0, 2.5] },
+    8,
+    edit rng,
+    _ => {
+      run += 1.0
+      Run { first_value: run, helpers: [100.0, run] }
+    },
+  )
 
   expect found.values[0].estimate.is_near(4.5 - 0.5 * (4.5 - 2.5), 1e-12)
 }
@@ -134,10 +157,10 @@ test "each value has its own corrections, least error and plain runs" (
   plan = JointPlan { is_mirrored, slicing: quarters, corrections }
   shape = Shape { inputs: 2, values: 3, helper_means: [0.5, 0.25] }
   var rng = random.new(seed)
-  together = measure(plan, shape, 41, edit rng, three_values)
+  together = measure_runs(plan, shape, 41, edit rng, three_values)
   for value, own in corrections {
     rng = random.new(seed)
-    found = measure(
+    found = measure_runs(
       JointPlan { ..plan, corrections: [own] },
       Shape { ..shape, values: 1 },
       41,

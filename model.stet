@@ -72,15 +72,21 @@ fn Run.is_finite(self) -> Bool {
 pub data Shape { inputs: Size, values: Size = 1, helper_means: List<F64> }
 
 // Every run has to go through here, because the claims about the budget count this function's
-// calls. A bad output ends the estimate, since skipping it would bias the average.
-pub fn evaluate<E>(shape: Shape, inputs: [F64], simulate: fn([F64]) -> Run fails E) -> Run {
+// calls. A bad output ends the estimate, since skipping it would bias the average. `to_run` is
+// apart from `simulate`, so that its refusals can be told from the model's own failures.
+pub fn evaluate<O, E>(
+  shape: Shape,
+  inputs: [F64],
+  simulate: fn([F64]) -> O fails E,
+  to_run: fn(take O) -> Run fails E,
+) -> Run {
   claim if succeeds {
     result.has_shape(shape.values, shape.helper_means.size)
       and (every at in 0..shape.values { result.value(at).is_finite() })
       and every helper in result.helpers { helper.is_finite() }
   }
 
-  run = simulate(inputs)
+  run = to_run(simulate(inputs))
   if run.value_count() != shape.values { panic("a run's values are counted as it's made") }
   if run.helpers.size != shape.helper_means.size {
     fail Problem.wrong_helper_count(expected: shape.helper_means.size, found: run.helpers.size)

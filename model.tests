@@ -22,10 +22,15 @@ test "the model runs once on the given inputs, and any finite output is passed o
   is_finite =
     ([output.first_value] + output.other_values + output.helpers).all(number => number.is_finite())
   var seen = List<List<u64>>()
-  found = evaluate(shape, inputs, given => {
-    seen.push(given.map(input => input.bits()))
-    output
-  }) catch problem {
+  found = evaluate(
+    shape,
+    inputs,
+    given => {
+      seen.push(given.map(input => input.bits()))
+      output
+    },
+    run => run,
+  ) catch problem {
     expect not is_finite and problem is :output_not_finite(_) and seen.size == 1
     return
   }

@@ -10,13 +10,14 @@ import ./uniform
 
 pub data Findings { trials: List<JointTrial>, chosen: JointPlan, doubted_helpers: List<Int> }
 
-pub fn run<E>(
+pub fn run<O, E>(
   shape: Shape,
   weights: [F64],
   pair_count: Int,
   slices: SliceCount,
   edit rng: Rng,
-  simulate: fn([F64]) -> Run fails E,
+  simulate: fn([F64]) -> O fails E,
+  to_run: fn(take O) -> Run fails E,
 ) -> Findings {
   require pair_count >= 4 and weights.size == shape.values
   claim model.evaluate.calls.size <= 2 * pair_count except [simulate]
@@ -98,10 +99,10 @@ pub fn run<E>(
     invariant every at, pair in pairs { is_made_by(pair, 2 * at, model.evaluate.calls) }
 
     uniform.fill(edit inputs, edit rng)
-    first = model.evaluate(shape, inputs, simulate)
+    first = model.evaluate(shape, inputs, simulate, to_run)
     var mirrored = copy inputs
     uniform.mirror(edit mirrored)
-    second = model.evaluate(shape, mirrored, simulate)
+    second = model.evaluate(shape, mirrored, simulate, to_run)
     pairs.push(Pair { inputs, first, second })
   }
 

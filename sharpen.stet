@@ -129,7 +129,7 @@ pub fn estimate<E>(setup: Setup, simulate: fn([F64]) -> Output fails E) -> Repor
     result.estimate.is_finite() and result.standard_error.is_finite()
   }
 
-  joint = estimate_runs(setup, [1.0], inputs => model.Run.of_one(simulate(inputs)))
+  joint = estimate_runs(setup, [1.0], simulate, model.Run.of_one)
 
   // This is the `require` of `for_value`.
   prove every trial in joint.trials { trial.plan.corrections.size == 1 }
@@ -176,14 +176,15 @@ pub fn estimate_jointly<E>(
 
   // This is the `require` of `of_several`.
   prove weights.size >= 1
-  estimate_runs(setup, weights, inputs => model.Run.of_several(simulate(inputs), weights.size))
+  estimate_runs(setup, weights, simulate, output => model.Run.of_several(output, weights.size))
 }
 
 // Makes the pilot and the final runs, for both ways to ask.
-fn estimate_runs<E>(
+fn estimate_runs<O, E>(
   setup: Setup,
   weights: [F64],
-  simulate: fn([F64]) -> model.Run fails E,
+  simulate: fn([F64]) -> O fails E,
+  to_run: fn(take O) -> model.Run fails E,
 ) -> JointReport fails E | Problem {
   // The budget is never exceeded, and the report says how much of it was spent.
   claim model.evaluate.calls.size <= max(setup.budget, 0) except [simulate]
@@ -290,14 +291,22 @@ fn estimate_runs<E>(
 
   // Each phase has its own generator, so the final runs are independent of the plan.
   var pilot_rng = random.stream(setup.seed, 0), final_rng = random.stream(setup.seed, 1)
-  findings =
-    pilot.run(shape, weights, split.pilot_pairs, split.slice_count(), edit pilot_rng, simulate)
+  findings = pilot.run(
+    shape,
+    weights,
+    split.pilot_pairs,
+    split.slice_count(),
+    edit pilot_rng,
+    simulate,
+    to_run,
+  )
   chosen = findings.chosen
 
   // `must only panic explicitly` can't use claims in a generic function, and every importer would
   // have to prove a `proved require` again. So a step shows that each call meets its `require`.
   prove final_runs.can_follow(chosen, shape, split.final_runs)
-  measurement = final_runs.measure(chosen, shape, split.final_runs, edit final_rng, simulate)
+  measurement =
+    final_runs.measure(chosen, shape, split.final_runs, edit final_rng, simulate, to_run)
   pilot_runs = 2 * split.pilot_pairs
   runs_made = F64(pilot_runs) + F64(measurement.runs)
   JointReport {
