@@ -31,6 +31,16 @@ pub fn split(budget: Int, pilot_runs: Int?) -> Split fails Problem {
   Split { pilot_pairs, final_runs: budget - 2 * pilot_pairs }
 }
 
+// How many retries the pilot can pay for, out of the final runs.
+pub fn Split.spare_runs(self) -> Int { @final_runs - least_final_runs }
+
+// What's left once the pilot has made this many retries.
+pub fn Split.after(self, retries: Int) -> Split {
+  require 0 <= retries <= @spare_runs()
+
+  Split { ..self, final_runs: @final_runs - retries }
+}
+
 // More slices never add variance, but each needs enough runs to measure its own spread, both in the
 // pilot and for the standard error.
 pub fn Split.slice_count(self) -> SliceCount {
@@ -46,6 +56,8 @@ expect split(40, none).slice_count() == 4
 expect split(10_000, none).slice_count() == 32
 expect split(10_000, 9700).slice_count() == 8
 expect split(Int.max_value(), none).slice_count() == 128
+
+expect split(1000, none).after(892) == Split { pilot_pairs: 50, final_runs: 8 }
 
 expect split(40, none) == Split { pilot_pairs: 16, final_runs: 8 }
 expect split(1001, none) == Split { pilot_pairs: 50, final_runs: 901 }

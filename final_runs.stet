@@ -123,7 +123,7 @@ pub fn measure<O, E>(
   sampling = plan.sampling()
   stratum_count = sampling.stratum_count()
   observations = most_runs / sampling.runs_per_observation()
-  var inputs = List.filled(shape.inputs, 0.0)
+  var inputs = List.filled(shape.inputs, 0.0), retries = 0
   var strata = List.filled(shape.values, List.filled(stratum_count, Moments()))
   var spreads = List.filled(shape.values, Spread { halves: Moments(), outcomes: Outcomes() })
   for observation in 0..observations {
@@ -156,14 +156,14 @@ pub fn measure<O, E>(
       inputs[slicing.input] = uniform.draw_in_slice(stratum, slicing.slices, edit rng)
     }
 
-    var output = model.evaluate(shape, inputs, simulate, to_run)
+    var output = model.evaluate(shape, inputs, 0, edit retries, simulate, to_run)
 
     // This is the `require` of `note`.
     prove spreads.size == output.value_count()
     note(edit spreads, output)
     if plan.is_mirrored {
       uniform.mirror(edit inputs)
-      second = model.evaluate(shape, inputs, simulate, to_run)
+      second = model.evaluate(shape, inputs, 0, edit retries, simulate, to_run)
 
       // This is the `require` of `note`.
       prove spreads.size == second.value_count()

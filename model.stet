@@ -71,12 +71,14 @@ fn Run.is_finite(self) -> Bool {
 // What a model takes and returns.
 pub data Shape { inputs: Size, values: Size = 1, helper_means: List<F64> }
 
-// Every run has to go through here, because the claims about the budget count this function's
-// calls. A bad output ends the estimate, since skipping it would bias the average. `to_run` is
-// apart from `simulate`, so that its refusals can be told from the model's own failures.
+// Makes one run, and adds any retries that it took to `retries`. A bad output ends the estimate,
+// since skipping it would bias the average. `to_run` is apart from `simulate`, so that its refusals
+// aren't retried.
 pub fn evaluate<O, E>(
   shape: Shape,
   inputs: [F64],
+  most_retries: Int,
+  edit retries: Int,
   simulate: fn([F64]) -> O fails E,
   to_run: fn(take O) -> Run fails E,
 ) -> Run {
@@ -86,7 +88,7 @@ pub fn evaluate<O, E>(
       and every helper in result.helpers { helper.is_finite() }
   }
 
-  run = to_run(simulate(inputs))
+  run = to_run(first_output(inputs, most_retries, edit retries, simulate))
   if run.value_count() != shape.values { panic("a run's values are counted as it's made") }
   if run.helpers.size != shape.helper_means.size {
     fail Problem.wrong_helper_count(expected: shape.helper_means.size, found: run.helpers.size)
@@ -95,6 +97,27 @@ pub fn evaluate<O, E>(
   if not run.is_finite() { fail Problem.output_not_finite(inputs) }
   run
 }
+
+// Tries the model until it gives an output, or else fails as its last try did.
+fn first_output<O, E>(
+  inputs: [F64],
+  most_retries: Int,
+  edit retries: Int,
+  simulate: fn([F64]) -> O fails E,
+) -> O {
+  for _ in 0..most_retries {
+    return attempt(inputs, simulate) catch _ {
+      retries += 1
+      continue
+    }
+  }
+
+  attempt(inputs, simulate)
+}
+
+// Every call of the model has to go through here, because the claims about the budget count this
+// function's calls.
+fn attempt<O, E>(inputs: [F64], simulate: fn([F64]) -> O fails E) -> O { simulate(inputs) }
 
 // Whether every value and every helper is halfway between those of two runs.
 pub spec fn Run.is_between(self, first: Run, second: Run) -> Bool {

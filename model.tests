@@ -1,10 +1,11 @@
-// No claim can ask about the model's own calls, so the proofs stop at `evaluate`.
+// No claim can ask about the model's own calls, so the proofs stop at `attempt`.
 test "the model runs once on the given inputs, and any finite output is passed on as it is" (
   inputs: List<F64>,
   value: F64,
   others: List<F64>,
   helpers: List<F64>,
   doublings: i8,
+  most_retries: u8,
 ) {
   scale = 2.0.pow(F64(doublings))
   output = Run {
@@ -21,10 +22,12 @@ test "the model runs once on the given inputs, and any finite output is passed o
 
   is_finite =
     ([output.first_value] + output.other_values + output.helpers).all(number => number.is_finite())
-  var seen = List<List<u64>>()
+  var seen = List<List<u64>>(), retries = 0
   found = evaluate(
     shape,
     inputs,
+    Int(most_retries),
+    edit retries,
     given => {
       seen.push(given.map(input => input.bits()))
       output
@@ -36,4 +39,5 @@ test "the model runs once on the given inputs, and any finite output is passed o
   }
 
   expect is_finite and found == output and seen == [inputs.map(input => input.bits())]
+  expect retries == 0
 }

@@ -2,26 +2,33 @@
 // plain run, so the same runs can try every plan.
 
 import random { Rng }
+import ./budget { Split }
 import ./doubts
 import ./model { Run, Shape }
-import ./plan { JointPlan, JointTrial, SliceCount }
+import ./plan { JointPlan, JointTrial }
 import ./trials { Pair }
 import ./uniform
 
-pub data Findings { trials: List<JointTrial>, chosen: JointPlan, doubted_helpers: List<Int> }
+pub data Findings {
+  trials: List<JointTrial>,
+  chosen: JointPlan,
+  doubted_helpers: List<Int>,
+  retries: Int,
+}
 
+// Each run may be retried `retries_each` times, for as long as the split has runs to spare.
 pub fn run<O, E>(
   shape: Shape,
   weights: [F64],
-  pair_count: Int,
-  slices: SliceCount,
+  split: Split,
+  retries_each: Int,
   edit rng: Rng,
   simulate: fn([F64]) -> O fails E,
   to_run: fn(take O) -> Run fails E,
 ) -> Findings {
-  require pair_count >= 4 and weights.size == shape.values
-  claim model.evaluate.calls.size <= 2 * pair_count except [simulate]
-  claim if succeeds { model.evaluate.calls.size == 2 * pair_count } except [simulate]
+  require weights.size == shape.values
+  claim model.evaluate.calls.size <= 2 * split.pilot_pairs except [simulate]
+  claim if succeeds { model.evaluate.calls.size == 2 * split.pilot_pairs } except [simulate]
   claim if succeeds { model.evaluate never failed } except [simulate]
   claim if succeeds {
     last trials.try_plans returned tried and identical(tried, result.trials)
@@ -34,7 +41,12 @@ pub fn run<O, E>(
 
   claim if succeeds {
     every trial in result.trials {
-      trial.plan.fits(shape.inputs, shape.values, shape.helper_means.size, slices)
+      trial.plan.fits(
+        shape.inputs,
+        shape.values,
+        shape.helper_means.size,
+        split.after(result.retries).slice_count(),
+      )
     }
   }
 
@@ -42,12 +54,17 @@ pub fn run<O, E>(
   claim if succeeds {
     result.trials.size > 0
       and result.chosen.keeps_choice_of(result.trials[plan.best(result.trials)].plan, weights)
-      and result.chosen.fits(shape.inputs, shape.values, shape.helper_means.size, slices)
+      and result.chosen.fits(
+        shape.inputs,
+        shape.values,
+        shape.helper_means.size,
+        split.after(result.retries).slice_count(),
+      )
       and result.chosen.avoids(result.doubted_helpers)
   }
 
   claim before trials.help_unweighted(_, pairs) {
-    pairs.size == pair_count
+    pairs.size == split.pilot_pairs
       and every at, pair in pairs { is_made_by(pair, 2 * at, model.evaluate.calls) }
   } except [simulate]
 
@@ -58,7 +75,7 @@ pub fn run<O, E>(
   // Each helper is judged on the pilot's own runs, against its stated mean.
   claim before doubts.doubted_helpers(pairs, means) {
     identical(means, shape.helper_means)
-      and pairs.size == pair_count
+      and pairs.size == split.pilot_pairs
       and every at, pair in pairs { is_made_by(pair, 2 * at, model.evaluate.calls) }
   } except [simulate]
 
@@ -84,12 +101,12 @@ pub fn run<O, E>(
   // The plans are tried on the pilot's own runs, and each of those is there once.
   claim before trials.try_plans(pairs, _, _, given) {
     identical(given, weights)
-      and pairs.size == pair_count
+      and pairs.size == split.pilot_pairs
       and every at, pair in pairs { is_made_by(pair, 2 * at, model.evaluate.calls) }
   } except [simulate]
 
-  var inputs = List.filled(shape.inputs, 0.0), pairs = List<Pair>()
-  for made in 0..pair_count {
+  var inputs = List.filled(shape.inputs, 0.0), pairs = List<Pair>(), retries = 0
+  for made in 0..split.pilot_pairs {
     invariant pairs.size == made and model.evaluate.calls.size == 2 * made
     invariant inputs.size == shape.inputs and every pair in pairs {
       pair.has_shape(shape.inputs, shape.values, shape.helper_means.size)
@@ -99,17 +116,19 @@ pub fn run<O, E>(
     invariant every at, pair in pairs { is_made_by(pair, 2 * at, model.evaluate.calls) }
 
     uniform.fill(edit inputs, edit rng)
-    first = model.evaluate(shape, inputs, simulate, to_run)
+    var most_retries = min(retries_each, split.spare_runs() - retries)
+    first = model.evaluate(shape, inputs, most_retries, edit retries, simulate, to_run)
     var mirrored = copy inputs
     uniform.mirror(edit mirrored)
-    second = model.evaluate(shape, mirrored, simulate, to_run)
+    most_retries = min(retries_each, split.spare_runs() - retries)
+    second = model.evaluate(shape, mirrored, most_retries, edit retries, simulate, to_run)
     pairs.push(Pair { inputs, first, second })
   }
 
   // This is the `require` of `doubted_helpers` and `try_plans`.
   prove trials.is_pilot(pairs) and pairs[0].first.has_shape(weights.size, shape.helper_means.size)
   doubted_helpers = doubts.doubted_helpers(pairs, shape.helper_means)
-  tried = trials.try_plans(pairs, slices, doubted_helpers, weights)
+  tried = trials.try_plans(pairs, split.after(retries).slice_count(), doubted_helpers, weights)
 
   // This is the `require` of `best`.
   prove tried.size > 0
@@ -119,7 +138,7 @@ pub fn run<O, E>(
   prove winner.corrections.size == weights.size
     and (winner.slicing?.input else -1) < pairs[0].inputs.size
   chosen = trials.help_unweighted(winner, pairs, doubted_helpers, weights)
-  Findings { trials: tried, chosen, doubted_helpers }
+  Findings { trials: tried, chosen, doubted_helpers, retries }
 }
 
 // Whether the pair holds the outputs of the run at this position and the next.

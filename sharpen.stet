@@ -14,6 +14,7 @@ import ./plan
 import ./problem
 import ./weighting
 
+pub type RetryCount = Int where it >= 0
 pub type SliceCount = plan.SliceCount
 
 pub type Correction = plan.Correction
@@ -30,7 +31,7 @@ pub type Trial = plan.Trial
 pub data Setup {
   // How many random inputs one run of the model takes.
   inputs: Size,
-  // The most times that the model may be called, pilot included.
+  // The most times that the model may be called, pilot and retries included.
   budget: Int,
   // The same seed gives the same inputs, and different seeds give independent estimates.
   seed: Int,
@@ -39,14 +40,17 @@ pub data Setup {
   helper_means: List<F64> = [],
   // How much of the budget goes to the pilot. By default it's a tenth, from 32 to 10,000 runs.
   pilot_runs: Int? = none,
+  // How many more times each run is tried, with the same inputs, while the model fails. Each retry
+  // comes out of the budget, and one that the budget can't cover isn't made.
+  retries_per_run: RetryCount = 0,
 }
 
 pub data Report {
   estimate: F64,
   standard_error: F64,
   // About how many more runs a plain average would need for the same standard error, after paying
-  // for the pilot. It's negative if the plan didn't earn the pilot back, and infinite if it removed
-  // all the error.
+  // for the pilot and the retries. It's negative if the plan didn't earn those back, and infinite
+  // if it removed all the error.
   runs_saved: F64,
   // What the final runs did.
   plan: Plan,
@@ -55,8 +59,11 @@ pub data Report {
   // The positions of the helpers whose means the pilot contradicted, in rising order and counted
   // from 0. No trial or plan uses them.
   doubted_helpers: List<Int>,
+  // These count only the calls that gave an output.
   pilot_runs: Int,
   final_runs: Int,
+  // How many calls failed and were made again, in the pilot and the final runs together.
+  retries: Int = 0,
 }
 
 // The fields are as in `Report`, and all but `values` are the same for every value.
@@ -69,19 +76,21 @@ pub data JointReport {
   doubted_helpers: List<Int>,
   pilot_runs: Int,
   final_runs: Int,
+  retries: Int = 0,
 }
 
 // One of several values' figures, which are as in `Report`.
 pub data Figures {
   estimate: F64,
   standard_error: F64,
-  // This is less all the runs that were made, as if no other value had shared them.
+  // This is less all the runs and retries that were made, as if no other value had shared them.
   runs_saved: F64,
   corrections: List<Correction>,
 }
 
 // Estimates the average of the model's value. The model gets `setup.inputs` independent numbers,
-// each uniform and strictly between 0 and 1. If it fails, so does this call, with the same failure.
+// each uniform and strictly between 0 and 1. If it fails and can't be retried, so does this call,
+// with the same failure.
 pub fn estimate<E>(setup: Setup, simulate: fn([F64]) -> Output fails E) -> Report
     fails E | Problem {
   // The budget is never exceeded, and the report says how much of it was spent.
@@ -146,6 +155,7 @@ pub fn estimate<E>(setup: Setup, simulate: fn([F64]) -> Output fails E) -> Repor
     doubted_helpers: joint.doubted_helpers,
     pilot_runs: joint.pilot_runs,
     final_runs: joint.final_runs,
+    retries: joint.retries,
   }
 }
 
@@ -245,7 +255,7 @@ fn estimate_runs<O, E>(
           and identical(
             figures.runs_saved,
             measured.values[at].equivalent_plain_runs
-              - (F64(result.pilot_runs) + F64(result.final_runs)),
+              - (F64(result.pilot_runs) + F64(result.final_runs) + F64(result.retries)),
           )
       }
   } except [simulate]
@@ -291,24 +301,18 @@ fn estimate_runs<O, E>(
 
   // Each phase has its own generator, so the final runs are independent of the plan.
   var pilot_rng = random.stream(setup.seed, 0), final_rng = random.stream(setup.seed, 1)
-  findings = pilot.run(
-    shape,
-    weights,
-    split.pilot_pairs,
-    split.slice_count(),
-    edit pilot_rng,
-    simulate,
-    to_run,
-  )
+  findings =
+    pilot.run(shape, weights, split, setup.retries_per_run, edit pilot_rng, simulate, to_run)
   chosen = findings.chosen
+  runs_left = split.after(findings.retries).final_runs
 
   // `must only panic explicitly` can't use claims in a generic function, and every importer would
   // have to prove a `proved require` again. So a step shows that each call meets its `require`.
-  prove final_runs.can_follow(chosen, shape, split.final_runs)
-  measurement =
-    final_runs.measure(chosen, shape, split.final_runs, edit final_rng, simulate, to_run)
+  prove final_runs.can_follow(chosen, shape, runs_left)
+  measurement = final_runs.measure(chosen, shape, runs_left, edit final_rng, simulate, to_run)
   pilot_runs = 2 * split.pilot_pairs
-  runs_made = F64(pilot_runs) + F64(measurement.runs)
+  retries = findings.retries
+  runs_made = F64(pilot_runs) + F64(measurement.runs) + F64(retries)
   JointReport {
     values: List.filled_by(weights.size, at => Figures {
       estimate: measurement.values[at].estimate,
@@ -322,6 +326,7 @@ fn estimate_runs<O, E>(
     doubted_helpers: findings.doubted_helpers,
     pilot_runs,
     final_runs: measurement.runs,
+    retries,
   }
 }
 
@@ -355,6 +360,7 @@ spec fn Report.says_the_same_as(self, joint: JointReport) -> Bool {
     and @doubted_helpers == joint.doubted_helpers
     and @pilot_runs == joint.pilot_runs
     and @final_runs == joint.final_runs
+    and @retries == joint.retries
     and @trials.size == joint.trials.size
     and every at, trial in joint.trials {
       trial.plan.corrections.size == 1

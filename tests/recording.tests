@@ -100,6 +100,7 @@ pub fn own_report(joint: JointReport, value: Int) -> Report {
     doubted_helpers: joint.doubted_helpers,
     pilot_runs: joint.pilot_runs,
     final_runs: joint.final_runs,
+    retries: joint.retries,
   }
 }
 

@@ -1,0 +1,123 @@
+// Trying a failed run again, on README.md's examples. Calls of the model are counted from 1.
+
+import sharpen { JointOutput, JointProblem, Output, Problem, Report, Setup }
+
+type TimedOut { call: Int }
+
+// Keeps the inputs of every call, and fails on the calls that it's told to.
+type Solver { failing: List<Int> = [], calls: List<List<F64>> = [] }
+
+fn Solver.price(edit self, u: [F64]) -> F64 {
+  @calls.push(u)
+  if @failing.has(@calls.size) { fail TimedOut { call: @calls.size } }
+  100.0 * (0.2 * sharpen.normal(u[0]) - 0.02).exp()
+}
+
+fn Solver.payoff(edit self, u: [F64]) -> Output {
+  price = @price(u)
+  Output { value: max(price - 100.0, 0.0), helpers: [price] }
+}
+
+fn Solver.estimate(edit self, setup: Setup) -> Report { sharpen.estimate(setup, u => @payoff(u)) }
+fn Solver.inputs_of(self, call: Int) -> List<F64> { @calls[call - 1] }
+
+const usual = Setup { inputs: 1, budget: 10_000, seed: 1, helper_means: [100.0] }
+
+fn without_failures(setup: Setup) -> Report {
+  var solver = Solver {}
+  solver.estimate(setup)
+}
+
+fn calls_from(first: Int, last: Int) -> List<Int> {
+  List.filled_by(last - first + 1, at => first + at)
+}
+
+fn counts(report: Report) -> (Int, Int, Int) {
+  (report.pilot_runs, report.final_runs, report.retries)
+}
+
+fn shown(estimate: F64, error: F64) -> Text { "{estimate.to_fixed(4)} ± {error.to_fixed(4)}" }
+
+test "allowing retries changes nothing if the model never fails" {
+  report = without_failures(Setup { ..usual, retries_per_run: each(3, Int.max_value()) })
+  expect shown(report.estimate, report.standard_error) == "7.9642 ± 0.0032"
+  expect report.runs_saved.to_fixed(0) == "16117212" and counts(report) == (1000, 9000, 0)
+  expect report == without_failures(usual)
+}
+
+test "a pilot run that works on its second try is used like any other" {
+  var solver = Solver { failing: [2] }
+  report = solver.estimate(Setup { ..usual, budget: 10_001, retries_per_run: 1 })
+  expect solver.inputs_of(3) == solver.inputs_of(2)
+  expect report.runs_saved.to_fixed(0) == "16117211" and counts(report) == (1000, 9000, 1)
+  expect report == Report { ..without_failures(usual), runs_saved: report.runs_saved, retries: 1 }
+}
+
+test "without retries, the first failure fails the call" {
+  var solver = Solver { failing: [5] }
+  setup = each(usual, Setup { ..usual, retries_per_run: 0 })
+  expect solver.estimate(setup) fails TimedOut { call: 5 }
+  expect solver.calls.size == 5
+}
+
+test "each run has its own allowance" {
+  var solver = Solver { failing: [5, 7, 9, 10] }
+  expect solver.estimate(Setup { ..usual, retries_per_run: 1 }) fails TimedOut { call: 10 }
+  expect solver.calls.size == 10
+}
+
+test "a wrong number of values isn't retried" {
+  var calls = 0
+  expect sharpen.estimate_jointly(Setup { ..usual, retries_per_run: 3 }, [1.0, 1.0, 1.0], _ => {
+    calls += 1
+    JointOutput { values: [1.0, 2.0], helpers: [100.0] }
+  }) fails :wrong_value_count(expected: 3, found: 2)
+
+  expect calls == 1
+}
+
+test "a wrong number of helpers isn't retried" {
+  var calls = 0
+  expect sharpen.estimate(Setup { ..usual, retries_per_run: 3 }, _ => {
+    calls += 1
+    Output { value: 1.0 }
+  }) fails :wrong_helper_count(expected: 1, found: 0)
+
+  expect calls == 1
+}
+
+test "the model's own failure is retried even if its type is one of the package's" {
+  var calls = 0
+  report = sharpen.estimate_jointly(Setup { ..usual, retries_per_run: 2 }, [1.0], u => {
+    calls += 1
+    if calls == 1 { fail JointProblem.wrong_value_count(expected: 1, found: 2) }
+    if calls == 2 { fail Problem.output_not_finite(u) }
+    JointOutput { values: [u[0]], helpers: [100.0] }
+  })
+
+  expect report.retries == 2
+}
+
+test "the pilot's retries come out of the final runs" {
+  var solver = Solver { failing: [1, 500] }
+  report = solver.estimate(Setup { ..usual, retries_per_run: 1 })
+  expect solver.calls.size == 10_000 and counts(report) == (1000, 8998, 2)
+}
+
+test "the pilot's retries may leave just 8 final runs, and the slices then fit those" {
+  setup = Setup { ..usual, budget: 2000, pilot_runs: 1000, retries_per_run: Int.max_value() }
+  expect without_failures(setup).plan.slicing?.slices == 16
+
+  var solver = Solver { failing: calls_from(1, 992) }
+  report = solver.estimate(setup)
+  expect solver.calls.size == 2000 and counts(report) == (1000, 8, 992)
+  expect report.plan.slicing?.slices == 4 and report.standard_error > 0.0
+}
+
+test "the pilot makes no retry that would leave fewer than 8 final runs" {
+  (budget, last) = each((40, 5), (41, 6), (100, 65))
+  var solver = Solver { failing: calls_from(5, last) }
+  setup = Setup { ..usual, budget, retries_per_run: Int.max_value() }
+  expect solver.estimate(setup) fails TimedOut { call: last }
+  expect solver.calls.size == last
+}
