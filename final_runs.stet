@@ -1,6 +1,7 @@
 // The runs that make up the final average.
 
 import random { Rng }
+import ./budget
 import ./model { Run, Shape }
 import ./moments { Moments }
 import ./outcomes { Outcomes }
@@ -9,7 +10,7 @@ import ./problem { Problem }
 import ./uniform
 
 // The figures of each value, in order.
-pub data Measurement { values: List<Average>, runs: Int }
+pub data Measurement { values: List<Average>, runs: Int, retries: Int }
 
 pub data Average {
   estimate: F64,
@@ -35,20 +36,27 @@ fn can_correct(corrections: [Correction], shape: Shape) -> Bool {
   corrections.all(correction => correction.helper < shape.helper_means.size)
 }
 
-// Follows the plan for as many whole observations as fit in `most_runs`.
+// The fewest runs that retries may leave.
+fn least_runs(plan: JointPlan) -> Int {
+  max(budget.least_final_runs, 2 * (plan.slicing?.slices else 1))
+}
+
+// Follows the plan for as many whole observations as fit in `most_calls`, along with their retries.
+// Each run may be retried `retries_each` times, so long as its observation can still be finished.
 pub fn measure<O, E>(
   plan: JointPlan,
   shape: Shape,
-  most_runs: Int,
+  most_calls: Int,
+  retries_each: Int,
   edit rng: Rng,
   simulate: fn([F64]) -> O fails E,
   to_run: fn(take O) -> Run fails E,
 ) -> Measurement {
-  require can_follow(plan, shape, most_runs)
-  claim model.evaluate.calls.size <= most_runs except [simulate]
+  require can_follow(plan, shape, most_calls)
+  claim model.evaluate.calls.size <= most_calls except [simulate]
   claim if succeeds { model.evaluate never failed } except [simulate]
   claim if succeeds {
-    model.evaluate.calls.size == result.runs and result.runs >= most_runs - 1
+    model.evaluate.calls.size == result.runs and result.runs + result.retries >= most_calls - 1
   } except [simulate]
 
   claim if succeeds {
@@ -122,11 +130,13 @@ pub fn measure<O, E>(
 
   sampling = plan.sampling()
   stratum_count = sampling.stratum_count()
-  observations = most_runs / sampling.runs_per_observation()
-  var inputs = List.filled(shape.inputs, 0.0), retries = 0
+  runs_in_each = sampling.runs_per_observation()
+  least = least_runs(plan)
+  var inputs = List.filled(shape.inputs, 0.0), observation = 0, runs = 0, retries = 0
   var strata = List.filled(shape.values, List.filled(stratum_count, Moments()))
   var spreads = List.filled(shape.values, Spread { halves: Moments(), outcomes: Outcomes() })
-  for observation in 0..observations {
+  while most_calls - runs - retries >= runs_in_each {
+    decreases most_calls - runs
     invariant corrected.calls.size == observation
     invariant model.evaluate.calls.size == observation * (if plan.is_mirrored { 2 } else { 1 })
     invariant every value, spread in spreads {
@@ -156,14 +166,31 @@ pub fn measure<O, E>(
       inputs[slicing.input] = uniform.draw_in_slice(stratum, slicing.slices, edit rng)
     }
 
-    var output = model.evaluate(shape, inputs, 0, edit retries, simulate, to_run)
+    // Retries only get the calls that this observation and the fewest runs don't need.
+    runs += runs_in_each
+    spare = most_calls - max(runs, least)
+    var output = model.evaluate(
+      shape,
+      inputs,
+      min(retries_each, spare - retries),
+      edit retries,
+      simulate,
+      to_run,
+    )
 
     // This is the `require` of `note`.
     prove spreads.size == output.value_count()
     note(edit spreads, output)
     if plan.is_mirrored {
       uniform.mirror(edit inputs)
-      second = model.evaluate(shape, inputs, 0, edit retries, simulate, to_run)
+      second = model.evaluate(
+        shape,
+        inputs,
+        min(retries_each, spare - retries),
+        edit retries,
+        simulate,
+        to_run,
+      )
 
       // This is the `require` of `note`.
       prove spreads.size == second.value_count()
@@ -176,6 +203,7 @@ pub fn measure<O, E>(
     // This is the `require` of `deal`.
     prove strata.size == left.value_count() and every own in strata { 0 <= stratum < own.size }
     deal(edit strata, stratum, left)
+    observation += 1
   }
 
   var values = List<Average>()
@@ -187,7 +215,7 @@ pub fn measure<O, E>(
     values.push(average_of(strata[value], spreads[value], corrections, shape))
   }
 
-  Measurement { values, runs: observations * sampling.runs_per_observation() }
+  Measurement { values, runs, retries }
 }
 
 // Adds each of a run's values to its own spread.

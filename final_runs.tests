@@ -13,7 +13,7 @@ fn measure_runs(
   edit rng: Rng,
   simulate: fn([F64]) -> Run,
 ) -> Measurement {
-  measure(plan, shape, most_runs, edit rng, simulate, run => run)
+  measure(plan, shape, most_runs, 0, edit rng, simulate, run => run)
 }
 
 // Measures a model that ignores its inputs, and returns these values in turn.
@@ -171,7 +171,7 @@ test "each value has its own corrections, least error and plain runs" (
       },
     )
 
-    expect found == Measurement { values: [together.values[value]], runs: together.runs }
+    expect found == Measurement { ..together, values: [together.values[value]] }
   }
 }
 

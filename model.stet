@@ -105,14 +105,17 @@ fn first_output<O, E>(
   edit retries: Int,
   simulate: fn([F64]) -> O fails E,
 ) -> O {
-  for _ in 0..most_retries {
-    return attempt(inputs, simulate) catch _ {
+  var left = most_retries
+  loop {
+    decreases left
+
+    return attempt(inputs, simulate) catch failure {
+      if left <= 0 { fail failure }
+      left -= 1
       retries += 1
       continue
     }
   }
-
-  attempt(inputs, simulate)
 }
 
 // Every call of the model has to go through here, because the claims about the budget count this

@@ -222,7 +222,7 @@ fn estimate_runs<O, E>(
       and final_runs.measure never called
   } except [simulate]
 
-  claim before final_runs.measure(_, shape, _, rng) {
+  claim before final_runs.measure(_, shape, _, _, rng) {
     identical(rng, random.stream(setup.seed, 1))
       and shape.inputs == setup.inputs
       and identical(shape.helper_means, setup.helper_means)
@@ -304,14 +304,22 @@ fn estimate_runs<O, E>(
   findings =
     pilot.run(shape, weights, split, setup.retries_per_run, edit pilot_rng, simulate, to_run)
   chosen = findings.chosen
-  runs_left = split.after(findings.retries).final_runs
+  calls_left = split.after(findings.retries).final_runs
 
   // `must only panic explicitly` can't use claims in a generic function, and every importer would
   // have to prove a `proved require` again. So a step shows that each call meets its `require`.
-  prove final_runs.can_follow(chosen, shape, runs_left)
-  measurement = final_runs.measure(chosen, shape, runs_left, edit final_rng, simulate, to_run)
+  prove final_runs.can_follow(chosen, shape, calls_left)
+  measurement = final_runs.measure(
+    chosen,
+    shape,
+    calls_left,
+    setup.retries_per_run,
+    edit final_rng,
+    simulate,
+    to_run,
+  )
   pilot_runs = 2 * split.pilot_pairs
-  retries = findings.retries
+  retries = findings.retries + measurement.retries
   runs_made = F64(pilot_runs) + F64(measurement.runs) + F64(retries)
   JointReport {
     values: List.filled_by(weights.size, at => Figures {

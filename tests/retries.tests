@@ -1,6 +1,6 @@
 // Trying a failed run again, on README.md's examples. Calls of the model are counted from 1.
 
-import sharpen { JointOutput, JointProblem, Output, Problem, Report, Setup }
+import sharpen { JointOutput, JointProblem, JointReport, Output, Problem, Report, Setup }
 
 type TimedOut { call: Int }
 
@@ -16,6 +16,16 @@ fn Solver.price(edit self, u: [F64]) -> F64 {
 fn Solver.payoff(edit self, u: [F64]) -> Output {
   price = @price(u)
   Output { value: max(price - 100.0, 0.0), helpers: [price] }
+}
+
+fn Solver.payoffs(edit self, u: [F64]) -> JointOutput {
+  price = @price(u)
+  (low, high) = (max(price - 90.0, 0.0), max(price - 110.0, 0.0))
+  JointOutput { values: [low, high, low - high], helpers: [price] }
+}
+
+fn Solver.estimate_jointly(edit self, setup: Setup) -> JointReport {
+  sharpen.estimate_jointly(setup, [1.0, 1.0, 0.0], u => @payoffs(u))
 }
 
 fn Solver.estimate(edit self, setup: Setup) -> Report { sharpen.estimate(setup, u => @payoff(u)) }
@@ -53,6 +63,16 @@ test "a pilot run that works on its second try is used like any other" {
   expect report == Report { ..without_failures(usual), runs_saved: report.runs_saved, retries: 1 }
 }
 
+test "only the run that failed is repeated in a final pair, with several values too" {
+  var solver = Solver { failing: [5000] }
+  report = solver.estimate_jointly(Setup { ..usual, budget: 10_001, retries_per_run: 2 })
+  expect solver.inputs_of(5001) == solver.inputs_of(5000)
+  expect solver.inputs_of(5000) == solver.inputs_of(4999).map(u => 1.0 - u)
+  expect report.values.map(value => shown(value.estimate, value.standard_error))
+    == ["13.5889 ± 0.0028", "4.2917 ± 0.0027", "9.2972 ± 0.0014"]
+  expect report.retries == 1 and solver.calls.size == 10_001
+}
+
 test "without retries, the first failure fails the call" {
   var solver = Solver { failing: [5] }
   setup = each(usual, Setup { ..usual, retries_per_run: 0 })
@@ -60,10 +80,27 @@ test "without retries, the first failure fails the call" {
   expect solver.calls.size == 5
 }
 
+test "if the last try fails too, the call fails with that failure" {
+  var solver = Solver { failing: calls_from(5000, 10_000) }
+  expect solver.estimate(Setup { ..usual, retries_per_run: 2 }) fails TimedOut { call: 5002 }
+  expect solver.calls.size == 5002
+  expect solver.calls[4999..] == List.filled(3, solver.inputs_of(5000))
+}
+
 test "each run has its own allowance" {
   var solver = Solver { failing: [5, 7, 9, 10] }
   expect solver.estimate(Setup { ..usual, retries_per_run: 1 }) fails TimedOut { call: 10 }
   expect solver.calls.size == 10
+}
+
+test "a retry's output that isn't finite fails the call at once" {
+  var solver = Solver { failing: [2000] }
+  expect sharpen.estimate(Setup { ..usual, retries_per_run: 3 }, u => {
+    output = solver.payoff(u)
+    if solver.calls.size == 2001 { Output { ..output, value: F64.nan() } } else { output }
+  }) fails :output_not_finite(_)
+
+  expect solver.calls.size == 2001
 }
 
 test "a wrong number of values isn't retried" {
@@ -120,4 +157,34 @@ test "the pilot makes no retry that would leave fewer than 8 final runs" {
   setup = Setup { ..usual, budget, retries_per_run: Int.max_value() }
   expect solver.estimate(setup) fails TimedOut { call: last }
   expect solver.calls.size == last
+}
+
+test "a late failure costs the last pair, and not the budget or the whole call" {
+  var solver = Solver { failing: [each(9990, 9997, 9998)] }
+  report = solver.estimate(Setup { ..usual, retries_per_run: 3 })
+  expect solver.calls.size == 9999 and counts(report) == (1000, 8998, 1)
+  expect report.estimate
+    == without_failures(Setup { ..usual, budget: 9998, pilot_runs: 1000 }).estimate
+}
+
+test "a failure in the budget's last pair is retried only if an odd call is left" {
+  call = each(9999, 10_000)
+  var solver = Solver { failing: [call] }
+  expect solver.estimate(Setup { ..usual, retries_per_run: 3 }) fails TimedOut { call }
+  expect solver.calls.size == call
+
+  solver = Solver { failing: [call] }
+  report = solver.estimate(Setup { ..usual, budget: 10_001, retries_per_run: 3 })
+  expect solver.calls.size == 10_001 and counts(report) == (1000, 9000, 1)
+}
+
+test "retries may leave just two final runs for each slice, and no fewer" {
+  setup = Setup { ..usual, budget: 2000, pilot_runs: 1000, retries_per_run: Int.max_value() }
+  var solver = Solver { failing: calls_from(1001, 1968) }
+  report = solver.estimate(setup)
+  expect report.plan.slicing?.slices == 16 and counts(report) == (1000, 32, 968)
+
+  solver = Solver { failing: calls_from(1001, 1969) }
+  expect solver.estimate(setup) fails TimedOut { call: 1969 }
+  expect solver.calls.size == 1969
 }
