@@ -1,7 +1,7 @@
 // Works a report's figures out again from the final runs, by the textbook's formulas. It shares no
 // code with the package, and mustn't, or one slip would be in both.
 
-import sharpen { Output, Setup }
+import sharpen { JointOutput, Output, Setup }
 import ./recording { Asked, Recording, Weights, corrected, is_close, mean, variance }
 
 // One run's worth, if the final runs took from two to six different values.
@@ -36,7 +36,7 @@ fn expect_textbook_answer(recorded: Recording) -> F64 {
 fn expect_textbook_figures(recorded: Recording) {
   error = expect_textbook_answer(recorded)
   plain_runs = variance(recorded.final.map(run => run.output.value)) / error.powi(2)
-  runs_made = F64(recorded.pilot.size + recorded.final.size)
+  runs_made = F64(recorded.pilot.size + recorded.final.size + recorded.report.retries)
   expect is_close(recorded.report.runs_saved + runs_made, plain_runs)
 }
 
@@ -80,6 +80,41 @@ test "each of several values gets the textbook's figures, from one budget" (
     expect budget - 1 <= recorded.pilot.size + recorded.final.size <= budget
     expect recorded.final.size == joint.report.final_runs
     expect_textbook_figures(recorded)
+  }
+}
+
+type TimedOut {}
+
+test "retried runs give each value the textbook's figures, and its saving is less the retries" {
+  weights = recording.every_mixture()
+  asked = [weights[each(0..8)], weights[7]]
+  helper_means = recording.helper_means
+  setup = Setup {
+    inputs: 4,
+    budget: 1500,
+    seed: 2,
+    helper_means,
+    pilot_runs: 600,
+    retries_per_run: 2,
+  }
+
+  var calls = 0, seen = List<List<F64>>()
+  report = sharpen.estimate_jointly(setup, [1.0, 0.0], u => {
+    calls += 1
+    if calls % 7 is 4 | 5 { fail TimedOut {} }
+    seen.push(u)
+    outputs = asked.map(own => recording.mixture(own, u))
+    JointOutput { values: outputs.map(output => output.value), helpers: outputs[0].helpers }
+  })
+
+  expect report.retries == calls - seen.size and report.retries == 428
+  for value, own in asked {
+    runs = seen.map(inputs => recording.Run { inputs, output: recording.mixture(own, inputs) })
+    expect_textbook_figures(Recording {
+      report: recording.own_report(report, value),
+      pilot: runs[..600],
+      final: runs[600..],
+    })
   }
 }
 

@@ -188,3 +188,18 @@ test "retries may leave just two final runs for each slice, and no fewer" {
   expect solver.estimate(setup) fails TimedOut { call: 1969 }
   expect solver.calls.size == 1969
 }
+
+test "without slices, retries may leave just 8 final runs, and no fewer" {
+  setup = Setup { inputs: 1, budget: each(40, 50), seed: 1, retries_per_run: 99 }
+  spare = setup.budget - 40
+  var solver = Solver { failing: calls_from(33, 32 + spare) }
+  report = sharpen.estimate(setup, u => Output { value: 0.0 * solver.price(u) })
+  expect report.plan.slicing is none and counts(report) == (32, 8, spare)
+
+  solver = Solver { failing: calls_from(33, 33 + spare) }
+  expect sharpen.estimate(setup, u => Output { value: 0.0 * solver.price(u) }) fails TimedOut {
+    call: 33 + spare,
+  }
+
+  expect solver.calls.size == 33 + spare
+}

@@ -1,0 +1,106 @@
+// Works out which calls a failing model should get, from the calls of one that never fails. It
+// shares no code with the package, and mustn't, or one slip would be in both.
+
+import sharpen { JointOutput, Output, Setup }
+import ./recording { Recording, Weights }
+
+type TimedOut { call: Int }
+
+// The model fails on each call, counted from 1, whose place in the repeated pattern is below
+// `rate`.
+type Faults { pattern: [u8; 23], rate: u8, first_call: u8 }
+
+fn Faults.hits(self, call: Int) -> Bool { call >= @first_call and @pattern[call % 23] < @rate / 2 }
+
+// The inputs of every call, and how many of those gave an output.
+type Walk { calls: List<List<F64>> = [], runs: Int = 0 }
+
+// Tries one run, and returns whether it worked. `needed` is how many runs there have to be in all.
+fn Walk.try_run(edit self, inputs: [F64], needed: Int, setup: Setup, faults: Faults) -> Bool {
+  for _ in 0..=setup.retries_per_run {
+    if @calls.size + needed - @runs > setup.budget { return false }
+    @calls.push(inputs)
+    if not faults.hits(@calls.size) {
+      @runs += 1
+      return true
+    }
+  }
+
+  false
+}
+
+// Returns the call without failures that should have the same plan, or none if this one should
+// fail.
+fn Walk.follow(edit self, weights: Weights, setup: Setup, faults: Faults) -> Recording? {
+  pilot_runs = setup.pilot_runs else panic("the pilot has no size")
+  pilot = recording.record(weights, setup.budget, pilot_runs, setup.seed).pilot
+  for run in pilot {
+    if not @try_run(run.inputs, pilot.size + 8, setup, faults) { return none }
+  }
+
+  clean = recording.record(weights, setup.budget - (@calls.size - @runs), pilot_runs, setup.seed)
+  plan = clean.report.plan
+  least = pilot.size + max(8, 2 * (plan.slicing?.slices else 0))
+  for observation in clean.final.chunks(if plan.is_mirrored { 2 } else { 1 }) {
+    if @calls.size + observation.size > setup.budget { break }
+    needed = max(least, @runs + observation.size)
+    for run in observation {
+      if not @try_run(run.inputs, needed, setup, faults) { return none }
+    }
+  }
+
+  clean
+}
+
+type Allowance = Int where 0 <= it <= 6
+
+test "any failures get just the calls that the rules give, within the budget" (
+  weights: Weights,
+  faults: Faults,
+  retries_per_run: Allowance,
+  extra_pilot_runs: u8,
+  extra_final_runs: u8,
+  seed: Int,
+) {
+  pilot_runs = 32 + Int(extra_pilot_runs) / 4
+  budget = pilot_runs + 8 + Int(extra_final_runs)
+  helper_means = recording.helper_means
+  setup = Setup { inputs: 4, budget, seed, helper_means, pilot_runs, retries_per_run }
+  var walk = Walk {}, calls = List<List<F64>>()
+  expected = walk.follow(weights, setup, faults)
+  report = sharpen.estimate(setup, u => {
+    calls.push(u)
+    expect calls.size <= budget
+    if faults.hits(calls.size) { fail TimedOut { call: calls.size } }
+    recording.mixture(weights, u)
+  }) catch TimedOut(failure) {
+    expect expected is none and calls == walk.calls and failure.call == calls.size
+    return
+  }
+
+  clean = expected else panic("the call should have failed")
+  expect calls == walk.calls and report.retries == calls.size - walk.runs
+  expect report.pilot_runs == clean.pilot.size
+    and report.pilot_runs + report.final_runs == walk.runs
+  expect report.plan == clean.report.plan and report.trials == clean.report.trials
+}
+
+test "allowing retries changes no figure of a model that never fails" (
+  weights: [Weights; 2],
+  retries: u32,
+  extra_runs: u8,
+  seed: Int,
+) {
+  helper_means = recording.helper_means
+  setup = Setup { inputs: 4, budget: 40 + Int(extra_runs), seed, helper_means }
+  allowing = Setup { ..setup, retries_per_run: Int(retries) }
+  expect sharpen.estimate(allowing, u => recording.mixture(weights[0], u))
+    == sharpen.estimate(setup, u => recording.mixture(weights[0], u))
+  expect sharpen.estimate_jointly(allowing, [1.0, 2.0], u => both(weights, u))
+    == sharpen.estimate_jointly(setup, [1.0, 2.0], u => both(weights, u))
+}
+
+fn both(weights: [Weights; 2], u: [F64]) -> JointOutput {
+  Output { value, helpers } = recording.mixture(weights[0], u)
+  JointOutput { values: [value, recording.mixture(weights[1], u).value], helpers }
+}
