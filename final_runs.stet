@@ -53,10 +53,13 @@ pub fn measure<O, E>(
   to_run: fn(take O) -> Run fails E,
 ) -> Measurement {
   require can_follow(plan, shape, most_calls)
-  claim model.evaluate.calls.size <= most_calls except [simulate]
+  claim model.attempt.calls.size <= most_calls except [simulate]
+  claim before model.evaluate(_, _, most_retries) { most_retries <= retries_each } except [simulate]
   claim if succeeds { model.evaluate never failed } except [simulate]
   claim if succeeds {
-    model.evaluate.calls.size == result.runs and result.runs + result.retries >= most_calls - 1
+    model.evaluate.calls.size == result.runs
+      and model.attempt.calls.size == result.runs + result.retries
+      and result.runs + result.retries >= most_calls - 1
   } except [simulate]
 
   claim if succeeds {
@@ -137,6 +140,8 @@ pub fn measure<O, E>(
   var spreads = List.filled(shape.values, Spread { halves: Moments(), outcomes: Outcomes() })
   while most_calls - runs - retries >= runs_in_each {
     decreases most_calls - runs
+    invariant runs == model.evaluate.calls.size and model.attempt.calls.size == runs + retries
+    invariant runs + retries <= most_calls and 0 <= retries <= max(most_calls - least, 0)
     invariant corrected.calls.size == observation
     invariant model.evaluate.calls.size == observation * (if plan.is_mirrored { 2 } else { 1 })
     invariant every value, spread in spreads {

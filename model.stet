@@ -88,6 +88,20 @@ pub fn evaluate<O, E>(
       and every helper in result.helpers { helper.is_finite() }
   }
 
+  // Every try gets the run's inputs, and there's none after an output, even a bad one.
+  claim before attempt(given) { identical(given, inputs) and attempt never returned _ } except [
+    simulate,
+  ]
+
+  // Every try but the first is counted as a retry.
+  claim attempt.calls.size == 1 + retries - old retries except [simulate]
+  claim 0 <= retries - old retries <= max(most_retries, 0)
+
+  // A run is only given up without an output once all its retries are made.
+  claim attempt returned _ or (fails and retries - old retries == max(most_retries, 0)) except [
+    simulate,
+  ]
+
   run = to_run(first_output(inputs, most_retries, edit retries, simulate))
   if run.value_count() != shape.values { panic("a run's values are counted as it's made") }
   if run.helpers.size != shape.helper_means.size {

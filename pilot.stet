@@ -27,7 +27,13 @@ pub fn run<O, E>(
   to_run: fn(take O) -> Run fails E,
 ) -> Findings {
   require weights.size == shape.values
-  claim model.evaluate.calls.size <= 2 * split.pilot_pairs except [simulate]
+  claim model.attempt.calls.size <= 2 * split.pilot_pairs + split.spare_runs() except [simulate]
+  claim if succeeds {
+    model.attempt.calls.size == 2 * split.pilot_pairs + result.retries
+      and 0 <= result.retries <= split.spare_runs()
+  } except [simulate]
+
+  claim before model.evaluate(_, _, most_retries) { most_retries <= retries_each } except [simulate]
   claim if succeeds { model.evaluate.calls.size == 2 * split.pilot_pairs } except [simulate]
   claim if succeeds { model.evaluate never failed } except [simulate]
   claim if succeeds {
@@ -108,6 +114,7 @@ pub fn run<O, E>(
   var inputs = List.filled(shape.inputs, 0.0), pairs = List<Pair>(), retries = 0
   for made in 0..split.pilot_pairs {
     invariant pairs.size == made and model.evaluate.calls.size == 2 * made
+    invariant model.attempt.calls.size == 2 * made + retries and 0 <= retries <= split.spare_runs()
     invariant inputs.size == shape.inputs and every pair in pairs {
       pair.has_shape(shape.inputs, shape.values, shape.helper_means.size)
     }
@@ -125,10 +132,14 @@ pub fn run<O, E>(
     pairs.push(Pair { inputs, first, second })
   }
 
+  // This is the `require` of `after`.
+  prove 0 <= retries <= split.spare_runs()
+  slices = split.after(retries).slice_count()
+
   // This is the `require` of `doubted_helpers` and `try_plans`.
   prove trials.is_pilot(pairs) and pairs[0].first.has_shape(weights.size, shape.helper_means.size)
   doubted_helpers = doubts.doubted_helpers(pairs, shape.helper_means)
-  tried = trials.try_plans(pairs, split.after(retries).slice_count(), doubted_helpers, weights)
+  tried = trials.try_plans(pairs, slices, doubted_helpers, weights)
 
   // This is the `require` of `best`.
   prove tried.size > 0

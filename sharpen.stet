@@ -94,10 +94,11 @@ pub data Figures {
 pub fn estimate<E>(setup: Setup, simulate: fn([F64]) -> Output fails E) -> Report
     fails E | Problem {
   // The budget is never exceeded, and the report says how much of it was spent.
-  claim model.evaluate.calls.size <= max(setup.budget, 0) except [simulate]
+  claim model.attempt.calls.size <= max(setup.budget, 0) except [simulate]
   claim if succeeds {
     model.evaluate.calls.size == result.pilot_runs + result.final_runs
-      and result.pilot_runs + result.final_runs >= setup.budget - 1
+      and model.attempt.calls.size == result.pilot_runs + result.final_runs + result.retries
+      and result.pilot_runs + result.final_runs + result.retries >= setup.budget - 1
   } except [simulate]
 
   claim before model.evaluate(_, inputs) {
@@ -168,7 +169,7 @@ pub fn estimate_jointly<E>(
   simulate: fn([F64]) -> JointOutput fails E,
 ) -> JointReport fails E | Problem | JointProblem {
   // The budget is never exceeded, however many values there are.
-  claim model.evaluate.calls.size <= max(setup.budget, 0) except [simulate]
+  claim model.attempt.calls.size <= max(setup.budget, 0) except [simulate]
 
   // No run is made unless the weights are good.
   claim before model.evaluate(_, _) { weighting.are_good(weights) } except [simulate]
@@ -197,15 +198,22 @@ fn estimate_runs<O, E>(
   to_run: fn(take O) -> model.Run fails E,
 ) -> JointReport fails E | Problem {
   // The budget is never exceeded, and the report says how much of it was spent.
-  claim model.evaluate.calls.size <= max(setup.budget, 0) except [simulate]
+  claim model.attempt.calls.size <= max(setup.budget, 0) except [simulate]
   claim if succeeds {
     model.evaluate.calls.size == result.pilot_runs + result.final_runs
-      and result.pilot_runs + result.final_runs >= setup.budget - 1
+      and model.attempt.calls.size == result.pilot_runs + result.final_runs + result.retries
+      and result.pilot_runs + result.final_runs + result.retries >= setup.budget - 1
   } except [simulate]
 
   claim before model.evaluate(_, inputs) {
     inputs.size == setup.inputs and every input in inputs { 0.0 < input < 1.0 }
   } except [simulate]
+
+  // The model is only called to make a run, and no run gets more retries than the setup allows.
+  claim never uses model.attempt except [model.evaluate, simulate]
+  claim before model.evaluate(_, _, most_retries) { most_retries <= setup.retries_per_run } except [
+    simulate,
+  ]
 
   // The plan is the pilot's, and none of its trials looked better.
   claim before final_runs.measure(followed) {
@@ -304,6 +312,9 @@ fn estimate_runs<O, E>(
   findings =
     pilot.run(shape, weights, split, setup.retries_per_run, edit pilot_rng, simulate, to_run)
   chosen = findings.chosen
+
+  // This is the `require` of `after`.
+  prove 0 <= findings.retries <= split.spare_runs()
   calls_left = split.after(findings.retries).final_runs
 
   // `must only panic explicitly` can't use claims in a generic function, and every importer would
