@@ -40,24 +40,27 @@ demo/main.stet is a larger example, which also prints what the pilot found. To b
 It gets a list of numbers, each uniform and strictly between 0 and 1, and should take all of its
 randomness from them. Turn each into what you need in a way that keeps its order, as
 `sharpen.normal(u)` does for a normal number, or `-u.ln() / rate` for a waiting time. It may be a
-closure and use ports. If it fails, `estimate` fails with the same failure.
+closure and use ports. If it fails, `estimate` fails with the same failure, unless you allow
+[retries](#retries).
 
 | In `Setup` | |
 |-|-|
 | `inputs` | How many numbers a run takes. If that varies, give the most that it could need. |
-| `budget` | The most calls of the model, pilot included. It has to be at least 40. |
+| `budget` | The most calls of the model, pilot and retries included. It has to be at least 40. |
 | `seed` | The same seed gives the same inputs. |
 | `helper_means` | Optional. The true average of each of the output's `helpers`, in order. |
 | `pilot_runs` | Optional, and at least 32. By default a tenth of the budget, from 32 to 10,000. |
+| `retries_per_run` | Optional, and 0 by default. How many more times a run is tried while the model fails. |
 
 | In `Report` | |
 |-|-|
 | `estimate`, `standard_error` | These come from the final runs, and none of the pilot's. |
-| `runs_saved` | The plain runs that would give the same error, less all the runs that were made. It's negative if the pilot wasn't earned back, and infinite if the standard error is 0. |
+| `runs_saved` | The plain runs that would give the same error, less all the runs and retries that were made. It's negative if the pilot wasn't earned back, and infinite if the standard error is 0. |
 | `plan` | `is_mirrored`, the `slicing` if any, and the helpers' `corrections`. |
 | `trials` | The plans that the pilot tried, each with its variance relative to plain runs. |
 | `doubted_helpers` | The positions of the helpers whose means the pilot contradicted, in rising order and counted from 0. If it isn't empty, check those means. |
-| `pilot_runs`, `final_runs` | How many calls were made. |
+| `pilot_runs`, `final_runs` | How many calls gave an output. |
+| `retries` | How many retries were made in all. |
 
 `estimate` fails with a `sharpen.Problem` if the budget or the pilot is too small, a run returns the
 wrong number of helpers, a mean or an output isn't finite, or the arithmetic overflows.
@@ -120,16 +123,37 @@ no weighted value varied, the runs are plain. A list of one value gives `estimat
 
 | In `JointReport` | |
 |-|-|
-| `values` | Each value's `estimate`, `standard_error`, `runs_saved` and `corrections`, in order. Each saving is less all the runs that were made. |
+| `values` | Each value's `estimate`, `standard_error`, `runs_saved` and `corrections`, in order. Each saving is less all the runs and retries that were made. |
 | `is_mirrored`, `slicing` | What the final runs did. |
 | `trials` | Each has its `plan`, with a list of `corrections` for each value. `relative_variance` is its combined score, and `own_variances` has the values' own scores, which show which of them pull against each other. |
-| `doubted_helpers`, `pilot_runs`, `final_runs` | These are as in `Report`. |
+| `doubted_helpers`, `pilot_runs`, `final_runs`, `retries` | These are as in `Report`. |
 
 It fails as `estimate` does, even if it's a value of weight 0 that isn't finite or overflows. It
 also fails with a `sharpen.JointProblem` if a run returns the wrong number of values, or before any
 run if the weights are empty or all 0, or one is negative or isn't finite.
 
 The rest of this page applies to each value.
+
+## Retries
+If your model fails now and then, as when an outside solver times out, let each run be tried again:
+
+```stet
+setup = Setup { inputs: 1, budget: 10_000, seed: 1, retries_per_run: 3 }
+```
+
+A call that fails is then made again straight away with the same inputs, up to 3 more times. Each
+run has its own allowance, and in a mirrored pair only the run that failed is repeated. A run that
+works on a later try is used like any other. If the last try fails too, the whole call fails with
+that failure. If the model never fails, allowing retries changes no figure.
+
+- **Only the model's own failures are retried.** An output that isn't finite, or has the wrong
+  number of values or helpers, fails the call at once.
+- **Retries come out of the budget.** The pilot keeps its size, and each retry leaves one call fewer
+  for the final runs.
+- **A retry that the budget can't cover isn't made,** and the call fails with the model's latest
+  failure. That happens if the failure is in the budget's last run or pair, with no call to spare,
+  or if retries would leave fewer than 8 final runs, or than two for each slice. So if 1 call in
+  1,000 fails, about 1 estimate in 1,000 still does, however many retries you allow.
 
 ## Doubted helpers
 A helper is doubted if its values in all the pilot's runs aren't all equal, and their average is
@@ -171,13 +195,18 @@ the final runs aren't. Choosing among 200 helpers takes up to about 2 seconds fo
 that grows with the fourth power of their number, to over a minute for 600.
 
 ## What's proved
-The proofs count and follow the calls of the one function that runs the model. It's only tested that
-this function runs the model once, on the inputs that it's given, and passes its output on
-unchanged. The proofs leave out any runs that your model makes by calling this package itself. They
-cover both ways to ask, and any number of values.
+The proofs count and follow the calls of the one function that calls the model. It's only tested
+that this function calls the model once, on the inputs that it's given, and that the output becomes
+the run's unchanged. The proofs leave out any runs that your model makes by calling this package
+itself. They cover both ways to ask, and any number of values.
 
-- **The budget.** The model is never run more often than the budget allows, even if the call then
-  fails. The report counts the runs exactly, and at most one is left unused.
+- **The budget.** The model is never called more often than the budget allows, retries included,
+  even if the call then fails. The report counts the runs and the retries exactly, and at most one
+  call is left unused.
+- **A retry repeats the try that failed.** It gets exactly the same inputs. No run is tried again
+  once it has given an output, even a bad one, or more than `retries_per_run` times. That a run gets
+  every retry that the budget can cover, that the call fails with the last failure, and that
+  allowing retries changes no figure if the model never fails, are only tested.
 - **The plan comes from the pilot.** The plans are tried on the pilot's outputs, before any final
   run is made. The final runs are given one of those plans, and the report has it. The one change is
   that a value of weight 0 has its corrections fitted again, to the same pilot runs. That it gets
@@ -215,14 +244,14 @@ cover both ways to ask, and any number of values.
 - **There's always a standard error.** However the budget is split, every slice, or mirrored pair of
   slices, gets at least two observations.
 - **Inputs and bad runs.** The model gets `inputs` numbers, each strictly between 0 and 1. If any
-  run fails or has a bad output, the call fails. Weights are refused just when they're bad, and the
-  model is then never run.
-- **The package's own loops end, and its indexes and contracts hold.** The one exception is a count
-  that would take 2^56 runs to overflow. `stet add` still reports a few guards, where the phases
-  call each other, because it doesn't use those proofs. It also reports a `panic`, for a run whose
-  values weren't counted, and it's only tested that both ways to ask count them. Your model can
-  still panic or never return, `normal` panics unless its input is strictly between 0 and 1, and a
-  huge pilot can run out of memory.
+  run fails on its last try or has a bad output, the call fails. Weights are refused just when
+  they're bad, and the model is then never run.
+- **The package's own loops end, and its indexes and contracts hold.** The exceptions are counts
+  that would take 2^56 calls to overflow. `stet add` still reports some guards, where the phases
+  call each other or add up their calls, because it doesn't use those proofs. It also reports a
+  `panic`, for a run whose values weren't counted, and it's only tested that both ways to ask count
+  them. Your model can still panic or never return, `normal` panics unless its input is strictly
+  between 0 and 1, and a huge pilot can run out of memory.
 
 ## What's checked on every call
 Each output, estimate and standard error is finite, or else the call fails.
@@ -234,9 +263,12 @@ Each output, estimate and standard error is finite, or else the call fails.
   much alike, no plan scores better than its coefficients really did in the pilot. For several
   values, the plain versions also work out the combined scores and the choice.
 - **That the reports tell the truth.** On five models with known answers, over 400 seeds each, the
-  estimates show no bias, and the standard errors and the runs saved match the real errors. So
-  do those of four values that are asked for together, under weights that suit different ones. Other
-  tests try very large and very small units, and a large offset in the value or the helpers.
+  estimates show no bias, and the standard errors and the runs saved match the real errors. So do
+  those of four values that are asked for together, under weights that suit different ones, and
+  those of models whose largest values need a retry. Other tests try very large and very small
+  units, and a large offset in the value or the helpers.
+- **Which retries are made.** For generated failures, a plain version works out every call that the
+  model should get, and whether the estimate fails.
 - That the inputs are uniform and independent, and that a sliced input lands in its slice.
 - That a good model isn't refused.
 - `normal`.
