@@ -153,7 +153,7 @@ that failure. If the model never fails, allowing retries changes no figure.
 - **A retry that the budget can't cover isn't made,** and the call fails with the model's latest
   failure. That happens if the failure is in the budget's last run or pair, with no call to spare,
   or if retries would leave fewer than 8 final runs, or than two for each slice. So if 1 call in
-  1,000 fails, about 1 estimate in 1,000 still does, however many retries you allow.
+  1,000 fails, 1 or 2 estimates in 1,000 still do, however many retries you allow.
 
 ## Doubted helpers
 A helper is doubted if its values in all the pilot's runs aren't all equal, and their average is
