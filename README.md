@@ -195,63 +195,68 @@ the final runs aren't. Choosing among 200 helpers takes up to about 2 seconds fo
 that grows with the fourth power of their number, to over a minute for 600.
 
 ## What's proved
-The proofs count and follow the calls of the one function that calls the model. It's only tested
-that this function calls the model once, on the inputs that it's given, and that the output becomes
-the run's unchanged. The proofs leave out any runs that your model makes by calling this package
-itself. They cover both ways to ask, and any number of values.
+These rules hold for both ways to ask, and for any number of values. Three limits apply to them all:
+
+- The proofs follow the calls of one small function, whose job is to call your model. It's only
+  tested that nothing else calls the model, that this function calls it once with the inputs that
+  it's given, and that the output is passed on unchanged.
+- They leave out any runs that your model makes by calling this package itself.
+- They say which numbers go into each calculation. The arithmetic of the estimate, the standard
+  error, the scores and the test of a helper's mean is [only tested](#whats-only-tested).
+
+The rules are:
 
 - **The budget.** The model is never called more often than the budget allows, retries included,
-  even if the call then fails. The report counts the runs and the retries exactly, and at most one
-  call is left unused.
-- **A retry repeats the try that failed.** It gets exactly the same inputs. No run is tried again
-  once it has given an output, even a bad one, or more than `retries_per_run` times. That a run gets
-  every retry that the budget can cover, that the call fails with the last failure, and that
-  allowing retries changes no figure if the model never fails, are only tested.
+  even if the estimate then fails. A report counts the runs and the retries exactly, and they leave
+  at most one call of the budget unused.
+- **A retry repeats the try that failed.** It gets exactly the same inputs. No run is retried more
+  than `retries_per_run` times, or once it has given an output, even a bad one. The rest is only
+  tested: that each retry that the budget can cover is made, that you get the last try's failure,
+  and that allowing retries changes no figure if the model never fails.
 - **The plan comes from the pilot.** The plans are tried on the pilot's outputs, before any final
   run is made. The final runs are given one of those plans, and the report has it. The one change is
-  that a value of weight 0 has its corrections fitted again, to the same pilot runs. That it gets
-  those that pay for it is only tested.
+  that a value of weight 0 has its corrections fitted again, to the same pilot runs.
 - **No pilot run enters the final average.** Each number that's averaged is one final run, or the
-  middle of a final pair, less every one of that value's corrections. Every final run is in exactly
-  one of them, and its inputs come from a generator that the pilot never had. The report has the
-  estimate and the standard error that were worked out from those numbers, and the standard error
-  also allows for the rounding of the helpers' means and for the least error. That arithmetic is
-  only tested.
+  average of a final pair, less that value's corrections. Every final run is used exactly once. The
+  reported estimate and standard error are worked out from those numbers, and the standard error
+  also allows for the rounding of the helpers' means and for the least error. The final runs are
+  given a random generator that the pilot never had.
 - **A doubted helper is never used.** Each helper is judged on its values in all the pilot's runs,
   against its stated mean. The report lists just those that are doubted, in rising order, and
-  they're in no trial and no plan. The judgment's arithmetic, and that the rest is chosen as if they
-  weren't there, are only tested.
-- **A few values are never called exact.** If the final runs' own values take from two to six
-  different numbers, the standard error is above 0, and at least their range over the number of
-  final runs. Otherwise there's no least error. For a range that's past the largest float, it's only
-  proved to be above 0, and the rest is tested.
-- **The final runs visit the slices in turn.** Each draws its sliced input from the next slice. A
-  mirrored plan's pairs do that over the lower half, and mirror it. That the draw lands in that
+  they're in no trial and no plan. That the rest is chosen as if they weren't there is only tested.
+- **Two to six different values are never called exact.** If the final runs' own values take that
+  many different numbers, the standard error is above 0, and at least their range over the number of
+  final runs. Otherwise there's no least error. If the range is too large for a float, only the
+  "above 0" is proved.
+- **The final runs visit the slices in turn.** Each asks for its sliced input from the next slice. A
+  mirrored plan's pairs do that over the lower half, and mirror it. That the input lands in that
   slice, and its mirror image in the opposite one, is only tested.
 - **A mirrored pair is one observation.** Its second run has `1 - u` for each input `u` of the
-  first. In the final runs, its value and all of its helpers are averaged.
-- **A technique that looked worse is left out.** `trials` has every combination of the techniques,
-  except for slices if there are no inputs, and those whose helpers were tried and none was kept for
-  a weighted value. No trial scored lower than the chosen one, and each that leaves out some of its
-  techniques and adds none scored higher. A NaN score is passed over, and plain runs are only given
-  up for a lower score. The scores themselves, and that none is NaN, are only tested.
-- **A value of weight 0 has no share in a plan's score.** That score is the average of the values'
-  own scores by their shares, and whatever a value with no share scores, it's the same. That the
-  other shares follow the weights, and that such a value changes no sliced input and no other
-  value's figures, are only tested.
-- **Each helper earned its place.** By the search's own measure, the helpers that it keeps beat
-  having none, and dropping or adding any one wouldn't be better. That measure is only tested.
-- **There's always a standard error.** However the budget is split, every slice, or mirrored pair of
-  slices, gets at least two observations.
+  first. In the final runs, its values and all of its helpers are averaged.
+- **A technique that looked worse is left out.** No trial scored lower than the chosen plan, and
+  each trial that uses just some of its techniques scored higher. `trials` has every combination of
+  the techniques, with two exceptions. Slices need an input, and a combination with helpers is
+  missing if none was kept for a weighted value. That no score is NaN is only tested. Even if one
+  were, plain runs would only be given up for a lower score.
+- **A value of weight 0 doesn't count in a plan's score.** That score is a weighted average of the
+  values' own scores, and is the same whatever such a value scores. The rest is only tested: that
+  the other values count in proportion to their weights, that a value of weight 0 changes neither
+  the sliced input nor another value's figures, and that it gets the helpers that pay for it.
+- **No one change would improve the search's choice of helpers.** Any that it keeps score better
+  than having none, and dropping or adding one wouldn't score better, once each helper is charged a
+  margin for luck. That the plan then gets just those helpers, with their fitted coefficients, is
+  only tested.
+- **There are always enough runs for a standard error.** In any report, every slice, or mirrored
+  pair of slices, had at least two observations.
 - **Inputs and bad runs.** The model gets `inputs` numbers, each strictly between 0 and 1. If any
-  run fails on its last try or has a bad output, the call fails. Weights are refused just when
+  run fails on its last try or has a bad output, the estimate fails. Weights are refused just when
   they're bad, and the model is then never run.
-- **The package's own loops end, and its indexes and contracts hold.** The exceptions are counts
-  that would take 2^56 calls to overflow. `stet add` still reports some guards, where the phases
-  call each other or add up their calls, because it doesn't use those proofs. It also reports a
-  `panic`, for a run whose values weren't counted, and it's only tested that both ways to ask count
-  them. Your model can still panic or never return, `normal` panics unless its input is strictly
-  between 0 and 1, and a huge pilot can run out of memory.
+- **The package's own loops end, and it fails none of its own run-time checks,** such as those on
+  indexes. There are two exceptions. A count could overflow after 2^56 calls, and there's one
+  `panic`, for a run with the wrong number of values. It's only tested that such a run is refused
+  before it gets there. `stet add` reports that `panic`, and also some "unproved guards", because it
+  doesn't use the proofs that rule them out. Your model can still panic or never return, `normal`
+  panics unless its input is strictly between 0 and 1, and a huge pilot can run out of memory.
 
 ## What's checked on every call
 Each output, estimate and standard error is finite, or else the call fails.
