@@ -87,3 +87,77 @@ All of it was through a program that added the package with `stet add`, and whic
 - Two slips in a scratch copy, which left the claims of the functions around them proved: calling
   the model directly from the pilot, and giving a plan other helpers than the search kept. README.md
   now says that those two things are only tested.
+
+## 2027-01-09, at 94ea10e
+This review looked where the one at b229bb4 didn't. I found one small bug, which costs no precision,
+and no panic. That review's bug and its five questions still stand, since the code hasn't changed.
+
+### Bug: mirroring that only ties is often used, and a change of units then changes the answer
+**Input.** A note that pays a share's price, but never less than 100, in dollars and then in cents.
+
+```stet
+import vendor/sharpen { Output, Setup }
+
+fn worth(inputs: [F64]) -> F64 {
+  max(100.0 * (0.2 * sharpen.normal(inputs[0]) - 0.02).exp(), 100.0)
+}
+
+fn main() {
+  setup = Setup { inputs: 1, budget: 10_000, seed: 0 }
+  for unit in [1.0, 100.0] {
+    report = sharpen.estimate(setup, inputs => Output { value: unit * worth(inputs) })
+    Console.print("{report.plan.is_mirrored} {(report.estimate / unit).to_fixed(4)}")
+  }
+}
+```
+
+**The right answer** is `false 107.9882` both times. The value is flat over the input's lower half,
+so slices leave exactly the same variance per run with mirroring as without it. I checked that on
+the recorded pilots of eight seeds, in exact fractions. README.md says that "a technique that only
+ties is left out", and that a value's "units don't matter" to its score.
+
+**What it did.** It printed `true 107.9689` and then `false 107.9882`. In dollars, the two trials
+scored 0.03185777240496317 and 0.03185777240496313. Of seeds 0 to 999, 462 were mirrored, and 410
+got another plan in cents than in dollars. With 100 taken off the value, neither ever happened. Both
+estimates are honest and equally precise, so the harm is only that the same seed gives different
+figures for the same question.
+
+### For the owner to decide
+README.md names each of these gaps, so none is counted as a bug. The numbers go on from the last
+review's.
+
+6. **A helper with the right mean and a long tail can spoil an honest answer.** Take the waiting
+   time `-u.ln()`, whose average is 1, with the helper `(3 * normal(u) - 4.5).exp()` and its true
+   mean of 1. With a budget of 10,000, 50 of 1,000 seeds are over 5 standard errors out, and without
+   the helper none is. With a budget of 1,000, 56 are, and seed 733 gives 1.196 ± 0.008 and doubts
+   nothing. Should such a helper be left out, or named in the report?
+7. **Mirroring can multiply a slip in a helper's mean.** This is a worse case of question 4. Take
+   README.md's first example over about a day, with 0.01 for 0.2 and 0.00005 for 0.02. The answer is
+   0.3989. A mean of 100.1 isn't doubted, and gives 2.4225 ± 0.0002, since the coefficient is 20.
+   Even 100.02, which is about a day's interest, gives 0.8036 ± 0.0002. README.md's example of 100.1
+   is only 2% out.
+8. **A chance can be reported as 0 ± 0, though the pilot saw it happen.** That follows the owner's
+   rule, since the least error goes by the final runs alone. For `u < 0.02` and a budget of 100, 118
+   of 1,000 seeds do it, such as seed 22, whose pilot saw it twice. For `u < 0.002` and a budget of
+   1,000, 31 do. Should the pilot's values count toward the least error?
+
+### What I tried
+All of it was through programs that added the package with `stet add`.
+
+- 31 models with known answers, at budgets of 1,000 to 100,000, over 200 to 1,000 seeds: options
+  far in and out of the money, powers and nearby strikes as helpers, importance weights, helpers
+  that add up to 1, counts and rare claims. The errors matched the standard errors, apart from the
+  gaps that README.md names.
+- 30,000 random mixes of values, weights and helpers, with one thing changed at a time. The values'
+  order, a value of weight 0, a constant value and scaling the weights never changed the plan, and
+  no score or saving was NaN. Changing the units led to the bug above. Listing each helper twice and
+  adding a constant one changed the figures of 8 mixes, which no rule forbids.
+- A model that waits and fails in two ways, in eight tasks at once, which gave the same figures as
+  one at a time. A model that runs another program, under a deadline. After the deadline it's still
+  retried, but that took under a second even for a million retries.
+- README.md's first example as JavaScript, as Wasm and as a build-time constant, which all gave its
+  figures. A caller can't export a `Report` itself to Python, which nothing promises.
+- Time and memory for 100,000 inputs, a pilot of 5 million, 300 million final runs and 50 million
+  retries. Memory didn't grow with the final runs or the retries. README.md's "Cost" is low for many
+  values with a few helpers: 1,000 strikes with 12 inputs and 12 helpers took 17 to 25 s for a
+  budget of 100,000, where its 9 ns a value comes to 1 s.
