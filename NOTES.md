@@ -1,17 +1,10 @@
 # Notes
 
-## Open questions about the spec
-- **Do retries come out of the budget?** The ticket that added them doesn't say, and a retry is a
-  call of the model, so rule 1 says yes. Each one leaves a call fewer for the final runs, and none
-  is made that the budget can't pay for. So a failure in the budget's last run or pair can still
-  fail the whole call, however many retries are allowed. Avoiding that would take calls beyond the
-  budget (against rule 1), dropping the failed run (rule 7), or holding calls back (rule 12).
-
 ## Rules that must always hold
 With several values, each of these holds for each value.
 
-1. My function is never called more often than my budget allows, pilot and retries included,
-   however many values I ask for.
+1. Every call of my model is counted in the report, as a pilot run, a final run, a retry or a run
+   given up, and together they never exceed my budget, however many values I ask for.
 2. The plan and its coefficients come only from pilot runs.
 3. No pilot run enters the final average.
 4. A technique that looked worse in the pilot is left out. For several values, that goes by the
@@ -27,6 +20,9 @@ With several values, each of these holds for each value.
     call.
 11. A retry gets exactly the inputs of the try that failed.
 12. If my model never fails, allowing retries changes none of my figures.
+13. Giving up a run leaves the estimate aimed at the true average, even if my largest values fail
+    most often.
+14. A technique that only ties is left out.
 
 ## Other rules that a user would notice
 - "Looked worse" is judged on whole plans. So mirroring that's worse alone is still used if it wins
@@ -36,7 +32,9 @@ With several values, each of these holds for each value.
 - A mirrored plan leaves an odd last run unused, unless a retry takes it.
 - A retry is only made if the budget then still covers the rest of the pilot, the rest of a mirrored
   pair, and 8 final runs in all, or two for each of the plan's slices if that's more. Otherwise the
-  call fails with the model's latest failure.
+  run is given up if that many final runs are finished, and if not, the call fails with the model's
+  latest failure.
+- A pair's first run is given up even if one call is left, since that couldn't finish the pair.
 - A failure is the model's own whatever its type, so a `Problem` from a model that calls this
   package itself is retried.
 - There are 4 to 128 slices, a power of two that grows with the pilot and with the final runs that
