@@ -46,7 +46,9 @@ fn counts(report: Report) -> (Int, Int, Int) {
   (report.pilot_runs, report.final_runs, report.retries)
 }
 
-fn shown(estimate: F64, error: F64) -> Text { "{estimate.to_fixed(4)} ± {error.to_fixed(4)}" }
+fn shown(estimate: F64, error: F64, places: Size = 4) -> Text {
+  "{estimate.to_fixed(places)} ± {error.to_fixed(places)}"
+}
 
 test "allowing retries changes nothing if the model never fails" {
   report = without_failures(Setup { ..usual, retries_per_run: each(3, Int.max_value()) })
@@ -167,13 +169,17 @@ test "a late failure costs the last pair, and not the budget or the whole call" 
     == without_failures(Setup { ..usual, budget: 9998, pilot_runs: 1000 }).estimate
 }
 
-test "a failure in the budget's last pair is retried only if an odd call is left" {
-  call = each(9999, 10_000)
+test "a failure in the budget's last pair costs that pair, and not the whole call" {
+  (call, saved) = each((9999, "16116656"), (10_000, "16116655"))
   var solver = Solver { failing: [call] }
-  expect solver.estimate(Setup { ..usual, retries_per_run: 3 }) fails TimedOut { call }
-  expect solver.calls.size == call
+  report = solver.estimate(Setup { ..usual, retries_per_run: 3 })
+  expect solver.calls.size == call and counts(report) == (1000, 8998, 0)
+  expect shown(report.estimate, report.standard_error, 5) == "7.96428 ± 0.00323"
+  expect report.runs_saved.to_fixed(0) == saved
+}
 
-  solver = Solver { failing: [call] }
+test "a failure in the budget's last pair is retried if an odd call is left" {
+  var solver = Solver { failing: [each(9999, 10_000)] }
   report = solver.estimate(Setup { ..usual, budget: 10_001, retries_per_run: 3 })
   expect solver.calls.size == 10_001 and counts(report) == (1000, 9000, 1)
 }
