@@ -179,3 +179,48 @@ fn three_values(u: [F64]) -> Run {
   chance = if u[0] < 0.26 { 1.0 } else { 0.0 }
   Run { first_value: u[0].exp(), other_values: [chance, u[1] / u[0]], helpers: [u[1], u[0] * u[1]] }
 }
+
+type TimedOut {}
+
+// Each run tosses a fair coin. It's worth 1 for heads, but then fails `failures` times first. The
+// tosses are taken from `heads`, which grows by tails when it runs out.
+fn measure_tosses(plan: Plan, most_calls: Int, failures: Int, edit heads: List<Bool>) -> F64 {
+  var rng = random.new(1), run = 0, failed = 0
+  found = measure(
+    alone(plan),
+    without_helpers(1),
+    most_calls,
+    failures,
+    edit rng,
+    _ => {
+      if run == heads.size { heads.push(false) }
+      if heads[run] and failed < failures {
+        failed += 1
+        fail TimedOut {}
+      }
+
+      failed = 0
+      run += 1
+      Run { first_value: if heads[run - 1] { 1.0 } else { 0.0 } }
+    },
+    output => output,
+  )
+
+  found.values[0].estimate
+}
+
+test "the estimate is exactly right on average, even if only the largest values fail" {
+  plan = Plan { is_mirrored: each(false, true), slicing: each(none, some(quarters)) }
+
+  // These budgets finish 8 runs even if they're all heads, so every way to toss has an answer.
+  (failures, most_calls) = each((1, 16), (1, 17), (1, 18), (2, 24))
+  var heads = List<Bool>(), average = 0.0
+  loop {
+    estimate = measure_tosses(plan, most_calls, failures, edit heads)
+    average += estimate / 2.0.powi(heads.size)
+    last_tails = heads.find_last_where(is_heads => not is_heads) else break
+    heads = heads[..last_tails] + [true]
+  }
+
+  expect average.is_near(0.5, 1e-12)
+}

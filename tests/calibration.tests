@@ -92,22 +92,16 @@ test "reports are honest when it's the runs with the largest values that need a 
     Case { model: product, mean: 0.25, variance: 7.0 / 144.0 },
     Case { model: saddle, mean: 0.0, variance: 1.0 / 144.0 },
   )
-  var reports = List<Report>()
-  for seed in 0..2 * repeats {
+  reports = List.filled_by(repeats, seed => {
     var has_failed = false
-    report = sharpen.estimate(Setup { inputs: 3, budget, seed, retries_per_run: 1 }, u => {
+    sharpen.estimate(Setup { inputs: 3, budget, seed, retries_per_run: 1 }, u => {
       has_failed = not has_failed and u[0] > 0.7 and u[1] > 0.7
       if has_failed { fail TimedOut {} }
       case.model(u)
-    }) catch TimedOut(_) {
-      continue  // The budget had nothing left for the last run's retry.
-    }
+    })
+  })
 
-    reports.push(report)
-    if reports.size == repeats { break }
-  }
-
-  expect reports.size == repeats and reports.all(report => report.retries > 100)
+  expect reports.all(report => report.retries > 100)
   expect_honest_reports(case, reports)
 }
 

@@ -12,21 +12,25 @@ type Faults { pattern: [u8; 23], rate: u8, first_call: u8 }
 
 fn Faults.hits(self, call: Int) -> Bool { call >= @first_call and @pattern[call % 23] < @rate / 2 }
 
-// The inputs of every call, and how many of those gave an output.
-type Walk { calls: List<List<F64>> = [], runs: Int = 0 }
+// The inputs of every call, and what those calls were for. `runs` are those that gave an output and
+// weren't given up.
+type Walk { calls: List<List<F64>> = [], runs: Int = 0, retries: Int = 0, given_up: Int = 0 }
 
-// Tries one run, and returns whether it worked. `needed` is how many runs there have to be in all.
-fn Walk.try_run(edit self, inputs: [F64], needed: Int, setup: Setup, faults: Faults) -> Bool {
-  for _ in 0..=setup.retries_per_run {
-    if @calls.size + needed - @runs > setup.budget { return false }
+type Ending = worked | out_of_retries | out_of_budget
+
+// Tries one run. `needed` is how many runs there have to be in all.
+fn Walk.try_run(edit self, inputs: [F64], needed: Int, setup: Setup, faults: Faults) -> Ending {
+  for tried in 0..=setup.retries_per_run {
+    if @calls.size + needed - @runs > setup.budget { return :out_of_budget }
     @calls.push(inputs)
+    if tried > 0 { @retries += 1 }
     if not faults.hits(@calls.size) {
       @runs += 1
-      return true
+      return :worked
     }
   }
 
-  false
+  :out_of_retries
 }
 
 // Returns the call without failures that should have the same plan, or none if this one should
@@ -35,17 +39,25 @@ fn Walk.follow(edit self, weights: Weights, setup: Setup, faults: Faults) -> Rec
   pilot_runs = setup.pilot_runs else panic("the pilot has no size")
   pilot = recording.record(weights, setup.budget, pilot_runs, setup.seed).pilot
   for run in pilot {
-    if not @try_run(run.inputs, pilot.size + 8, setup, faults) { return none }
+    if @try_run(run.inputs, pilot.size + 8, setup, faults) != :worked { return none }
   }
 
-  clean = recording.record(weights, setup.budget - (@calls.size - @runs), pilot_runs, setup.seed)
+  clean = recording.record(weights, setup.budget - @retries, pilot_runs, setup.seed)
   plan = clean.report.plan
   least = pilot.size + max(8, 2 * (plan.slicing?.slices else 0))
   for observation in clean.final.chunks(if plan.is_mirrored { 2 } else { 1 }) {
     if @calls.size + observation.size > setup.budget { break }
-    needed = max(least, @runs + observation.size)
-    for run in observation {
-      if not @try_run(run.inputs, needed, setup, faults) { return none }
+    finished = @runs
+    for at, run in observation {
+      match @try_run(run.inputs, max(least, finished + observation.size), setup, faults) {
+        :worked => {}
+        :out_of_budget if finished >= least => {
+          @runs = finished
+          @given_up = at + 1
+          return clean
+        }
+        :out_of_budget | :out_of_retries => return none
+      }
     }
   }
 
@@ -79,7 +91,7 @@ test "any failures get just the calls that the rules give, within the budget" (
   }
 
   clean = expected else panic("the call should have failed")
-  expect calls == walk.calls and report.retries == calls.size - walk.runs
+  expect calls == walk.calls and report.retries == walk.retries
   expect report.pilot_runs == clean.pilot.size
     and report.pilot_runs + report.final_runs == walk.runs
   expect report.plan == clean.report.plan and report.trials == clean.report.trials
