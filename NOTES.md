@@ -64,6 +64,6 @@ With several values, each of these holds for each value.
   The pilot's scores don't, so a helper with a huge offset may be used though it limits the
   precision.
 - 0 and -0 count as one value. A least error that's too small for a float is rounded up to 5e-324.
-- A model that never varies gets plain runs, a standard error of 0, and a saving of minus the pilot
-  and the retries.
+- A model that never varies gets plain runs, a standard error of 0, and a saving of minus the pilot,
+  the retries and any run given up.
 - A model may have no inputs, and then no slicing is tried.

@@ -55,12 +55,13 @@ closure and use ports. If it fails, `estimate` fails with the same failure, unle
 | In `Report` | |
 |-|-|
 | `estimate`, `standard_error` | These come from the final runs, and none of the pilot's. |
-| `runs_saved` | The plain runs that would give the same error, less all the runs and retries that were made. It's negative if the pilot wasn't earned back, and infinite if the standard error is 0. |
+| `runs_saved` | The plain runs that would give the same error, less every call that was made. It's negative if the pilot wasn't earned back, and infinite if the standard error is 0. |
 | `plan` | `is_mirrored`, the `slicing` if any, and the helpers' `corrections`. |
 | `trials` | The plans that the pilot tried, each with its variance relative to plain runs. |
 | `doubted_helpers` | The positions of the helpers whose means the pilot contradicted, in rising order and counted from 0. If it isn't empty, check those means. |
-| `pilot_runs`, `final_runs` | How many calls gave an output. |
+| `pilot_runs`, `final_runs` | How many runs gave an output and weren't given up. |
 | `retries` | How many retries were made in all. |
+| `runs_given_up` | 0, 1 or 2, as [Retries](#retries) explains. These four counts add up to the calls of the model. |
 
 `estimate` fails with a `sharpen.Problem` if the budget or the pilot is too small, a run returns the
 wrong number of helpers, a mean or an output isn't finite, or the arithmetic overflows.
@@ -123,10 +124,10 @@ no weighted value varied, the runs are plain. A list of one value gives `estimat
 
 | In `JointReport` | |
 |-|-|
-| `values` | Each value's `estimate`, `standard_error`, `runs_saved` and `corrections`, in order. Each saving is less all the runs and retries that were made. |
+| `values` | Each value's `estimate`, `standard_error`, `runs_saved` and `corrections`, in order. Each saving is less every call that was made. |
 | `is_mirrored`, `slicing` | What the final runs did. |
 | `trials` | Each has its `plan`, with a list of `corrections` for each value. `relative_variance` is its combined score, and `own_variances` has the values' own scores, which show which of them pull against each other. |
-| `doubted_helpers`, `pilot_runs`, `final_runs`, `retries` | These are as in `Report`. |
+| `doubted_helpers`, `pilot_runs`, `final_runs`, `retries`, `runs_given_up` | These are as in `Report`. |
 
 It fails as `estimate` does, even if it's a value of weight 0 that isn't finite or overflows. It
 also fails with a `sharpen.JointProblem` if a run returns the wrong number of values, or before any
@@ -150,10 +151,13 @@ that failure. If the model never fails, allowing retries changes no figure.
   number of values or helpers, fails the call at once.
 - **Retries come out of the budget.** The pilot keeps its size, and each retry leaves one call fewer
   for the final runs.
-- **A retry that the budget can't cover isn't made,** and the call fails with the model's latest
-  failure. That happens if the failure is in the budget's last run or pair, with no call to spare,
-  or if retries would leave fewer than 8 final runs, or than two for each slice. So if 1 call in
-  1,000 fails, 1 or 2 estimates in 1,000 still do, however many retries you allow.
+- **A final run is given up if it has a retry left that the budget can't cover.** If it's a pair's
+  second run, the first goes with it. No more calls are made, and the answer comes from the finished
+  runs and pairs. `runs_given_up` counts those that went, and they play no part in any estimate or
+  standard error. Their retries still count in `retries`. Giving up a run doesn't bias the estimate,
+  even if your largest values fail most often.
+- **The call still fails if retries would leave too few runs,** with the model's latest failure. The
+  pilot has to be finished, and so do 8 final runs, or two for each slice if that's more.
 
 ## Doubted helpers
 A helper is doubted if its values in all the pilot's runs aren't all equal, and their average is

@@ -10,7 +10,7 @@ import ./problem { Problem }
 import ./uniform
 
 // The figures of each value, in order.
-pub data Measurement { values: List<Average>, runs: Int, retries: Int }
+pub data Measurement { values: List<Average>, runs: Int, retries: Int, runs_given_up: Int }
 
 pub data Average {
   estimate: F64,
@@ -43,6 +43,11 @@ fn least_runs(plan: JointPlan) -> Int {
 
 // Follows the plan for as many whole observations as fit in `most_calls`, along with their retries.
 // Each run may be retried `retries_each` times, so long as its observation can still be finished.
+// If that's all that stops a retry, and enough runs are finished, the observation is given up.
+//
+// That doesn't bias the average, even if the largest values fail most often. The finished
+// observations would have fitted in any order, so each is as likely to be large as its stratum's
+// first, which is never given up. Going on to another observation would spoil that.
 pub fn measure<O, E>(
   plan: JointPlan,
   shape: Shape,
@@ -57,10 +62,29 @@ pub fn measure<O, E>(
   claim before model.evaluate(_, _, most_retries) { most_retries <= retries_each } except [simulate]
   claim if succeeds { model.evaluate never failed } except [simulate]
   claim if succeeds {
-    model.evaluate.calls.size == result.runs
-      and model.attempt.calls.size == result.runs + result.retries
-      and result.runs + result.retries >= most_calls - 1
+    model.evaluate.calls.size == result.runs + result.runs_given_up
+      and model.attempt.calls.size == result.runs + result.retries + result.runs_given_up
+      and result.runs + result.retries + result.runs_given_up >= most_calls - 1
   } except [simulate]
+
+  // Only the last observation can be given up, and no call is made after that.
+  claim before model.evaluate(_, _) { model.evaluate never returned none } except [simulate]
+  claim if succeeds {
+    0 <= result.runs_given_up <= (if plan.is_mirrored { 2 } else { 1 })
+      and (result.runs_given_up > 0) == (model.evaluate returned none)
+  } except [simulate]
+
+  // It has to have a retry left, which wouldn't leave the calls to finish it, and there have to be
+  // enough runs without it.
+  claim before model.evaluate(_, _, most_retries, may_give_up) {
+    if may_give_up { most_retries < retries_each }
+  } except [simulate]
+
+  claim if succeeds and result.runs_given_up > 0 {
+    result.runs + result.retries + (if plan.is_mirrored { 2 } else { 1 }) == most_calls
+      and result.runs >= 8
+      and result.runs >= 2 * (plan.slicing?.slices else 0)
+  }
 
   claim if succeeds {
     result.values.size == shape.values and every average in result.values {
@@ -71,7 +95,7 @@ pub fn measure<O, E>(
   // A mirrored pair counts as one observation, and any other run as one by itself.
   claim before average_of(strata) {
     strata.sum(stratum => stratum.count) * (if plan.is_mirrored { 2 } else { 1 })
-      == model.evaluate.calls.size
+      == finished_runs(plan)
   } except [simulate]
 
   claim before model.evaluate(_, inputs) { uniform.are_inputs(inputs, shape.inputs) } except [
@@ -105,9 +129,9 @@ pub fn measure<O, E>(
     identical(followed, plan)
       and identical(known, shape)
       and runs.size == (corrected.calls.size + 1) * (if plan.is_mirrored { 2 } else { 1 })
-      and runs[runs.size - 1].result is some(latest)
+      and runs[runs.size - 1].result is some(some(latest))
       and if plan.is_mirrored {
-        runs[runs.size - 2].result is some(first) and output.is_between(first, latest)
+        runs[runs.size - 2].result is some(some(first)) and output.is_between(first, latest)
       } else {
         identical(output, latest)
       }
@@ -124,9 +148,10 @@ pub fn measure<O, E>(
       }
   } except [simulate]
 
-  // Its least error goes by its own value in every run, before any pairing or correction.
+  // Its least error goes by its own value in every finished run, before any pairing or correction.
   claim before average_of(_, spread) {
-    are_values_of(spread.outcomes.values, average_of.calls.size, model.evaluate.calls)
+    spread.outcomes.values.size == finished_runs(plan)
+      and are_values_of(spread.outcomes.values, average_of.calls.size, model.evaluate.calls)
   } except [simulate]
 
   claim if succeeds { are_results_of(result.values, average_of.calls) } except [simulate]
@@ -136,6 +161,7 @@ pub fn measure<O, E>(
   runs_in_each = sampling.runs_per_observation()
   least = least_runs(plan)
   var inputs = List.filled(shape.inputs, 0.0), observation = 0, runs = 0, retries = 0
+  var runs_given_up = 0
   var strata = List.filled(shape.values, List.filled(stratum_count, Moments()))
   var spreads = List.filled(shape.values, Spread { halves: Moments(), outcomes: Outcomes() })
   while most_calls - runs - retries >= runs_in_each {
@@ -145,7 +171,8 @@ pub fn measure<O, E>(
     invariant corrected.calls.size == observation
     invariant model.evaluate.calls.size == observation * (if plan.is_mirrored { 2 } else { 1 })
     invariant every value, spread in spreads {
-      are_values_of(spread.outcomes.values, value, model.evaluate.calls)
+      spread.outcomes.values.size == runs
+        and are_values_of(spread.outcomes.values, value, model.evaluate.calls)
     }
 
     invariant every own in strata {
@@ -172,37 +199,49 @@ pub fn measure<O, E>(
     }
 
     // Retries only get the calls that this observation and the fewest runs don't need.
-    runs += runs_in_each
-    spare = most_calls - max(runs, least)
+    spare = most_calls - max(runs + runs_in_each, least)
     var output = model.evaluate(
       shape,
       inputs,
       min(retries_each, spare - retries),
+      runs >= least and spare - retries < retries_each,
       edit retries,
       simulate,
       to_run,
-    )
+    ) else {
+      runs_given_up = 1
+      break
+    }
 
     // This is the `require` of `note`.
     prove spreads.size == output.value_count()
-    note(edit spreads, output)
     if plan.is_mirrored {
       uniform.mirror(edit inputs)
       second = model.evaluate(
         shape,
         inputs,
         min(retries_each, spare - retries),
+        runs >= least and spare - retries < retries_each,
         edit retries,
         simulate,
         to_run,
-      )
+      ) else {
+        runs_given_up = 2
+        break
+      }
+
+      // The first run is only noted now, since it would have been given up with the second.
+      note(edit spreads, output)
 
       // This is the `require` of `note`.
       prove spreads.size == second.value_count()
       note(edit spreads, second)
       output = model.average(output, second)
+    } else {
+      note(edit spreads, output)
     }
 
+    runs += runs_in_each
     left = corrected(output, plan, shape)
 
     // This is the `require` of `deal`.
@@ -220,7 +259,7 @@ pub fn measure<O, E>(
     values.push(average_of(strata[value], spreads[value], corrections, shape))
   }
 
-  Measurement { values, runs, retries }
+  Measurement { values, runs, retries, runs_given_up }
 }
 
 // Adds each of a run's values to its own spread.
@@ -313,11 +352,24 @@ spec fn dealt_to(
   }
 }
 
+// How many runs there have been, apart from any that were given up.
+spec fn finished_runs(plan: JointPlan) -> Int {
+  made = model.evaluate.calls.size
+  if not (model.evaluate returned none) {
+    made
+  } else if plan.is_mirrored and made % 2 == 0 {
+    made - 2
+  } else {
+    made - 1
+  }
+}
+
+// Whether these are one value's numbers in the earliest of the runs.
 spec fn are_values_of(numbers: [F64], value: Int, runs: [CallOf<model.evaluate>]) -> Bool {
-  numbers.size == runs.size and every at, run in runs {
-    run.result is some(output)
+  numbers.size <= runs.size and every at, number in numbers {
+    runs[at].result is some(some(output))
       and 0 <= value < output.value_count()
-      and identical(output.value(value), numbers[at])
+      and identical(output.value(value), number)
   }
 }
 

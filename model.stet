@@ -71,21 +71,23 @@ fn Run.is_finite(self) -> Bool {
 // What a model takes and returns.
 pub data Shape { inputs: Size, values: Size = 1, helper_means: List<F64> }
 
-// Makes one run, and adds any retries that it took to `retries`. A bad output ends the estimate,
-// since skipping it would bias the average. `to_run` is apart from `simulate`, so that its refusals
+// Makes one run, and adds any retries that it took to `retries`. If its last try fails, so does
+// this, unless `may_give_up` lets it return none. A bad output always ends the estimate, since
+// skipping it would bias the average. `to_run` is apart from `simulate`, so that its refusals
 // aren't retried.
 pub fn evaluate<O, E>(
   shape: Shape,
   inputs: [F64],
   most_retries: Int,
+  may_give_up: Bool,
   edit retries: Int,
   simulate: fn([F64]) -> O fails E,
   to_run: fn(take O) -> Run fails E,
-) -> Run {
-  claim if succeeds {
-    result.has_shape(shape.values, shape.helper_means.size)
-      and (every at in 0..shape.values { result.value(at).is_finite() })
-      and every helper in result.helpers { helper.is_finite() }
+) -> Run? {
+  claim if succeeds and result is some(run) {
+    run.has_shape(shape.values, shape.helper_means.size)
+      and (every at in 0..shape.values { run.value(at).is_finite() })
+      and every helper in run.helpers { helper.is_finite() }
   }
 
   // Every try gets the run's inputs, and there's none after an output, even a bad one.
@@ -97,12 +99,17 @@ pub fn evaluate<O, E>(
   claim attempt.calls.size == 1 + retries - old retries except [simulate]
   claim 0 <= retries - old retries <= max(most_retries, 0)
 
-  // A run is only given up without an output once all its retries are made.
-  claim attempt returned _ or (fails and retries - old retries == max(most_retries, 0)) except [
+  // A run only ends without an output once all its retries are made.
+  claim attempt returned _
+    or (retries - old retries == max(most_retries, 0)
+      and if may_give_up { succeeds and result is none } else { fails }) except [simulate]
+
+  // A run that gave an output is never given up, even if that's a bad one.
+  claim if succeeds and result is none { may_give_up and attempt never returned _ } except [
     simulate,
   ]
 
-  run = to_run(first_output(inputs, most_retries, edit retries, simulate))
+  run = to_run(try first_output(inputs, most_retries, may_give_up, edit retries, simulate))
   if run.value_count() != shape.values { panic("a run's values are counted as it's made") }
   if run.helpers.size != shape.helper_means.size {
     fail Problem.wrong_helper_count(expected: shape.helper_means.size, found: run.helpers.size)
@@ -112,18 +119,20 @@ pub fn evaluate<O, E>(
   run
 }
 
-// Tries the model until it gives an output, or else fails as its last try did.
+// Tries the model until it gives an output, or else gives up or fails as its last try did.
 fn first_output<O, E>(
   inputs: [F64],
   most_retries: Int,
+  may_give_up: Bool,
   edit retries: Int,
   simulate: fn([F64]) -> O fails E,
-) -> O {
+) -> O? {
   var left = most_retries
   loop {
     decreases left
 
     return attempt(inputs, simulate) catch failure {
+      if left <= 0 and may_give_up { return none }
       if left <= 0 { fail failure }
       left -= 1
       retries += 1

@@ -6,6 +6,7 @@ test "the model runs once on the given inputs, and any finite output is passed o
   helpers: List<F64>,
   doublings: i8,
   most_retries: u8,
+  may_give_up: Bool,
 ) {
   scale = 2.0.pow(F64(doublings))
   output = Run {
@@ -27,6 +28,7 @@ test "the model runs once on the given inputs, and any finite output is passed o
     shape,
     inputs,
     Int(most_retries),
+    may_give_up,
     edit retries,
     given => {
       seen.push(given.map(input => input.bits()))

@@ -16,7 +16,8 @@ pub data Findings {
   retries: Int,
 }
 
-// Each run may be retried `retries_each` times, for as long as the split has runs to spare.
+// Each run may be retried `retries_each` times, for as long as the split has runs to spare. None is
+// given up.
 pub fn run<O, E>(
   shape: Shape,
   weights: [F64],
@@ -36,6 +37,7 @@ pub fn run<O, E>(
   claim before model.evaluate(_, _, most_retries) { most_retries <= retries_each } except [simulate]
   claim if succeeds { model.evaluate.calls.size == 2 * split.pilot_pairs } except [simulate]
   claim if succeeds { model.evaluate never failed } except [simulate]
+  claim model.evaluate never returned none except [simulate]
   claim if succeeds {
     last trials.try_plans returned tried and identical(tried, result.trials)
   } except [simulate]
@@ -124,11 +126,13 @@ pub fn run<O, E>(
 
     uniform.fill(edit inputs, edit rng)
     var most_retries = min(retries_each, split.spare_runs() - retries)
-    first = model.evaluate(shape, inputs, most_retries, edit retries, simulate, to_run)
+    first =
+      model.evaluate(shape, inputs, most_retries, false, edit retries, simulate, to_run) else never
     var mirrored = copy inputs
     uniform.mirror(edit mirrored)
     most_retries = min(retries_each, split.spare_runs() - retries)
-    second = model.evaluate(shape, mirrored, most_retries, edit retries, simulate, to_run)
+    second = model.evaluate(shape, mirrored, most_retries, false, edit retries, simulate, to_run)
+      else never
     pairs.push(Pair { inputs, first, second })
   }
 
@@ -155,6 +159,6 @@ pub fn run<O, E>(
 // Whether the pair holds the outputs of the run at this position and the next.
 spec fn is_made_by(pair: Pair, at: Int, runs: [CallOf<model.evaluate>]) -> Bool {
   0 <= at < runs.size - 1
-    and identical(runs[at].result, some(pair.first))
-    and identical(runs[at + 1].result, some(pair.second))
+    and identical(runs[at].result, some(some(pair.first)))
+    and identical(runs[at + 1].result, some(some(pair.second)))
 }

@@ -41,7 +41,8 @@ pub data Setup {
   // How much of the budget goes to the pilot. By default it's a tenth, from 32 to 10,000 runs.
   pilot_runs: Int? = none,
   // How many more times each run is tried, with the same inputs, while the model fails. Each retry
-  // comes out of the budget, and one that the budget can't cover isn't made.
+  // comes out of the budget, and one that the budget can't cover isn't made. If enough final runs
+  // are finished, the run is then given up, and the answer comes from those.
   retries_per_run: RetryCount = 0,
 }
 
@@ -49,8 +50,8 @@ pub data Report {
   estimate: F64,
   standard_error: F64,
   // About how many more runs a plain average would need for the same standard error, after paying
-  // for the pilot and the retries. It's negative if the plan didn't earn those back, and infinite
-  // if it removed all the error.
+  // for the pilot, the retries and any runs given up. It's negative if the plan didn't earn those
+  // back, and infinite if it removed all the error.
   runs_saved: F64,
   // What the final runs did.
   plan: Plan,
@@ -59,11 +60,14 @@ pub data Report {
   // The positions of the helpers whose means the pilot contradicted, in rising order and counted
   // from 0. No trial or plan uses them.
   doubted_helpers: List<Int>,
-  // These count only the calls that gave an output.
+  // These count only the runs that gave an output and weren't given up.
   pilot_runs: Int,
   final_runs: Int,
   // How many calls failed and were made again, in the pilot and the final runs together.
   retries: Int = 0,
+  // 1 if the last run failed and the budget couldn't cover its retry, or 2 if that was a pair's
+  // second run, which takes the first with it. They play no part in the estimate or its error.
+  runs_given_up: Int = 0,
 }
 
 // The fields are as in `Report`, and all but `values` are the same for every value.
@@ -77,28 +81,30 @@ pub data JointReport {
   pilot_runs: Int,
   final_runs: Int,
   retries: Int = 0,
+  runs_given_up: Int = 0,
 }
 
 // One of several values' figures, which are as in `Report`.
 pub data Figures {
   estimate: F64,
   standard_error: F64,
-  // This is less all the runs and retries that were made, as if no other value had shared them.
+  // This is less every call that was made, as if no other value had shared them.
   runs_saved: F64,
   corrections: List<Correction>,
 }
 
 // Estimates the average of the model's value. The model gets `setup.inputs` independent numbers,
-// each uniform and strictly between 0 and 1. If it fails and can't be retried, so does this call,
-// with the same failure.
+// each uniform and strictly between 0 and 1. If a run fails and can't be retried or given up, so
+// does this call, with the same failure.
 pub fn estimate<E>(setup: Setup, simulate: fn([F64]) -> Output fails E) -> Report
     fails E | Problem {
   // The budget is never exceeded, and the report says how much of it was spent.
   claim model.attempt.calls.size <= max(setup.budget, 0) except [simulate]
   claim if succeeds {
-    model.evaluate.calls.size == result.pilot_runs + result.final_runs
-      and model.attempt.calls.size == result.pilot_runs + result.final_runs + result.retries
-      and result.pilot_runs + result.final_runs + result.retries >= setup.budget - 1
+    runs = result.pilot_runs + result.final_runs + result.runs_given_up
+    model.evaluate.calls.size == runs
+      and model.attempt.calls.size == runs + result.retries
+      and runs + result.retries >= setup.budget - 1
   } except [simulate]
 
   claim before model.evaluate(_, inputs) {
@@ -132,8 +138,11 @@ pub fn estimate<E>(setup: Setup, simulate: fn([F64]) -> Output fails E) -> Repor
       and every trial in result.trials { trial.plan.avoids(result.doubted_helpers) }
   }
 
-  // A bad run is never skipped.
+  // A bad run is never skipped, and one that's given up is reported.
   claim if succeeds { model.evaluate never failed } except [simulate]
+  claim if succeeds {
+    0 <= result.runs_given_up <= 2 and (result.runs_given_up > 0) == (model.evaluate returned none)
+  } except [simulate]
 
   claim if succeeds {
     result.estimate.is_finite() and result.standard_error.is_finite()
@@ -157,6 +166,7 @@ pub fn estimate<E>(setup: Setup, simulate: fn([F64]) -> Output fails E) -> Repor
     pilot_runs: joint.pilot_runs,
     final_runs: joint.final_runs,
     retries: joint.retries,
+    runs_given_up: joint.runs_given_up,
   }
 }
 
@@ -200,9 +210,10 @@ fn estimate_runs<O, E>(
   // The budget is never exceeded, and the report says how much of it was spent.
   claim model.attempt.calls.size <= max(setup.budget, 0) except [simulate]
   claim if succeeds {
-    model.evaluate.calls.size == result.pilot_runs + result.final_runs
-      and model.attempt.calls.size == result.pilot_runs + result.final_runs + result.retries
-      and result.pilot_runs + result.final_runs + result.retries >= setup.budget - 1
+    runs = result.pilot_runs + result.final_runs + result.runs_given_up
+    model.evaluate.calls.size == runs
+      and model.attempt.calls.size == runs + result.retries
+      and runs + result.retries >= setup.budget - 1
   } except [simulate]
 
   claim before model.evaluate(_, inputs) {
@@ -256,14 +267,17 @@ fn estimate_runs<O, E>(
     last final_runs.measure(followed) returned measured
       and result.follows(followed)
       and measured.runs == result.final_runs
+      and measured.runs_given_up == result.runs_given_up
       and measured.values.size == result.values.size
       and every at, figures in result.values {
         identical(figures.estimate, measured.values[at].estimate)
           and identical(figures.standard_error, measured.values[at].standard_error)
           and identical(
             figures.runs_saved,
-            measured.values[at].equivalent_plain_runs
-              - (F64(result.pilot_runs) + F64(result.final_runs) + F64(result.retries)),
+            measured.values[at].equivalent_plain_runs - (
+              F64(result.pilot_runs) + F64(result.final_runs) + F64(result.retries)
+                + F64(result.runs_given_up)
+            ),
           )
       }
   } except [simulate]
@@ -285,8 +299,11 @@ fn estimate_runs<O, E>(
     }) and every trial in result.trials { trial.plan.avoids(result.doubted_helpers) }
   }
 
-  // A bad run is never skipped.
+  // A bad run is never skipped, and one that's given up is reported.
   claim if succeeds { model.evaluate never failed } except [simulate]
+  claim if succeeds {
+    0 <= result.runs_given_up <= 2 and (result.runs_given_up > 0) == (model.evaluate returned none)
+  } except [simulate]
 
   claim if succeeds {
     result.values.size == weights.size
@@ -331,12 +348,13 @@ fn estimate_runs<O, E>(
   )
   pilot_runs = 2 * split.pilot_pairs
   retries = findings.retries + measurement.retries
-  runs_made = F64(pilot_runs) + F64(measurement.runs) + F64(retries)
+  calls_made =
+    F64(pilot_runs) + F64(measurement.runs) + F64(retries) + F64(measurement.runs_given_up)
   JointReport {
     values: List.filled_by(weights.size, at => Figures {
       estimate: measurement.values[at].estimate,
       standard_error: measurement.values[at].standard_error,
-      runs_saved: measurement.values[at].equivalent_plain_runs - runs_made,
+      runs_saved: measurement.values[at].equivalent_plain_runs - calls_made,
       corrections: chosen.corrections[at],
     }),
     is_mirrored: chosen.is_mirrored,
@@ -346,6 +364,7 @@ fn estimate_runs<O, E>(
     pilot_runs,
     final_runs: measurement.runs,
     retries,
+    runs_given_up: measurement.runs_given_up,
   }
 }
 
@@ -380,6 +399,7 @@ spec fn Report.says_the_same_as(self, joint: JointReport) -> Bool {
     and @pilot_runs == joint.pilot_runs
     and @final_runs == joint.final_runs
     and @retries == joint.retries
+    and @runs_given_up == joint.runs_given_up
     and @trials.size == joint.trials.size
     and every at, trial in joint.trials {
       trial.plan.corrections.size == 1

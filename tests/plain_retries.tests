@@ -92,6 +92,8 @@ test "any failures get just the calls that the rules give, within the budget" (
 
   clean = expected else panic("the call should have failed")
   expect calls == walk.calls and report.retries == walk.retries
+  expect report.runs_given_up == walk.given_up
+  expect report.pilot_runs + report.final_runs + report.retries + report.runs_given_up == calls.size
   expect report.pilot_runs == clean.pilot.size
     and report.pilot_runs + report.final_runs == walk.runs
   expect report.plan == clean.report.plan and report.trials == clean.report.trials

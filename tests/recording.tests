@@ -101,6 +101,7 @@ pub fn own_report(joint: JointReport, value: Int) -> Report {
     pilot_runs: joint.pilot_runs,
     final_runs: joint.final_runs,
     retries: joint.retries,
+    runs_given_up: joint.runs_given_up,
   }
 }
 

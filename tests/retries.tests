@@ -164,18 +164,95 @@ test "the pilot makes no retry that would leave fewer than 8 final runs" {
 test "a late failure costs the last pair, and not the budget or the whole call" {
   var solver = Solver { failing: [each(9990, 9997, 9998)] }
   report = solver.estimate(Setup { ..usual, retries_per_run: 3 })
-  expect solver.calls.size == 9999 and counts(report) == (1000, 8998, 1)
+  expect solver.calls.size == 9999
+    and counts(report) == (1000, 8998, 1)
+    and report.runs_given_up == 0
   expect report.estimate
     == without_failures(Setup { ..usual, budget: 9998, pilot_runs: 1000 }).estimate
 }
 
 test "a failure in the budget's last pair costs that pair, and not the whole call" {
-  (call, saved) = each((9999, "16116656"), (10_000, "16116655"))
+  (call, given_up, saved) = each((9999, 1, "16116656"), (10_000, 2, "16116655"))
   var solver = Solver { failing: [call] }
   report = solver.estimate(Setup { ..usual, retries_per_run: 3 })
   expect solver.calls.size == call and counts(report) == (1000, 8998, 0)
   expect shown(report.estimate, report.standard_error, 5) == "7.96428 ± 0.00323"
-  expect report.runs_saved.to_fixed(0) == saved
+  expect report.runs_given_up == given_up and report.runs_saved.to_fixed(0) == saved
+}
+
+test "the retries of a run that's given up still count" {
+  var solver = Solver { failing: [9998, 9999, 10_000] }
+  report = solver.estimate(Setup { ..usual, retries_per_run: 3 })
+  expect shown(report.estimate, report.standard_error, 5) == "7.96419 ± 0.00323"
+  expect counts(report) == (1000, 8996, 2) and report.runs_given_up == 2
+  expect report.runs_saved.to_fixed(0) == "16118170"
+}
+
+test "a run that has used up its allowance isn't given up" {
+  retries_per_run = each(0, 2)
+  var solver = Solver { failing: calls_from(10_000 - retries_per_run, 10_000) }
+  expect solver.estimate(Setup { ..usual, retries_per_run }) fails TimedOut { call: 10_000 }
+}
+
+test "nor is one whose output is bad" {
+  bad_call = each(9999, 10_000)
+  (values, helpers): (List<F64>, List<F64>) =
+    each(([F64.nan()], [100.0]), ([1.0], []), ([], [100.0]))
+  var solver = Solver {}
+  _ = sharpen.estimate_jointly(Setup { ..usual, retries_per_run: 3 }, [1.0], u => {
+    output = solver.payoff(u)
+    if solver.calls.size == bad_call { return JointOutput { values, helpers } }
+    JointOutput { values: [output.value], helpers: output.helpers }
+  }) catch problem {
+    expect problem is Problem(_) | JointProblem(_) and solver.calls.size == bad_call
+    return
+  }
+
+  panic("the bad run was accepted")
+}
+
+test "nor is one that would leave too few final runs" {
+  call = each(5, 40)
+  var solver = Solver { failing: [call] }
+  expect solver.estimate(Setup { ..usual, budget: 40, retries_per_run: 3 }) fails TimedOut { call }
+}
+
+test "a plan that isn't mirrored gives up just the run that failed" {
+  var calls = 0
+  report = sharpen.estimate(Setup { inputs: 2, budget: 10_000, seed: 1, retries_per_run: 3 }, u => {
+    calls += 1
+    if calls == 10_000 { fail TimedOut { call: calls } }
+    Output { value: (u[0] - 0.5).powi(2) }
+  })
+
+  expect not report.plan.is_mirrored and counts(report) == (1000, 8999, 0)
+  expect shown(report.estimate, report.standard_error, 8) == "0.08336049 ± 0.00005476"
+  expect report.runs_given_up == 1 and report.runs_saved.to_fixed(0) == "1846275"
+}
+
+test "several values give up the same pair" {
+  var solver = Solver { failing: [10_000] }
+  report = solver.estimate_jointly(Setup { ..usual, retries_per_run: 1 })
+  expect report.values.map(value => value.estimate.to_fixed(5))
+    == ["13.58901", "4.29174", "9.29721"]
+  expect (report.final_runs, report.retries, report.runs_given_up) == (8998, 0, 2)
+}
+
+// Every pair averages a half, so only the least error is left. The last pair's first run gives
+// `last`.
+fn with_last_pair_given_up(last: F64) -> Report {
+  var calls = 0
+  sharpen.estimate(Setup { inputs: 2, budget: 100, seed: 1, retries_per_run: 1 }, u => {
+    calls += 1
+    if calls == 100 { fail TimedOut { call: calls } }
+    Output { value: if calls == 99 { last } else if u[0] < u[1] { 1.0 } else { 0.0 } }
+  })
+}
+
+test "the first run of a pair that's given up changes no figure, not even the least error" {
+  report = with_last_pair_given_up(each(1.0, 0.5, -1e300))
+  expect report.runs_given_up == 2 and report.standard_error == 1.0 / 66.0
+  expect report == with_last_pair_given_up(0.0)
 }
 
 test "a failure in the budget's last pair is retried if an odd call is left" {
@@ -193,6 +270,17 @@ test "retries may leave just two final runs for each slice, and no fewer" {
   solver = Solver { failing: calls_from(1001, 1969) }
   expect solver.estimate(setup) fails TimedOut { call: 1969 }
   expect solver.calls.size == 1969
+}
+
+test "a pair is given up if two final runs for each slice are finished, and no fewer" {
+  setup = Setup { ..usual, budget: 2000, pilot_runs: 1000, retries_per_run: Int.max_value() }
+  var solver = Solver { failing: calls_from(1033, 2000) }
+  report = solver.estimate(setup)
+  expect report.plan.slicing?.slices == 16 and counts(report) == (1000, 32, 966)
+  expect report.runs_given_up == 1
+
+  solver = Solver { failing: calls_from(1032, 2000) }
+  expect solver.estimate(setup) fails TimedOut { call: 2000 }
 }
 
 test "without slices, retries may leave just 8 final runs, and no fewer" {
