@@ -172,13 +172,20 @@ pub spec fn has_simpler_plans_first<T: Tried>(trials: [T]) -> Bool {
   }
 }
 
-// No plan scored lower, and each simpler one scored higher, unless its score is NaN. Even then,
-// plain runs are only given up for a lower score.
+// Whether the score is no lower than the other, or lower by no more than a millionth of it.
+spec fn ties_or_loses(score: F64, other: F64) -> Bool {
+  score >= other or score >= (1.0 - 1e-6) * other
+}
+
+// Each simpler plan scored clearly higher, and one that scored lower was no clear gain on an
+// earlier one. If a score is NaN, plain runs are still only given up for a lower score.
 pub spec fn has_won<T: Tried>(best: T, trials: [T]) -> Bool {
   (combines(best, false, false, false) or best.score() < trials[0].score())
-    and every other in trials {
-      not (other.score() < best.score())
-        and (not is_simpler(other, best) or not (other.score() <= best.score()))
+    and every at, other in trials {
+      (not is_simpler(other, best) or not ties_or_loses(best.score(), other.score()))
+        and if other.score() < best.score() {
+          any earlier in 0..at { ties_or_loses(other.score(), trials[earlier].score()) }
+        }
     }
 }
 
@@ -187,13 +194,16 @@ pub spec fn has_won<T: Tried>(best: T, trials: [T]) -> Bool {
 pub fn best(trials: [JointTrial]) -> Int {
   require not trials.is_empty()
   claim 0 <= result < trials.size
-  claim every trial in trials {
-    not (trial.relative_variance < trials[result].relative_variance)
+  claim every at, trial in trials {
+    if trial.relative_variance < trials[result].relative_variance {
+      any earlier in 0..at {
+        ties_or_loses(trial.relative_variance, trials[earlier].relative_variance)
+      }
+    }
   }
 
   claim every earlier in trials[..result] {
-    earlier.relative_variance.is_nan()
-      or trials[result].relative_variance < earlier.relative_variance
+    not ties_or_loses(trials[result].relative_variance, earlier.relative_variance)
   }
 
   // Any other trial has to beat the first, which it can't do if either score is NaN.

@@ -452,7 +452,7 @@ test "each technique in the plan looked better than doing without it" (
     is_simpler = techniques(other.plan).size < techniques(chosen.plan).size
       and techniques(other.plan).all(name => techniques(chosen.plan).has(name))
     expect chosen.relative_variance <= other.relative_variance
-    expect not is_simpler or chosen.relative_variance < other.relative_variance
+    expect not is_simpler or chosen.relative_variance < 0.999999 * other.relative_variance
   }
 
   // There was something to compare with. A plan may have no use for helpers, and isn't listed

@@ -194,10 +194,15 @@ fn expect_plain_joint_trials(joint: JointRecording) {
   }
 }
 
-// The lowest score wins, and a value of weight 0 then gets whichever helpers pay for it.
+// The last trial to gain over a millionth on all before it wins, and a value of weight 0 then gets
+// whichever helpers pay for it.
 fn expect_plain_choice(joint: JointRecording) {
-  winner =
-    joint.report.trials.min_by(trial => trial.relative_variance) else panic("there's no trial")
+  var winner = joint.report.trials[0], lowest = F64.infinity()
+  for trial in joint.report.trials {
+    if 1.0 - trial.relative_variance / lowest > 1e-6 { winner = trial }
+    lowest = min(lowest, trial.relative_variance)
+  }
+
   expect joint.report.is_mirrored == winner.plan.is_mirrored
     and joint.report.slicing == winner.plan.slicing
   for value, recorded in joint.values {
