@@ -57,6 +57,9 @@ With several values, each of these holds for each value.
 - A value has varied if any two of its pilot runs differ, however slightly. A weight of -0 is 0.
 - Bad weights are reported ahead of a bad setup, and a wrong number of values ahead of anything else
   that's wrong with that run.
+- A plan has to gain over a millionth on every earlier trial, even one that itself only tied. So a
+  value with under about a millionth of the weight can't get a technique used, not even its own
+  helpers, though a value of weight 0 gets those.
 - A plan that leaves less than 1e-10 of the variance counts as exact, so nothing is added to it.
 - Helpers whose corrections nearly cancel each other are scored as if they left about 1e-14 of
   those corrections' own variance, or more in a large pilot, since rounding could hide that much.

@@ -76,7 +76,8 @@ wrong number of helpers, a mean or an output isn't finite, or the arithmetic ove
   see.
 
 They overlap, so the pilot scores every combination, on the same runs. The lowest variance per run
-wins, and a technique that only ties is left out.
+wins, and a technique that only ties is left out. A gain of up to a millionth of the score is a tie,
+since it may be only rounding, and a tie goes to the plan that comes first in `trials`.
 
 ## Several values
 `estimate_jointly` averages several values from the same runs. It takes the same setup, a weight for

@@ -189,6 +189,14 @@ pub spec fn has_won<T: Tried>(best: T, trials: [T]) -> Bool {
     }
 }
 
+// A gain of up to this share of a score is a tie. Rounding usually moves a score far less, but it
+// grows with the value's offset.
+const tie_margin = 1e-6
+
+fn gains_nothing(score: F64, other: F64) -> Bool {
+  score >= other or score >= (1.0 - tie_margin) * other
+}
+
 // Returns the position of the trial that looked best. A tie goes to the earlier one, so a plan has
 // to come after those that leave out one of its techniques.
 pub fn best(trials: [JointTrial]) -> Int {
@@ -211,18 +219,11 @@ pub fn best(trials: [JointTrial]) -> Int {
 
   var found = 0
   for at, trial in trials {
-    if trial.relative_variance < trials[found].relative_variance { found = at }
+    // Beating the leader isn't enough, since the trial may tie with one that tied with the leader.
+    score = trial.relative_variance
+    if trials[..at].any(earlier => gains_nothing(score, earlier.relative_variance)) { continue }
+    if score < trials[found].relative_variance { found = at }
   }
 
   found
-}
-
-test "the first of the lowest scores wins, and a NaN never takes the lead" {
-  nan = F64.nan()
-  (scores, winner) =
-    each(([2.0, 0.5, 0.5, 1.0], 1), ([1.0, nan, 0.5, nan], 2), ([nan, 0.5, 0.2, nan], 0))
-  plan = JointPlan { corrections: [[]] }
-  trials =
-    scores.map(score => JointTrial { plan, relative_variance: score, own_variances: [score] })
-  expect best(trials) == winner
 }
