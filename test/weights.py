@@ -1,0 +1,30 @@
+#!/usr/bin/env python3
+# Weighting all the values has to take at most four times as long as weighting one. Only a built
+# program shows that. This goes by processor time, which other work on the machine hardly changes.
+
+import os
+import subprocess
+
+PROGRAM = "tmp/daily"
+
+
+def run(*arguments):
+    start = os.times().children_user
+    printed = subprocess.check_output([PROGRAM, *arguments], encoding="utf-8")
+    return printed, os.times().children_user - start
+
+
+def expect_quick(*shape):
+    """Returns what's printed with all the values weighted, and with just the last."""
+    with_all, all_seconds = run("all", *shape)
+    with_last, last_seconds = run("last", *shape)
+    times = f"{all_seconds:.2f} s with all weighted, and {last_seconds:.2f} s with the last"
+    print(*shape, times)
+    assert all_seconds <= 4 * last_seconds, times
+    return with_all, with_last
+
+
+subprocess.run(["stet", "build", "test/daily/main.stet", "-o", PROGRAM], check=True)
+
+answer = "mirrored: true, sliced: false\n0.4174 ± 0.0015\n7.9604 ± 0.0349\n"
+assert expect_quick() == (answer, answer)
