@@ -3,7 +3,7 @@
 
 must only panic explicitly
 
-import ./scatter { Row, Scatter, are_below, have_width }
+import ./scatter { Row, Scatter, are_below, have_width, squares_of_each }
 
 const fold_count = 4
 
@@ -21,8 +21,7 @@ pub type Folds { folds: List<Fold>, whole: Scatter, noise: List<F64> }
 pub data Fit { helpers: List<Int>, coefficients: List<F64>, variance: F64 }
   where coefficients.size == helpers.size
 
-// `columns` picks the helpers from each row, and then one value. The rows of a pair stay in one
-// fold, since either one gives away much about the other.
+// `columns` picks the helpers from each row, and then one value.
 pub fn Folds.new(
   rows: [Row],
   columns: [Int],
@@ -37,10 +36,8 @@ pub fn Folds.new(
   require are_below(strata, stratum_count)
   claim result.helper_count() == noise.size - 1
 
-  pairs = rows.size / rows_per_pair
   parts = List.filled_by(fold_count, part => {
-    start = pairs * part / fold_count * rows_per_pair
-    end = pairs * (part + 1) / fold_count * rows_per_pair
+    (start, end) = bounds(part, rows.size, rows_per_pair)
     Scatter.of(rows[start..end], columns, strata[start..end], stratum_count)
   })
 
@@ -58,7 +55,40 @@ pub fn Folds.new(
   Folds { folds, whole, noise }
 }
 
+// Where a fold's rows start and end. The rows of a pair stay in one fold, since either one gives
+// away much about the other.
+fn bounds(fold: Int, row_count: Size, rows_per_pair: Int) -> (Int, Int) {
+  require 0 <= fold < fold_count and 1 <= rows_per_pair <= 2
+
+  pairs = row_count / rows_per_pair
+  (pairs * fold / fold_count * rows_per_pair, pairs * (fold + 1) / fold_count * rows_per_pair)
+}
+
 pub fn Folds.without_helpers(self) -> Fit { @fit([]) else never }
+
+// The variance that `without_helpers` would give for each column, if that were the only value.
+pub fn variance_of_each(
+  rows: [Row],
+  rows_per_pair: Int,
+  strata: [Int],
+  stratum_count: Size,
+  noise: [F64],
+) -> List<F64> {
+  require 1 <= rows_per_pair <= 2 and rows.size >= fold_count * rows_per_pair
+  require strata.size == rows.size and are_below(strata, stratum_count)
+  require have_width(rows, noise.size)
+  claim result.size == noise.size
+
+  var totals = List.filled(noise.size, 0.0), freedom = 0
+  for fold in 0..fold_count {
+    (start, end) = bounds(fold, rows.size, rows_per_pair)
+    (squares, own_freedom) = squares_of_each(rows[start..end], strata[start..end], stratum_count)
+    for column, square in squares { totals[column] += square }
+    freedom += own_freedom
+  }
+
+  List.filled_by(noise.size, column => max(totals[column] / F64(freedom), noise[column]))
+}
 
 // Returns a fit that looks worse without any one of its helpers, and not clearly better with one
 // more.

@@ -60,3 +60,28 @@ test "the chosen helpers look worse without any one of them, and without all" (s
     expect folds.fit(others) is some(fit) and fit.variance > chosen.variance
   }
 }
+
+test "each column's variance is just what it would be alone, to the last digit" (
+  offsets: List<i32>,
+  extra_pairs: u8,
+  strata_less_one: u8,
+  seed: Int,
+) {
+  rows_per_pair = each(1, 2)
+  stratum_count = 1 + Int(strata_less_one) % 8
+  rows = sample(seed, (40 + Int(extra_pairs)) * rows_per_pair, (edit rng, _) => {
+    offsets.map(offset => F64(offset) + rng.normal())
+  })
+
+  var rng = random.new(seed)
+  strata = rows.map(_ => rng.below(stratum_count))
+
+  // About half of the columns have less variance than their noise.
+  noise = offsets.map(_ => 2.0 * rng.float())
+  alone = List.filled_by(offsets.size, column => {
+    Folds(rows, [column], rows_per_pair, strata, stratum_count, [noise[column]])
+      .without_helpers().variance
+  })
+
+  expect variance_of_each(rows, rows_per_pair, strata, stratum_count, noise) == alone
+}

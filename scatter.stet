@@ -65,6 +65,33 @@ pub fn Scatter.of(rows: [Row], columns: [Int], strata: [Int], stratum_count: Siz
   scatter
 }
 
+// Returns each column's sum of squares within the strata, and their degrees of freedom. They're
+// what `Scatter.of` gives for each column alone, to the last digit, but the columns are worked on
+// side by side, which is many times faster.
+pub simd fn squares_of_each(rows: [Row], strata: [Int], stratum_count: Size) -> (List<F64>, Int) {
+  require not rows.is_empty() and strata.size == rows.size
+  require have_width(rows, rows[0].size) and are_below(strata, stratum_count)
+  claim result.0.size == rows[0].size
+  claim rows.size - stratum_count <= result.1 <= rows.size
+
+  width = rows[0].size
+  var squares = List.filled(width, 0.0)
+  var means = List.filled(stratum_count, List.filled(width, 0.0))
+  var counts = List.filled(stratum_count, 0)
+  for at, row in rows {
+    counts[strata[at]] += 1
+    count = F64(counts[strata[at]])
+    edit mean = means[strata[at]]
+    for column in 0..width {
+      deviation = row[column] - mean[column]
+      mean[column] += deviation / count
+      squares[column] += deviation * (count - 1.0) / count * deviation
+    }
+  }
+
+  (squares, rows.size - counts.count(count => count > 0))
+}
+
 pub fn Scatter.add(edit self, other: Scatter) {
   require other.width() == @width() and @freedom.checked_add(other.freedom) is not none
   claim @width() == (old self).width() and @freedom == old @freedom + other.freedom

@@ -38,6 +38,10 @@ const noise_share_of_square = 1e-28
 // could overflow or be rounded to 0, and the final runs wouldn't get the plan that was scored.
 const largest_unit_ratio = 1e290
 
+// The inputs are compared on this many values at a time, so that their rows stay in the processor's
+// cache and take little memory. It changes no figure.
+const values_at_once = 128
+
 // The pilot's outputs, as single runs and as the averages of pairs. Each column is divided by its
 // unit, which is its largest magnitude, so that the squares neither overflow nor vanish.
 type Table {
@@ -352,7 +356,7 @@ fn Table.fit(self, value: Int, plan: Plan, uses_helpers: Bool) -> Fit {
     if max(ratio, 1.0 / ratio) > largest_unit_ratio { F64.infinity() } else { @noise[column] }
   })
 
-  folds = @folds_for(plan, @rows(plan), columns, noise)
+  folds = @folds_for(plan, columns, noise)
   if uses_helpers { folds.with_best_helpers() } else { folds.without_helpers() }
 }
 
@@ -400,6 +404,11 @@ fn Table.best_slicing(
       and slicing.slices == slices
   }
 
+  // The folds are cut between pairs.
+  claim before folds.variance_of_each(rows, rows_per_pair) {
+    rows_per_pair * @pairs.size == rows.size
+  }
+
   plans =
     List.filled_by(@input_count(), input => Plan { ..plan, slicing: Slicing { input, slices } })
 
@@ -409,14 +418,20 @@ fn Table.best_slicing(
   )
 
   var totals = List.filled(plans.size, 0.0)
-  for value, factor in factors {
-    if factor == 0.0 { continue }
-
-    column = @helpers.size + value
-    left = @rows(plan).map(row => List.filled(1, corrected(row, column, fits[value])))
+  weighted = List.filled_by(fits.size, value => value).filter(value => factors[value] != 0.0)
+  for values in weighted.chunks(values_at_once) {
+    noise = values.map(value => @noise[@helpers.size + value])
+    left = @rows(plan)
+      .map(row => values.map(value => corrected(row, @helpers.size + value, fits[value])))
     for input, sliced in plans {
-      folds = @folds_for(sliced, left, [0], [@noise[column]])
-      totals[input] += factor * folds.without_helpers().variance
+      variances = folds.variance_of_each(
+        left,
+        2 / plan.runs_per_observation(),
+        @strata_of(sliced),
+        sliced.stratum_count(),
+        noise,
+      )
+      for at, value in values { totals[input] += factors[value] * variances[at] }
     }
   }
 
@@ -436,19 +451,17 @@ fn Table.can_slice(self, plan: Plan) -> Bool {
   if plan.slicing is some(slicing) { slicing.input < @input_count() } else { true }
 }
 
-// `rows` has one row for each of the plan's observations.
 // allow(slow-guard): it goes through the same list anyway.
-fn Table.folds_for(self, plan: Plan, rows: [Row], columns: [Int], noise: [F64]) -> Folds {
-  require @can_slice(plan) and rows.size == @rows(plan).size
-  require not noise.is_empty() and columns.size == noise.size
-  require have_width(rows, rows[0].size) and are_below(columns, rows[0].size)
+fn Table.folds_for(self, plan: Plan, columns: [Int], noise: [F64]) -> Folds {
+  require @can_slice(plan) and not noise.is_empty() and columns.size == noise.size
+  require are_below(columns, @units.size)
   claim result.helper_count() == noise.size - 1
 
   // The folds are cut between pairs.
-  claim before Folds.new(_, _, rows_per_pair) { rows_per_pair * @pairs.size == rows.size }
+  claim before Folds.new(rows, _, rows_per_pair) { rows_per_pair * @pairs.size == rows.size }
 
   Folds(
-    rows,
+    @rows(plan),
     columns,
     2 / plan.runs_per_observation(),
     @strata_of(plan),

@@ -52,6 +52,20 @@ test "the sliced input is the best by that average" {
   expect trials[3].plan.slicing?.input == input
 }
 
+test "one of very many values gets its input sliced if it has the most weight, wherever it comes" {
+  heavy = each(0, values_at_once - 1, values_at_once, 2 * values_at_once)
+  count = 2 * values_at_once + 1
+  pairs = pairs_of(200, 1, u => {
+    values = List.filled_by(count, at => (u[if at == heavy { 2 } else { 1 }] - 0.5).abs())
+    Run { first_value: values[0], other_values: values[1..] }
+  })
+
+  // The others' weights add up to `count - 1`.
+  (share, input) = each((1.2, 2), (0.8, 1))
+  weights = List.filled_by(count, at => if at == heavy { share * F64(count - 1) } else { 1.0 })
+  expect try_plans(pairs, 8, [], weights)[1].plan.slicing?.input == input
+}
+
 type Kind = zero | one | tiny | huge | small(i8)
 
 fn Kind.number(self) -> F64 {
