@@ -89,13 +89,14 @@ pub fn try_plans(
     and identical(given, weights)
     and every trial in result { is_scored_by(shares, trial) }
 
-  // A combination with helpers is only missing if they were tried, and none was worth keeping for
-  // any value that has a weight.
+  // A combination with helpers is only missing if there's none to try, or they were tried and none
+  // was worth keeping for any value that has a weight.
   claim every is_mirrored: Bool {
     every is_sliced: Bool {
       if pairs[0].inputs.size > 0 or not is_sliced {
         lists(result, is_mirrored, is_sliced, true)
           or kept_no_helper(is_mirrored, is_sliced, weights)
+          or every helper in 0..pairs[0].first.helpers.size { doubted.has(helper) }
       }
     }
   }
@@ -110,8 +111,11 @@ pub fn try_plans(
     plain_variances: table.fit_each(Plan {}, false).map(fit => fit.variance),
   }
 
-  table.try_slices(slices, scoring, is_mirrored: false, uses_helpers: false)
+  without_helpers = table.try_slices(slices, scoring, is_mirrored: false, uses_helpers: false)
     + table.try_slices(slices, scoring, is_mirrored: true, uses_helpers: false)
+  if table.helpers.is_empty() { return without_helpers }
+
+  without_helpers
     + table.try_slices(slices, scoring, is_mirrored: false, uses_helpers: true)
     + table.try_slices(slices, scoring, is_mirrored: true, uses_helpers: true)
 }
