@@ -74,16 +74,17 @@ pub fn measure<O, E>(
       and (result.runs_given_up > 0) == (model.evaluate returned none)
   } except [simulate]
 
-  // It has to have a retry left, which wouldn't leave the calls to finish it, and there have to be
-  // enough runs without it.
+  // A run is given up in place of failing just if it would have a retry left, and enough runs are
+  // finished.
   claim before model.evaluate(_, _, most_retries, may_give_up) {
-    if may_give_up { most_retries < retries_each }
+    finished = corrected.calls.size * (if plan.is_mirrored { 2 } else { 1 })
+    has_enough = finished >= 8 and finished >= 2 * (plan.slicing?.slices else 0)
+    may_give_up == (most_retries < retries_each and has_enough)
   } except [simulate]
 
+  // One more retry wouldn't have left the calls to finish its observation.
   claim if succeeds and result.runs_given_up > 0 {
     result.runs + result.retries + (if plan.is_mirrored { 2 } else { 1 }) == most_calls
-      and result.runs >= 8
-      and result.runs >= 2 * (plan.slicing?.slices else 0)
   }
 
   claim if succeeds {
@@ -248,6 +249,10 @@ pub fn measure<O, E>(
     prove strata.size == left.value_count() and every own in strata { 0 <= stratum < own.size }
     deal(edit strata, stratum, left)
     observation += 1
+  }
+
+  prove if runs_given_up > 0 {
+    runs + retries + (if plan.is_mirrored { 2 } else { 1 }) == most_calls
   }
 
   var values = List<Average>()

@@ -130,6 +130,8 @@ fn first_output<O, E>(
   var left = most_retries
   loop {
     decreases left
+    invariant left == most_retries - (retries - old retries)
+      and (left >= 0 or retries == old retries)
 
     return attempt(inputs, simulate) catch failure {
       if left <= 0 and may_give_up { return none }

@@ -177,15 +177,19 @@ spec fn ties_or_loses(score: F64, other: F64) -> Bool {
   score >= other or score >= (1.0 - 1e-6) * other
 }
 
+// Whether the trial at this position is no clear gain on some earlier one.
+pub spec fn is_no_gain<T: Tried>(at: Int, trials: [T]) -> Bool {
+  0 <= at < trials.size
+    and any earlier in 0..at { ties_or_loses(trials[at].score(), trials[earlier].score()) }
+}
+
 // Each simpler plan scored clearly higher, and one that scored lower was no clear gain on an
 // earlier one. If a score is NaN, plain runs are still only given up for a lower score.
 pub spec fn has_won<T: Tried>(best: T, trials: [T]) -> Bool {
   (combines(best, false, false, false) or best.score() < trials[0].score())
     and every at, other in trials {
       (not is_simpler(other, best) or not ties_or_loses(best.score(), other.score()))
-        and if other.score() < best.score() {
-          any earlier in 0..at { ties_or_loses(other.score(), trials[earlier].score()) }
-        }
+        and if other.score() < best.score() { is_no_gain(at, trials) }
     }
 }
 
@@ -203,11 +207,7 @@ pub fn best(trials: [JointTrial]) -> Int {
   require not trials.is_empty()
   claim 0 <= result < trials.size
   claim every at, trial in trials {
-    if trial.relative_variance < trials[result].relative_variance {
-      any earlier in 0..at {
-        ties_or_loses(trial.relative_variance, trials[earlier].relative_variance)
-      }
-    }
+    if trial.relative_variance < trials[result].relative_variance { is_no_gain(at, trials) }
   }
 
   claim every earlier in trials[..result] {

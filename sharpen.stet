@@ -152,16 +152,33 @@ pub fn estimate<E>(setup: Setup, simulate: fn([F64]) -> Output fails E) -> Repor
 
   // This is the `require` of `for_value`.
   prove every trial in joint.trials { trial.plan.corrections.size == 1 }
+  trials = joint.trials.map(trial => Trial {
+    plan: trial.plan.for_value(0),
+    relative_variance: trial.relative_variance,
+  })
+
+  prove every at, trial in joint.trials { identical(trials[at].score(), trial.score()) }
+  prove every at, trial in joint.trials {
+    trials[at].uses_mirroring() == trial.uses_mirroring()
+      and trials[at].uses_slices() == trial.uses_slices()
+      and trials[at].uses_helpers() == trial.uses_helpers()
+  }
+
+  prove every at in 0..trials.size {
+    plan.is_no_gain(at, trials) == plan.is_no_gain(at, joint.trials)
+  }
+
+  prove every at, trial in joint.trials {
+    if plan.has_won(trial, joint.trials) { plan.has_won(trials[at], trials) }
+  }
+
   Figures { estimate, standard_error, runs_saved, corrections } = joint.values[0]
   Report {
     estimate,
     standard_error,
     runs_saved,
     plan: Plan { is_mirrored: joint.is_mirrored, slicing: joint.slicing, corrections },
-    trials: joint.trials.map(trial => Trial {
-      plan: trial.plan.for_value(0),
-      relative_variance: trial.relative_variance,
-    }),
+    trials,
     doubted_helpers: joint.doubted_helpers,
     pilot_runs: joint.pilot_runs,
     final_runs: joint.final_runs,
