@@ -175,9 +175,14 @@ tiers isn't called exact just because the plan made every observation agree. `ru
 from the standard error that's reported, and the estimate, the plan and the trials aren't affected.
 
 ## What it can't know
-- **A small slip in a helper's mean gets through and biases the estimate,** and the standard error
-  won't show it. In the example, a mean of 110 is doubted, but 100.1 isn't, and gives 8.121. Give
-  each mean with all the digits that you have.
+- **A small slip in a helper's mean gets through, and can make the estimate badly wrong.** The
+  estimate moves by the slip times that helper's coefficient, which can be large, and the standard
+  error won't show it. In the first example, a mean of 110 is doubted, but 100.1 isn't, and gives
+  8.121. Make it a one-day option, with 0.01 for 0.2 and 0.00005 for 0.02, and the coefficient is
+  20.235, since mirroring cancels most of the helper's spread. A mean of 100 then gives
+  0.3989 ± 0.0002, but 100.02 gives 0.8036 ± 0.0002, twice the true value, and nothing is doubted.
+  So give each mean with all the digits that you have. If you're unsure of one, multiply how far out
+  it could be by its `coefficient` in the report's `corrections`.
 - **A right mean is sometimes doubted,** if the helper has a long tail that the pilot saw too little
   of. That costs the helper's precision, but doesn't bias the estimate.
 - **The standard error only reflects what the runs saw.** If a rare outcome never came up, it's too

@@ -35,6 +35,34 @@ test "a small slip gets through" {
   expect report.doubted_helpers.is_empty() and report.estimate.to_fixed(3) == "8.121"
 }
 
+fn one_day_option(mean: F64, seed: Int) -> Report {
+  sharpen.estimate(Setup { inputs: 1, budget: 10_000, seed, helper_means: [mean] }, u => {
+    price = 100.0 * (0.01 * sharpen.normal(u[0]) - 0.00005).exp()
+    Output { value: max(price - 100.0, 0.0), helpers: [price] }
+  })
+}
+
+test "a slip of 0.02% doubles a one-day option's estimate" {
+  (mean, estimate) = each((100.0, "0.3989"), (100.02, "0.8036"))
+  report = one_day_option(mean, 1)
+  expect report.estimate.to_fixed(4) == estimate and report.standard_error.to_fixed(4) == "0.0002"
+  expect report.doubted_helpers.is_empty()
+  expect report.plan.corrections.map(correction => correction.coefficient.to_fixed(3)) == ["20.235"]
+}
+
+test "any slip that gets through moves the estimate by itself times the coefficient" (
+  thousandths: i8,
+  seed: Int,
+) {
+  slip = F64(thousandths) / 1000.0
+  (right, wrong) = (one_day_option(100.0, seed), one_day_option(100.0 + slip, seed))
+  expect wrong.doubted_helpers.is_empty() and wrong.plan == right.plan
+
+  coefficient = right.plan.corrections.sum(correction => correction.coefficient)
+  expect (wrong.estimate - right.estimate).is_near(slip * coefficient, 1e-9)
+  expect wrong.standard_error.is_near(right.standard_error, 1e-9)
+}
+
 test "a helper with the right mean is used in place of a copy with a wrong one" {
   report = option([110.0, 100.0])
   expect report.doubted_helpers == [0] and figures(report) == "7.964 ± 0.003"
