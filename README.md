@@ -190,10 +190,14 @@ from the standard error that's reported, and the estimate, the plan and the tria
   rough with a long tail, or a budget under a few hundred, so that two standard errors then cover
   the truth less often than 95% of the time. It leaves out the rounding of the estimate's last
   digits.
-- **With one value in the final runs, or seven or more, there's no least error.** The standard error
-  can then be 0 though the estimate is wrong, as when a rare outcome never came up, or seven tiers
-  each end just past a slice's edge, or a smooth value jumps there. So don't take a standard error
-  of 0, or an infinite saving, as proof that the answer is exact.
+- **A tiny standard error or a huge saving can be as false as 0 or infinity.** With one value in the
+  final runs, or seven or more, there's no least error. If the plan then removes all the variation
+  that those runs saw, the standard error is 0 or mere rounding, however wrong the estimate is. That
+  happens when a rare outcome never came up, or a helper matched the value in every run but doesn't
+  always, or seven tiers each end just past a slice's edge, or a smooth value jumps there. Take the
+  loss `min(-u.ln(), 7.0)`, with the uncapped loss as its helper and a budget of 1,000. With seed 1,
+  no run reaches the cap, and the answer is 1 ± 1e-16 with 8e31 runs saved, where the truth is
+  0.99909. So don't take any standard error or saving as proof that the answer is exact.
 - **A small pilot can choose a poor plan,** even one that's several times worse than plain runs if
   there are about as many helpers as pilot runs. That costs precision, but doesn't bias the
   estimate.

@@ -73,3 +73,15 @@ test "nor is one whose numbers are as near as floats can be, or as far as can be
   (below, above) = each((0.0, 5e-324), (1.0, 1.0.nextafter(2.0)), (0.0, F64.max_value()))
   expect_not_exact(below, above, 1)
 }
+
+test "a capped loss has no least error, so it seems all but exact if no run reaches the cap" {
+  var largest = 0.0
+  report = sharpen.estimate(Setup { inputs: 1, budget: 1000, seed: 1, helper_means: [1.0] }, u => {
+    loss = -u[0].ln()
+    largest = max(largest, loss)
+    Output { value: min(loss, 7.0), helpers: [loss] }
+  })
+
+  expect largest < 7.0 and report.estimate.is_near(1.0, 1e-15)
+  expect report.standard_error.is_near(1e-16, 0.5e-16) and report.runs_saved.is_near(8e31, 0.5e31)
+}
