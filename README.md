@@ -203,10 +203,23 @@ from the standard error that's reported, and the estimate, the plan and the tria
   estimate.
 
 ## Cost
-A run with two inputs adds about 13 ns to the model's own time. Each further value adds about 9
-ns. The pilot's runs are kept in memory, where each further value takes about 20 bytes a run, and
-the final runs aren't. Choosing among 200 helpers takes up to about 2 seconds for each value, and
-that grows with the fourth power of their number, to over a minute for 600.
+**Making the runs.** A run with two inputs adds about 13 ns to the model's own time. Each further
+value adds about 9 ns. The pilot's runs are kept in memory, where each further value takes about 20
+bytes a run, and the final runs aren't.
+
+**Choosing the plan** comes on top of that, and can take far longer. These rough times are for a
+pilot of 10,000 runs, which is the default from a budget of 100,000. They're in proportion to the
+pilot's size, so a smaller `pilot_runs` cuts them.
+
+| For each | Time |
+|-|-|
+| Value, even of weight 0 | 0.8 ms, and up to about 1 ms more for each helper |
+| Input | 0.15 ms, and 0.01 ms more for each weighted value. It's twice that with any helpers. |
+
+So 1,000 values with 12 inputs and 12 helpers take 4 to 10 seconds, and 365 weighted values with 365
+inputs and no helpers take under 2. Past about 100 helpers, the search among them takes most of the
+time, whatever the pilot's size. For 200 that's up to about 2 seconds for each value, and it grows
+with the fourth power of their number, to over a minute for 600.
 
 ## What's proved
 These rules hold for both ways to ask, and for any number of values. Three limits apply to them all:
