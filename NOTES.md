@@ -1,5 +1,14 @@
 # Notes
 
+## Open questions about the spec
+- **Does rule 13 cover a budget so tight that some calls fail for too few final runs?** The ticket
+  has those fail, and the ones that answer are then those that met fewer failures. For a chance of a
+  half whose 1s fail one try in three, a budget of 52 lost 27% of its estimates, and the rest
+  averaged 0.487. At 70, almost none was lost and there was no bias. README.md warns of it.
+- **Should a tie between two inputs have a margin too?** It's taken that an input isn't a technique,
+  so the lowest score still picks the one to slice, even if it's only lower by rounding. A margin
+  would change some answers that the ticket says stay as they are.
+
 ## Rules that must always hold
 With several values, each of these holds for each value.
 

@@ -145,8 +145,8 @@ setup = Setup { inputs: 1, budget: 10_000, seed: 1, retries_per_run: 3 }
 
 A call that fails is then made again straight away with the same inputs, up to 3 more times. Each
 run has its own allowance, and in a mirrored pair only the run that failed is repeated. A run that
-works on a later try is used like any other. If the last try fails too, the whole call fails with
-that failure. If the model never fails, allowing retries changes no figure.
+works on a later try is used like any other. If a run uses up its allowance, the whole call fails
+with its last failure. If the model never fails, allowing retries changes no figure.
 
 - **Only the model's own failures are retried.** An output that isn't finite, or has the wrong
   number of values or helpers, fails the call at once.
@@ -183,6 +183,9 @@ from the standard error that's reported, and the estimate, the plan and the tria
   0.3989 ± 0.0002, but 100.02 gives 0.8036 ± 0.0002, twice the true value, and nothing is doubted.
   So give each mean with all the digits that you have. If you're unsure of one, multiply how far out
   it could be by its `coefficient` in the report's `corrections`.
+- **If some estimates fail, those that don't may be biased.** If your largest values fail most
+  often, it's the estimates that met most of them that run out of retries, or have too few final
+  runs. So allow more retries or a larger budget, rather than asking again with another seed.
 - **A right mean is sometimes doubted,** if the helper has a long tail that the pilot saw too little
   of. That costs the helper's precision, but doesn't bias the estimate.
 - **The standard error only reflects what the runs saw.** If a rare outcome never came up, it's too
@@ -234,20 +237,24 @@ These rules hold for both ways to ask, and for any number of values. Three limit
 The rules are:
 
 - **The budget.** The model is never called more often than the budget allows, retries included,
-  even if the estimate then fails. A report counts the runs and the retries exactly, and they leave
-  at most one call of the budget unused.
+  even if the estimate then fails. A report counts every call, as a pilot run, a final run, a retry
+  or a run given up, and they leave at most one call of the budget unused.
 - **A retry repeats the try that failed.** It gets exactly the same inputs. No run is retried more
   than `retries_per_run` times, or once it has given an output, even a bad one. The rest is only
   tested: that each retry that the budget can cover is made, that you get the last try's failure,
   and that allowing retries changes no figure if the model never fails.
+- **Only the last run or pair is ever given up,** and no call is made after that. The run failed on
+  every try, it had a retry left that the budget couldn't cover, and enough final runs were
+  finished. With that many finished, a run that has a retry left is given up rather than failing the
+  call. That giving up doesn't bias the estimate is only tested.
 - **The plan comes from the pilot.** The plans are tried on the pilot's outputs, before any final
   run is made. The final runs are given one of those plans, and the report has it. The one change is
   that a value of weight 0 has its corrections fitted again, to the same pilot runs.
 - **No pilot run enters the final average.** Each number that's averaged is one final run, or the
-  average of a final pair, less that value's corrections. Every final run is used exactly once. The
-  reported estimate and standard error are worked out from those numbers, and the standard error
-  also allows for the rounding of the helpers' means and for the least error. The final runs are
-  given a random generator that the pilot never had.
+  average of a final pair, less that value's corrections. Every final run is used exactly once, and
+  no run that was given up. The reported estimate and standard error are worked out from those
+  numbers, and the standard error also allows for the rounding of the helpers' means and for the
+  least error. The final runs are given a random generator that the pilot never had.
 - **A doubted helper is never used.** Each helper is judged on its values in all the pilot's runs,
   against its stated mean. The report lists just those that are doubted, in rising order, and
   they're in no trial and no plan. That the rest is chosen as if they weren't there is only tested.
@@ -260,11 +267,12 @@ The rules are:
   slice, and its mirror image in the opposite one, is only tested.
 - **A mirrored pair is one observation.** Its second run has `1 - u` for each input `u` of the
   first. In the final runs, its values and all of its helpers are averaged.
-- **A technique that looked worse is left out.** No trial scored lower than the chosen plan, and
-  each trial that uses just some of its techniques scored higher. `trials` has every combination of
-  the techniques, with two exceptions. Slices need an input, and a combination with helpers is
-  missing if none was kept for a weighted value. That no score is NaN is only tested. Even if one
-  were, plain runs would only be given up for a lower score.
+- **A technique that looked worse, or only tied, is left out.** The chosen plan gained over a
+  millionth on each trial that uses just some of its techniques. No trial scored lower than it,
+  except one that gained no more than a millionth on some earlier trial. `trials` has every
+  combination of the techniques, with two exceptions. Slices need an input, and a combination with
+  helpers is missing if none was kept for a weighted value. That no score is NaN is only tested.
+  Even if one were, plain runs would only be passed over for a lower score.
 - **A value of weight 0 doesn't count in a plan's score.** That score is a weighted average of the
   values' own scores, and is the same whatever such a value scores. The rest is only tested: that
   the other values count in proportion to their weights, that a value of weight 0 changes neither
@@ -276,8 +284,8 @@ The rules are:
 - **There are always enough runs for a standard error.** In any report, every slice, or mirrored
   pair of slices, had at least two observations.
 - **Inputs and bad runs.** The model gets `inputs` numbers, each strictly between 0 and 1. If any
-  run fails on its last try or has a bad output, the estimate fails. Weights are refused just when
-  they're bad, and the model is then never run.
+  run has a bad output, or fails on its last try and isn't reported as given up, the estimate fails.
+  Weights are refused just when they're bad, and the model is then never run.
 - **The package's own loops end, and it fails none of its own run-time checks,** such as those on
   indexes. There are two exceptions. A count could overflow after 2^56 calls, and there's one
   `panic`, for a run with the wrong number of values. It's only tested that such a run is refused
@@ -300,7 +308,11 @@ Each output, estimate and standard error is finite, or else the call fails.
   those of models whose largest values need a retry. Other tests try very large and very small
   units, and a large offset in the value or the helpers.
 - **Which retries are made.** For generated failures, a plain version works out every call that the
-  model should get, and whether the estimate fails.
+  model should get, which runs are given up, and whether the estimate fails.
+- **That giving up a run doesn't bias the estimate.** For a coin whose heads always need retries,
+  the estimates from every way that it can fall average exactly a half.
+- **Speed.** test/weights.py times equal weights against a single weight, for several shapes of
+  model.
 - That the inputs are uniform and independent, and that a sliced input lands in its slice.
 - That a good model isn't refused.
 - `normal`.
