@@ -245,8 +245,7 @@ The rules are:
   and that allowing retries changes no figure if the model never fails.
 - **Only the last run or pair is ever given up,** and no call is made after that. The run failed on
   every try, it had a retry left that the budget couldn't cover, and enough final runs were
-  finished. With that many finished, a run that has a retry left is given up rather than failing the
-  call. That giving up doesn't bias the estimate is only tested.
+  finished. That you then always get an answer, and that it isn't biased, is only tested.
 - **The plan comes from the pilot.** The plans are tried on the pilot's outputs, before any final
   run is made. The final runs are given one of those plans, and the report has it. The one change is
   that a value of weight 0 has its corrections fitted again, to the same pilot runs.

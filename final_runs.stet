@@ -201,15 +201,21 @@ pub fn measure<O, E>(
 
     // Retries only get the calls that this observation and the fewest runs don't need.
     spare = most_calls - max(runs + runs_in_each, least)
+    var most_retries = min(retries_each, spare - retries)
+    var may_give_up = most_retries < retries_each and runs >= least
+
+    // This keeps the search for the budget's proof short.
+    prove model.attempt.calls.size + max(most_retries, 0) + runs_in_each <= most_calls
     var output = model.evaluate(
       shape,
       inputs,
-      min(retries_each, spare - retries),
-      runs >= least and spare - retries < retries_each,
+      most_retries,
+      may_give_up,
       edit retries,
       simulate,
       to_run,
     ) else {
+      prove runs + retries + runs_in_each == most_calls
       runs_given_up = 1
       break
     }
@@ -218,15 +224,21 @@ pub fn measure<O, E>(
     prove spreads.size == output.value_count()
     if plan.is_mirrored {
       uniform.mirror(edit inputs)
+      most_retries = min(retries_each, spare - retries)
+      may_give_up = most_retries < retries_each and runs >= least
+
+      // This keeps the search for the budget's proof short.
+      prove model.attempt.calls.size + max(most_retries, 0) + 1 <= most_calls
       second = model.evaluate(
         shape,
         inputs,
-        min(retries_each, spare - retries),
-        runs >= least and spare - retries < retries_each,
+        most_retries,
+        may_give_up,
         edit retries,
         simulate,
         to_run,
       ) else {
+        prove runs + retries + runs_in_each == most_calls
         runs_given_up = 2
         break
       }
@@ -251,6 +263,7 @@ pub fn measure<O, E>(
     observation += 1
   }
 
+  // This keeps the search short for the claim about one more retry.
   prove if runs_given_up > 0 {
     runs + retries + (if plan.is_mirrored { 2 } else { 1 }) == most_calls
   }
