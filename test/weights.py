@@ -25,7 +25,7 @@ def expect_quick(days, values, helpers, budget):
     return with_all, with_last
 
 
-subprocess.run(["stet", "build", "test/daily/main.stet", "-o", PROGRAM], check=True)
+subprocess.run(["stet", "build", "bench/daily.stet", "-o", PROGRAM], check=True)
 
 # Any of the sizes may be the large one, alone or with another.
 for days, values in [(1, 2000), (40, 1000), (200, 200), (1000, 40), (2000, 2)]:
