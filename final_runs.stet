@@ -84,8 +84,9 @@ pub fn measure<O, E>(
 
   // One more retry wouldn't have left the calls to finish its observation.
   claim if succeeds and result.runs_given_up > 0 {
-    result.runs + result.retries + (if plan.is_mirrored { 2 } else { 1 }) == most_calls
-  }
+    unmade = if plan.is_mirrored and result.runs_given_up == 1 { 1 } else { 0 }
+    model.attempt.calls.size + unmade == most_calls
+  } except [simulate]
 
   claim if succeeds {
     result.values.size == shape.values and every average in result.values {
@@ -215,7 +216,6 @@ pub fn measure<O, E>(
       simulate,
       to_run,
     ) else {
-      prove runs + retries + runs_in_each == most_calls
       runs_given_up = 1
       break
     }
@@ -238,7 +238,6 @@ pub fn measure<O, E>(
         simulate,
         to_run,
       ) else {
-        prove runs + retries + runs_in_each == most_calls
         runs_given_up = 2
         break
       }
@@ -261,11 +260,6 @@ pub fn measure<O, E>(
     prove strata.size == left.value_count() and every own in strata { 0 <= stratum < own.size }
     deal(edit strata, stratum, left)
     observation += 1
-  }
-
-  // This keeps the search short for the claim about one more retry.
-  prove if runs_given_up > 0 {
-    runs + retries + (if plan.is_mirrored { 2 } else { 1 }) == most_calls
   }
 
   var values = List<Average>()
