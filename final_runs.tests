@@ -1,5 +1,6 @@
 import random
 import ./plan { Plan, SliceCount, Slicing }
+import ./tests/common { TimedOut, chance }
 
 const quarters = Slicing { input: 0, slices: 4 }
 
@@ -176,16 +177,17 @@ test "each value has its own corrections, least error and plain runs" (
 }
 
 fn three_values(u: [F64]) -> Run {
-  chance = if u[0] < 0.26 { 1.0 } else { 0.0 }
-  Run { first_value: u[0].exp(), other_values: [chance, u[1] / u[0]], helpers: [u[1], u[0] * u[1]] }
+  Run {
+    first_value: u[0].exp(),
+    other_values: [chance(u[0] < 0.26), u[1] / u[0]],
+    helpers: [u[1], u[0] * u[1]],
+  }
 }
-
-type TimedOut {}
 
 // Each run tosses a fair coin. It's worth 1 for heads, but then fails `failures` times first. The
 // tosses are taken from `heads`, which grows by tails when it runs out.
 fn measure_tosses(plan: Plan, most_calls: Int, failures: Int, edit heads: List<Bool>) -> F64 {
-  var rng = random.new(1), run = 0, failed = 0
+  var rng = random.new(1), calls = 0, run = 0, failed = 0
   found = measure(
     alone(plan),
     without_helpers(1),
@@ -193,10 +195,11 @@ fn measure_tosses(plan: Plan, most_calls: Int, failures: Int, edit heads: List<B
     failures,
     edit rng,
     _ => {
+      calls += 1
       if run == heads.size { heads.push(false) }
       if heads[run] and failed < failures {
         failed += 1
-        fail TimedOut {}
+        fail TimedOut { call: calls }
       }
 
       failed = 0

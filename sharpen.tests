@@ -1,6 +1,4 @@
-type Crashed {}
-
-fn product(u: [F64]) -> Output { Output { value: u[0] * u[1] } }
+import ./tests/common { Crashed, product }
 
 test "the estimate is within a few standard errors of the true average" {
   report = estimate(Setup { inputs: 2, budget: 10_000, seed: each(0..5) }, product)

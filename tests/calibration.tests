@@ -2,6 +2,7 @@
 
 import math { pi }
 import sharpen { JointOutput, Output, Plan, Report, Setup }
+import ./common { TimedOut, product }
 import ./recording
 
 const repeats = 400
@@ -10,7 +11,6 @@ const budget = 2000
 // A model whose mean and variance are worked out by hand.
 data Case { model: fn([F64]) -> Output, helper_means: List<F64> = [], mean: F64, variance: F64 }
 
-fn product(u: [F64]) -> Output { Output { value: u[0] * u[1] } }
 fn saddle(u: [F64]) -> Output { Output { value: (u[0] - 0.5) * (u[1] - 0.5) } }
 fn valley(u: [F64]) -> Output { Output { value: (u[0] - 0.5).abs() + saddle(u).value } }
 
@@ -85,18 +85,17 @@ test "reports are honest with all three, where mirroring alone would be worse" {
   })
 }
 
-type TimedOut {}
-
 test "reports are honest when it's the runs with the largest values that need a retry" {
   case = each(
     Case { model: product, mean: 0.25, variance: 7.0 / 144.0 },
     Case { model: saddle, mean: 0.0, variance: 1.0 / 144.0 },
   )
   reports = List.filled_by(repeats, seed => {
-    var has_failed = false
+    var calls = 0, has_failed = false
     sharpen.estimate(Setup { inputs: 3, budget, seed, retries_per_run: 1 }, u => {
+      calls += 1
       has_failed = not has_failed and u[0] > 0.7 and u[1] > 0.7
-      if has_failed { fail TimedOut {} }
+      if has_failed { fail TimedOut { call: calls } }
       case.model(u)
     })
   })

@@ -1,18 +1,15 @@
 // A helper whose stated mean the pilot contradicts mustn't correct the estimate.
 
 import sharpen { Correction, Output, Plan, Report, Setup, Trial }
+import ./common { share_price, shown }
 import ./recording { Weights }
 
 // This is README.md's example, with a copy of the price as a helper for each of these means.
 fn option(helper_means: [F64]) -> Report {
   sharpen.estimate(Setup { inputs: 1, budget: 10_000, seed: 1, helper_means }, u => {
-    price = 100.0 * (0.2 * sharpen.normal(u[0]) - 0.02).exp()
+    price = share_price(u[0])
     Output { value: max(price - 100.0, 0.0), helpers: List.filled(helper_means.size, price) }
   })
-}
-
-fn figures(report: Report) -> Text {
-  "{report.estimate.to_fixed(3)} ± {report.standard_error.to_fixed(3)}"
 }
 
 test "a mistyped mean is as good as no helper" {
@@ -27,7 +24,7 @@ test "a mistyped mean is as good as no helper" {
 test "a right mean isn't doubted" {
   report = option([100.0])
   expect report.doubted_helpers.is_empty()
-  expect figures(report) == "7.964 ± 0.003" and report.runs_saved.to_fixed(0) == "16117212"
+  expect shown(report, 3) == "7.964 ± 0.003" and report.runs_saved.to_fixed(0) == "16117212"
 }
 
 test "a small slip gets through" {
@@ -43,9 +40,9 @@ fn one_day_option(mean: F64, seed: Int) -> Report {
 }
 
 test "a slip of 0.02% doubles a one-day option's estimate" {
-  (mean, estimate) = each((100.0, "0.3989"), (100.02, "0.8036"))
+  (mean, answer) = each((100.0, "0.3989 ± 0.0002"), (100.02, "0.8036 ± 0.0002"))
   report = one_day_option(mean, 1)
-  expect report.estimate.to_fixed(4) == estimate and report.standard_error.to_fixed(4) == "0.0002"
+  expect shown(report, 4) == answer
   expect report.doubted_helpers.is_empty()
   expect report.plan.corrections.map(correction => correction.coefficient.to_fixed(3)) == ["20.235"]
 }
@@ -65,7 +62,7 @@ test "any slip that gets through moves the estimate by itself times the coeffici
 
 test "a helper with the right mean is used in place of a copy with a wrong one" {
   report = option([110.0, 100.0])
-  expect report.doubted_helpers == [0] and figures(report) == "7.964 ± 0.003"
+  expect report.doubted_helpers == [0] and shown(report, 3) == "7.964 ± 0.003"
   expect report.plan.corrections.map(correction => correction.helper) == [1]
 }
 

@@ -2,10 +2,7 @@
 // mustn't then be called exact.
 
 import sharpen { Output, Report, Setup }
-
-fn chance(is_met: Bool) -> F64 {
-  if is_met { 1.0 } else { 0.0 }
-}
+import ./common { chance }
 
 // A budget of 100 leaves 68 final runs.
 fn small_setup(seed: Int) -> Setup { Setup { inputs: 1, budget: 100, seed } }

@@ -2,6 +2,7 @@
 // code with the package, and mustn't, or one slip would be in both.
 
 import sharpen { JointOutput, Output, Setup }
+import ./common { TimedOut }
 import ./recording { Asked, Recording, Weights, corrected, is_close, mean, variance }
 
 // One run's worth, if the final runs took from two to six different values.
@@ -83,8 +84,6 @@ test "each of several values gets the textbook's figures, from one budget" (
   }
 }
 
-type TimedOut {}
-
 test "retried runs give each value the textbook's figures, and its saving is less the retries" {
   weights = recording.every_mixture()
   asked = [weights[each(0..8)], weights[7]]
@@ -101,7 +100,7 @@ test "retried runs give each value the textbook's figures, and its saving is les
   var calls = 0, seen = List<List<F64>>()
   report = sharpen.estimate_jointly(setup, [1.0, 0.0], u => {
     calls += 1
-    if calls % 7 is 4 | 5 { fail TimedOut {} }
+    if calls % 7 is 4 | 5 { fail TimedOut { call: calls } }
     seen.push(u)
     outputs = asked.map(own => recording.mixture(own, u))
     JointOutput { values: outputs.map(output => output.value), helpers: outputs[0].helpers }

@@ -2,9 +2,8 @@
 // shares no code with the package, and mustn't, or one slip would be in both.
 
 import sharpen { JointOutput, Output, Setup }
+import ./common { TimedOut }
 import ./recording { Recording, Weights }
-
-type TimedOut { call: Int }
 
 // The model fails on each call, counted from 1, whose place in the repeated pattern is below
 // `rate`.

@@ -1,8 +1,7 @@
 // Trying a failed run again, on README.md's examples. Calls of the model are counted from 1.
 
 import sharpen { JointOutput, JointProblem, JointReport, Output, Problem, Report, Setup }
-
-type TimedOut { call: Int }
+import ./common { TimedOut, share_price, shown }
 
 // Keeps the inputs of every call, and fails on the calls that it's told to.
 type Solver { failing: List<Int> = [], calls: List<List<F64>> = [] }
@@ -10,7 +9,7 @@ type Solver { failing: List<Int> = [], calls: List<List<F64>> = [] }
 fn Solver.price(edit self, u: [F64]) -> F64 {
   @calls.push(u)
   if @failing.has(@calls.size) { fail TimedOut { call: @calls.size } }
-  100.0 * (0.2 * sharpen.normal(u[0]) - 0.02).exp()
+  share_price(u[0])
 }
 
 fn Solver.payoff(edit self, u: [F64]) -> Output {
@@ -46,13 +45,9 @@ fn counts(report: Report) -> (Int, Int, Int) {
   (report.pilot_runs, report.final_runs, report.retries)
 }
 
-fn shown(estimate: F64, error: F64, places: Size = 4) -> Text {
-  "{estimate.to_fixed(places)} ± {error.to_fixed(places)}"
-}
-
 test "allowing retries changes nothing if the model never fails" {
   report = without_failures(Setup { ..usual, retries_per_run: each(3, Int.max_value()) })
-  expect shown(report.estimate, report.standard_error) == "7.9642 ± 0.0032"
+  expect shown(report, 4) == "7.9642 ± 0.0032"
   expect report.runs_saved.to_fixed(0) == "16117212" and counts(report) == (1000, 9000, 0)
   expect report == without_failures(usual)
 }
@@ -70,7 +65,7 @@ test "only the run that failed is repeated in a final pair, with several values 
   report = solver.estimate_jointly(Setup { ..usual, budget: 10_001, retries_per_run: 2 })
   expect solver.inputs_of(5001) == solver.inputs_of(5000)
   expect solver.inputs_of(5000) == solver.inputs_of(4999).map(u => 1.0 - u)
-  expect report.values.map(value => shown(value.estimate, value.standard_error))
+  expect report.values.map(value => shown(value, 4))
     == ["13.5889 ± 0.0028", "4.2917 ± 0.0027", "9.2972 ± 0.0014"]
   expect report.retries == 1 and solver.calls.size == 10_001
 }
@@ -176,14 +171,14 @@ test "a failure in the budget's last pair costs that pair, and not the whole cal
   var solver = Solver { failing: [call] }
   report = solver.estimate(Setup { ..usual, retries_per_run: 3 })
   expect solver.calls.size == call and counts(report) == (1000, 8998, 0)
-  expect shown(report.estimate, report.standard_error, 5) == "7.96428 ± 0.00323"
+  expect shown(report, 5) == "7.96428 ± 0.00323"
   expect report.runs_given_up == given_up and report.runs_saved.to_fixed(0) == saved
 }
 
 test "the retries of a run that's given up still count" {
   var solver = Solver { failing: [9998, 9999, 10_000] }
   report = solver.estimate(Setup { ..usual, retries_per_run: 3 })
-  expect shown(report.estimate, report.standard_error, 5) == "7.96419 ± 0.00323"
+  expect shown(report, 5) == "7.96419 ± 0.00323"
   expect counts(report) == (1000, 8996, 2) and report.runs_given_up == 2
   expect report.runs_saved.to_fixed(0) == "16118170"
 }
@@ -226,7 +221,7 @@ test "a plan that isn't mirrored gives up just the run that failed" {
   })
 
   expect not report.plan.is_mirrored and counts(report) == (1000, 8999, 0)
-  expect shown(report.estimate, report.standard_error, 8) == "0.08336049 ± 0.00005476"
+  expect shown(report, 8) == "0.08336049 ± 0.00005476"
   expect report.runs_given_up == 1 and report.runs_saved.to_fixed(0) == "1846275"
 }
 

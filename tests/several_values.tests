@@ -1,22 +1,15 @@
 // Several values from the same runs, on models whose figures are known.
 
 import sharpen { Figures, JointOutput, JointReport, Output, Setup, Slicing }
+import ./common { Crashed, chance, share_price, shown }
 
 const first_in_32 = Slicing { input: 0, slices: 32 }
 
 fn usual(inputs: Size) -> Setup { Setup { inputs, budget: 10_000, seed: 1 } }
 
-fn chance(is_met: Bool) -> F64 {
-  if is_met { 1.0 } else { 0.0 }
-}
-
-fn shown(figures: Figures, places: Size) -> Text {
-  "{figures.estimate.to_fixed(places)} ± {figures.standard_error.to_fixed(places)}"
-}
-
 // An option's payoffs at three strikes, and whether the price ends over 100.
 fn options(u: [F64]) -> JointOutput {
-  price = 100.0 * (0.2 * sharpen.normal(u[0]) - 0.02).exp()
+  price = share_price(u[0])
   payoffs = [90.0, 100.0, 110.0].map(strike => max(price - strike, 0.0))
   JointOutput { values: payoffs + [chance(price > 100.0)], helpers: [price] }
 }
@@ -205,8 +198,6 @@ test "so does an overflow" {
     JointOutput { values: [saddle, saddle.sign() * F64.max_value()] }
   }) fails :overflow
 }
-
-type Crashed {}
 
 test "the other failures are as for one value" {
   expect sharpen.estimate_jointly(

@@ -2,16 +2,13 @@
 // sliced input's range, slices leave exactly as much variance per run with mirroring as without.
 
 import sharpen { JointOutput, Output, Report, Setup }
+import ./common { share_price, shown }
 
 // A note that pays a share's price, but never less than 100.
 fn note_in(unit: F64, seed: Int) -> Report {
   sharpen.estimate(Setup { inputs: 1, budget: 10_000, seed }, u => {
-    Output { value: unit * max(100.0 * (0.2 * sharpen.normal(u[0]) - 0.02).exp(), 100.0) }
+    Output { value: unit * max(share_price(u[0]), 100.0) }
   })
-}
-
-fn shown(report: Report, places: Size) -> Text {
-  "{report.estimate.to_fixed(places)} ± {report.standard_error.to_fixed(places)}"
 }
 
 test "a note is worth the same in dollars and in cents" {
