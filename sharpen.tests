@@ -435,13 +435,13 @@ test "luck seldom gets a useless slicing or a useless helper into the plan" {
 }
 
 test "each technique in the plan looked better than doing without it" (
-  weights: [i8; 4],
+  amounts: [i8; 4],
   seed: Int,
 ) {
   report = estimate(Setup { ..helped_setup(seed), budget: 1000 }, u => {
     output = with_helpers(u)
     parts = [u[4], (u[0] - 0.5).abs(), output.helpers[1], output.value]
-    Output { ..output, value: List.filled_by(4, at => F64(weights[at]) * parts[at]).sum() }
+    Output { ..output, value: List.filled_by(4, at => F64(amounts[at]) * parts[at]).sum() }
   })
 
   chosen =

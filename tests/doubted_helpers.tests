@@ -2,7 +2,7 @@
 
 import sharpen { Correction, Output, Plan, Report, Setup, Trial }
 import ./common { share_price, shown }
-import ./recording { Weights }
+import ./recording { Mixture }
 
 // This is README.md's example, with a copy of the price as a helper for each of these means.
 fn option(helper_means: [F64]) -> Report {
@@ -97,7 +97,7 @@ fn renumbered(plan: Plan, positions: [Int]) -> Plan {
 }
 
 test "the report is that of the same model without the helpers that the pilot contradicts" (
-  weights: Weights,
+  mixture: Mixture,
   slips: [i8; 4],
   extra_pilot_runs: u8,
   seed: Int,
@@ -106,12 +106,12 @@ test "the report is that of the same model without the helpers that the pilot co
   helper_means = List.filled_by(4, at => recording.helper_means[at] + F64(slips[at]) / 200.0)
   pilot_runs = 32 + Int(extra_pilot_runs)
   setup = Setup { inputs: 4, budget: 400, seed, helper_means, pilot_runs }
-  recorded = recording.record_model(setup, inputs => recording.mixture(weights, inputs))
+  recorded = recording.record_model(setup, inputs => mixture.output(inputs))
   doubted = recording.doubted(recorded.pilot, helper_means)
   kept = [0, 1, 2, 3].filter(helper => not doubted.has(helper))
   kept_means = kept.map(at => helper_means[at])
   without = sharpen.estimate(Setup { ..setup, helper_means: kept_means }, inputs => {
-    output = recording.mixture(weights, inputs)
+    output = mixture.output(inputs)
     Output { ..output, helpers: kept.map(at => output.helpers[at]) }
   })
 

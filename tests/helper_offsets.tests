@@ -3,9 +3,9 @@
 
 import sharpen { Output, Setup }
 
-// The helper is `10^power * (1 + digits / 256)` plus a part of the value, which it's in `weight`
+// The helper is `10^power * (1 + digits / 256)` plus a part of the value, which it's in `amount`
 // times.
-data Part { power: Power, digits: u8, is_negative: Bool, weight: i8 }
+data Part { power: Power, digits: u8, is_negative: Bool, amount: i8 }
 type Power = Int where 0 <= it <= 15
 
 fn Part.offset(self) -> F64 {
@@ -29,7 +29,7 @@ test "the estimate is within a few standard errors, whatever is added to the hel
   helper_means = List.filled_by(2, at => parts[at].offset() + part_means[at])
   report = sharpen.estimate(Setup { inputs: 5, budget: 4000, seed, helper_means }, u => {
     found = parts_of(u)
-    helped = List.filled_by(2, at => F64(parts[at].weight) * found[at]).sum()
+    helped = List.filled_by(2, at => F64(parts[at].amount) * found[at]).sum()
 
     // Mirroring removes the slope, and slices remove the steps of the valley.
     rest = F64(slope) * (u[0] - 0.5) + F64(valley) * ((u[4] - 0.5).abs() - 0.25).sign()
@@ -40,6 +40,6 @@ test "the estimate is within a few standard errors, whatever is added to the hel
   })
 
   // The 1e-12 is for the rounding of the value itself, which the standard error leaves out.
-  exact = List.filled_by(2, at => F64(parts[at].weight) * part_means[at]).sum()
+  exact = List.filled_by(2, at => F64(parts[at].amount) * part_means[at]).sum()
   expect report.estimate.is_near(exact, 6.0 * report.standard_error + 1e-12)
 }

@@ -1,14 +1,14 @@
 // What a value's figures can and can't owe to the other values that are asked for with it.
 
 import sharpen { JointOutput, JointReport, Output, Setup }
-import ./recording { Weight, Weights, own_report }
+import ./recording { Mixture, Weight, own_report }
 
 // Values that get different plans, or that are awkward to score.
-type Kind = mixed(Weights) | constant | slope | chance | rare | helper | huge | tiny
+type Kind = mixed(Mixture) | constant | slope | chance | rare | helper | huge | tiny
 
 fn Kind.value(self, u: [F64]) -> F64 {
   match self {
-    :mixed(weights) => recording.mixture(weights, u).value
+    :mixed(mixture) => mixture.output(u).value
     :constant => 3.0
     :slope => u[2]
     :chance => if u[0] * u[3] < 0.26 { 1.0 } else { 0.0 }
@@ -20,7 +20,7 @@ fn Kind.value(self, u: [F64]) -> F64 {
 }
 
 fn helpers(u: [F64]) -> List<F64> {
-  recording.mixture(Weights { slope: 0, valley: 0, helpers: [0; 4] }, u).helpers
+  Mixture { slope: 0, valley: 0, helpers: [0; 4] }.output(u).helpers
 }
 
 fn setup_of(extra_pilot_runs: u8, seed: Int) -> Setup {
@@ -75,7 +75,7 @@ test "a value of weight 0 changes nothing else, wherever it comes" (
 }
 
 test "nor does one that never varied, beside one that did" (
-  varied: Weights,
+  varied: Mixture,
   weight: Weight,
   extra_pilot_runs: u8,
   seed: Int,

@@ -3,7 +3,7 @@
 
 import sharpen { JointOutput, Output, Setup }
 import ./common { TimedOut }
-import ./recording { Asked, Recording, Weights, corrected, is_close, mean, variance }
+import ./recording { Asked, Mixture, Recording, corrected, is_close, mean, variance }
 
 // One run's worth, if the final runs took from two to six different values.
 fn least_error(recorded: Recording) -> F64 {
@@ -43,9 +43,9 @@ fn expect_textbook_figures(recorded: Recording) {
 
 test "every kind of plan gives the textbook's figures" {
   var kinds = Set<(Bool, Bool, Int)>()
-  for weights in recording.every_mixture() {
+  for mixture in recording.every_mixture() {
     // The budget is odd, so a mirrored plan leaves a run unused, and that run isn't a cost.
-    recorded = recording.record(weights, 1001, 600, 2)
+    recorded = recording.record(mixture, 1001, 600, 2)
     expect_textbook_figures(recorded)
 
     plan = recorded.report.plan
@@ -57,14 +57,14 @@ test "every kind of plan gives the textbook's figures" {
 }
 
 test "any mixture and budget gives the textbook's figures" (
-  weights: Weights,
+  mixture: Mixture,
   extra_pilot_runs: u8,
   extra_final_runs: u8,
   seed: Int,
 ) {
   pilot_runs = 32 + Int(extra_pilot_runs)
   budget = pilot_runs + 8 + Int(extra_final_runs)
-  expect_textbook_figures(recording.record(weights, budget, pilot_runs, seed))
+  expect_textbook_figures(recording.record(mixture, budget, pilot_runs, seed))
 }
 
 test "each of several values gets the textbook's figures, from one budget" (
@@ -85,8 +85,8 @@ test "each of several values gets the textbook's figures, from one budget" (
 }
 
 test "retried runs give each value the textbook's figures, and its saving is less the retries" {
-  weights = recording.every_mixture()
-  asked = [weights[each(0..8)], weights[7]]
+  mixtures = recording.every_mixture()
+  asked = [mixtures[each(0..8)], mixtures[7]]
   helper_means = recording.helper_means
   setup = Setup {
     inputs: 4,
@@ -102,13 +102,13 @@ test "retried runs give each value the textbook's figures, and its saving is les
     calls += 1
     if calls % 7 is 4 | 5 { fail TimedOut { call: calls } }
     seen.push(u)
-    outputs = asked.map(own => recording.mixture(own, u))
+    outputs = asked.map(own => own.output(u))
     JointOutput { values: outputs.map(output => output.value), helpers: outputs[0].helpers }
   })
 
   expect report.retries == calls - seen.size and report.retries == 428
   for value, own in asked {
-    runs = seen.map(inputs => recording.Run { inputs, output: recording.mixture(own, inputs) })
+    runs = seen.map(inputs => recording.Run { inputs, output: own.output(inputs) })
     expect_textbook_figures(Recording {
       report: recording.own_report(report, value),
       pilot: runs[..600],

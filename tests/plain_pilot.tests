@@ -2,7 +2,7 @@
 // way. It shares no code with the package, and mustn't, or one slip would be in both.
 
 import sharpen { Correction, JointPlan, Plan, Slicing, Trial }
-import ./recording { Asked, JointRecording, Recording, Run, Weights, corrected, is_close, mean }
+import ./recording { Asked, JointRecording, Mixture, Recording, Run, corrected, is_close, mean }
 
 // An observation, less the mean of those in the same stratum and the same quarter of the pilot.
 data Deviation { quarter: Int, value: F64, helpers: List<F64> }
@@ -138,17 +138,17 @@ test "every kind of plan gets the plain version's score, coefficients and sliced
 
 test "the sliced input is the one that the helpers leave, and not the one that they remove" {
   recorded =
-    recording.record(Weights { slope: 0, valley: 12, helpers: [0, 127, 0, 0] }, 500, 400, 1)
+    recording.record(Mixture { slope: 0, valley: 12, helpers: [0, 127, 0, 0] }, 500, 400, 1)
   sliced = recorded.report.trials.filter_map(trial => trial.plan.slicing?.input)
   expect sliced == [0, 0, 3, 3]
 }
 
 test "any mixture and pilot gets the plain version's trials" (
-  weights: Weights,
+  mixture: Mixture,
   extra_pilot_runs: u8,
   seed: Int,
 ) {
-  expect_plain_trials(recording.record(weights, 600, 32 + Int(extra_pilot_runs), seed))
+  expect_plain_trials(recording.record(mixture, 600, 32 + Int(extra_pilot_runs), seed))
 }
 
 fn weighted_average(weights: [F64], score: fn(Int) -> F64) -> F64 {

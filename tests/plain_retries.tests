@@ -3,7 +3,7 @@
 
 import sharpen { JointOutput, Output, Setup }
 import ./common { TimedOut }
-import ./recording { Recording, Weights }
+import ./recording { Mixture, Recording }
 
 // The model fails on each call, counted from 1, whose place in the repeated pattern is below
 // `rate`.
@@ -34,14 +34,14 @@ fn Walk.try_run(edit self, inputs: [F64], needed: Int, setup: Setup, faults: Fau
 
 // Returns the call without failures that should have the same plan, or none if this one should
 // fail.
-fn Walk.follow(edit self, weights: Weights, setup: Setup, faults: Faults) -> Recording? {
+fn Walk.follow(edit self, mixture: Mixture, setup: Setup, faults: Faults) -> Recording? {
   pilot_runs = setup.pilot_runs else panic("the pilot has no size")
-  pilot = recording.record(weights, setup.budget, pilot_runs, setup.seed).pilot
+  pilot = recording.record(mixture, setup.budget, pilot_runs, setup.seed).pilot
   for run in pilot {
     if @try_run(run.inputs, pilot.size + 8, setup, faults) != :worked { return none }
   }
 
-  clean = recording.record(weights, setup.budget - @retries, pilot_runs, setup.seed)
+  clean = recording.record(mixture, setup.budget - @retries, pilot_runs, setup.seed)
   plan = clean.report.plan
   least = pilot.size + max(8, 2 * (plan.slicing?.slices else 0))
   for observation in clean.final.chunks(if plan.is_mirrored { 2 } else { 1 }) {
@@ -66,7 +66,7 @@ fn Walk.follow(edit self, weights: Weights, setup: Setup, faults: Faults) -> Rec
 type Allowance = Int where 0 <= it <= 6
 
 test "any failures get just the calls that the rules give, within the budget" (
-  weights: Weights,
+  mixture: Mixture,
   faults: Faults,
   retries_per_run: Allowance,
   extra_pilot_runs: u8,
@@ -78,12 +78,12 @@ test "any failures get just the calls that the rules give, within the budget" (
   helper_means = recording.helper_means
   setup = Setup { inputs: 4, budget, seed, helper_means, pilot_runs, retries_per_run }
   var walk = Walk {}, calls = List<List<F64>>()
-  expected = walk.follow(weights, setup, faults)
+  expected = walk.follow(mixture, setup, faults)
   report = sharpen.estimate(setup, u => {
     calls.push(u)
     expect calls.size <= budget
     if faults.hits(calls.size) { fail TimedOut { call: calls.size } }
-    recording.mixture(weights, u)
+    mixture.output(u)
   }) catch TimedOut(failure) {
     expect expected is none and calls == walk.calls and failure.call == calls.size
     return
@@ -99,7 +99,7 @@ test "any failures get just the calls that the rules give, within the budget" (
 }
 
 test "allowing retries changes no figure of a model that never fails" (
-  weights: [Weights; 2],
+  mixtures: [Mixture; 2],
   retries: u32,
   extra_runs: u8,
   seed: Int,
@@ -107,13 +107,13 @@ test "allowing retries changes no figure of a model that never fails" (
   helper_means = recording.helper_means
   setup = Setup { inputs: 4, budget: 40 + Int(extra_runs), seed, helper_means }
   allowing = Setup { ..setup, retries_per_run: Int(retries) }
-  expect sharpen.estimate(allowing, u => recording.mixture(weights[0], u))
-    == sharpen.estimate(setup, u => recording.mixture(weights[0], u))
-  expect sharpen.estimate_jointly(allowing, [1.0, 2.0], u => both(weights, u))
-    == sharpen.estimate_jointly(setup, [1.0, 2.0], u => both(weights, u))
+  expect sharpen.estimate(allowing, u => mixtures[0].output(u))
+    == sharpen.estimate(setup, u => mixtures[0].output(u))
+  expect sharpen.estimate_jointly(allowing, [1.0, 2.0], u => both(mixtures, u))
+    == sharpen.estimate_jointly(setup, [1.0, 2.0], u => both(mixtures, u))
 }
 
-fn both(weights: [Weights; 2], u: [F64]) -> JointOutput {
-  Output { value, helpers } = recording.mixture(weights[0], u)
-  JointOutput { values: [value, recording.mixture(weights[1], u).value], helpers }
+fn both(mixtures: [Mixture; 2], u: [F64]) -> JointOutput {
+  Output { value, helpers } = mixtures[0].output(u)
+  JointOutput { values: [value, mixtures[1].output(u).value], helpers }
 }

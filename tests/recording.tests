@@ -5,14 +5,15 @@ import sharpen { JointOutput, JointReport, Output, Plan, Report, Setup, Trial }
 pub data Run { inputs: List<F64>, output: Output }
 pub data Recording { report: Report, pilot: List<Run>, final: List<Run> }
 
-// How much of the value each technique could remove.
-pub data Weights { slope: i8, valley: i8, helpers: [i8; 4] }
+// A model whose value is a mix of parts. Each field says how much there is of a part that one
+// technique could remove.
+pub data Mixture { slope: i8, valley: i8, helpers: [i8; 4] }
 
 pub const helper_means: List<F64> = [0.0, 1.0 / 12.0, 2.0 / 3.0, 1.0 / 4.0]
 
 // Mirroring changes the last two helpers, but cancels none. No technique removes `rest`, so no
 // variance is near its rounding errors.
-pub fn mixture(weights: Weights, u: [F64]) -> Output {
+pub fn Mixture.output(self, u: [F64]) -> Output {
   centered = u.map(input => input - 0.5)
   helpers: List<F64> = [
     centered[1] * centered[2],
@@ -20,16 +21,16 @@ pub fn mixture(weights: Weights, u: [F64]) -> Output {
     (u[2] - u[3]).powi(2) + u[3],
     u[0] * u[3],
   ]
-  helped = List.filled_by(4, at => F64(weights.helpers[at]) * helpers[at]).sum()
-  slope = F64(weights.slope) * (u[1] + u[2])
-  valley = F64(weights.valley) * centered[3].abs()
+  helped = List.filled_by(4, at => F64(@helpers[at]) * helpers[at]).sum()
+  slope = F64(@slope) * (u[1] + u[2])
+  valley = F64(@valley) * centered[3].abs()
   rest = 4.0 * centered[0] * centered[2]
   Output { value: slope + valley + helped + rest, helpers }
 }
 
-pub fn record(weights: Weights, budget: Int, pilot_runs: Int, seed: Int) -> Recording {
+pub fn record(mixture: Mixture, budget: Int, pilot_runs: Int, seed: Int) -> Recording {
   setup = Setup { inputs: 4, budget, seed, helper_means, pilot_runs }
-  record_model(setup, inputs => mixture(weights, inputs))
+  record_model(setup, inputs => mixture.output(inputs))
 }
 
 // `setup` has to give its `pilot_runs`.
@@ -46,7 +47,7 @@ pub fn record_model(setup: Setup, simulate: fn([F64]) -> Output) -> Recording {
 }
 
 // One of several values, and its weight. Small weights make zeros and ties common.
-pub data Asked { mixture: Weights, weight: Weight }
+pub data Asked { mixture: Mixture, weight: Weight }
 pub type Weight = Int where 0 <= it <= 3
 
 // `values` has the same runs and report as each value sees them.
@@ -65,12 +66,12 @@ pub fn record_jointly(asked: [Asked], budget: Int, pilot_runs: Int, seed: Int) -
   var seen = List<List<F64>>()
   report = sharpen.estimate_jointly(setup, weights, inputs => {
     seen.push(inputs)
-    outputs = asked.map(value => mixture(value.mixture, inputs))
+    outputs = asked.map(value => value.mixture.output(inputs))
     JointOutput { values: outputs.map(output => output.value), helpers: outputs[0].helpers }
   })
 
   values = List.filled_by(asked.size, at => {
-    runs = seen.map(inputs => Run { inputs, output: mixture(asked[at].mixture, inputs) })
+    runs = seen.map(inputs => Run { inputs, output: asked[at].mixture.output(inputs) })
     Recording {
       report: own_report(report, at),
       pilot: runs[..pilot_runs / 2 * 2],
@@ -106,8 +107,8 @@ pub fn own_report(joint: JointReport, value: Int) -> Report {
 }
 
 // Each technique either pays off or doesn't, in every combination.
-pub fn every_mixture() -> List<Weights> {
-  List.filled_by(8, n => Weights {
+pub fn every_mixture() -> List<Mixture> {
+  List.filled_by(8, n => Mixture {
     slope: if n % 2 == 1 { 40 } else { 0 },
     valley: if n / 2 % 2 == 1 { 12 } else { 0 },
     helpers: if n / 4 == 1 { [30, 90, -20, 25] } else { [0; 4] },
