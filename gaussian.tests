@@ -1,7 +1,7 @@
 import random
 import ./uniform
 
-test "the normal distribution function undoes it, far into the tail" {
+test "the normal distribution function undoes the quantile, far into the tail" {
   is_tail = each(false, true)
   for step in 1..2000 {
     probability = if is_tail { 0.75.powi(step) } else { F64(step) / 2000.0 }

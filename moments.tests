@@ -4,7 +4,7 @@ fn moments_of(xs: [F64]) -> Moments {
   moments
 }
 
-test "agrees with the textbook's two passes" (first: i16, second: i16, rest: List<i16>) {
+test "the moments agree with the textbook's two passes" (first: i16, second: i16, rest: List<i16>) {
   xs = ([first, second] + rest).map(x => F64(x))
   mean = xs.sum() / F64(xs.size)
   variance = xs.sum(x => (x - mean) * (x - mean)) / F64(xs.size - 1)

@@ -9,7 +9,7 @@ test "each message has its numbers in the right places" {
     == "the model's output isn't finite for the inputs [0.25]"
 }
 
-test "so has each message about several values" {
+test "each message about several values has its numbers in the right places" {
   expect JointProblem.bad_weight(1).text() == "weights[1] is negative or isn't finite"
   expect JointProblem.wrong_value_count(expected: 3, found: 2).text()
     == "the model returned 2 values, but weights has 3"

@@ -99,15 +99,15 @@ test "no plan scores better than its coefficients really did in the pilot" (
   expect_no_flattery(family, count, curve, 32 + Int(extra_pilot_runs), seed)
 }
 
-test "nor does one in a large pilot, whose sums have more rounding in them" {
+test "no plan's score flatters it in a large pilot, whose sums have more rounding in them" {
   expect_no_flattery(each(Family.all), 30, each(Curve.step, :wave), 10_000, 1)
 }
 
-test "nor does one whose own coefficients are far wilder than those that the folds judged" {
+test "no plan's score flatters it if its coefficients are far wilder than the folds' were" {
   expect_no_flattery(:powers, 27, :kink, 78, 33)
 }
 
-test "nor does one in a huge pilot, where the rounding has kept on growing" {
+test "no plan's score flatters it in a huge pilot, where the rounding has kept on growing" {
   set_time_limit(120s)
   expect_no_flattery(:powers, 30, :step, 600_000, 1)
 }

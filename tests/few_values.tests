@@ -17,7 +17,7 @@ test "a chance that flips just past a slice's edge isn't exact" {
   expect report.runs_saved.round() == 780.0
 }
 
-test "no seed makes that chance more precise than one run" {
+test "no seed makes a chance of 26% more precise than one run" {
   for seed in 0..1000 {
     expect chance_of_26_percent(seed).standard_error >= 1.0 / 68.0
   }
@@ -66,7 +66,7 @@ test "a value that's one of two numbers is never called exact, whatever they are
   if (above - below).is_finite() and below != above { expect_not_exact(below, above, seed) }
 }
 
-test "nor is one whose numbers are as near as floats can be, or as far as can be subtracted" {
+test "two numbers aren't called exact if they're as near as can be, or as far as can be subtracted" {
   (below, above) = each((0.0, 5e-324), (1.0, 1.0.nextafter(2.0)), (0.0, F64.max_value()))
   expect_not_exact(below, above, 1)
 }

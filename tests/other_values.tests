@@ -74,7 +74,7 @@ test "a value of weight 0 changes nothing else, wherever it comes" (
   expect_no_say(setup_of(extra_pilot_runs, seed), asked[..count], (added, 0), each(0, count))
 }
 
-test "nor does one that never varied, beside one that did" (
+test "a value that never varied changes nothing else, beside one that did" (
   varied: Mixture,
   weight: Weight,
   extra_pilot_runs: u8,

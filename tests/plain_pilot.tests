@@ -227,7 +227,7 @@ test "any values and weights get the plain version's trials and plan" (
   expect_plain_choice(joint)
 }
 
-test "so does each kind of value beside each other kind" {
+test "each kind of value beside each other kind gets the plain version's trials and plan" {
   mixtures = recording.every_mixture()
   asked = [
     Asked { mixture: each(mixtures), weight: 1 },

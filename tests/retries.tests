@@ -189,7 +189,7 @@ test "a run that has used up its allowance isn't given up" {
   expect solver.estimate(Setup { ..usual, retries_per_run }) fails TimedOut { call: 10_000 }
 }
 
-test "nor is one whose output is bad" {
+test "a run whose output is bad isn't given up" {
   bad_call = each(9999, 10_000)
   (values, helpers): (List<F64>, List<F64>) =
     each(([F64.nan()], [100.0]), ([1.0], []), ([], [100.0]))
@@ -206,7 +206,7 @@ test "nor is one whose output is bad" {
   panic("the bad run was accepted")
 }
 
-test "nor is one that would leave too few final runs" {
+test "a run isn't given up if that would leave too few final runs" {
   call = each(5, 40)
   var solver = Solver { failing: [call] }
   expect solver.estimate(Setup { ..usual, budget: 40, retries_per_run: 3 }) fails TimedOut { call }

@@ -107,7 +107,7 @@ test "a value of weight 0 gets a helper that no other value uses" {
   }
 }
 
-test "it does so in plain runs too, if no weighted value varied" {
+test "a value of weight 0 gets its helper in plain runs, if no weighted value varied" {
   report = curve_and_square([1.0, 0.0], _ => 3.0)
   expect not report.is_mirrored and report.slicing is none
   expect report.values[0].corrections.is_empty()
@@ -192,7 +192,7 @@ test "a value that isn't finite ends the call, even at weight 0" {
   expect calls == bad_run
 }
 
-test "so does an overflow" {
+test "an overflow ends the call, even at weight 0" {
   expect sharpen.estimate_jointly(usual(2), [1.0, 0.0], u => {
     saddle = (u[0] - 0.5) * (u[1] - 0.5)
     JointOutput { values: [saddle, saddle.sign() * F64.max_value()] }
