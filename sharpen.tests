@@ -1,4 +1,4 @@
-import ./tests/common { Crashed, product }
+import ./tests/common { Crashed, product, shown }
 
 test "the estimate is within a few standard errors of the true average" {
   report = estimate(Setup { inputs: 2, budget: 10_000, seed: each(0..5) }, product)
@@ -487,4 +487,21 @@ fn techniques(used: Plan) -> List<Text> {
   if used.slicing is not none { names.push("slices") }
   if not used.corrections.is_empty() { names.push("helpers") }
   names
+}
+
+test "a model can make an estimate of its own, with its own budget" {
+  var outer_calls = 0, inner_calls = 0
+  report = estimate(Setup { inputs: 1, budget: 100, seed: 1 }, u => {
+    outer_calls += 1
+    inner = estimate(Setup { inputs: 1, budget: 40, seed: outer_calls }, v => {
+      inner_calls += 1
+      Output { value: (u[0] * v[0]).exp() }
+    })
+
+    Output { value: inner.estimate }
+  })
+
+  expect outer_calls == 100 and inner_calls == 4000
+  expect shown(report, 4) == "1.3165 ± 0.0022"
+  expect report.pilot_runs == 32 and report.final_runs == 68
 }

@@ -136,3 +136,12 @@ test "each of several values is honest, whichever of them the plan suits" {
     expect_honest_reports(case, reports.map(report => recording.own_report(report, at)))
   }
 }
+
+// README.md warns of this.
+test "at the least budget, a long tail's standard error is often far too small" {
+  reports = List.filled_by(1000, seed => {
+    sharpen.estimate(Setup { inputs: 1, budget: 40, seed }, u => Output { value: -u[0].ln() })
+  })
+
+  expect reports.count(report => (report.estimate - 1.0).abs() > 5.0 * report.standard_error) == 162
+}

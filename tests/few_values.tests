@@ -82,3 +82,14 @@ test "a capped loss has no least error, so it seems all but exact if no run reac
   expect largest < 7.0 and report.estimate.is_near(1.0, 1e-15)
   expect report.standard_error.is_near(1e-16, 0.5e-16) and report.runs_saved.is_near(8e31, 0.5e31)
 }
+
+test "a chance that only the pilot saw is reported as exactly 0" {
+  var values = List<F64>()
+  report = sharpen.estimate(small_setup(22), u => {
+    values.push(chance(u[0] < 0.02))
+    Output { value: chance(u[0] < 0.02) }
+  })
+
+  expect values[..32].sum() == 2.0 and values[32..].sum() == 0.0
+  expect report.estimate == 0.0 and report.standard_error == 0.0 and report.runs_saved == -32.0
+}

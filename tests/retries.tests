@@ -1,7 +1,7 @@
 // Trying a failed run again, on README.md's examples. Calls of the model are counted from 1.
 
 import sharpen { JointOutput, JointProblem, JointReport, Output, Problem, Report, Setup }
-import ./common { TimedOut, share_price, shown }
+import ./common { TimedOut, chance, share_price, shown }
 
 // Keeps the inputs of every call, and fails on the calls that it's told to.
 type Solver { failing: List<Int> = [], calls: List<List<F64>> = [] }
@@ -291,4 +291,49 @@ test "without slices, retries may leave just 8 final runs, and no fewer" {
   }
 
   expect solver.calls.size == 33 + spare
+}
+
+test "a pair's first run is given up if the one call that's left couldn't finish the pair" {
+  var solver = Solver { failing: [9999, 10_000] }
+  report = solver.estimate(Setup { ..usual, budget: 10_001, retries_per_run: 3 })
+  expect solver.calls.size == 10_000 and shown(report, 5) == "7.96428 ± 0.00323"
+  expect counts(report) == (1000, 8998, 1) and report.runs_given_up == 1
+  expect report.runs_saved.to_fixed(0) == "16116655"
+}
+
+test "a pilot run is retried and a final run is given up, beside a doubted helper" {
+  var solver = Solver { failing: [2, 10_000] }
+  report = solver.estimate(Setup { ..usual, helper_means: [110.0], retries_per_run: 3 })
+  expect report.doubted_helpers == [0]
+  expect report.plan.slicing?.slices == 32 and not report.plan.is_mirrored
+  expect shown(report, 4) == "7.9903 ± 0.0241" and report.runs_saved.to_fixed(0) == "292849"
+  expect counts(report) == (1000, 8998, 1) and report.runs_given_up == 1
+}
+
+test "a model that never varies loses its pilot, its retries and the run that's given up" {
+  var calls = 0
+  report = sharpen.estimate(Setup { inputs: 0, budget: 100, seed: 1, retries_per_run: 3 }, _ => {
+    calls += 1
+    if calls is 5 | 100 { fail TimedOut { call: calls } }
+    Output { value: 3.0 }
+  })
+
+  expect report.estimate == 3.0 and report.standard_error == 0.0 and report.runs_saved == -34.0
+  expect counts(report) == (32, 66, 1) and report.runs_given_up == 1
+}
+
+test "each value's least error goes by the runs that weren't given up" {
+  var calls = 0
+  setup = Setup { inputs: 1, budget: 100, seed: 3, retries_per_run: 1 }
+  report = sharpen.estimate_jointly(setup, [1.0, 1.0, 0.0], u => {
+    calls += 1
+    if calls == 100 { fail TimedOut { call: calls } }
+    tier = if u[0] < 0.26 { 20.0 } else if u[0] < 0.51 { 10.0 } else { 0.0 }
+    JointOutput { values: [chance(u[0] < 0.26), tier, u[0]] }
+  })
+
+  expect report.final_runs == 67 and report.runs_given_up == 1
+  expect report.values[0].estimate == 0.25 and report.values[0].standard_error == 1.0 / 67.0
+  expect report.values[1].estimate == 7.5 and report.values[1].standard_error == 20.0 / 67.0
+  expect shown(report.values[2], 4) == "0.5243 ± 0.0089"
 }

@@ -229,3 +229,41 @@ test "a program that asks for one value has no new failure to handle" {
 
   panic("the budget was accepted")
 }
+
+test "bad weights are refused first, then the pilot, then the budget, and then a helper's mean" {
+  setup = Setup { ..usual(1), budget: 39, helper_means: [F64.nan()], pilot_runs: 31 }
+  expect ask_without_runs(setup, [1.0, -1.0]) fails :bad_weight(1)
+  expect ask_without_runs(setup, [1.0, 1.0]) fails :pilot_too_small(32)
+
+  with_pilot = Setup { ..setup, pilot_runs: 32 }
+  expect ask_without_runs(with_pilot, [1.0, 1.0]) fails :budget_too_small(32, 8)
+
+  with_budget = Setup { ..with_pilot, budget: 40 }
+  expect ask_without_runs(with_budget, [1.0, 1.0]) fails :helper_mean_not_finite(0)
+}
+
+fn ask_without_runs(setup: Setup, weights: [F64]) -> JointReport {
+  sharpen.estimate_jointly(setup, weights, _ => panic("the model ran"))
+}
+
+test "a run is refused for its number of values first, and then for its number of helpers" {
+  var calls = 0
+  expect ask_for_two([F64.nan()], edit calls) fails :wrong_value_count(expected: 2, found: 1)
+  expect calls == 1
+
+  calls = 0
+  expect ask_for_two([F64.nan(), 1.0], edit calls) fails :wrong_helper_count(expected: 1, found: 0)
+  expect calls == 1
+}
+
+// Asks for two values and a helper, of a model that returns these values and no helper.
+fn ask_for_two(values: [F64], edit calls: Int) -> JointReport {
+  sharpen.estimate_jointly(
+    Setup { ..usual(1), budget: 100, helper_means: [0.5] },
+    [1.0, 1.0],
+    _ => {
+      calls += 1
+      JointOutput { values }
+    },
+  )
+}
