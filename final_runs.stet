@@ -5,7 +5,7 @@ import ./budget
 import ./model { Run, Shape }
 import ./moments { Moments }
 import ./outcomes { Outcomes }
-import ./plan { Correction, JointPlan }
+import ./plan { Correction, JointPlan, Sampling }
 import ./problem { Problem }
 import ./uniform
 
@@ -26,7 +26,8 @@ type Spread { halves: Moments, outcomes: Outcomes }
 
 // With fewer than two observations, a stratum would have no standard error.
 pub fn can_follow(plan: JointPlan, shape: Shape, most_runs: Int) -> Bool {
-  most_runs / plan.sampling().runs_per_observation() >= 2 * plan.sampling().stratum_count()
+  sampling = Sampling.of(plan)
+  most_runs / sampling.runs_per_observation() >= 2 * sampling.stratum_count()
     and (plan.slicing?.input else -1) < shape.inputs
     and plan.corrections.size == shape.values
     and plan.corrections.all(own => can_correct(own, shape))
@@ -158,7 +159,7 @@ pub fn measure<O, E>(
 
   claim if succeeds { are_results_of(result.values, average_of.calls) } except [simulate]
 
-  sampling = plan.sampling()
+  sampling = Sampling.of(plan)
   stratum_count = sampling.stratum_count()
   runs_in_each = sampling.runs_per_observation()
   least = least_runs(plan)

@@ -8,9 +8,38 @@ pub data Slicing { input: Size, slices: SliceCount }
 // A power of two divides the inputs' grid exactly, so no slice is likelier than another.
 pub type SliceCount = Int where it is 4 | 8 | 16 | 32 | 64 | 128
 
+// How the runs' inputs are drawn. It's the part of a plan that all the values share.
+pub data Sampling { is_mirrored: Bool = false, slicing: Slicing? = none }
+
+pub fn Sampling.of(plan: JointPlan) -> Sampling {
+  Sampling { is_mirrored: plan.is_mirrored, slicing: plan.slicing }
+}
+
+// How many runs make one independent observation.
+pub fn Sampling.runs_per_observation(self) -> Int {
+  if @is_mirrored { 2 } else { 1 }
+}
+
+// A stratum is a group of observations that are all drawn in the same way. It's usually a slice,
+// but a mirrored pair spans a slice and its mirror image, so those two make one stratum.
+pub fn Sampling.stratum_count(self) -> Size {
+  slicing = @slicing else return 1
+  slicing.slices / @runs_per_observation()
+}
+
+// The stratum of an observation whose first run has its sliced input in this slice.
+pub fn Sampling.stratum_of(self, slice: Int) -> Int {
+  require 0 <= slice < (@slicing?.slices else 1)
+  claim 0 <= result < @stratum_count()
+
+  slicing = @slicing else return 0
+  if @is_mirrored { min(slice, slicing.slices - 1 - slice) } else { slice }
+}
+
 // Each observation has `coefficient * (helper - its known mean)` subtracted from it.
 pub data Correction { helper: Size, coefficient: F64 }
 
+// One value's whole plan.
 pub data Plan {
   // Runs come in pairs, the second with `1 - u` for each input `u` of the first.
   is_mirrored: Bool = false,
@@ -19,26 +48,18 @@ pub data Plan {
   corrections: List<Correction> = [],
 }
 
-// How many runs make one independent observation.
-pub fn Plan.runs_per_observation(self) -> Int {
-  if @is_mirrored { 2 } else { 1 }
-}
+// These three are as for a `Sampling`. They're here for programs that import the package.
+pub fn Plan.runs_per_observation(self) -> Int { @sampling().runs_per_observation() }
+pub fn Plan.stratum_count(self) -> Size { @sampling().stratum_count() }
 
-// A stratum is a group of observations that are all drawn in the same way. It's usually a slice,
-// but a mirrored pair spans a slice and its mirror image, so those two make one stratum.
-pub fn Plan.stratum_count(self) -> Size {
-  slicing = @slicing else return 1
-  slicing.slices / @runs_per_observation()
-}
-
-// The stratum of an observation whose first run has its sliced input in this slice.
 pub fn Plan.stratum_of(self, slice: Int) -> Int {
   require 0 <= slice < (@slicing?.slices else 1)
   claim 0 <= result < @stratum_count()
 
-  slicing = @slicing else return 0
-  if @is_mirrored { min(slice, slicing.slices - 1 - slice) } else { slice }
+  @sampling().stratum_of(slice)
 }
+
+fn Plan.sampling(self) -> Sampling { Sampling { is_mirrored: @is_mirrored, slicing: @slicing } }
 
 // Whether the plan corrects by none of these helpers.
 pub spec fn Plan.avoids(self, helpers: [Int]) -> Bool {
@@ -53,14 +74,15 @@ pub data JointPlan {
   corrections: List<List<Correction>>,
 }
 
-// What the values share, as a plan with no corrections.
+// The plan of a value that has no corrections. It's here for programs that import the package.
+// The package itself uses `Sampling.of`.
 pub fn JointPlan.sampling(self) -> Plan { Plan { is_mirrored: @is_mirrored, slicing: @slicing } }
 
 // The plan as one of its values sees it.
 pub fn JointPlan.for_value(self, value: Int) -> Plan {
   require 0 <= value < @corrections.size
 
-  Plan { ..@sampling(), corrections: @corrections[value] }
+  Plan { is_mirrored: @is_mirrored, slicing: @slicing, corrections: @corrections[value] }
 }
 
 // Whether the plan is for this many values, only names inputs and helpers that the model has, and

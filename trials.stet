@@ -6,8 +6,8 @@ import ./folds { Fit, Folds }
 import ./model { Run }
 import ./moments { Moments }
 import ./plan {
-  Correction, JointPlan, JointTrial, Plan, SliceCount, Slicing, combines, has_simpler_plans_first,
-  lists, lists_all_without_helpers,
+  Correction, JointPlan, JointTrial, Sampling, SliceCount, Slicing, combines,
+  has_simpler_plans_first, lists, lists_all_without_helpers,
 }
 import ./scatter { Row, are_below, have_width }
 import ./uniform
@@ -108,7 +108,7 @@ pub fn try_plans(
       weights,
       List.filled_by(weights.size, value => has_varied(value, pairs)),
     ),
-    plain_variances: table.fit_each(Plan {}, false).map(fit => fit.variance),
+    plain_variances: table.fit_each(Sampling {}, false).map(fit => fit.variance),
   }
 
   without_helpers = table.try_slices(slices, scoring, is_mirrored: false, uses_helpers: false)
@@ -145,7 +145,7 @@ pub fn help_unweighted(
   table = Table(pairs, doubted)
   for value, weight in weights {
     if weight > 0.0 { continue }
-    plan.corrections[value] = table.corrections(value, table.fit(value, plan.sampling(), true))
+    plan.corrections[value] = table.corrections(value, table.fit(value, Sampling.of(plan), true))
   }
 
   plan
@@ -204,7 +204,7 @@ fn Table.try_slices(
   }
 
   var trials = List<JointTrial>()
-  unsliced = Plan { is_mirrored }
+  unsliced = Sampling { is_mirrored }
   fits = @fit_each(unsliced, uses_helpers)
   if scoring.is_new(fits, uses_helpers) { trials.push(@trial(unsliced, fits, scoring)) }
 
@@ -274,16 +274,16 @@ fn Table.can_use(self, fits: [Fit]) -> Bool {
   fits.size == @value_count() and fits.all(fit => are_below(fit.helpers, @helpers.size))
 }
 
-// Adds each value's helpers to the plan, and scores it.
+// Makes a plan of the sampling and each value's helpers, and scores it.
 // allow(slow-guard): it goes through the same list anyway.
-fn Table.trial(self, plan: Plan, fits: [Fit], scoring: Scoring) -> JointTrial {
+fn Table.trial(self, sampling: Sampling, fits: [Fit], scoring: Scoring) -> JointTrial {
   require @can_use(fits) and scoring.weights.size == fits.size
   claim @has_helpers_of(result.plan) and is_scored_by(scoring.shares, result)
-  claim result.plan.is_mirrored == plan.is_mirrored and result.plan.slicing == plan.slicing
+  claim result.plan.is_mirrored == sampling.is_mirrored and result.plan.slicing == sampling.slicing
   claim result.plan.corrections.size == fits.size
   claim every value, fit in fits { result.plan.corrections[value].size == fit.helpers.size }
 
-  luck = if plan.slicing is some(slicing) {
+  luck = if sampling.slicing is some(slicing) {
     slicing_luck(@pairs.size, @input_count(), slicing.slices)
   } else {
     0.0
@@ -294,12 +294,12 @@ fn Table.trial(self, plan: Plan, fits: [Fit], scoring: Scoring) -> JointTrial {
     corrections.push(@corrections(value, fit))
 
     // A pair costs two runs, so it has to halve the variance just to break even.
-    per_run = fit.variance * F64(plan.runs_per_observation())
+    per_run = fit.variance * F64(sampling.runs_per_observation())
     own_variances.push(per_run / scoring.plain_variances[value] * (1.0 + luck))
   }
 
   JointTrial {
-    plan: JointPlan { is_mirrored: plan.is_mirrored, slicing: plan.slicing, corrections },
+    plan: JointPlan { is_mirrored: sampling.is_mirrored, slicing: sampling.slicing, corrections },
     relative_variance: weighting.average(scoring.shares, own_variances),
     own_variances,
   }
@@ -321,30 +321,30 @@ fn Table.corrections(self, value: Int, fit: Fit) -> List<Correction> {
   corrections
 }
 
-// The plan's observations, which are single runs unless it's mirrored.
-fn Table.rows(self, plan: Plan) -> [Row] {
-  if plan.is_mirrored { @averages } else { @singles }
+// The observations, which are single runs unless they're mirrored.
+fn Table.rows(self, sampling: Sampling) -> [Row] {
+  if sampling.is_mirrored { @averages } else { @singles }
 }
 
-fn Table.fit_each(self, plan: Plan, uses_helpers: Bool) -> List<Fit> {
-  require @can_slice(plan)
+fn Table.fit_each(self, sampling: Sampling, uses_helpers: Bool) -> List<Fit> {
+  require @can_slice(sampling)
   claim @can_use(result)
   claim uses_helpers or every fit in result { fit.helpers.is_empty() }
   claim every value, fit in result {
     any Table.fit(_, fitted, tried, with_helpers) returned own {
       fitted == value
-        and identical(tried, plan)
+        and identical(tried, sampling)
         and with_helpers == uses_helpers
         and identical(own, fit)
     }
   }
 
-  List.filled_by(@value_count(), value => @fit(value, plan, uses_helpers))
+  List.filled_by(@value_count(), value => @fit(value, sampling, uses_helpers))
 }
 
 // Fits one value, and reads no other's column.
-fn Table.fit(self, value: Int, plan: Plan, uses_helpers: Bool) -> Fit {
-  require 0 <= value < @value_count() and @can_slice(plan)
+fn Table.fit(self, value: Int, sampling: Sampling, uses_helpers: Bool) -> Fit {
+  require 0 <= value < @value_count() and @can_slice(sampling)
   claim are_below(result.helpers, @helpers.size)
   claim uses_helpers or result.helpers.is_empty()
   claim if uses_helpers {
@@ -360,7 +360,7 @@ fn Table.fit(self, value: Int, plan: Plan, uses_helpers: Bool) -> Fit {
     if max(ratio, 1.0 / ratio) > largest_unit_ratio { F64.infinity() } else { @noise[column] }
   })
 
-  folds = @folds_for(plan, columns, noise)
+  folds = @folds_for(sampling, columns, noise)
   if uses_helpers { folds.with_best_helpers() } else { folds.without_helpers() }
 }
 
@@ -387,22 +387,21 @@ fn corrected(row: Row, column: Int, fit: Fit) -> F64 {
   value
 }
 
-// Returns the plan with the slicing that leaves the least variance, or none if there are no inputs.
-// That's the weighted average, over the values, of what each one's helpers leave of its plain
-// runs'.
+// Returns the sampling with the slicing that leaves the least variance, or none if there are no
+// inputs. That's the weighted average, over the values, of what each one's helpers leave of its
+// plain runs'.
 // allow(slow-guard): it goes through the same list anyway.
 fn Table.best_slicing(
   self,
-  plan: Plan,
+  sampling: Sampling,
   fits: [Fit],
   scoring: Scoring,
   slices: SliceCount,
-) -> Plan? {
+) -> Sampling? {
   require @can_use(fits) and scoring.weights.size == fits.size
   claim (result is none) == (@input_count() == 0)
   claim if result is some(sliced) {
-    sliced.is_mirrored == plan.is_mirrored
-      and identical(sliced.corrections, plan.corrections)
+    sliced.is_mirrored == sampling.is_mirrored
       and sliced.slicing is some(slicing)
       and slicing.input < @input_count()
       and slicing.slices == slices
@@ -413,24 +412,26 @@ fn Table.best_slicing(
     rows_per_pair * @pairs.size == rows.size
   }
 
-  plans =
-    List.filled_by(@input_count(), input => Plan { ..plan, slicing: Slicing { input, slices } })
+  candidates = List.filled_by(@input_count(), input => Sampling {
+    ..sampling,
+    slicing: Slicing { input, slices },
+  })
 
   // A lone value's factor is exactly 1, so no rounding turns a narrow win into a tie.
   factors = weighting.over_largest(
     List.filled_by(fits.size, value => scoring.shares[value] / scoring.plain_variances[value])
   )
 
-  var totals = List.filled(plans.size, 0.0)
+  var totals = List.filled(candidates.size, 0.0)
   weighted = List.filled_by(fits.size, value => value).filter(value => factors[value] != 0.0)
   for values in weighted.chunks(values_at_once) {
     noise = values.map(value => @noise[@helpers.size + value])
-    left = @rows(plan)
+    left = @rows(sampling)
       .map(row => values.map(value => corrected(row, @helpers.size + value, fits[value])))
-    for input, sliced in plans {
+    for input, sliced in candidates {
       variances = folds.variance_of_each(
         left,
-        2 / plan.runs_per_observation(),
+        2 / sampling.runs_per_observation(),
         @strata_of(sliced),
         sliced.stratum_count(),
         noise,
@@ -439,7 +440,7 @@ fn Table.best_slicing(
     }
   }
 
-  plans[try totals.find_min_by(total => total)]
+  candidates[try totals.find_min_by(total => total)]
 }
 
 // The share of the variance that the best of many inputs may seem to remove, even if slicing them
@@ -451,13 +452,13 @@ fn slicing_luck(pair_count: Int, input_count: Int, slices: SliceCount) -> F64 {
   deviation * ((2.0 * F64(input_count).ln()).sqrt() + 1.0)
 }
 
-fn Table.can_slice(self, plan: Plan) -> Bool {
-  if plan.slicing is some(slicing) { slicing.input < @input_count() } else { true }
+fn Table.can_slice(self, sampling: Sampling) -> Bool {
+  if sampling.slicing is some(slicing) { slicing.input < @input_count() } else { true }
 }
 
 // allow(slow-guard): it goes through the same list anyway.
-fn Table.folds_for(self, plan: Plan, columns: [Int], noise: [F64]) -> Folds {
-  require @can_slice(plan) and not noise.is_empty() and columns.size == noise.size
+fn Table.folds_for(self, sampling: Sampling, columns: [Int], noise: [F64]) -> Folds {
+  require @can_slice(sampling) and not noise.is_empty() and columns.size == noise.size
   require are_below(columns, @units.size)
   claim result.helper_count() == noise.size - 1
 
@@ -465,28 +466,28 @@ fn Table.folds_for(self, plan: Plan, columns: [Int], noise: [F64]) -> Folds {
   claim before Folds.new(rows, _, rows_per_pair) { rows_per_pair * @pairs.size == rows.size }
 
   Folds(
-    @rows(plan),
+    @rows(sampling),
     columns,
-    2 / plan.runs_per_observation(),
-    @strata_of(plan),
-    plan.stratum_count(),
+    2 / sampling.runs_per_observation(),
+    @strata_of(sampling),
+    sampling.stratum_count(),
     noise,
   )
 }
 
-// Returns the stratum that each of the plan's observations happened to fall in.
-fn Table.strata_of(self, plan: Plan) -> List<Int> {
-  require @can_slice(plan)
-  claim result.size == @rows(plan).size and are_below(result, plan.stratum_count())
+// Returns the stratum that each of the observations happened to fall in.
+fn Table.strata_of(self, sampling: Sampling) -> List<Int> {
+  require @can_slice(sampling)
+  claim result.size == @rows(sampling).size and are_below(result, sampling.stratum_count())
 
-  slicing = plan.slicing else return List.filled(@rows(plan).size, 0)
+  slicing = sampling.slicing else return List.filled(@rows(sampling).size, 0)
   var strata = List<Int>()
   for at, pair in @pairs {
-    invariant strata.size == if plan.is_mirrored { at } else { 2 * at }
+    invariant strata.size == if sampling.is_mirrored { at } else { 2 * at }
 
     slice = uniform.slice_of(pair.inputs[slicing.input], slicing.slices)
-    strata.push(plan.stratum_of(slice))
-    if not plan.is_mirrored { strata.push(plan.stratum_of(slicing.slices - 1 - slice)) }
+    strata.push(sampling.stratum_of(slice))
+    if not sampling.is_mirrored { strata.push(sampling.stratum_of(slicing.slices - 1 - slice)) }
   }
 
   strata
