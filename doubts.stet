@@ -3,7 +3,7 @@
 must only panic explicitly
 
 import ./moments { Moments }
-import ./trials { Pair, is_pilot }
+import ./pairs { Pair, is_pilot }
 
 // Returns their positions, in rising order.
 // allow(slow-guard): it goes through the same list anyway.

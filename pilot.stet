@@ -5,8 +5,9 @@ import random { Rng }
 import ./budget { Split }
 import ./doubts
 import ./model { Run, Shape }
+import ./pairs { Pair, is_pilot }
 import ./plan { JointPlan, JointTrial }
-import ./trials { Pair }
+import ./trials
 import ./uniform
 
 pub data Findings {
@@ -141,7 +142,7 @@ pub fn run<O, E>(
   slices = split.after(retries).slice_count()
 
   // This is the `require` of `doubted_helpers` and `try_plans`.
-  prove trials.is_pilot(pairs) and pairs[0].first.has_shape(weights.size, shape.helper_means.size)
+  prove is_pilot(pairs) and pairs[0].first.has_shape(weights.size, shape.helper_means.size)
   doubted_helpers = doubts.doubted_helpers(pairs, shape.helper_means)
   tried = trials.try_plans(pairs, slices, doubted_helpers, weights)
 

@@ -3,36 +3,14 @@
 must only panic explicitly
 
 import ./folds { Fit, Folds }
-import ./model { Run }
-import ./moments { Moments }
+import ./pairs { Pair, has_varied, is_pilot }
+import ./pilot_table { Table }
 import ./plan {
   Correction, JointPlan, JointTrial, Sampling, SliceCount, Slicing, combines,
   has_simpler_plans_first, lists, lists_all_without_helpers,
 }
-import ./scatter { Row, are_below, have_width }
-import ./uniform
+import ./scatter { Row, are_below }
 import ./weighting
-
-// `inputs` are those of the first run.
-pub data Pair { inputs: List<F64>, first: Run, second: Run }
-
-pub fn Pair.has_shape(self, input_count: Int, value_count: Int, helper_count: Int) -> Bool {
-  uniform.are_inputs(@inputs, input_count)
-    and @first.has_shape(value_count, helper_count)
-    and @second.has_shape(value_count, helper_count)
-}
-
-// There's a pair for each fold, and they're all from one model.
-pub fn is_pilot(pairs: [Pair]) -> Bool {
-  pairs.size >= 4 and pairs.all(pair => {
-    pair.has_shape(pairs[0].inputs.size, pairs[0].first.value_count(), pairs[0].first.helpers.size)
-  })
-}
-
-// A variance is taken for rounding error if it's less than this share of its column's variance in
-// plain runs, or of the square of the column's largest number.
-const noise_share_of_variance = 1e-10
-const noise_share_of_square = 1e-28
 
 // A coefficient is scaled by the value's unit over its helper's. Past this ratio, either way up, it
 // could overflow or be rounded to 0, and the final runs wouldn't get the plan that was scored.
@@ -41,25 +19,6 @@ const largest_unit_ratio = 1e290
 // The inputs are compared on this many values at a time, so that their rows stay in the processor's
 // cache and take little memory. It changes no figure.
 const values_at_once = 128
-
-// The pilot's outputs, as single runs and as the averages of pairs. Each column is divided by its
-// unit, which is its largest magnitude, so that the squares neither overflow nor vanish.
-type Table {
-  pairs: [Pair],
-  // The model's position for the helper in each column. The values come after them.
-  helpers: List<Int>,
-  singles: List<Row>,
-  averages: List<Row>,
-  units: List<F64>,
-  noise: List<F64>,
-}
-  claim is_pilot(@pairs) and @averages.size == @pairs.size and @singles.size == 2 * @pairs.size
-  claim are_below(@helpers, @pairs[0].first.helpers.size)
-  claim @units.size == @helpers.size + @pairs[0].first.value_count() and @noise.size == @units.size
-  claim have_width(@singles, @units.size) and have_width(@averages, @units.size)
-
-fn Table.input_count(self) -> Size { @pairs[0].inputs.size }
-fn Table.value_count(self) -> Int { @pairs[0].first.value_count() }
 
 // What the values' variances are judged by. Each list has an item for each value.
 data Scoring { weights: [F64], shares: List<F64>, plain_variances: List<F64> }
@@ -108,16 +67,16 @@ pub fn try_plans(
       weights,
       List.filled_by(weights.size, value => has_varied(value, pairs)),
     ),
-    plain_variances: table.fit_each(Sampling {}, false).map(fit => fit.variance),
+    plain_variances: fit_each(table, Sampling {}, false).map(fit => fit.variance),
   }
 
-  without_helpers = table.try_slices(slices, scoring, is_mirrored: false, uses_helpers: false)
-    + table.try_slices(slices, scoring, is_mirrored: true, uses_helpers: false)
+  without_helpers = try_slices(table, slices, scoring, is_mirrored: false, uses_helpers: false)
+    + try_slices(table, slices, scoring, is_mirrored: true, uses_helpers: false)
   if table.helpers.is_empty() { return without_helpers }
 
   without_helpers
-    + table.try_slices(slices, scoring, is_mirrored: false, uses_helpers: true)
-    + table.try_slices(slices, scoring, is_mirrored: true, uses_helpers: true)
+    + try_slices(table, slices, scoring, is_mirrored: false, uses_helpers: true)
+    + try_slices(table, slices, scoring, is_mirrored: true, uses_helpers: true)
 }
 
 // Gives each value of weight 0 the helpers that pay for it under the plan's mirroring and slices.
@@ -145,7 +104,8 @@ pub fn help_unweighted(
   table = Table(pairs, doubted)
   for value, weight in weights {
     if weight > 0.0 { continue }
-    plan.corrections[value] = table.corrections(value, table.fit(value, Sampling.of(plan), true))
+    plan.corrections[value] =
+      corrections_of(table, value, fit_one(table, value, Sampling.of(plan), true))
   }
 
   plan
@@ -157,7 +117,7 @@ spec fn is_scored_by(shares: [F64], trial: JointTrial) -> Bool {
 }
 
 spec fn kept_no_helper(is_mirrored: Bool, is_sliced: Bool, weights: [F64]) -> Bool {
-  any Table.fit_each(_, tried, uses_helpers) returned fits {
+  any fit_each(_, tried, uses_helpers) returned fits {
     uses_helpers
       and tried.is_mirrored == is_mirrored
       and (tried.slicing is not none) == is_sliced
@@ -166,30 +126,27 @@ spec fn kept_no_helper(is_mirrored: Bool, is_sliced: Bool, weights: [F64]) -> Bo
   }
 }
 
-// allow(slow-guard): it goes through the same list anyway.
-fn has_varied(value: Int, pairs: [Pair]) -> Bool {
-  require is_pilot(pairs) and 0 <= value < pairs[0].first.value_count()
-
-  start = pairs[0].first.value(value)
-  pairs.any(pair => pair.first.value(value) != start or pair.second.value(value) != start)
-}
-
 // Tries these techniques without slices, and then with them.
-fn Table.try_slices(
-  self,
+fn try_slices(
+  table: Table,
   slices: SliceCount,
   scoring: Scoring,
   is_mirrored: Bool,
   uses_helpers: Bool,
 ) -> List<JointTrial> {
-  require scoring.weights.size == @value_count()
+  require scoring.weights.size == table.value_count()
   claim every trial in result {
     combines(trial, is_mirrored, trial.plan.slicing is not none, uses_helpers)
-      and trial.plan.fits(@input_count(), @value_count(), @pairs[0].first.helpers.size, slices)
+      and trial.plan.fits(
+        table.input_count(),
+        table.value_count(),
+        table.pairs[0].first.helpers.size,
+        slices,
+      )
   }
 
   claim every trial in result {
-    @has_helpers_of(trial.plan) and is_scored_by(scoring.shares, trial)
+    has_helpers_of(table, trial.plan) and is_scored_by(scoring.shares, trial)
   }
 
   claim every at, trial in result {
@@ -198,100 +155,51 @@ fn Table.try_slices(
 
   claim lists(result, is_mirrored, false, uses_helpers)
     or (uses_helpers and kept_no_helper(is_mirrored, false, scoring.weights))
-  claim if @input_count() > 0 {
+  claim if table.input_count() > 0 {
     lists(result, is_mirrored, true, uses_helpers)
       or (uses_helpers and kept_no_helper(is_mirrored, true, scoring.weights))
   }
 
   var trials = List<JointTrial>()
   unsliced = Sampling { is_mirrored }
-  fits = @fit_each(unsliced, uses_helpers)
-  if scoring.is_new(fits, uses_helpers) { trials.push(@trial(unsliced, fits, scoring)) }
+  fits = fit_each(table, unsliced, uses_helpers)
+  if scoring.is_new(fits, uses_helpers) { trials.push(score(table, unsliced, fits, scoring)) }
 
-  sliced = @best_slicing(unsliced, fits, scoring, slices) else return trials
-  refits = @fit_each(sliced, uses_helpers)
-  if scoring.is_new(refits, uses_helpers) { trials.push(@trial(sliced, refits, scoring)) }
+  sliced = best_slicing(table, unsliced, fits, scoring, slices) else return trials
+  refits = fit_each(table, sliced, uses_helpers)
+  if scoring.is_new(refits, uses_helpers) { trials.push(score(table, sliced, refits, scoring)) }
   trials
 }
 
-spec fn Table.has_helpers_of(self, plan: JointPlan) -> Bool {
+spec fn has_helpers_of(table: Table, plan: JointPlan) -> Bool {
   every own in plan.corrections {
-    every correction in own { @helpers.has(correction.helper) }
+    every correction in own { table.helpers.has(correction.helper) }
   }
-}
-
-// allow(slow-guard): it goes through the same list anyway.
-fn Table.new(pairs: [Pair], doubted: [Int]) -> Table {
-  require is_pilot(pairs)
-  claim identical(result.pairs, pairs)
-  claim every helper in 0..pairs[0].first.helpers.size {
-    result.helpers.has(helper) == not doubted.has(helper)
-  }
-
-  var helpers = List<Int>()
-  for helper in 0..pairs[0].first.helpers.size {
-    if not doubted.has(helper) { helpers.push(helper) }
-  }
-
-  width = helpers.size + pairs[0].first.value_count()
-  var singles = List<Row>(), averages = List<Row>()
-  for pair in pairs {
-    invariant have_width(singles, width) and have_width(averages, width)
-
-    singles.push(row_of(pair.first, helpers))
-    singles.push(row_of(pair.second, helpers))
-    averages.push(row_of(model.average(pair.first, pair.second), helpers))
-  }
-
-  var units = List<F64>(), noise = List<F64>()
-  for column in 0..width {
-    var unit = F64.smallest_normal(), moments = Moments()
-    for row in singles { unit = max(unit, row[column].abs()) }
-    for edit row in averages { row[column] /= unit }
-    for edit row in singles {
-      row[column] /= unit
-      moments.add(row[column])
-    }
-
-    variance = moments.standard_deviation().powi(2)
-    noise.push(max(noise_share_of_variance * variance, noise_share_of_square))
-    units.push(unit)
-  }
-
-  Table { pairs, helpers, singles, averages, units, noise }
-}
-
-// allow(slow-guard): it goes through the same list anyway.
-fn row_of(output: Run, helpers: [Int]) -> Row {
-  require are_below(helpers, output.helpers.size)
-  claim result.size == helpers.size + output.value_count()
-
-  helpers.map(helper => output.helpers[helper]) + [output.first_value] + output.other_values
 }
 
 // Whether there's a fit for each value, by the table's helpers.
-fn Table.can_use(self, fits: [Fit]) -> Bool {
-  fits.size == @value_count() and fits.all(fit => are_below(fit.helpers, @helpers.size))
+fn can_use(table: Table, fits: [Fit]) -> Bool {
+  fits.size == table.value_count() and fits.all(fit => are_below(fit.helpers, table.helpers.size))
 }
 
 // Makes a plan of the sampling and each value's helpers, and scores it.
 // allow(slow-guard): it goes through the same list anyway.
-fn Table.trial(self, sampling: Sampling, fits: [Fit], scoring: Scoring) -> JointTrial {
-  require @can_use(fits) and scoring.weights.size == fits.size
-  claim @has_helpers_of(result.plan) and is_scored_by(scoring.shares, result)
+fn score(table: Table, sampling: Sampling, fits: [Fit], scoring: Scoring) -> JointTrial {
+  require can_use(table, fits) and scoring.weights.size == fits.size
+  claim has_helpers_of(table, result.plan) and is_scored_by(scoring.shares, result)
   claim result.plan.is_mirrored == sampling.is_mirrored and result.plan.slicing == sampling.slicing
   claim result.plan.corrections.size == fits.size
   claim every value, fit in fits { result.plan.corrections[value].size == fit.helpers.size }
 
   luck = if sampling.slicing is some(slicing) {
-    slicing_luck(@pairs.size, @input_count(), slicing.slices)
+    slicing_luck(table.pairs.size, table.input_count(), slicing.slices)
   } else {
     0.0
   }
 
   var corrections = List<List<Correction>>(), own_variances = List<F64>()
   for value, fit in fits {
-    corrections.push(@corrections(value, fit))
+    corrections.push(corrections_of(table, value, fit))
 
     // A pair costs two runs, so it has to halve the variance just to break even.
     per_run = fit.variance * F64(sampling.runs_per_observation())
@@ -307,31 +215,27 @@ fn Table.trial(self, sampling: Sampling, fits: [Fit], scoring: Scoring) -> Joint
 
 // The fit's helpers and coefficients, in the model's own units and positions.
 // allow(slow-guard): it goes through the same list anyway.
-fn Table.corrections(self, value: Int, fit: Fit) -> List<Correction> {
-  require 0 <= value < @value_count() and are_below(fit.helpers, @helpers.size)
+fn corrections_of(table: Table, value: Int, fit: Fit) -> List<Correction> {
+  require 0 <= value < table.value_count() and are_below(fit.helpers, table.helpers.size)
   claim result.size == fit.helpers.size
-  claim every correction in result { @helpers.has(correction.helper) }
+  claim every correction in result { table.helpers.has(correction.helper) }
 
   var corrections = List<Correction>()
   for at, column in fit.helpers {
-    coefficient = fit.coefficients[at] * (@units[@helpers.size + value] / @units[column])
-    corrections.push(Correction { helper: @helpers[column], coefficient })
+    coefficient =
+      fit.coefficients[at] * (table.units[table.helpers.size + value] / table.units[column])
+    corrections.push(Correction { helper: table.helpers[column], coefficient })
   }
 
   corrections
 }
 
-// The observations, which are single runs unless they're mirrored.
-fn Table.rows(self, sampling: Sampling) -> [Row] {
-  if sampling.is_mirrored { @averages } else { @singles }
-}
-
-fn Table.fit_each(self, sampling: Sampling, uses_helpers: Bool) -> List<Fit> {
-  require @can_slice(sampling)
-  claim @can_use(result)
+fn fit_each(table: Table, sampling: Sampling, uses_helpers: Bool) -> List<Fit> {
+  require table.can_slice(sampling)
+  claim can_use(table, result)
   claim uses_helpers or every fit in result { fit.helpers.is_empty() }
   claim every value, fit in result {
-    any Table.fit(_, fitted, tried, with_helpers) returned own {
+    any fit_one(_, fitted, tried, with_helpers) returned own {
       fitted == value
         and identical(tried, sampling)
         and with_helpers == uses_helpers
@@ -339,28 +243,28 @@ fn Table.fit_each(self, sampling: Sampling, uses_helpers: Bool) -> List<Fit> {
     }
   }
 
-  List.filled_by(@value_count(), value => @fit(value, sampling, uses_helpers))
+  List.filled_by(table.value_count(), value => fit_one(table, value, sampling, uses_helpers))
 }
 
 // Fits one value, and reads no other's column.
-fn Table.fit(self, value: Int, sampling: Sampling, uses_helpers: Bool) -> Fit {
-  require 0 <= value < @value_count() and @can_slice(sampling)
-  claim are_below(result.helpers, @helpers.size)
+fn fit_one(table: Table, value: Int, sampling: Sampling, uses_helpers: Bool) -> Fit {
+  require 0 <= value < table.value_count() and table.can_slice(sampling)
+  claim are_below(result.helpers, table.helpers.size)
   claim uses_helpers or result.helpers.is_empty()
   claim if uses_helpers {
     last Folds.with_best_helpers returned best and identical(best, result)
   }
 
-  own = @helpers.size + value
-  columns = List.filled_by(@helpers.size, column => column) + [own]
+  own = table.helpers.size + value
+  columns = List.filled_by(table.helpers.size, column => column) + [own]
 
   // A helper that's all noise is never fitted.
   noise = columns.map(column => {
-    ratio = @units[own] / @units[column]
-    if max(ratio, 1.0 / ratio) > largest_unit_ratio { F64.infinity() } else { @noise[column] }
+    ratio = table.units[own] / table.units[column]
+    if max(ratio, 1.0 / ratio) > largest_unit_ratio { F64.infinity() } else { table.noise[column] }
   })
 
-  folds = @folds_for(sampling, columns, noise)
+  folds = folds_for(table, sampling, columns, noise)
   if uses_helpers { folds.with_best_helpers() } else { folds.without_helpers() }
 }
 
@@ -391,28 +295,28 @@ fn corrected(row: Row, column: Int, fit: Fit) -> F64 {
 // inputs. That's the weighted average, over the values, of what each one's helpers leave of its
 // plain runs'.
 // allow(slow-guard): it goes through the same list anyway.
-fn Table.best_slicing(
-  self,
+fn best_slicing(
+  table: Table,
   sampling: Sampling,
   fits: [Fit],
   scoring: Scoring,
   slices: SliceCount,
 ) -> Sampling? {
-  require @can_use(fits) and scoring.weights.size == fits.size
-  claim (result is none) == (@input_count() == 0)
+  require can_use(table, fits) and scoring.weights.size == fits.size
+  claim (result is none) == (table.input_count() == 0)
   claim if result is some(sliced) {
     sliced.is_mirrored == sampling.is_mirrored
       and sliced.slicing is some(slicing)
-      and slicing.input < @input_count()
+      and slicing.input < table.input_count()
       and slicing.slices == slices
   }
 
   // The folds are cut between pairs.
   claim before folds.variance_of_each(rows, rows_per_pair) {
-    rows_per_pair * @pairs.size == rows.size
+    rows_per_pair * table.pairs.size == rows.size
   }
 
-  candidates = List.filled_by(@input_count(), input => Sampling {
+  candidates = List.filled_by(table.input_count(), input => Sampling {
     ..sampling,
     slicing: Slicing { input, slices },
   })
@@ -425,14 +329,14 @@ fn Table.best_slicing(
   var totals = List.filled(candidates.size, 0.0)
   weighted = List.filled_by(fits.size, value => value).filter(value => factors[value] != 0.0)
   for values in weighted.chunks(values_at_once) {
-    noise = values.map(value => @noise[@helpers.size + value])
-    left = @rows(sampling)
-      .map(row => values.map(value => corrected(row, @helpers.size + value, fits[value])))
+    noise = values.map(value => table.noise[table.helpers.size + value])
+    left = table.rows(sampling)
+      .map(row => values.map(value => corrected(row, table.helpers.size + value, fits[value])))
     for input, sliced in candidates {
       variances = folds.variance_of_each(
         left,
         2 / sampling.runs_per_observation(),
-        @strata_of(sliced),
+        table.strata_of(sliced),
         sliced.stratum_count(),
         noise,
       )
@@ -452,43 +356,21 @@ fn slicing_luck(pair_count: Int, input_count: Int, slices: SliceCount) -> F64 {
   deviation * ((2.0 * F64(input_count).ln()).sqrt() + 1.0)
 }
 
-fn Table.can_slice(self, sampling: Sampling) -> Bool {
-  if sampling.slicing is some(slicing) { slicing.input < @input_count() } else { true }
-}
-
 // allow(slow-guard): it goes through the same list anyway.
-fn Table.folds_for(self, sampling: Sampling, columns: [Int], noise: [F64]) -> Folds {
-  require @can_slice(sampling) and not noise.is_empty() and columns.size == noise.size
-  require are_below(columns, @units.size)
+fn folds_for(table: Table, sampling: Sampling, columns: [Int], noise: [F64]) -> Folds {
+  require table.can_slice(sampling) and not noise.is_empty() and columns.size == noise.size
+  require are_below(columns, table.units.size)
   claim result.helper_count() == noise.size - 1
 
   // The folds are cut between pairs.
-  claim before Folds.new(rows, _, rows_per_pair) { rows_per_pair * @pairs.size == rows.size }
+  claim before Folds.new(rows, _, rows_per_pair) { rows_per_pair * table.pairs.size == rows.size }
 
   Folds(
-    @rows(sampling),
+    table.rows(sampling),
     columns,
     2 / sampling.runs_per_observation(),
-    @strata_of(sampling),
+    table.strata_of(sampling),
     sampling.stratum_count(),
     noise,
   )
-}
-
-// Returns the stratum that each of the observations happened to fall in.
-fn Table.strata_of(self, sampling: Sampling) -> List<Int> {
-  require @can_slice(sampling)
-  claim result.size == @rows(sampling).size and are_below(result, sampling.stratum_count())
-
-  slicing = sampling.slicing else return List.filled(@rows(sampling).size, 0)
-  var strata = List<Int>()
-  for at, pair in @pairs {
-    invariant strata.size == if sampling.is_mirrored { at } else { 2 * at }
-
-    slice = uniform.slice_of(pair.inputs[slicing.input], slicing.slices)
-    strata.push(sampling.stratum_of(slice))
-    if not sampling.is_mirrored { strata.push(sampling.stratum_of(slicing.slices - 1 - slice)) }
-  }
-
-  strata
 }

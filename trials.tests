@@ -1,4 +1,6 @@
 import random
+import ./model { Run }
+import ./uniform
 
 // Pairs from a model of three inputs.
 fn pairs_of(count: Size, seed: Int, simulate: fn([F64]) -> Run) -> List<Pair> {
