@@ -9,6 +9,7 @@ import ./pairs { Pair, is_pilot }
 import ./plan { JointPlan, JointTrial }
 import ./trials
 import ./uniform
+import ./unweighted
 
 pub data Findings {
   trials: List<JointTrial>,
@@ -72,13 +73,13 @@ pub fn run<O, E>(
       and result.chosen.avoids(result.doubted_helpers)
   }
 
-  claim before trials.help_unweighted(_, pairs) {
+  claim before unweighted.add_helpers(_, pairs) {
     pairs.size == split.pilot_pairs
       and every at, pair in pairs { is_made_by(pair, 2 * at, model.evaluate.calls) }
   } except [simulate]
 
   claim if succeeds {
-    last trials.help_unweighted returned helped and identical(helped, result.chosen)
+    last unweighted.add_helpers returned helped and identical(helped, result.chosen)
   } except [simulate]
 
   // Each helper is judged on the pilot's own runs, against its stated mean.
@@ -150,10 +151,10 @@ pub fn run<O, E>(
   prove tried.size > 0
   winner = tried[plan.best(tried)].plan
 
-  // This is the rest of the `require` of `help_unweighted`.
+  // This is the rest of the `require` of `add_helpers`.
   prove winner.corrections.size == weights.size
     and (winner.slicing?.input else -1) < pairs[0].inputs.size
-  chosen = trials.help_unweighted(winner, pairs, doubted_helpers, weights)
+  chosen = unweighted.add_helpers(winner, pairs, doubted_helpers, weights)
   Findings { trials: tried, chosen, doubted_helpers, retries }
 }
 

@@ -2,7 +2,8 @@
 
 must only panic explicitly
 
-import ./folds { Fit, Folds }
+import ./fitting { can_use, corrections_of, fit_each, has_helpers_of }
+import ./folds { Fit }
 import ./pairs { Pair, has_varied, is_pilot }
 import ./pilot_table { Table }
 import ./plan {
@@ -11,10 +12,6 @@ import ./plan {
 }
 import ./scatter { Row, are_below }
 import ./weighting
-
-// A coefficient is scaled by the value's unit over its helper's. Past this ratio, either way up, it
-// could overflow or be rounded to 0, and the final runs wouldn't get the plan that was scored.
-const largest_unit_ratio = 1e290
 
 // The inputs are compared on this many values at a time, so that their rows stay in the processor's
 // cache and take little memory. It changes no figure.
@@ -79,38 +76,6 @@ pub fn try_plans(
     + try_slices(table, slices, scoring, is_mirrored: true, uses_helpers: true)
 }
 
-// Gives each value of weight 0 the helpers that pay for it under the plan's mirroring and slices.
-// It had no say in whether the plan uses any.
-// allow(slow-guard): it goes through the same list anyway.
-pub fn help_unweighted(
-  take plan: JointPlan,
-  pairs: [Pair],
-  doubted: [Int],
-  weights: [F64],
-) -> JointPlan {
-  require is_pilot(pairs) and weights.size == pairs[0].first.value_count()
-  require plan.corrections.size == weights.size
-    and (plan.slicing?.input else -1) < pairs[0].inputs.size
-  claim result.keeps_choice_of(old plan, weights)
-  claim if (old plan).avoids(doubted) { result.avoids(doubted) }
-  claim every slices: Int {
-    if (old plan).fits(pairs[0].inputs.size, weights.size, pairs[0].first.helpers.size, slices) {
-      result.fits(pairs[0].inputs.size, weights.size, pairs[0].first.helpers.size, slices)
-    }
-  }
-
-  if weights.all(weight => weight > 0.0) { return plan }
-
-  table = Table(pairs, doubted)
-  for value, weight in weights {
-    if weight > 0.0 { continue }
-    plan.corrections[value] =
-      corrections_of(table, value, fit_one(table, value, Sampling.of(plan), true))
-  }
-
-  plan
-}
-
 spec fn is_scored_by(shares: [F64], trial: JointTrial) -> Bool {
   trial.own_variances.size == shares.size
     and identical(trial.relative_variance, weighting.average_by(shares, trial.own_variances))
@@ -171,17 +136,6 @@ fn try_slices(
   trials
 }
 
-spec fn has_helpers_of(table: Table, plan: JointPlan) -> Bool {
-  every own in plan.corrections {
-    every correction in own { table.helpers.has(correction.helper) }
-  }
-}
-
-// Whether there's a fit for each value, by the table's helpers.
-fn can_use(table: Table, fits: [Fit]) -> Bool {
-  fits.size == table.value_count() and fits.all(fit => are_below(fit.helpers, table.helpers.size))
-}
-
 // Makes a plan of the sampling and each value's helpers, and scores it.
 // allow(slow-guard): it goes through the same list anyway.
 fn score(table: Table, sampling: Sampling, fits: [Fit], scoring: Scoring) -> JointTrial {
@@ -211,61 +165,6 @@ fn score(table: Table, sampling: Sampling, fits: [Fit], scoring: Scoring) -> Joi
     relative_variance: weighting.average(scoring.shares, own_variances),
     own_variances,
   }
-}
-
-// The fit's helpers and coefficients, in the model's own units and positions.
-// allow(slow-guard): it goes through the same list anyway.
-fn corrections_of(table: Table, value: Int, fit: Fit) -> List<Correction> {
-  require 0 <= value < table.value_count() and are_below(fit.helpers, table.helpers.size)
-  claim result.size == fit.helpers.size
-  claim every correction in result { table.helpers.has(correction.helper) }
-
-  var corrections = List<Correction>()
-  for at, column in fit.helpers {
-    coefficient =
-      fit.coefficients[at] * (table.units[table.helpers.size + value] / table.units[column])
-    corrections.push(Correction { helper: table.helpers[column], coefficient })
-  }
-
-  corrections
-}
-
-fn fit_each(table: Table, sampling: Sampling, uses_helpers: Bool) -> List<Fit> {
-  require table.can_slice(sampling)
-  claim can_use(table, result)
-  claim uses_helpers or every fit in result { fit.helpers.is_empty() }
-  claim every value, fit in result {
-    any fit_one(_, fitted, tried, with_helpers) returned own {
-      fitted == value
-        and identical(tried, sampling)
-        and with_helpers == uses_helpers
-        and identical(own, fit)
-    }
-  }
-
-  List.filled_by(table.value_count(), value => fit_one(table, value, sampling, uses_helpers))
-}
-
-// Fits one value, and reads no other's column.
-fn fit_one(table: Table, value: Int, sampling: Sampling, uses_helpers: Bool) -> Fit {
-  require 0 <= value < table.value_count() and table.can_slice(sampling)
-  claim are_below(result.helpers, table.helpers.size)
-  claim uses_helpers or result.helpers.is_empty()
-  claim if uses_helpers {
-    last Folds.with_best_helpers returned best and identical(best, result)
-  }
-
-  own = table.helpers.size + value
-  columns = List.filled_by(table.helpers.size, column => column) + [own]
-
-  // A helper that's all noise is never fitted.
-  noise = columns.map(column => {
-    ratio = table.units[own] / table.units[column]
-    if max(ratio, 1.0 / ratio) > largest_unit_ratio { F64.infinity() } else { table.noise[column] }
-  })
-
-  folds = folds_for(table, sampling, columns, noise)
-  if uses_helpers { folds.with_best_helpers() } else { folds.without_helpers() }
 }
 
 // If no helper was worth keeping, the combination has already been tried without them. A value of
@@ -354,23 +253,4 @@ fn slicing_luck(pair_count: Int, input_count: Int, slices: SliceCount) -> F64 {
   // sqrt(2 ln n) such deviations out. One more deviation is the margin.
   deviation = 2.0 * F64(slices).sqrt() / F64(pair_count)
   deviation * ((2.0 * F64(input_count).ln()).sqrt() + 1.0)
-}
-
-// allow(slow-guard): it goes through the same list anyway.
-fn folds_for(table: Table, sampling: Sampling, columns: [Int], noise: [F64]) -> Folds {
-  require table.can_slice(sampling) and not noise.is_empty() and columns.size == noise.size
-  require are_below(columns, table.units.size)
-  claim result.helper_count() == noise.size - 1
-
-  // The folds are cut between pairs.
-  claim before Folds.new(rows, _, rows_per_pair) { rows_per_pair * table.pairs.size == rows.size }
-
-  Folds(
-    table.rows(sampling),
-    columns,
-    2 / sampling.runs_per_observation(),
-    table.strata_of(sampling),
-    sampling.stratum_count(),
-    noise,
-  )
 }
