@@ -1,5 +1,7 @@
 import random
 import ./model { Run }
+import ./plan { JointPlan }
+import ./sliced_input { values_at_once }
 import ./uniform
 
 // Pairs from a model of three inputs.
