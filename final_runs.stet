@@ -2,7 +2,7 @@
 
 import random { Rng }
 import ./budget
-import ./model { Run, Shape }
+import ./model { ModelOutput, Run, Shape }
 import ./moments { Moments }
 import ./outcomes { Outcomes }
 import ./plan { Correction, JointPlan, Sampling }
@@ -49,16 +49,15 @@ fn least_runs(plan: JointPlan) -> Int {
 // That doesn't bias the average, even if the largest values fail most often. The finished
 // observations would have fitted in any order, so each is as likely to be large as its stratum's
 // first, which is never given up. Going on to another observation would spoil that.
-pub fn measure<O, E>(
+pub fn measure<O: ModelOutput, E>(
   plan: JointPlan,
   shape: Shape,
   most_calls: Int,
   retries_each: Int,
   edit rng: Rng,
   simulate: fn([F64]) -> O fails E,
-  to_run: fn(take O) -> Run fails E,
 ) -> Measurement {
-  require can_follow(plan, shape, most_calls)
+  require can_follow(plan, shape, most_calls) and O.suits(shape.values)
   claim model.attempt.calls.size <= most_calls except [simulate]
   claim before model.evaluate(_, _, most_retries) { most_retries <= retries_each } except [simulate]
   claim if succeeds { model.evaluate never failed } except [simulate]
@@ -215,7 +214,6 @@ pub fn measure<O, E>(
       may_give_up,
       edit retries,
       simulate,
-      to_run,
     ) else {
       runs_given_up = 1
       break
@@ -237,7 +235,6 @@ pub fn measure<O, E>(
         may_give_up,
         edit retries,
         simulate,
-        to_run,
       ) else {
         runs_given_up = 2
         break

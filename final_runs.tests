@@ -1,4 +1,5 @@
 import random
+import ./model { JointOutput, Output }
 import ./plan { Plan, SliceCount, Slicing }
 import ./tests/common { TimedOut, chance }
 
@@ -6,15 +7,15 @@ const quarters = Slicing { input: 0, slices: 4 }
 
 fn without_helpers(inputs: Size) -> Shape { Shape { inputs, helper_means: [] } }
 
-// Measures a model that never fails, and whose outputs are already runs.
-fn measure_runs(
+// Measures a model that never fails.
+fn measure_runs<O: ModelOutput>(
   plan: JointPlan,
   shape: Shape,
-  most_runs: Int,
+  most_calls: Int,
   edit rng: Rng,
-  simulate: fn([F64]) -> Run,
+  simulate: fn([F64]) -> O,
 ) -> Measurement {
-  measure(plan, shape, most_runs, 0, edit rng, simulate, run => run)
+  measure(plan, shape, most_calls, 0, edit rng, simulate)
 }
 
 // Measures a model that ignores its inputs, and returns these values in turn.
@@ -22,7 +23,7 @@ fn measure_values(plan: Plan, values: [F64]) -> Measurement {
   var rng = random.new(1), next = 0
   measure_runs(alone(plan), without_helpers(1), values.size, edit rng, _ => {
     next += 1
-    Run { first_value: values[next - 1] }
+    Output { value: values[next - 1] }
   })
 }
 
@@ -47,7 +48,7 @@ test "the second run of a pair mirrors every input of the first" {
   var rng = random.new(1), seen = List<List<F64>>()
   _ = measure_runs(alone(Plan { is_mirrored: true }), without_helpers(3), 100, edit rng, u => {
     seen.push(u)
-    Run { first_value: 0.0 }
+    Output { value: 0.0 }
   })
 
   expect seen.size == 100
@@ -75,7 +76,7 @@ test "every slice gets the same share of the runs" {
   var rng = random.new(1), visits = List.filled(8, 0)
   _ = measure_runs(alone(plan), without_helpers(3), 80, edit rng, u => {
     visits[uniform.slice_of(u[1], 8)] += 1
-    Run { first_value: 0.0 }
+    Output { value: 0.0 }
   })
 
   expect visits == List.filled(8, 10)
@@ -96,7 +97,7 @@ test "no slice gets over one run more than another, for any slicing and number o
     edit rng,
     u => {
       visits[uniform.slice_of(u[1], slices)] += 1
-      Run { first_value: 0.0 }
+      Output { value: 0.0 }
     },
   )
 
@@ -115,7 +116,7 @@ test "the plan's coefficient is used as it is, even where another would fit bett
     edit rng,
     _ => {
       run += 1.0
-      Run { first_value: run, helpers: [100.0, run] }
+      Output { value: run, helpers: [100.0, run] }
     },
   )
 
@@ -167,8 +168,8 @@ test "each value has its own corrections, least error and plain runs" (
       41,
       edit rng,
       u => {
-        run = three_values(u)
-        Run { first_value: run.value(value), helpers: run.helpers }
+        output = three_values(u)
+        Output { value: output.values[value], helpers: output.helpers }
       },
     )
 
@@ -176,38 +177,27 @@ test "each value has its own corrections, least error and plain runs" (
   }
 }
 
-fn three_values(u: [F64]) -> Run {
-  Run {
-    first_value: u[0].exp(),
-    other_values: [chance(u[0] < 0.26), u[1] / u[0]],
-    helpers: [u[1], u[0] * u[1]],
-  }
+fn three_values(u: [F64]) -> JointOutput {
+  values: List<F64> = [u[0].exp(), chance(u[0] < 0.26), u[1] / u[0]]
+  JointOutput { values, helpers: [u[1], u[0] * u[1]] }
 }
 
 // Each run tosses a fair coin. It's worth 1 for heads, but then fails `failures` times first. The
 // tosses are taken from `heads`, which grows by tails when it runs out.
 fn measure_tosses(plan: Plan, most_calls: Int, failures: Int, edit heads: List<Bool>) -> F64 {
   var rng = random.new(1), calls = 0, run = 0, failed = 0
-  found = measure(
-    alone(plan),
-    without_helpers(1),
-    most_calls,
-    failures,
-    edit rng,
-    _ => {
-      calls += 1
-      if run == heads.size { heads.push(false) }
-      if heads[run] and failed < failures {
-        failed += 1
-        fail TimedOut { call: calls }
-      }
+  found = measure(alone(plan), without_helpers(1), most_calls, failures, edit rng, _ => {
+    calls += 1
+    if run == heads.size { heads.push(false) }
+    if heads[run] and failed < failures {
+      failed += 1
+      fail TimedOut { call: calls }
+    }
 
-      failed = 0
-      run += 1
-      Run { first_value: if heads[run - 1] { 1.0 } else { 0.0 } }
-    },
-    output => output,
-  )
+    failed = 0
+    run += 1
+    Output { value: if heads[run - 1] { 1.0 } else { 0.0 } }
+  })
 
   found.values[0].estimate
 }

@@ -24,30 +24,48 @@ pub data JointOutput {
 // making a list for a lone value would add about half to the package's cost for each run.
 pub data Run { first_value: F64, other_values: List<F64> = [], helpers: List<F64> = [] }
 
-pub fn Run.of_one(take output: Output) -> Run {
-  claim result.value_count() == 1 and identical(result.value(0), output.value)
-  claim identical(result.helpers, output.helpers)
+// What a model may return. Each type has its own `Failure`, so that asking for one value can't fail
+// with a `JointProblem`.
+pub trait ModelOutput {
+  type Failure
 
-  Run { first_value: output.value, helpers: output.helpers }
+  // Whether this type suits a request for this many values.
+  suits(count: Int) -> Bool
+
+  // Fails unless the output has this many values. Nothing else counts them.
+  into_run(take self, count: Int) -> Run fails Self.Failure
+    require Self.suits(count)
 }
 
-// The values are counted here and not in `evaluate`, so that asking for one value can't fail with a
-// `JointProblem`.
-pub fn Run.of_several(take output: JointOutput, count: Int) -> Run fails JointProblem {
-  require count >= 1
-  claim succeeds == ((old output).values.size == count)
-  claim if succeeds {
-    result.value_count() == count
-      and identical(result.helpers, (old output).helpers)
-      and every at, value in (old output).values { identical(result.value(at), value) }
-  }
+pub Output is ModelOutput {
+  fn suits(count: Int) -> Bool { count == 1 }
 
-  if output.values.size != count {
-    fail :wrong_value_count(expected: count, found: output.values.size)
-  }
+  fn into_run(take self, count: Int) -> Run fails nothing {
+    claim result.value_count() == count and identical(result.value(0), @value)
+    claim identical(result.helpers, @helpers)
 
-  first_value = output.values.remove(0)
-  Run { first_value, other_values: output.values, helpers: output.helpers }
+    Run { first_value: @value, helpers: @helpers }
+  }
+}
+
+pub JointOutput is ModelOutput {
+  fn suits(count: Int) -> Bool { count >= 1 }
+
+  fn into_run(take self, count: Int) -> Run fails JointProblem {
+    claim succeeds == ((old self).values.size == count)
+    claim if succeeds {
+      result.value_count() == count
+        and identical(result.helpers, (old self).helpers)
+        and every at, value in (old self).values { identical(result.value(at), value) }
+    }
+
+    if @values.size != count {
+      fail :wrong_value_count(expected: count, found: @values.size)
+    }
+
+    first_value = @values.remove(0)
+    Run { first_value, other_values: @values, helpers: @helpers }
+  }
 }
 
 pub fn Run.value_count(self) -> Int { 1 + @other_values.size }
@@ -73,17 +91,16 @@ pub data Shape { inputs: Size, values: Size = 1, helper_means: List<F64> }
 
 // Makes one run, and adds any retries that it took to `retries`. If its last try fails, so does
 // this, unless `may_give_up` lets it return none. A bad output always ends the estimate, since
-// skipping it would bias the average. `to_run` is apart from `simulate`, so that its refusals
-// aren't retried.
-pub fn evaluate<O, E>(
+// skipping it would bias the average.
+pub fn evaluate<O: ModelOutput, E>(
   shape: Shape,
   inputs: [F64],
   most_retries: Int,
   may_give_up: Bool,
   edit retries: Int,
   simulate: fn([F64]) -> O fails E,
-  to_run: fn(take O) -> Run fails E,
 ) -> Run? {
+  require O.suits(shape.values)
   claim if succeeds and result is some(run) {
     run.has_shape(shape.values, shape.helper_means.size)
       and (every at in 0..shape.values { run.value(at).is_finite() })
@@ -109,8 +126,8 @@ pub fn evaluate<O, E>(
     simulate,
   ]
 
-  run = to_run(try first_output(inputs, most_retries, may_give_up, edit retries, simulate))
-  if run.value_count() != shape.values { panic("a run's values are counted as it's made") }
+  output = try first_output(inputs, most_retries, may_give_up, edit retries, simulate)
+  run = output.into_run(shape.values)
   if run.helpers.size != shape.helper_means.size {
     fail Problem.wrong_helper_count(expected: shape.helper_means.size, found: run.helpers.size)
   }

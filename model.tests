@@ -24,19 +24,11 @@ test "the model runs once on the given inputs, and any finite output is passed o
   is_finite =
     ([output.first_value] + output.other_values + output.helpers).all(number => number.is_finite())
   var seen = List<List<u64>>(), retries = 0
-  found = evaluate(
-    shape,
-    inputs,
-    Int(most_retries),
-    may_give_up,
-    edit retries,
-    given => {
-      seen.push(given.map(input => input.bits()))
-      output
-    },
-    run => run,
-  ) catch problem {
-    expect not is_finite and problem is :output_not_finite(_) and seen.size == 1
+  found = evaluate(shape, inputs, Int(most_retries), may_give_up, edit retries, given => {
+    seen.push(given.map(input => input.bits()))
+    JointOutput { values: [output.first_value] + output.other_values, helpers: output.helpers }
+  }) catch problem {
+    expect not is_finite and problem is Problem(:output_not_finite(_)) and seen.size == 1
     return
   }
 

@@ -4,7 +4,7 @@
 import random { Rng }
 import ./budget { Split }
 import ./doubts
-import ./model { Run, Shape }
+import ./model { ModelOutput, Shape }
 import ./pairs { Pair, is_pilot }
 import ./plan { JointPlan, JointTrial }
 import ./trials
@@ -20,16 +20,15 @@ pub data Findings {
 
 // Each run may be retried `retries_each` times, for as long as the split has runs to spare. None is
 // given up.
-pub fn run<O, E>(
+pub fn run<O: ModelOutput, E>(
   shape: Shape,
   weights: [F64],
   split: Split,
   retries_each: Int,
   edit rng: Rng,
   simulate: fn([F64]) -> O fails E,
-  to_run: fn(take O) -> Run fails E,
 ) -> Findings {
-  require weights.size == shape.values
+  require weights.size == shape.values and O.suits(shape.values)
   claim model.attempt.calls.size <= 2 * split.pilot_pairs + split.spare_runs() except [simulate]
   claim if succeeds {
     model.attempt.calls.size == 2 * split.pilot_pairs + result.retries
@@ -128,13 +127,11 @@ pub fn run<O, E>(
 
     uniform.fill(edit inputs, edit rng)
     var most_retries = min(retries_each, split.spare_runs() - retries)
-    first =
-      model.evaluate(shape, inputs, most_retries, false, edit retries, simulate, to_run) else never
+    first = model.evaluate(shape, inputs, most_retries, false, edit retries, simulate) else never
     var mirrored = copy inputs
     uniform.mirror(edit mirrored)
     most_retries = min(retries_each, split.spare_runs() - retries)
-    second = model.evaluate(shape, mirrored, most_retries, false, edit retries, simulate, to_run)
-      else never
+    second = model.evaluate(shape, mirrored, most_retries, false, edit retries, simulate) else never
     pairs.push(Pair { inputs, first, second })
   }
 

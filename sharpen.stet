@@ -148,7 +148,7 @@ pub fn estimate<E>(setup: Setup, simulate: fn([F64]) -> Output fails E) -> Repor
     result.estimate.is_finite() and result.standard_error.is_finite()
   }
 
-  joint = estimate_runs(setup, [1.0], simulate, model.Run.of_one)
+  joint = estimate_runs(setup, [1.0], simulate)
 
   // This is the `require` of `for_value`.
   prove every trial in joint.trials { trial.plan.corrections.size == 1 }
@@ -212,18 +212,19 @@ pub fn estimate_jointly<E>(
 
   weighting.check(weights)
 
-  // This is the `require` of `of_several`.
+  // This is the `require` of `estimate_runs`.
   prove weights.size >= 1
-  estimate_runs(setup, weights, simulate, output => model.Run.of_several(output, weights.size))
+  estimate_runs(setup, weights, simulate)
 }
 
 // Makes the pilot and the final runs, for both ways to ask.
-fn estimate_runs<O, E>(
+fn estimate_runs<O: model.ModelOutput, E>(
   setup: Setup,
   weights: [F64],
   simulate: fn([F64]) -> O fails E,
-  to_run: fn(take O) -> model.Run fails E,
-) -> JointReport fails E | Problem {
+) -> JointReport fails E | O.Failure | Problem {
+  require O.suits(weights.size)
+
   // The budget is never exceeded, and the report says how much of it was spent.
   claim model.attempt.calls.size <= max(setup.budget, 0) except [simulate]
   claim if succeeds {
@@ -343,8 +344,7 @@ fn estimate_runs<O, E>(
 
   // Each phase has its own generator, so the final runs are independent of the plan.
   var pilot_rng = random.stream(setup.seed, 0), final_rng = random.stream(setup.seed, 1)
-  findings =
-    pilot.run(shape, weights, split, setup.retries_per_run, edit pilot_rng, simulate, to_run)
+  findings = pilot.run(shape, weights, split, setup.retries_per_run, edit pilot_rng, simulate)
   chosen = findings.chosen
 
   // This is the `require` of `after`.
@@ -354,15 +354,8 @@ fn estimate_runs<O, E>(
   // `must only panic explicitly` can't use claims in a generic function, and every importer would
   // have to prove a `proved require` again. So a step shows that each call meets its `require`.
   prove final_runs.can_follow(chosen, shape, calls_left)
-  measurement = final_runs.measure(
-    chosen,
-    shape,
-    calls_left,
-    setup.retries_per_run,
-    edit final_rng,
-    simulate,
-    to_run,
-  )
+  measurement =
+    final_runs.measure(chosen, shape, calls_left, setup.retries_per_run, edit final_rng, simulate)
   pilot_runs = 2 * split.pilot_pairs
   retries = findings.retries + measurement.retries
   calls_made =
