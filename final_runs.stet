@@ -1,12 +1,13 @@
 // The runs that make up the final average.
 
 import random { Rng }
-import ./budget
+import ./final_budget { FinalBudget }
 import ./model { ModelOutput, Run, Shape }
 import ./moments { Moments }
 import ./outcomes { Outcomes }
 import ./plan { Correction, JointPlan, Sampling }
 import ./problem { Problem }
+import ./retrying { Retries }
 import ./uniform
 
 // The figures of each value, in order.
@@ -37,11 +38,6 @@ fn can_correct(corrections: [Correction], shape: Shape) -> Bool {
   corrections.all(correction => correction.helper < shape.helper_means.size)
 }
 
-// The fewest runs that retries may leave.
-fn least_runs(plan: JointPlan) -> Int {
-  max(budget.least_final_runs, 2 * (plan.slicing?.slices else 1))
-}
-
 // Follows the plan for as many whole observations as fit in `most_calls`, along with their retries.
 // Each run may be retried `retries_each` times, so long as its observation can still be finished.
 // If that's all that stops a retry, and enough runs are finished, the observation is given up.
@@ -59,27 +55,26 @@ pub fn measure<O: ModelOutput, E>(
 ) -> Measurement {
   require can_follow(plan, shape, most_calls) and O.suits(shape.values)
   claim model.attempt.calls.size <= most_calls except [simulate]
-  claim before model.evaluate(_, _, most_retries) { most_retries <= retries_each } except [simulate]
-  claim if succeeds { model.evaluate never failed } except [simulate]
+  claim before Retries.try_run(retries) { retries.per_run == retries_each } except [simulate]
+  claim if succeeds { make_run never failed and model.check never failed } except [simulate]
   claim if succeeds {
-    model.evaluate.calls.size == result.runs + result.runs_given_up
+    Retries.try_run.calls.size == result.runs + result.runs_given_up
       and model.attempt.calls.size == result.runs + result.retries + result.runs_given_up
       and result.runs + result.retries + result.runs_given_up >= most_calls - 1
   } except [simulate]
 
   // Only the last observation can be given up, and no call is made after that.
-  claim before model.evaluate(_, _) { model.evaluate never returned none } except [simulate]
+  claim before Retries.try_run(_) { Retries.try_run never failed } except [simulate]
   claim if succeeds {
-    0 <= result.runs_given_up <= (if plan.is_mirrored { 2 } else { 1 })
-      and (result.runs_given_up > 0) == (model.evaluate returned none)
+    0 <= result.runs_given_up <= runs_in_one(plan)
+      and (result.runs_given_up > 0) == (Retries.try_run failed)
   } except [simulate]
 
-  // A run is given up in place of failing just if it would have a retry left, and enough runs are
-  // finished.
-  claim before model.evaluate(_, _, most_retries, may_give_up) {
-    finished = corrected.calls.size * (if plan.is_mirrored { 2 } else { 1 })
+  // Enough runs are finished for one to be given up just if there are 8, and two for each slice.
+  claim before make_run(_, _, budget) {
+    finished = corrected.calls.size * runs_in_one(plan)
     has_enough = finished >= 8 and finished >= 2 * (plan.slicing?.slices else 0)
-    may_give_up == (most_retries < retries_each and has_enough)
+    (budget.runs >= budget.least_runs) == has_enough
   } except [simulate]
 
   // One more retry wouldn't have left the calls to finish its observation.
@@ -96,41 +91,37 @@ pub fn measure<O: ModelOutput, E>(
 
   // A mirrored pair counts as one observation, and any other run as one by itself.
   claim before average_of(strata) {
-    strata.sum(stratum => stratum.count) * (if plan.is_mirrored { 2 } else { 1 })
-      == finished_runs(plan)
+    strata.sum(stratum => stratum.count) * runs_in_one(plan) == finished_runs(plan)
   } except [simulate]
 
-  claim before model.evaluate(_, inputs) { uniform.are_inputs(inputs, shape.inputs) } except [
-    simulate,
-  ]
+  claim before make_run(_, inputs) { uniform.are_inputs(inputs, shape.inputs) } except [simulate]
 
   // The second run of a pair mirrors the first.
-  claim before model.evaluate(_, inputs) {
-    if plan.is_mirrored and model.evaluate.calls.size % 2 == 1 {
-      last model.evaluate(_, first) returned _ and uniform.mirrors(inputs, first)
+  claim before make_run(_, inputs) {
+    if plan.is_mirrored and make_run.calls.size % 2 == 1 {
+      last make_run(_, first) returned _ and uniform.mirrors(inputs, first)
     }
   } except [simulate]
 
   // The slices are visited in turn. A mirrored plan starts its pairs in the lower half, and their
   // second runs cover the upper half.
-  claim before model.evaluate(_, inputs) {
-    runs_in_one = if plan.is_mirrored { 2 } else { 1 }
-    made = model.evaluate.calls.size
-    if plan.slicing is some(slicing) and made % runs_in_one == 0 {
+  claim before make_run(_, inputs) {
+    made = make_run.calls.size
+    if plan.slicing is some(slicing) and made % runs_in_one(plan) == 0 {
       last uniform.draw_in_slice(slice, slices) returned drawn
         and identical(inputs[slicing.input], drawn)
         and slices == slicing.slices
-        and slice == made / runs_in_one % (slices / runs_in_one)
+        and slice == made / runs_in_one(plan) % (slices / runs_in_one(plan))
     }
   } except [simulate]
 
   // Each observation is made from the run or the pair that this call has just made, and no run is
   // in two of them.
   claim before corrected(output, followed, known) {
-    runs = model.evaluate.calls
+    runs = make_run.calls
     identical(followed, plan)
       and identical(known, shape)
-      and runs.size == (corrected.calls.size + 1) * (if plan.is_mirrored { 2 } else { 1 })
+      and runs.size == (corrected.calls.size + 1) * runs_in_one(plan)
       and runs[runs.size - 1].result is some(some(latest))
       and if plan.is_mirrored {
         runs[runs.size - 2].result is some(some(first)) and output.is_between(first, latest)
@@ -153,28 +144,27 @@ pub fn measure<O: ModelOutput, E>(
   // Its least error goes by its own value in every finished run, before any pairing or correction.
   claim before average_of(_, spread) {
     spread.outcomes.values.size == finished_runs(plan)
-      and are_values_of(spread.outcomes.values, average_of.calls.size, model.evaluate.calls)
+      and are_values_of(spread.outcomes.values, average_of.calls.size, make_run.calls)
   } except [simulate]
 
   claim if succeeds { are_results_of(result.values, average_of.calls) } except [simulate]
 
   sampling = Sampling.of(plan)
   stratum_count = sampling.stratum_count()
-  runs_in_each = sampling.runs_per_observation()
-  least = least_runs(plan)
-  var inputs = List.filled(shape.inputs, 0.0), observation = 0, runs = 0, retries = 0
-  var runs_given_up = 0
+  var budget = FinalBudget(sampling, most_calls, retries_each)
+  var inputs = List.filled(shape.inputs, 0.0), observation = 0, runs_given_up = 0
   var strata = List.filled(shape.values, List.filled(stratum_count, Moments()))
   var spreads = List.filled(shape.values, Spread { halves: Moments(), outcomes: Outcomes() })
-  while most_calls - runs - retries >= runs_in_each {
-    decreases most_calls - runs
-    invariant runs == model.evaluate.calls.size and model.attempt.calls.size == runs + retries
-    invariant runs + retries <= most_calls and 0 <= retries <= max(most_calls - least, 0)
+  while budget.covers_an_observation() {
+    decreases most_calls - budget.runs
+    invariant budget.runs == make_run.calls.size and budget.runs == Retries.try_run.calls.size
+    invariant model.attempt.calls.size == budget.runs + budget.retries.made <= most_calls
+    invariant 0 <= budget.retries.made <= max(most_calls - budget.least_runs, 0)
     invariant corrected.calls.size == observation
-    invariant model.evaluate.calls.size == observation * (if plan.is_mirrored { 2 } else { 1 })
+    invariant make_run.calls.size == observation * runs_in_one(plan)
     invariant every value, spread in spreads {
-      spread.outcomes.values.size == runs
-        and are_values_of(spread.outcomes.values, value, model.evaluate.calls)
+      spread.outcomes.values.size == budget.runs
+        and are_values_of(spread.outcomes.values, value, make_run.calls)
     }
 
     invariant every own in strata {
@@ -200,21 +190,7 @@ pub fn measure<O: ModelOutput, E>(
       inputs[slicing.input] = uniform.draw_in_slice(stratum, slicing.slices, edit rng)
     }
 
-    // Retries only get the calls that this observation and the fewest runs don't need.
-    spare = most_calls - max(runs + runs_in_each, least)
-    var most_retries = min(retries_each, spare - retries)
-    var may_give_up = most_retries < retries_each and runs >= least
-
-    // This keeps the search for the budget's proof short.
-    prove model.attempt.calls.size + max(most_retries, 0) + runs_in_each <= most_calls
-    var output = model.evaluate(
-      shape,
-      inputs,
-      most_retries,
-      may_give_up,
-      edit retries,
-      simulate,
-    ) else {
+    var output = make_run(shape, inputs, edit budget, simulate) else {
       runs_given_up = 1
       break
     }
@@ -223,19 +199,7 @@ pub fn measure<O: ModelOutput, E>(
     prove spreads.size == output.value_count()
     if plan.is_mirrored {
       uniform.mirror(edit inputs)
-      most_retries = min(retries_each, spare - retries)
-      may_give_up = most_retries < retries_each and runs >= least
-
-      // This keeps the search for the budget's proof short.
-      prove model.attempt.calls.size + max(most_retries, 0) + 1 <= most_calls
-      second = model.evaluate(
-        shape,
-        inputs,
-        most_retries,
-        may_give_up,
-        edit retries,
-        simulate,
-      ) else {
+      second = make_run(shape, inputs, edit budget, simulate) else {
         runs_given_up = 2
         break
       }
@@ -251,7 +215,7 @@ pub fn measure<O: ModelOutput, E>(
       note(edit spreads, output)
     }
 
-    runs += runs_in_each
+    budget.finish_observation()
     left = corrected(output, plan, shape)
 
     // This is the `require` of `deal`.
@@ -269,7 +233,40 @@ pub fn measure<O: ModelOutput, E>(
     values.push(average_of(strata[value], spreads[value], corrections, shape))
   }
 
-  Measurement { values, runs, retries, runs_given_up }
+  Measurement { values, runs: budget.runs, retries: budget.retries.made, runs_given_up }
+}
+
+// Returns none if the run is given up. If it weren't inline, the package's cost for each run would
+// be about half as much again.
+inline fn make_run<O: ModelOutput, E>(
+  shape: Shape,
+  inputs: [F64],
+  edit budget: FinalBudget,
+  simulate: fn([F64]) -> O fails E,
+) -> Run? {
+  require O.suits(shape.values)
+  claim if succeeds and result is some(run) { run.is_good(shape) }
+  claim before Retries.try_run(_, given) {
+    identical(given, inputs) and Retries.try_run never called
+  } except [simulate]
+
+  // A run that gave an output is never given up, even if that's a bad one.
+  claim if succeeds { (result is none) == (Retries.try_run failed) } except [simulate]
+
+  // One that gave none is given up just if it has a retry left, and enough runs are finished.
+  claim if Retries.try_run failed {
+    has_retry_left = budget.retries.made - old budget.retries.made < budget.retries.per_run
+    succeeds == (has_retry_left and budget.runs >= budget.least_runs)
+  } except [simulate]
+
+  may_give_up = budget.may_give_up()
+  spare_calls = budget.spare_calls()
+  output = budget.retries.try_run(inputs, spare_calls, simulate) catch failure {
+    if may_give_up { return none }
+    fail failure
+  }
+
+  model.check(output, inputs, shape)
 }
 
 // Adds each of a run's values to its own spread.
@@ -362,10 +359,15 @@ spec fn dealt_to(
   }
 }
 
+// How many runs make one observation. The claims don't ask the plan, whose answer they check.
+spec fn runs_in_one(plan: JointPlan) -> Int {
+  if plan.is_mirrored { 2 } else { 1 }
+}
+
 // How many runs there have been, apart from any that were given up.
 spec fn finished_runs(plan: JointPlan) -> Int {
-  made = model.evaluate.calls.size
-  if not (model.evaluate returned none) {
+  made = make_run.calls.size
+  if not (make_run returned none) {
     made
   } else if plan.is_mirrored and made % 2 == 0 {
     made - 2
@@ -375,7 +377,7 @@ spec fn finished_runs(plan: JointPlan) -> Int {
 }
 
 // Whether these are one value's numbers in the earliest of the runs.
-spec fn are_values_of(numbers: [F64], value: Int, runs: [CallOf<model.evaluate>]) -> Bool {
+spec fn are_values_of(numbers: [F64], value: Int, runs: [CallOf<make_run>]) -> Bool {
   numbers.size <= runs.size and every at, number in numbers {
     runs[at].result is some(some(output))
       and 0 <= value < output.value_count()

@@ -89,44 +89,16 @@ fn Run.is_finite(self) -> Bool {
 // What a model takes and returns.
 pub data Shape { inputs: Size, values: Size = 1, helper_means: List<F64> }
 
-// Makes one run, and adds any retries that it took to `retries`. If its last try fails, so does
-// this, unless `may_give_up` lets it return none. A bad output always ends the estimate, since
-// skipping it would bias the average.
-pub fn evaluate<O: ModelOutput, E>(
-  shape: Shape,
-  inputs: [F64],
-  most_retries: Int,
-  may_give_up: Bool,
-  edit retries: Int,
-  simulate: fn([F64]) -> O fails E,
-) -> Run? {
+// Every call of the model has to go through here, because the claims about the budget count this
+// function's calls.
+pub fn attempt<O, E>(inputs: [F64], simulate: fn([F64]) -> O fails E) -> O { simulate(inputs) }
+
+// Makes a run of what the model returned for these inputs. A bad output always ends the estimate,
+// since skipping it would bias the average.
+pub fn check<O: ModelOutput>(take output: O, inputs: [F64], shape: Shape) -> Run {
   require O.suits(shape.values)
-  claim if succeeds and result is some(run) {
-    run.has_shape(shape.values, shape.helper_means.size)
-      and (every at in 0..shape.values { run.value(at).is_finite() })
-      and every helper in run.helpers { helper.is_finite() }
-  }
+  claim if succeeds { result.is_good(shape) }
 
-  // Every try gets the run's inputs, and there's none after an output, even a bad one.
-  claim before attempt(given) { identical(given, inputs) and attempt never returned _ } except [
-    simulate,
-  ]
-
-  // Every try but the first is counted as a retry.
-  claim attempt.calls.size == 1 + retries - old retries except [simulate]
-  claim 0 <= retries - old retries <= max(most_retries, 0)
-
-  // A run only ends without an output once all its retries are made.
-  claim attempt returned _
-    or (retries - old retries == max(most_retries, 0)
-      and if may_give_up { succeeds and result is none } else { fails }) except [simulate]
-
-  // A run that gave an output is never given up, even if that's a bad one.
-  claim if succeeds and result is none { may_give_up and attempt never returned _ } except [
-    simulate,
-  ]
-
-  output = try first_output(inputs, most_retries, may_give_up, edit retries, simulate)
   run = output.into_run(shape.values)
   if run.helpers.size != shape.helper_means.size {
     fail Problem.wrong_helper_count(expected: shape.helper_means.size, found: run.helpers.size)
@@ -136,33 +108,11 @@ pub fn evaluate<O: ModelOutput, E>(
   run
 }
 
-// Tries the model until it gives an output, or else gives up or fails as its last try did.
-fn first_output<O, E>(
-  inputs: [F64],
-  most_retries: Int,
-  may_give_up: Bool,
-  edit retries: Int,
-  simulate: fn([F64]) -> O fails E,
-) -> O? {
-  var left = most_retries
-  loop {
-    decreases left
-    invariant left == most_retries - (retries - old retries)
-      and (left >= 0 or retries == old retries)
-
-    return attempt(inputs, simulate) catch failure {
-      if left <= 0 and may_give_up { return none }
-      if left <= 0 { fail failure }
-      left -= 1
-      retries += 1
-      continue
-    }
-  }
+pub spec fn Run.is_good(self, shape: Shape) -> Bool {
+  @has_shape(shape.values, shape.helper_means.size)
+    and (every at in 0..shape.values { @value(at).is_finite() })
+    and every helper in @helpers { helper.is_finite() }
 }
-
-// Every call of the model has to go through here, because the claims about the budget count this
-// function's calls.
-fn attempt<O, E>(inputs: [F64], simulate: fn([F64]) -> O fails E) -> O { simulate(inputs) }
 
 // Whether every value and every helper is halfway between those of two runs.
 pub spec fn Run.is_between(self, first: Run, second: Run) -> Bool {

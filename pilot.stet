@@ -4,9 +4,10 @@
 import random { Rng }
 import ./budget { Split }
 import ./doubts
-import ./model { ModelOutput, Shape }
+import ./model { ModelOutput, Run, Shape }
 import ./pairs { Pair, is_pilot }
 import ./plan { JointPlan, JointTrial }
+import ./retrying { Retries }
 import ./trials
 import ./uniform
 import ./unweighted
@@ -35,10 +36,9 @@ pub fn run<O: ModelOutput, E>(
       and 0 <= result.retries <= split.spare_runs()
   } except [simulate]
 
-  claim before model.evaluate(_, _, most_retries) { most_retries <= retries_each } except [simulate]
-  claim if succeeds { model.evaluate.calls.size == 2 * split.pilot_pairs } except [simulate]
-  claim if succeeds { model.evaluate never failed } except [simulate]
-  claim model.evaluate never returned none except [simulate]
+  claim before Retries.try_run(retries) { retries.per_run == retries_each } except [simulate]
+  claim if succeeds { Retries.try_run.calls.size == 2 * split.pilot_pairs } except [simulate]
+  claim if succeeds { Retries.try_run never failed and model.check never failed } except [simulate]
   claim if succeeds {
     last trials.try_plans returned tried and identical(tried, result.trials)
   } except [simulate]
@@ -74,7 +74,7 @@ pub fn run<O: ModelOutput, E>(
 
   claim before unweighted.add_helpers(_, pairs) {
     pairs.size == split.pilot_pairs
-      and every at, pair in pairs { is_made_by(pair, 2 * at, model.evaluate.calls) }
+      and every at, pair in pairs { is_made_by(pair, 2 * at, model.check.calls) }
   } except [simulate]
 
   claim if succeeds {
@@ -85,7 +85,7 @@ pub fn run<O: ModelOutput, E>(
   claim before doubts.doubted_helpers(pairs, means) {
     identical(means, shape.helper_means)
       and pairs.size == split.pilot_pairs
-      and every at, pair in pairs { is_made_by(pair, 2 * at, model.evaluate.calls) }
+      and every at, pair in pairs { is_made_by(pair, 2 * at, model.check.calls) }
   } except [simulate]
 
   claim if succeeds {
@@ -96,14 +96,14 @@ pub fn run<O: ModelOutput, E>(
     every trial in result.trials { trial.plan.avoids(result.doubted_helpers) }
   }
 
-  claim before model.evaluate(_, inputs) { uniform.are_inputs(inputs, shape.inputs) } except [
+  claim before Retries.try_run(_, inputs) { uniform.are_inputs(inputs, shape.inputs) } except [
     simulate,
   ]
 
   // The second run of a pair mirrors the first.
-  claim before model.evaluate(_, inputs) {
-    if model.evaluate.calls.size % 2 == 1 {
-      last model.evaluate(_, first) returned _ and uniform.mirrors(inputs, first)
+  claim before Retries.try_run(_, inputs) {
+    if Retries.try_run.calls.size % 2 == 1 {
+      last Retries.try_run(_, first) returned _ and uniform.mirrors(inputs, first)
     }
   } except [simulate]
 
@@ -111,33 +111,34 @@ pub fn run<O: ModelOutput, E>(
   claim before trials.try_plans(pairs, _, _, given) {
     identical(given, weights)
       and pairs.size == split.pilot_pairs
-      and every at, pair in pairs { is_made_by(pair, 2 * at, model.evaluate.calls) }
+      and every at, pair in pairs { is_made_by(pair, 2 * at, model.check.calls) }
   } except [simulate]
 
-  var inputs = List.filled(shape.inputs, 0.0), pairs = List<Pair>(), retries = 0
+  var inputs = List.filled(shape.inputs, 0.0), pairs = List<Pair>()
+  var retries = Retries { per_run: retries_each }
   for made in 0..split.pilot_pairs {
-    invariant pairs.size == made and model.evaluate.calls.size == 2 * made
-    invariant model.attempt.calls.size == 2 * made + retries and 0 <= retries <= split.spare_runs()
+    invariant pairs.size == made and retries.per_run == retries_each
+    invariant Retries.try_run.calls.size == 2 * made and model.check.calls.size == 2 * made
+    invariant model.attempt.calls.size == 2 * made + retries.made
+      and 0 <= retries.made <= split.spare_runs()
     invariant inputs.size == shape.inputs and every pair in pairs {
       pair.has_shape(shape.inputs, shape.values, shape.helper_means.size)
     }
 
     // The pairs hold the runs in the order that they were made.
-    invariant every at, pair in pairs { is_made_by(pair, 2 * at, model.evaluate.calls) }
+    invariant every at, pair in pairs { is_made_by(pair, 2 * at, model.check.calls) }
 
     uniform.fill(edit inputs, edit rng)
-    var most_retries = min(retries_each, split.spare_runs() - retries)
-    first = model.evaluate(shape, inputs, most_retries, false, edit retries, simulate) else never
+    first = make_run(shape, inputs, split, edit retries, simulate)
     var mirrored = copy inputs
     uniform.mirror(edit mirrored)
-    most_retries = min(retries_each, split.spare_runs() - retries)
-    second = model.evaluate(shape, mirrored, most_retries, false, edit retries, simulate) else never
+    second = make_run(shape, mirrored, split, edit retries, simulate)
     pairs.push(Pair { inputs, first, second })
   }
 
   // This is the `require` of `after`.
-  prove 0 <= retries <= split.spare_runs()
-  slices = split.after(retries).slice_count()
+  prove 0 <= retries.made <= split.spare_runs()
+  slices = split.after(retries.made).slice_count()
 
   // This is the `require` of `doubted_helpers` and `try_plans`.
   prove is_pilot(pairs) and pairs[0].first.has_shape(weights.size, shape.helper_means.size)
@@ -152,12 +153,25 @@ pub fn run<O: ModelOutput, E>(
   prove winner.corrections.size == weights.size
     and (winner.slicing?.input else -1) < pairs[0].inputs.size
   chosen = unweighted.add_helpers(winner, pairs, doubted_helpers, weights)
-  Findings { trials: tried, chosen, doubted_helpers, retries }
+  Findings { trials: tried, chosen, doubted_helpers, retries: retries.made }
+}
+
+// A run that's out of retries fails the estimate, since the pilot has to be finished.
+inline fn make_run<O: ModelOutput, E>(
+  shape: Shape,
+  inputs: [F64],
+  split: Split,
+  edit retries: Retries,
+  simulate: fn([F64]) -> O fails E,
+) -> Run {
+  require O.suits(shape.values)
+
+  model.check(retries.try_run(inputs, split.spare_runs(), simulate), inputs, shape)
 }
 
 // Whether the pair holds the outputs of the run at this position and the next.
-spec fn is_made_by(pair: Pair, at: Int, runs: [CallOf<model.evaluate>]) -> Bool {
+spec fn is_made_by(pair: Pair, at: Int, runs: [CallOf<model.check>]) -> Bool {
   0 <= at < runs.size - 1
-    and identical(runs[at].result, some(some(pair.first)))
-    and identical(runs[at + 1].result, some(some(pair.second)))
+    and identical(runs[at].result, some(pair.first))
+    and identical(runs[at + 1].result, some(pair.second))
 }

@@ -12,6 +12,7 @@ import ./model
 import ./pilot
 import ./plan
 import ./problem
+import ./retrying { Retries }
 import ./weighting
 
 pub type RetryCount = Int where it >= 0
@@ -102,12 +103,12 @@ pub fn estimate<E>(setup: Setup, simulate: fn([F64]) -> Output fails E) -> Repor
   claim model.attempt.calls.size <= max(setup.budget, 0) except [simulate]
   claim if succeeds {
     runs = result.pilot_runs + result.final_runs + result.runs_given_up
-    model.evaluate.calls.size == runs
+    Retries.try_run.calls.size == runs
       and model.attempt.calls.size == runs + result.retries
       and runs + result.retries >= setup.budget - 1
   } except [simulate]
 
-  claim before model.evaluate(_, inputs) {
+  claim before Retries.try_run(_, inputs) {
     inputs.size == setup.inputs and every input in inputs { 0.0 < input < 1.0 }
   } except [simulate]
 
@@ -139,9 +140,9 @@ pub fn estimate<E>(setup: Setup, simulate: fn([F64]) -> Output fails E) -> Repor
   }
 
   // A bad run is never skipped, and one that's given up is reported.
-  claim if succeeds { model.evaluate never failed } except [simulate]
+  claim if succeeds { model.check never failed } except [simulate]
   claim if succeeds {
-    0 <= result.runs_given_up <= 2 and (result.runs_given_up > 0) == (model.evaluate returned none)
+    0 <= result.runs_given_up <= 2 and (result.runs_given_up > 0) == (Retries.try_run failed)
   } except [simulate]
 
   claim if succeeds {
@@ -199,7 +200,7 @@ pub fn estimate_jointly<E>(
   claim model.attempt.calls.size <= max(setup.budget, 0) except [simulate]
 
   // No run is made unless the weights are good.
-  claim before model.evaluate(_, _) { weighting.are_good(weights) } except [simulate]
+  claim before Retries.try_run(_, _) { weighting.are_good(weights) } except [simulate]
 
   // The report is passed on as it is, so all that's claimed of it holds here too.
   claim before estimate_runs(given, weighted) {
@@ -229,18 +230,18 @@ fn estimate_runs<O: model.ModelOutput, E>(
   claim model.attempt.calls.size <= max(setup.budget, 0) except [simulate]
   claim if succeeds {
     runs = result.pilot_runs + result.final_runs + result.runs_given_up
-    model.evaluate.calls.size == runs
+    Retries.try_run.calls.size == runs
       and model.attempt.calls.size == runs + result.retries
       and runs + result.retries >= setup.budget - 1
   } except [simulate]
 
-  claim before model.evaluate(_, inputs) {
+  claim before Retries.try_run(_, inputs) {
     inputs.size == setup.inputs and every input in inputs { 0.0 < input < 1.0 }
   } except [simulate]
 
   // The model is only called to make a run, and no run gets more retries than the setup allows.
-  claim never uses model.attempt except [model.evaluate, simulate]
-  claim before model.evaluate(_, _, most_retries) { most_retries <= setup.retries_per_run } except [
+  claim never uses model.attempt except [Retries.try_run, simulate]
+  claim before Retries.try_run(retries) { retries.per_run == setup.retries_per_run } except [
     simulate,
   ]
 
@@ -318,9 +319,9 @@ fn estimate_runs<O: model.ModelOutput, E>(
   }
 
   // A bad run is never skipped, and one that's given up is reported.
-  claim if succeeds { model.evaluate never failed } except [simulate]
+  claim if succeeds { model.check never failed } except [simulate]
   claim if succeeds {
-    0 <= result.runs_given_up <= 2 and (result.runs_given_up > 0) == (model.evaluate returned none)
+    0 <= result.runs_given_up <= 2 and (result.runs_given_up > 0) == (Retries.try_run failed)
   } except [simulate]
 
   claim if succeeds {
