@@ -1,20 +1,24 @@
 // What the final runs may spend, and when one of them is given up.
 
+must only panic explicitly
+
 import ./budget
 import ./plan { Sampling }
 import ./retrying { Retries }
 
 pub data FinalBudget {
   most_calls: Int,
-  runs_per_observation: Int,
+  runs_per_observation: Size,
   // The fewest runs that retries may leave.
-  least_runs: Int,
+  least_runs: Size,
   // The runs of the observations that are finished.
-  runs: Int = 0,
+  runs: Size = 0,
   retries: Retries,
-}
+} where most_calls >= 0
 
 pub fn FinalBudget.new(sampling: Sampling, most_calls: Int, retries_each: Int) -> FinalBudget {
+  require most_calls >= 0
+
   FinalBudget {
     most_calls,
     runs_per_observation: sampling.runs_per_observation(),
@@ -24,7 +28,7 @@ pub fn FinalBudget.new(sampling: Sampling, most_calls: Int, retries_each: Int) -
 }
 
 pub fn FinalBudget.covers_an_observation(self) -> Bool {
-  @most_calls - @runs - @retries.made >= @runs_per_observation
+  @runs + @retries.made + @runs_per_observation <= @most_calls
 }
 
 // Retries only get the calls that the current observation and the fewest runs don't need.
@@ -32,10 +36,10 @@ pub fn FinalBudget.spare_calls(self) -> Int {
   @most_calls - max(@runs + @runs_per_observation, @least_runs)
 }
 
-// Whether the next run is given up if all of its tries fail. It has to have a retry left that the
-// budget can't cover, and enough runs have to be finished.
-pub fn FinalBudget.may_give_up(self) -> Bool {
-  @retries.are_short(@spare_calls()) and @runs >= @least_runs
+// Whether a run that's still failing after this many retries is given up. If it has a retry left,
+// it's the budget that stopped it.
+pub fn FinalBudget.may_give_up(self, retried: Int) -> Bool {
+  retried < @retries.per_run and @runs >= @least_runs
 }
 
 pub fn FinalBudget.finish_observation(edit self) { @runs += @runs_per_observation }

@@ -1,29 +1,17 @@
 // The runs that make up the final average.
 
 import random { Rng }
+import ./averages { Average }
+import ./correcting { can_correct, subtract_corrections }
 import ./final_budget { FinalBudget }
 import ./model { ModelOutput, Run, Shape }
-import ./moments { Moments }
-import ./outcomes { Outcomes }
-import ./plan { Correction, JointPlan, Sampling }
-import ./problem { Problem }
+import ./plan { JointPlan, Sampling, Slicing }
 import ./retrying { Retries }
+import ./tally { Tally }
 import ./uniform
 
 // The figures of each value, in order.
 pub data Measurement { values: List<Average>, runs: Int, retries: Int, runs_given_up: Int }
-
-pub data Average {
-  estimate: F64,
-  standard_error: F64,
-  // About how many plain runs would give the same standard error.
-  equivalent_plain_runs: F64,
-}
-
-// One value's runs, before they're paired or corrected. Taken together, they're spread as plain
-// ones would be. The values are halved, so that no two are too far apart to subtract.
-type Spread { halves: Moments, outcomes: Outcomes }
-  claim @halves.count == @outcomes.values.size
 
 // With fewer than two observations, a stratum would have no standard error.
 pub fn can_follow(plan: JointPlan, shape: Shape, most_runs: Int) -> Bool {
@@ -32,10 +20,6 @@ pub fn can_follow(plan: JointPlan, shape: Shape, most_runs: Int) -> Bool {
     and (plan.slicing?.input else -1) < shape.inputs
     and plan.corrections.size == shape.values
     and plan.corrections.all(own => can_correct(own, shape))
-}
-
-fn can_correct(corrections: [Correction], shape: Shape) -> Bool {
-  corrections.all(correction => correction.helper < shape.helper_means.size)
 }
 
 // Follows the plan for as many whole observations as fit in `most_calls`, along with their retries.
@@ -72,7 +56,7 @@ pub fn measure<O: ModelOutput, E>(
 
   // Enough runs are finished for one to be given up just if there are 8, and two for each slice.
   claim before make_run(_, _, budget) {
-    finished = corrected.calls.size * runs_in_one(plan)
+    finished = subtract_corrections.calls.size * runs_in_one(plan)
     has_enough = finished >= 8 and finished >= 2 * (plan.slicing?.slices else 0)
     (budget.runs >= budget.least_runs) == has_enough
   } except [simulate]
@@ -90,8 +74,8 @@ pub fn measure<O: ModelOutput, E>(
   }
 
   // A mirrored pair counts as one observation, and any other run as one by itself.
-  claim before average_of(strata) {
-    strata.sum(stratum => stratum.count) * runs_in_one(plan) == finished_runs(plan)
+  claim before Tally.averages(tally) {
+    tally.observations * runs_in_one(plan) == finished_runs(plan)
   } except [simulate]
 
   claim before make_run(_, inputs) { uniform.are_inputs(inputs, shape.inputs) } except [simulate]
@@ -117,11 +101,11 @@ pub fn measure<O: ModelOutput, E>(
 
   // Each observation is made from the run or the pair that this call has just made, and no run is
   // in two of them.
-  claim before corrected(output, followed, known) {
+  claim before subtract_corrections(output, followed, known) {
     runs = make_run.calls
     identical(followed, plan)
       and identical(known, shape)
-      and runs.size == (corrected.calls.size + 1) * runs_in_one(plan)
+      and runs.size == (subtract_corrections.calls.size + 1) * runs_in_one(plan)
       and runs[runs.size - 1].result is some(some(latest))
       and if plan.is_mirrored {
         runs[runs.size - 2].result is some(some(first)) and output.is_between(first, latest)
@@ -130,73 +114,42 @@ pub fn measure<O: ModelOutput, E>(
       }
   } except [simulate]
 
-  // Each value's average is made from those observations alone, so no pilot run can be in it.
-  claim before average_of(strata, _, corrections, known) {
-    value = average_of.calls.size
-    value < shape.values
-      and identical(corrections, plan.corrections[value])
+  // Each value's average is made from those observations alone, so no pilot run can be in it. Its
+  // least error goes by its own value in every finished run, before any pairing or correction.
+  claim before Tally.averages(tally, followed, known) {
+    identical(followed, plan)
       and identical(known, shape)
-      and every at, stratum in strata {
-        identical(stratum.numbers, dealt_to(at, strata.size, value, corrected.calls))
-      }
+      and has_observations(tally, subtract_corrections.calls)
+      and has_runs(tally, finished_runs(plan), make_run.calls)
   } except [simulate]
 
-  // Its least error goes by its own value in every finished run, before any pairing or correction.
-  claim before average_of(_, spread) {
-    spread.outcomes.values.size == finished_runs(plan)
-      and are_values_of(spread.outcomes.values, average_of.calls.size, make_run.calls)
+  claim if succeeds {
+    last Tally.averages returned values and identical(values, result.values)
   } except [simulate]
-
-  claim if succeeds { are_results_of(result.values, average_of.calls) } except [simulate]
 
   sampling = Sampling.of(plan)
-  stratum_count = sampling.stratum_count()
   var budget = FinalBudget(sampling, most_calls, retries_each)
-  var inputs = List.filled(shape.inputs, 0.0), observation = 0, runs_given_up = 0
-  var strata = List.filled(shape.values, List.filled(stratum_count, Moments()))
-  var spreads = List.filled(shape.values, Spread { halves: Moments(), outcomes: Outcomes() })
+  var tally = Tally(shape.values, sampling.stratum_count())
+  var inputs = List.filled(shape.inputs, 0.0), runs_given_up = 0
   while budget.covers_an_observation() {
     decreases most_calls - budget.runs
     invariant budget.runs == make_run.calls.size and budget.runs == Retries.try_run.calls.size
     invariant model.attempt.calls.size == budget.runs + budget.retries.made <= most_calls
     invariant 0 <= budget.retries.made <= max(most_calls - budget.least_runs, 0)
-    invariant corrected.calls.size == observation
-    invariant make_run.calls.size == observation * runs_in_one(plan)
-    invariant every value, spread in spreads {
-      spread.outcomes.values.size == budget.runs
-        and are_values_of(spread.outcomes.values, value, make_run.calls)
-    }
+    invariant tally.strata.size == shape.values and tally.stratum_count == sampling.stratum_count()
+    invariant subtract_corrections.calls.size == tally.observations
+    invariant make_run.calls.size == tally.observations * runs_in_one(plan)
+    invariant has_runs(tally, budget.runs, make_run.calls)
+    invariant has_observations(tally, subtract_corrections.calls)
 
-    invariant every own in strata {
-      own.size == stratum_count and own.sum(part => part.count) == observation
-    }
-
-    invariant every value, own in strata {
-      every at, part in own {
-        identical(part.numbers, dealt_to(at, stratum_count, value, corrected.calls))
-      }
-    }
-
-    invariant every own in strata {
-      every at, part in own {
-        part.count
-          >= (if observation > at + stratum_count { 2 } else if observation > at { 1 } else { 0 })
-      }
-    }
-
-    stratum = observation % stratum_count
-    uniform.fill(edit inputs, edit rng)
-    if plan.slicing is some(slicing) {
-      inputs[slicing.input] = uniform.draw_in_slice(stratum, slicing.slices, edit rng)
-    }
-
+    draw_inputs(edit inputs, plan.slicing, tally.next_stratum, edit rng)
     var output = make_run(shape, inputs, edit budget, simulate) else {
       runs_given_up = 1
       break
     }
 
     // This is the `require` of `note`.
-    prove spreads.size == output.value_count()
+    prove tally.spreads.size == output.value_count()
     if plan.is_mirrored {
       uniform.mirror(edit inputs)
       second = make_run(shape, inputs, edit budget, simulate) else {
@@ -205,35 +158,38 @@ pub fn measure<O: ModelOutput, E>(
       }
 
       // The first run is only noted now, since it would have been given up with the second.
-      note(edit spreads, output)
+      tally.note(output)
 
       // This is the `require` of `note`.
-      prove spreads.size == second.value_count()
-      note(edit spreads, second)
+      prove tally.spreads.size == second.value_count()
+      tally.note(second)
       output = model.average(output, second)
     } else {
-      note(edit spreads, output)
+      tally.note(output)
     }
 
     budget.finish_observation()
-    left = corrected(output, plan, shape)
+    observation = subtract_corrections(output, plan, shape)
 
     // This is the `require` of `deal`.
-    prove strata.size == left.value_count() and every own in strata { 0 <= stratum < own.size }
-    deal(edit strata, stratum, left)
-    observation += 1
+    prove tally.strata.size == observation.value_count()
+    tally.deal(observation)
   }
 
-  var values = List<Average>()
-  for value, corrections in plan.corrections {
-    // This is the `require` of `average_of`.
-    prove spreads[value].halves.count >= 2
-      and strata[value].all(part => part.count >= 2)
-      and can_correct(corrections, shape)
-    values.push(average_of(strata[value], spreads[value], corrections, shape))
-  }
-
+  // This is the `require` of `averages`.
+  prove tally.has_enough() and plan.corrections.size == tally.strata.size
+  values = tally.averages(plan, shape)
   Measurement { values, runs: budget.runs, retries: budget.retries.made, runs_given_up }
+}
+
+// Draws the inputs of an observation's first run. If one is sliced, it's drawn from this slice.
+fn draw_inputs(edit inputs: [F64], slicing: Slicing?, slice: Int, edit rng: Rng) {
+  require if slicing is some(sliced) { sliced.input < inputs.size and 0 <= slice < sliced.slices }
+
+  uniform.fill(edit inputs, edit rng)
+  if slicing is some(sliced) {
+    inputs[sliced.input] = uniform.draw_in_slice(slice, sliced.slices, edit rng)
+  }
 }
 
 // Returns none if the run is given up. If it weren't inline, the package's cost for each run would
@@ -259,87 +215,23 @@ inline fn make_run<O: ModelOutput, E>(
     succeeds == (has_retry_left and budget.runs >= budget.least_runs)
   } except [simulate]
 
-  may_give_up = budget.may_give_up()
+  earlier_retries = budget.retries.made
   spare_calls = budget.spare_calls()
   output = budget.retries.try_run(inputs, spare_calls, simulate) catch failure {
-    if may_give_up { return none }
+    if budget.may_give_up(budget.retries.made - earlier_retries) { return none }
     fail failure
   }
 
   model.check(output, inputs, shape)
 }
 
-// Adds each of a run's values to its own spread.
-fn note(edit spreads: [Spread], run: Run) {
-  require spreads.size == run.value_count()
-  claim every value, spread in spreads {
-    identical(spread.outcomes.values, (old spreads)[value].outcomes.values + [run.value(value)])
+// Whether each value's strata hold just these observations.
+spec fn has_observations(tally: Tally, observations: [CallOf<subtract_corrections>]) -> Bool {
+  every value, own in tally.strata {
+    every at, part in own {
+      identical(part.numbers, dealt_to(at, own.size, value, observations))
+    }
   }
-
-  for value in 0..run.value_count() {
-    spreads[value].halves.add(run.value(value) / 2.0)
-    spreads[value].outcomes.add(run.value(value))
-  }
-}
-
-// Adds each of an observation's values to this one of the value's own strata.
-fn deal(edit strata: [List<Moments>], stratum: Int, observation: Run) {
-  require strata.size == observation.value_count()
-  require strata.all(own => 0 <= stratum < own.size)
-  claim every value, own in strata {
-    earlier = (old strata)[value]
-    own.size == earlier.size
-      and own.sum(part => part.count) == earlier.sum(part => part.count) + 1
-      and identical(own[stratum].numbers, earlier[stratum].numbers + [observation.value(value)])
-      and every at, part in own { at == stratum or identical(part, earlier[at]) }
-  }
-
-  for value in 0..observation.value_count() {
-    // This shows that the index fits.
-    prove 0 <= stratum < strata[value].size
-    strata[value][stratum].add(observation.value(value))
-  }
-}
-
-// Works out one value's figures.
-fn average_of(
-  strata: [Moments],
-  spread: Spread,
-  corrections: [Correction],
-  shape: Shape,
-) -> Average {
-  require spread.halves.count >= 2 and strata.all(stratum => stratum.count >= 2)
-  require can_correct(corrections, shape)
-  claim if succeeds {
-    result.estimate.is_finite() and result.standard_error.is_finite()
-  }
-
-  claim before combine(combined) { identical(combined, strata) }
-  claim before Outcomes.least_error(outcomes, runs) {
-    identical(outcomes, spread.outcomes) and runs == outcomes.values.size
-  }
-
-  claim if succeeds {
-    last combine returned (estimate, sampling_error)
-      and identical(result.estimate, estimate)
-      and last Outcomes.least_error returned least
-      and identical(
-        result.standard_error,
-        max(sampling_error.hypot(rounding_error(corrections, shape)), least),
-      )
-  }
-
-  claim if succeeds {
-    last Outcomes.least_error returned least and result.standard_error >= least
-  }
-
-  (estimate, sampling_error) = combine(strata)
-  measured_error = sampling_error.hypot(rounding_error(corrections, shape))
-  standard_error = max(measured_error, spread.outcomes.least_error(spread.halves.count))
-  if not (estimate.is_finite() and standard_error.is_finite()) { fail Problem.overflow }
-
-  equivalent_plain_runs = plain_runs_for(standard_error, spread.halves)
-  Average { estimate, standard_error, equivalent_plain_runs }
 }
 
 // What one stratum gets of one value, when the observations are dealt out in turn.
@@ -347,7 +239,7 @@ spec fn dealt_to(
   stratum: Int,
   strata: Int,
   value: Int,
-  observations: [CallOf<corrected>],
+  observations: [CallOf<subtract_corrections>],
 ) -> [F64] {
   newest = observations.last() else return []
   earlier = dealt_to(stratum, strata, value, observations[..observations.size - 1])
@@ -376,6 +268,13 @@ spec fn finished_runs(plan: JointPlan) -> Int {
   }
 }
 
+// Whether each value's spread holds its number from each of the first `count` runs.
+spec fn has_runs(tally: Tally, count: Int, runs: [CallOf<make_run>]) -> Bool {
+  every value, spread in tally.spreads {
+    spread.outcomes.values.size == count and are_values_of(spread.outcomes.values, value, runs)
+  }
+}
+
 // Whether these are one value's numbers in the earliest of the runs.
 spec fn are_values_of(numbers: [F64], value: Int, runs: [CallOf<make_run>]) -> Bool {
   numbers.size <= runs.size and every at, number in numbers {
@@ -383,91 +282,4 @@ spec fn are_values_of(numbers: [F64], value: Int, runs: [CallOf<make_run>]) -> B
       and 0 <= value < output.value_count()
       and identical(output.value(value), number)
   }
-}
-
-spec fn are_results_of(averages: [Average], calls: [CallOf<average_of>]) -> Bool {
-  averages.size == calls.size
-    and every at, call in calls { identical(call.result, some(averages[at])) }
-}
-
-// Returns infinity if the plan removed all the error from values that did vary.
-fn plain_runs_for(standard_error: F64, halves: Moments) -> F64 {
-  require halves.count >= 2
-
-  half_deviation = halves.standard_deviation()
-
-  // Nothing varied, so nothing was gained or lost.
-  if half_deviation == 0.0 and standard_error == 0.0 { return F64(halves.count) }
-  4.0 * (half_deviation / standard_error).powi(2)
-}
-
-// Takes each value's own corrections from it. The first is set by its name, because setting it by
-// its position would keep the run out of the processor's registers.
-fn corrected(take output: Run, plan: JointPlan, shape: Shape) -> Run {
-  require output.has_shape(plan.corrections.size, shape.helper_means.size)
-  require plan.corrections.all(own => can_correct(own, shape))
-  claim result.value_count() == plan.corrections.size
-  claim every value, own in plan.corrections {
-    identical(
-      result.value(value),
-      less_all(own, (old output).value(value), (old output).helpers, shape.helper_means),
-    )
-  }
-
-  output.first_value = subtract(plan.corrections[0], output.first_value, output.helpers, shape)
-  for at in 0..output.other_values.size {
-    output.other_values[at] =
-      subtract(plan.corrections[at + 1], output.other_values[at], output.helpers, shape)
-  }
-
-  output
-}
-
-fn subtract(corrections: [Correction], value: F64, helpers: [F64], shape: Shape) -> F64 {
-  require helpers.size == shape.helper_means.size and can_correct(corrections, shape)
-  claim identical(result, less_all(corrections, value, helpers, shape.helper_means))
-
-  var left = value
-  for correction in corrections {
-    surplus = helpers[correction.helper] - shape.helper_means[correction.helper]
-    left -= correction.coefficient * surplus
-  }
-
-  left
-}
-
-// The value, less each of the corrections.
-spec fn less_all(corrections: [Correction], value: F64, helpers: [F64], means: [F64]) -> F64 {
-  Correction { helper, coefficient } = corrections.last() else return value
-  surplus = (helpers.get(helper) else F64.nan()) - (means.get(helper) else F64.nan())
-  less_all(corrections[..corrections.size - 1], value, helpers, means) - coefficient * surplus
-}
-
-// About how far the corrections move the estimate because the helpers and their means are rounded.
-// That can be the same in every observation, so their spread doesn't show it, and more runs don't
-// shrink it.
-fn rounding_error(corrections: [Correction], shape: Shape) -> F64 {
-  require can_correct(corrections, shape)
-
-  var error = 0.0
-  for correction in corrections {
-    last_digit = shape.helper_means[correction.helper] * F64.epsilon() / 2.0
-    error = error.hypot(correction.coefficient * last_digit)
-  }
-
-  error
-}
-
-// Returns the average and its standard error. The strata are equally likely, so they count equally,
-// even if some got one more observation than the others.
-fn combine(strata: [Moments]) -> (F64, F64) {
-  require strata.all(stratum => stratum.count >= 2)
-
-  var means = Moments(), error = 0.0
-  for stratum in strata {
-    means.add(stratum.mean())
-    error = error.hypot(stratum.standard_error() / F64(strata.size))
-  }
-
-  (means.mean(), error)
 }

@@ -1,6 +1,7 @@
 import random
 import ./model { JointOutput, Output }
-import ./plan { Plan, SliceCount, Slicing }
+import ./plan { Correction, Plan, SliceCount }
+import ./problem { Problem }
 import ./tests/common { TimedOut, chance }
 
 const quarters = Slicing { input: 0, slices: 4 }

@@ -6,16 +6,10 @@ must only panic explicitly
 import ./model
 
 // The most retries that one run may have, and how many the pilot or the final runs have made.
-pub data Retries { per_run: Int, made: Int = 0 }
+pub data Retries { per_run: Int, made: Size = 0 }
 
-// The retries that the next run can have. `spare_calls` is what the budget has for all the retries,
-// including those that have been made.
-fn Retries.allowance(self, spare_calls: Int) -> Int { min(@per_run, spare_calls - @made) }
-
-// Whether the spare calls would run out before the next run's own retries did.
-pub fn Retries.are_short(self, spare_calls: Int) -> Bool { @allowance(spare_calls) < @per_run }
-
-// Tries one run until the model gives an output, or else fails as its last try did.
+// Tries one run until the model gives an output, or else fails as its last try did. `spare_calls`
+// is what the budget has for all the retries, including those that have been made.
 pub fn Retries.try_run<O, E>(
   edit self,
   inputs: [F64],
@@ -37,14 +31,13 @@ pub fn Retries.try_run<O, E>(
   claim 0 <= @made - old @made <= most and if fails { @made - old @made == most }
   claim succeeds == (model.attempt returned _) except [simulate]
 
-  allowance = @allowance(spare_calls)
-  var left = allowance
+  var left = @per_run
   loop {
     decreases left
-    invariant left == allowance - (@made - old @made) and (left >= 0 or @made == old @made)
+    invariant left == @per_run - (@made - old @made) and 0 <= @made - old @made <= most
 
     return model.attempt(inputs, simulate) catch failure {
-      if left <= 0 { fail failure }
+      if left <= 0 or @made >= spare_calls { fail failure }
       left -= 1
       @made += 1
       continue
