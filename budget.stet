@@ -12,11 +12,12 @@ pub const least_final_runs = 8
 // A larger pilot seldom finds a better plan, and its runs are lost to the average.
 const largest_default_pilot = 10_000
 
-pub data Split { pilot_pairs: Int, final_runs: Int }
-  where pilot_pairs >= least_pilot_runs / 2 and final_runs >= least_final_runs
+// `final_calls` is what's left after the pilot, for the final runs and their retries.
+pub data Split { pilot_pairs: Int, final_calls: Int }
+  where pilot_pairs >= least_pilot_runs / 2 and final_calls >= least_final_runs
 
 pub fn split(budget: Int, pilot_runs: Int?) -> Split fails Problem {
-  claim if succeeds { 2 * result.pilot_pairs + result.final_runs == budget }
+  claim if succeeds { 2 * result.pilot_pairs + result.final_calls == budget }
   claim if pilot_runs is none { succeeds == (budget >= 40) }
   claim if pilot_runs is some(runs) { succeeds == (runs >= 32 and budget >= runs / 2 * 2 + 8) }
 
@@ -28,25 +29,25 @@ pub fn split(budget: Int, pilot_runs: Int?) -> Split fails Problem {
     fail :budget_too_small(pilot_runs: 2 * pilot_pairs, final_runs: least_final_runs)
   }
 
-  Split { pilot_pairs, final_runs: budget - 2 * pilot_pairs }
+  Split { pilot_pairs, final_calls: budget - 2 * pilot_pairs }
 }
 
-// How many retries the pilot can pay for, out of the final runs.
-pub fn Split.spare_runs(self) -> Int { @final_runs - least_final_runs }
+// How many retries the pilot can pay for, out of the final calls.
+pub fn Split.spare_calls(self) -> Int { @final_calls - least_final_runs }
 
 // What's left once the pilot has made this many retries.
 pub fn Split.after(self, retries: Int) -> Split {
-  require 0 <= retries <= @spare_runs()
+  require 0 <= retries <= @spare_calls()
 
-  Split { ..self, final_runs: @final_runs - retries }
+  Split { ..self, final_calls: @final_calls - retries }
 }
 
 // More slices never add variance, but each needs enough runs to measure its own spread, both in the
 // pilot and for the standard error.
 pub fn Split.slice_count(self) -> SliceCount {
-  claim 2 * result <= @final_runs and 4 * result <= @pilot_pairs
+  claim 2 * result <= @final_calls and 4 * result <= @pilot_pairs
 
-  most = min(@pilot_pairs / 8, @final_runs / 32)
+  most = min(@pilot_pairs / 8, @final_calls / 32)
   var slices: SliceCount = 4
   while slices < 128 and 2 * slices <= most { slices *= 2 }
   slices
@@ -57,12 +58,12 @@ expect split(10_000, none).slice_count() == 32
 expect split(10_000, 9700).slice_count() == 8
 expect split(Int.max_value(), none).slice_count() == 128
 
-expect split(1000, none).after(892) == Split { pilot_pairs: 50, final_runs: 8 }
+expect split(1000, none).after(892) == Split { pilot_pairs: 50, final_calls: 8 }
 
-expect split(40, none) == Split { pilot_pairs: 16, final_runs: 8 }
-expect split(1001, none) == Split { pilot_pairs: 50, final_runs: 901 }
-expect split(1_000_000, none) == Split { pilot_pairs: 5000, final_runs: 990_000 }
-expect split(1000, 993) == Split { pilot_pairs: 496, final_runs: 8 }
+expect split(40, none) == Split { pilot_pairs: 16, final_calls: 8 }
+expect split(1001, none) == Split { pilot_pairs: 50, final_calls: 901 }
+expect split(1_000_000, none) == Split { pilot_pairs: 5000, final_calls: 990_000 }
+expect split(1000, 993) == Split { pilot_pairs: 496, final_calls: 8 }
 expect split(1000, 994) fails :budget_too_small(pilot_runs: 994, final_runs: 8)
 expect split(1000, Int.max_value()) fails :budget_too_small(_, _)
 expect split(1000, 31) fails :pilot_too_small(32)

@@ -14,9 +14,9 @@ import ./uniform
 pub data Measurement { values: List<Average>, runs: Int, retries: Int, runs_given_up: Int }
 
 // With fewer than two observations, a stratum would have no standard error.
-pub fn can_follow(plan: JointPlan, shape: Shape, most_runs: Int) -> Bool {
+pub fn can_follow(plan: JointPlan, shape: Shape, most_calls: Int) -> Bool {
   sampling = Sampling.of(plan)
-  most_runs / sampling.runs_per_observation() >= 2 * sampling.stratum_count()
+  most_calls / sampling.runs_per_observation() >= 2 * sampling.stratum_count()
     and (plan.slicing?.input else -1) < shape.inputs
     and plan.corrections.size == shape.values
     and plan.corrections.all(own => can_correct(own, shape))

@@ -19,8 +19,8 @@ pub data Findings {
   retries: Int,
 }
 
-// Each run may be retried `retries_each` times, for as long as the split has runs to spare. None is
-// given up.
+// Each run may be retried `retries_each` times, for as long as the split has calls to spare. None
+// is given up.
 pub fn run<O: ModelOutput, E>(
   shape: Shape,
   weights: [F64],
@@ -30,10 +30,10 @@ pub fn run<O: ModelOutput, E>(
   simulate: fn([F64]) -> O fails E,
 ) -> Findings {
   require weights.size == shape.values and O.suits(shape.values)
-  claim model.attempt.calls.size <= 2 * split.pilot_pairs + split.spare_runs() except [simulate]
+  claim model.attempt.calls.size <= 2 * split.pilot_pairs + split.spare_calls() except [simulate]
   claim if succeeds {
     model.attempt.calls.size == 2 * split.pilot_pairs + result.retries
-      and 0 <= result.retries <= split.spare_runs()
+      and 0 <= result.retries <= split.spare_calls()
   } except [simulate]
 
   claim before Retries.try_run(retries) { retries.per_run == retries_each } except [simulate]
@@ -120,7 +120,7 @@ pub fn run<O: ModelOutput, E>(
     invariant pairs.size == made and retries.per_run == retries_each
     invariant Retries.try_run.calls.size == 2 * made and model.check.calls.size == 2 * made
     invariant model.attempt.calls.size == 2 * made + retries.made
-      and 0 <= retries.made <= split.spare_runs()
+      and 0 <= retries.made <= split.spare_calls()
     invariant inputs.size == shape.inputs and every pair in pairs {
       pair.has_shape(shape.inputs, shape.values, shape.helper_means.size)
     }
@@ -137,7 +137,7 @@ pub fn run<O: ModelOutput, E>(
   }
 
   // This is the `require` of `after`.
-  prove 0 <= retries.made <= split.spare_runs()
+  prove 0 <= retries.made <= split.spare_calls()
   slices = split.after(retries.made).slice_count()
 
   // This is the `require` of `doubted_helpers` and `try_plans`.
@@ -166,7 +166,7 @@ inline fn make_run<O: ModelOutput, E>(
 ) -> Run {
   require O.suits(shape.values)
 
-  model.check(retries.try_run(inputs, split.spare_runs(), simulate), inputs, shape)
+  model.check(retries.try_run(inputs, split.spare_calls(), simulate), inputs, shape)
 }
 
 // Whether the pair holds the outputs of the run at this position and the next.

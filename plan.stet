@@ -206,7 +206,7 @@ pub spec fn is_no_gain<T: Tried>(at: Int, trials: [T]) -> Bool {
 }
 
 // Each simpler plan scored clearly higher, and one that scored lower was no clear gain on an
-// earlier one. If a score is NaN, plain runs are still only given up for a lower score.
+// earlier one. If a score is NaN, plain runs are still only passed over for a lower score.
 pub spec fn has_won<T: Tried>(best: T, trials: [T]) -> Bool {
   (combines(best, false, false, false) or best.score() < trials[0].score())
     and every at, other in trials {

@@ -349,8 +349,8 @@ fn estimate_runs<O: model.ModelOutput, E>(
   chosen = findings.chosen
 
   // This is the `require` of `after`.
-  prove 0 <= findings.retries <= split.spare_runs()
-  calls_left = split.after(findings.retries).final_runs
+  prove 0 <= findings.retries <= split.spare_calls()
+  calls_left = split.after(findings.retries).final_calls
 
   // `must only panic explicitly` can't use claims in a generic function, and every importer would
   // have to prove a `proved require` again. So a step shows that each call meets its `require`.
