@@ -99,20 +99,12 @@ pub data Figures {
 // does this call, with the same failure.
 pub fn estimate<E>(setup: Setup, simulate: fn([F64]) -> Output fails E) -> Report
     fails E | Problem {
-  // The budget is never exceeded, and the report says how much of it was spent.
+  // The budget is never exceeded.
   claim model.attempt.calls.size <= max(setup.budget, 0) except [simulate]
-  claim if succeeds {
-    runs = result.pilot_runs + result.final_runs + result.runs_given_up
-    Retries.try_run.calls.size == runs
-      and model.attempt.calls.size == runs + result.retries
-      and runs + result.retries >= setup.budget - 1
-  } except [simulate]
 
-  claim before Retries.try_run(_, inputs) {
-    inputs.size == setup.inputs and every input in inputs { 0.0 < input < 1.0 }
-  } except [simulate]
-
-  // The report is that of a list of one value, so all that's claimed of that holds here too.
+  // All the runs are made by one call of `estimate_runs`, so what's claimed of them there holds
+  // here too. The report says the same as that call's.
+  claim never uses model.attempt except [estimate_runs, simulate]
   claim before estimate_runs(given) {
     identical(given, setup) and estimate_runs never called
   } except [simulate]
@@ -120,6 +112,14 @@ pub fn estimate<E>(setup: Setup, simulate: fn([F64]) -> Output fails E) -> Repor
   claim if succeeds {
     last estimate_runs returned joint and result.says_the_same_as(joint)
   } except [simulate]
+
+  // The rest repeat claims of `estimate_runs`, because they're about a `JointReport` there, and
+  // this function builds a `Report` from it. `estimate_jointly` builds nothing, so it needn't
+  // repeat them.
+  claim if succeeds {
+    calls = result.pilot_runs + result.final_runs + result.retries + result.runs_given_up
+    setup.budget - 1 <= calls <= setup.budget and 0 <= result.runs_given_up <= 2
+  }
 
   // A technique that looked worse is left out. The plans without it were tried, and are reported.
   claim if succeeds {
@@ -138,12 +138,6 @@ pub fn estimate<E>(setup: Setup, simulate: fn([F64]) -> Output fails E) -> Repor
     result.plan.avoids(result.doubted_helpers)
       and every trial in result.trials { trial.plan.avoids(result.doubted_helpers) }
   }
-
-  // A bad run is never skipped, and one that's given up is reported.
-  claim if succeeds { model.check never failed } except [simulate]
-  claim if succeeds {
-    0 <= result.runs_given_up <= 2 and (result.runs_given_up > 0) == (Retries.try_run failed)
-  } except [simulate]
 
   claim if succeeds {
     result.estimate.is_finite() and result.standard_error.is_finite()
@@ -202,7 +196,9 @@ pub fn estimate_jointly<E>(
   // No run is made unless the weights are good.
   claim before Retries.try_run(_, _) { weighting.are_good(weights) } except [simulate]
 
-  // The report is passed on as it is, so all that's claimed of it holds here too.
+  // All the runs are made by one call of `estimate_runs`, whose report is passed on as it is, so
+  // all that's claimed there holds here too.
+  claim never uses model.attempt except [estimate_runs, simulate]
   claim before estimate_runs(given, weighted) {
     identical(given, setup) and identical(weighted, weights) and estimate_runs never called
   } except [simulate]
