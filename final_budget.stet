@@ -8,13 +8,13 @@ import ./retrying { Retries }
 
 pub data FinalBudget {
   most_calls: Int,
-  runs_per_observation: Size,
+  runs_per_observation: Int,
   // The fewest runs that retries may leave.
   least_runs: Size,
-  // The runs of the observations that are finished.
-  runs: Size = 0,
+  // The observations that are finished.
+  observations: Size = 0,
   retries: Retries,
-} where most_calls >= 0
+} where most_calls >= 0 and 1 <= runs_per_observation <= 2
 
 pub fn FinalBudget.new(sampling: Sampling, most_calls: Int, retries_each: Int) -> FinalBudget {
   require most_calls >= 0
@@ -27,19 +27,22 @@ pub fn FinalBudget.new(sampling: Sampling, most_calls: Int, retries_each: Int) -
   }
 }
 
+// The runs that are finished.
+pub fn FinalBudget.runs(self) -> Int { @observations * @runs_per_observation }
+
 pub fn FinalBudget.covers_an_observation(self) -> Bool {
-  @runs + @retries.made + @runs_per_observation <= @most_calls
+  @runs() + @retries.made + @runs_per_observation <= @most_calls
 }
 
 // Retries only get the calls that the current observation and the fewest runs don't need.
 pub fn FinalBudget.spare_calls(self) -> Int {
-  @most_calls - max(@runs + @runs_per_observation, @least_runs)
+  @most_calls - max(@runs() + @runs_per_observation, @least_runs)
 }
 
 // Whether a run that's still failing after this many retries is given up. If it has a retry left,
 // it's the budget that stopped it.
 pub fn FinalBudget.may_give_up(self, retried: Int) -> Bool {
-  retried < @retries.per_run and @runs >= @least_runs
+  retried < @retries.per_run and @runs() >= @least_runs
 }
 
-pub fn FinalBudget.finish_observation(edit self) { @runs += @runs_per_observation }
+pub fn FinalBudget.finish_observation(edit self) { @observations += 1 }

@@ -58,7 +58,7 @@ pub fn measure<O: ModelOutput, E>(
   claim before make_run(_, _, budget) {
     finished = subtract_corrections.calls.size * runs_in_one(plan)
     has_enough = finished >= 8 and finished >= 2 * (plan.slicing?.slices else 0)
-    (budget.runs >= budget.least_runs) == has_enough
+    (budget.runs() >= budget.least_runs) == has_enough
   } except [simulate]
 
   // One more retry wouldn't have left the calls to finish its observation.
@@ -75,22 +75,24 @@ pub fn measure<O: ModelOutput, E>(
 
   // A mirrored pair counts as one observation, and any other run as one by itself.
   claim before Tally.averages(tally) {
-    tally.observations * runs_in_one(plan) == finished_runs(plan)
+    tally.observations.size * runs_in_one(plan) == finished_runs(plan)
   } except [simulate]
 
-  claim before make_run(_, inputs) { uniform.are_inputs(inputs, shape.inputs) } except [simulate]
+  claim before Retries.try_run(_, inputs) { uniform.are_inputs(inputs, shape.inputs) } except [
+    simulate,
+  ]
 
   // The second run of a pair mirrors the first.
-  claim before make_run(_, inputs) {
-    if plan.is_mirrored and make_run.calls.size % 2 == 1 {
-      last make_run(_, first) returned _ and uniform.mirrors(inputs, first)
+  claim before Retries.try_run(_, inputs) {
+    if plan.is_mirrored and Retries.try_run.calls.size % 2 == 1 {
+      last Retries.try_run(_, first) returned _ and uniform.mirrors(inputs, first)
     }
   } except [simulate]
 
   // The slices are visited in turn. A mirrored plan starts its pairs in the lower half, and their
   // second runs cover the upper half.
-  claim before make_run(_, inputs) {
-    made = make_run.calls.size
+  claim before Retries.try_run(_, inputs) {
+    made = Retries.try_run.calls.size
     if plan.slicing is some(slicing) and made % runs_in_one(plan) == 0 {
       last uniform.draw_in_slice(slice, slices) returned drawn
         and identical(inputs[slicing.input], drawn)
@@ -132,15 +134,22 @@ pub fn measure<O: ModelOutput, E>(
   var tally = Tally(shape.values, sampling.stratum_count())
   var inputs = List.filled(shape.inputs, 0.0), runs_given_up = 0
   while budget.covers_an_observation() {
-    decreases most_calls - budget.runs
-    invariant budget.runs == make_run.calls.size and budget.runs == Retries.try_run.calls.size
-    invariant model.attempt.calls.size == budget.runs + budget.retries.made <= most_calls
+    decreases most_calls - budget.runs()
+    invariant budget.runs_per_observation == runs_in_one(plan)
+    invariant Retries.try_run.calls.size == make_run.calls.size
+    invariant budget.runs() == make_run.calls.size
+    invariant model.attempt.calls.size == budget.runs() + budget.retries.made <= most_calls
     invariant 0 <= budget.retries.made <= max(most_calls - budget.least_runs, 0)
     invariant tally.strata.size == shape.values and tally.stratum_count == sampling.stratum_count()
-    invariant subtract_corrections.calls.size == tally.observations
-    invariant make_run.calls.size == tally.observations * runs_in_one(plan)
-    invariant has_runs(tally, budget.runs, make_run.calls)
+    invariant budget.observations == tally.observations.size
+    invariant make_run.calls.size == tally.observations.size * runs_in_one(plan)
+    invariant has_runs(tally, budget.runs(), make_run.calls)
     invariant has_observations(tally, subtract_corrections.calls)
+
+    // This is the `require` of `draw_inputs`.
+    prove if plan.slicing is some(slicing) {
+      slicing.input < inputs.size and tally.next_stratum < slicing.slices
+    }
 
     draw_inputs(edit inputs, plan.slicing, tally.next_stratum, edit rng)
     var output = make_run(shape, inputs, edit budget, simulate) else {
@@ -177,9 +186,11 @@ pub fn measure<O: ModelOutput, E>(
   }
 
   // This is the `require` of `averages`.
-  prove tally.has_enough() and plan.corrections.size == tally.strata.size
+  prove tally.has_enough()
+    and plan.corrections.size == tally.strata.size
+    and plan.corrections.all(own => can_correct(own, shape))
   values = tally.averages(plan, shape)
-  Measurement { values, runs: budget.runs, retries: budget.retries.made, runs_given_up }
+  Measurement { values, runs: budget.runs(), retries: budget.retries.made, runs_given_up }
 }
 
 // Draws the inputs of an observation's first run. If one is sliced, it's drawn from this slice.
@@ -212,7 +223,7 @@ inline fn make_run<O: ModelOutput, E>(
   // One that gave none is given up just if it has a retry left, and enough runs are finished.
   claim if Retries.try_run failed {
     has_retry_left = budget.retries.made - old budget.retries.made < budget.retries.per_run
-    succeeds == (has_retry_left and budget.runs >= budget.least_runs)
+    succeeds == (has_retry_left and budget.runs() >= budget.least_runs)
   } except [simulate]
 
   earlier_retries = budget.retries.made
@@ -225,30 +236,10 @@ inline fn make_run<O: ModelOutput, E>(
   model.check(output, inputs, shape)
 }
 
-// Whether each value's strata hold just these observations.
-spec fn has_observations(tally: Tally, observations: [CallOf<subtract_corrections>]) -> Bool {
-  every value, own in tally.strata {
-    every at, part in own {
-      identical(part.numbers, dealt_to(at, own.size, value, observations))
-    }
-  }
-}
-
-// What one stratum gets of one value, when the observations are dealt out in turn.
-spec fn dealt_to(
-  stratum: Int,
-  strata: Int,
-  value: Int,
-  observations: [CallOf<subtract_corrections>],
-) -> [F64] {
-  newest = observations.last() else return []
-  earlier = dealt_to(stratum, strata, value, observations[..observations.size - 1])
-  is_its_turn = strata > 0 and (observations.size - 1) % strata == stratum
-  if is_its_turn and newest.result is some(run) and 0 <= value < run.value_count() {
-    earlier + [run.value(value)]
-  } else {
-    earlier
-  }
+// Whether the tally was dealt just the results of these calls.
+spec fn has_observations(tally: Tally, calls: [CallOf<subtract_corrections>]) -> Bool {
+  tally.observations.size == calls.size
+    and every at, call in calls { identical(call.result, some(tally.observations[at])) }
 }
 
 // How many runs make one observation. The claims don't ask the plan, whose answer they check.

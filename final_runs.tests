@@ -247,7 +247,7 @@ test "the model runs once on the given inputs, and any finite output is passed o
     ([output.first_value] + output.other_values + output.helpers).all(number => number.is_finite())
   var seen = List<List<u64>>()
   var budget = FinalBudget(Sampling {}, Int(most_calls), Int(retries_each))
-  budget.runs = Int(finished)
+  budget.observations = Int(finished)
   found = make_run(shape, inputs, edit budget, given => {
     seen.push(given.map(input => input.bits()))
     JointOutput { values: [output.first_value] + output.other_values, helpers: output.helpers }

@@ -24,6 +24,8 @@ pub data JointOutput {
 // making a list for a lone value would add about half to the package's cost for each run.
 pub data Run { first_value: F64, other_values: List<F64> = [], helpers: List<F64> = [] }
 
+pub type ValueCount = Size where it >= 1
+
 // What a model may return. Each type has its own `Failure`, so that asking for one value can't fail
 // with a `JointProblem`.
 pub trait ModelOutput {
@@ -32,16 +34,16 @@ pub trait ModelOutput {
   // Whether this type suits a request for this many values.
   suits(count: Int) -> Bool
 
-  // Fails unless the output has this many values. Nothing else counts them.
-  into_run(take self, count: Int) -> Run fails Self.Failure
-    require Self.suits(count)
+  // Given a count that the type suits, this fails unless the output has that many values. Nothing
+  // else counts them.
+  into_run(take self, count: ValueCount) -> Run fails Self.Failure
 }
 
 pub Output is ModelOutput {
   fn suits(count: Int) -> Bool { count == 1 }
 
-  fn into_run(take self, count: Int) -> Run fails nothing {
-    claim result.value_count() == count and identical(result.value(0), @value)
+  fn into_run(take self, _count: ValueCount) -> Run fails nothing {
+    claim result.value_count() == 1 and identical(result.value(0), @value)
     claim identical(result.helpers, @helpers)
 
     Run { first_value: @value, helpers: @helpers }
@@ -51,7 +53,7 @@ pub Output is ModelOutput {
 pub JointOutput is ModelOutput {
   fn suits(count: Int) -> Bool { count >= 1 }
 
-  fn into_run(take self, count: Int) -> Run fails JointProblem {
+  fn into_run(take self, count: ValueCount) -> Run fails JointProblem {
     claim succeeds == ((old self).values.size == count)
     claim if succeeds {
       result.value_count() == count
@@ -87,7 +89,7 @@ fn Run.is_finite(self) -> Bool {
 }
 
 // What a model takes and returns.
-pub data Shape { inputs: Size, values: Size = 1, helper_means: List<F64> }
+pub data Shape { inputs: Size, values: ValueCount = 1, helper_means: List<F64> }
 
 // Every call of the model has to go through here, because the claims about the budget count this
 // function's calls.

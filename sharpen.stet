@@ -350,7 +350,7 @@ fn estimate_runs<O: model.ModelOutput, E>(
 
   // `must only panic explicitly` can't use claims in a generic function, and every importer would
   // have to prove a `proved require` again. So a step shows that each call meets its `require`.
-  prove final_runs.can_follow(chosen, shape, calls_left)
+  prove final_runs.can_follow(chosen, shape, calls_left) and O.suits(shape.values)
   measurement =
     final_runs.measure(chosen, shape, calls_left, setup.retries_per_run, edit final_rng, simulate)
   pilot_runs = 2 * split.pilot_pairs

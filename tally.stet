@@ -14,25 +14,42 @@ pub type Tally {
   // For each value, its runs.
   pub readonly spreads: List<Spread>,
   pub readonly stratum_count: Size,
-  pub readonly observations: ProofOnly<Int> = proof_only(0),
   // The observations are dealt to the strata in turn.
   pub readonly next_stratum: Size = 0,
+  // All that was dealt, so that a claim can say what an average was made from.
+  pub readonly observations: ProofOnly<List<Run>> = proof_only([]),
 }
   claim @spreads.size == @strata.size
-  claim @observations >= 0
-    and @stratum_count > 0
-    and @next_stratum == @observations % @stratum_count
+  claim @stratum_count > 0 and @next_stratum == @observations.size % @stratum_count
   claim every own in @strata {
-    own.size == @stratum_count and own.sum(part => part.count) == @observations
+    own.size == @stratum_count and own.sum(part => part.count) == @observations.size
+  }
+
+  claim every value, own in @strata {
+    every at, part in own {
+      identical(part.numbers, dealt_to(at, @stratum_count, value, @observations))
+    }
   }
 
   // Two rounds give every stratum the two observations that a standard error needs.
   claim every own in @strata {
     every at, part in own {
-      (if @observations > at { part.count >= 1 })
-        and if @observations > at + @stratum_count { part.count >= 2 }
+      (if @observations.size > at { part.count >= 1 })
+        and if @observations.size > at + @stratum_count { part.count >= 2 }
     }
   }
+
+// What one stratum gets of one value, when the observations are dealt out in turn.
+spec fn dealt_to(stratum: Int, strata: Int, value: Int, observations: [Run]) -> [F64] {
+  newest = observations.last() else return []
+  earlier = dealt_to(stratum, strata, value, observations[..observations.size - 1])
+  is_its_turn = strata > 0 and (observations.size - 1) % strata == stratum
+  if is_its_turn and 0 <= value < newest.value_count() {
+    earlier + [newest.value(value)]
+  } else {
+    earlier
+  }
+}
 
 pub fn Tally.new(value_count: Size, stratum_count: Size) -> Tally {
   require stratum_count > 0
@@ -58,21 +75,34 @@ pub fn Tally.note(edit self, run: Run) {
 // Adds each of an observation's values to the next of the value's own strata.
 pub fn Tally.deal(edit self, observation: Run) {
   require @strata.size == observation.value_count()
-  claim @observations == old @observations + 1
+  claim identical(@observations, old @observations + [observation])
   claim identical(@spreads, old @spreads) and @stratum_count == old @stratum_count
-  claim every value, own in @strata {
-    earlier = (old @strata)[value]
-    stratum = old @next_stratum
-    identical(own[stratum].numbers, earlier[stratum].numbers + [observation.value(value)])
-      and every at, part in own { at == stratum or identical(part, earlier[at]) }
-  }
 
   for value in 0..observation.value_count() {
+    invariant @strata.size == (old @strata).size
+    invariant every at, own in @strata {
+      earlier = (old @strata)[at]
+      if at < value {
+        has_gained(own, earlier, @next_stratum, observation.value(at))
+      } else {
+        identical(own, earlier)
+      }
+    }
+
     @strata[value][@next_stratum].add(observation.value(value))
   }
 
-  @observations = proof_only(@observations + 1)
+  @observations = proof_only(@observations + [observation])
   @next_stratum = if @next_stratum + 1 < @stratum_count { @next_stratum + 1 } else { 0 }
+}
+
+// Whether one value's strata are as they were, but for this number in this stratum.
+spec fn has_gained(own: [Moments], earlier: [Moments], stratum: Int, number: F64) -> Bool {
+  own.size == earlier.size
+    and 0 <= stratum < own.size
+    and own.sum(part => part.count) == earlier.sum(part => part.count) + 1
+    and identical(own[stratum].numbers, earlier[stratum].numbers + [number])
+    and every at, part in own { at == stratum or identical(part, earlier[at]) }
 }
 
 // Whether there's enough for each value's standard error.

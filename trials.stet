@@ -124,6 +124,9 @@ fn try_slices(
   refits = fit_each(table, sliced, uses_helpers)
   if is_new(refits, uses_helpers, scoring.weights) {
     trials.push(score(table, sliced, refits, scoring))
+    prove combines(trials[trials.size - 1], is_mirrored, true, uses_helpers)
+  } else {
+    prove uses_helpers and kept_no_helper(is_mirrored, true, scoring.weights)
   }
 
   trials
