@@ -30,14 +30,15 @@ pub fn FinalBudget.new(sampling: Sampling, most_calls: Int, retries_each: Int) -
 // The runs that are finished.
 pub fn FinalBudget.runs(self) -> Int { @observations * @runs_per_observation }
 
+// The runs that there will be once the next observation is finished.
+fn FinalBudget.runs_after_next(self) -> Int { (@observations + 1) * @runs_per_observation }
+
 pub fn FinalBudget.covers_an_observation(self) -> Bool {
-  @runs() + @retries.made + @runs_per_observation <= @most_calls
+  @retries.made <= @most_calls - @runs_after_next()
 }
 
-// Retries only get the calls that the current observation and the fewest runs don't need.
-pub fn FinalBudget.spare_calls(self) -> Int {
-  @most_calls - max(@runs() + @runs_per_observation, @least_runs)
-}
+// Retries only get the calls that the next observation and the fewest runs don't need.
+pub fn FinalBudget.spare_calls(self) -> Int { @most_calls - max(@runs_after_next(), @least_runs) }
 
 // Whether a run that's still failing after this many retries is given up. If it has a retry left,
 // it's the budget that stopped it.

@@ -78,42 +78,14 @@ pub fn measure<O: ModelOutput, E>(
     tally.observations.size * runs_in_one(plan) == finished_runs(plan)
   } except [simulate]
 
-  claim before Retries.try_run(_, inputs) { uniform.are_inputs(inputs, shape.inputs) } except [
-    simulate,
-  ]
-
-  // The second run of a pair mirrors the first.
   claim before Retries.try_run(_, inputs) {
-    if plan.is_mirrored and Retries.try_run.calls.size % 2 == 1 {
-      last Retries.try_run(_, first) returned _ and uniform.mirrors(inputs, first)
-    }
+    uniform.are_inputs(inputs, shape.inputs)
+      and mirrors_if_second(inputs, plan)
+      and is_in_next_slice_if_first(inputs, plan)
   } except [simulate]
 
-  // The slices are visited in turn. A mirrored plan starts its pairs in the lower half, and their
-  // second runs cover the upper half.
-  claim before Retries.try_run(_, inputs) {
-    made = Retries.try_run.calls.size
-    if plan.slicing is some(slicing) and made % runs_in_one(plan) == 0 {
-      last uniform.draw_in_slice(slice, slices) returned drawn
-        and identical(inputs[slicing.input], drawn)
-        and slices == slicing.slices
-        and slice == made / runs_in_one(plan) % (slices / runs_in_one(plan))
-    }
-  } except [simulate]
-
-  // Each observation is made from the run or the pair that this call has just made, and no run is
-  // in two of them.
   claim before subtract_corrections(output, followed, known) {
-    runs = make_run.calls
-    identical(followed, plan)
-      and identical(known, shape)
-      and runs.size == (subtract_corrections.calls.size + 1) * runs_in_one(plan)
-      and runs[runs.size - 1].result is some(some(latest))
-      and if plan.is_mirrored {
-        runs[runs.size - 2].result is some(some(first)) and output.is_between(first, latest)
-      } else {
-        identical(output, latest)
-      }
+    identical(followed, plan) and identical(known, shape) and is_latest_observation(output, plan)
   } except [simulate]
 
   // Each value's average is made from those observations alone, so no pilot run can be in it. Its
@@ -146,43 +118,10 @@ pub fn measure<O: ModelOutput, E>(
     invariant has_runs(tally, budget.runs(), make_run.calls)
     invariant has_observations(tally, subtract_corrections.calls)
 
-    // This is the `require` of `draw_inputs`.
-    prove if plan.slicing is some(slicing) {
-      slicing.input < inputs.size and tally.next_stratum < slicing.slices
-    }
-
-    draw_inputs(edit inputs, plan.slicing, tally.next_stratum, edit rng)
-    var output = make_run(shape, inputs, edit budget, simulate) else {
-      runs_given_up = 1
-      break
-    }
-
-    // This is the `require` of `note`.
-    prove tally.spreads.size == output.value_count()
-    if plan.is_mirrored {
-      uniform.mirror(edit inputs)
-      second = make_run(shape, inputs, edit budget, simulate) else {
-        runs_given_up = 2
-        break
-      }
-
-      // The first run is only noted now, since it would have been given up with the second.
-      tally.note(output)
-
-      // This is the `require` of `note`.
-      prove tally.spreads.size == second.value_count()
-      tally.note(second)
-      output = model.average(output, second)
-    } else {
-      tally.note(output)
-    }
-
-    budget.finish_observation()
-    observation = subtract_corrections(output, plan, shape)
-
-    // This is the `require` of `deal`.
-    prove tally.strata.size == observation.value_count()
-    tally.deal(observation)
+    // This is the `require` of `observe`.
+    prove can_draw(plan.slicing, tally.next_stratum, inputs.size)
+    runs_given_up = observe(plan, shape, edit inputs, edit budget, edit tally, edit rng, simulate)
+    if runs_given_up > 0 { break }
   }
 
   // This is the `require` of `averages`.
@@ -193,13 +132,59 @@ pub fn measure<O: ModelOutput, E>(
   Measurement { values, runs: budget.runs(), retries: budget.retries.made, runs_given_up }
 }
 
+// Makes one run or one mirrored pair, and adds it to the tally. Returns how many runs were given up
+// instead.
+inline fn observe<O: ModelOutput, E>(
+  plan: JointPlan,
+  shape: Shape,
+  edit inputs: [F64],
+  edit budget: FinalBudget,
+  edit tally: Tally,
+  edit rng: Rng,
+  simulate: fn([F64]) -> O fails E,
+) -> Int {
+  require O.suits(shape.values)
+  require can_draw(plan.slicing, tally.next_stratum, inputs.size)
+  require tally.spreads.size == shape.values and tally.strata.size == shape.values
+
+  draw_inputs(edit inputs, plan.slicing, tally.next_stratum, edit rng)
+  var output = make_run(shape, inputs, edit budget, simulate) else return 1
+
+  if plan.is_mirrored {
+    uniform.mirror(edit inputs)
+    second = make_run(shape, inputs, edit budget, simulate) else return 2
+
+    // The first run is only noted now, since it would have been given up with the second.
+    tally.note(output)
+
+    tally.note(second)
+    output = model.average(output, second)
+  } else {
+    tally.note(output)
+  }
+
+  budget.finish_observation()
+  observation = subtract_corrections(output, plan, shape)
+
+  tally.deal(observation)
+  0
+}
+
 // Draws the inputs of an observation's first run. If one is sliced, it's drawn from this slice.
 fn draw_inputs(edit inputs: [F64], slicing: Slicing?, slice: Int, edit rng: Rng) {
-  require if slicing is some(sliced) { sliced.input < inputs.size and 0 <= slice < sliced.slices }
+  require can_draw(slicing, slice, inputs.size)
 
   uniform.fill(edit inputs, edit rng)
   if slicing is some(sliced) {
     inputs[sliced.input] = uniform.draw_in_slice(slice, sliced.slices, edit rng)
+  }
+}
+
+fn can_draw(slicing: Slicing?, slice: Int, input_count: Int) -> Bool {
+  if slicing is some(sliced) {
+    sliced.input < input_count and 0 <= slice < sliced.slices
+  } else {
+    true
   }
 }
 
@@ -222,8 +207,8 @@ inline fn make_run<O: ModelOutput, E>(
 
   // One that gave none is given up just if it has a retry left, and enough runs are finished.
   claim if Retries.try_run failed {
-    has_retry_left = budget.retries.made - old budget.retries.made < budget.retries.per_run
-    succeeds == (has_retry_left and budget.runs() >= budget.least_runs)
+    has_retry_left = budget.retries.made - old budget.retries.made < old budget.retries.per_run
+    succeeds == (has_retry_left and (old budget).runs() >= old budget.least_runs)
   } except [simulate]
 
   earlier_retries = budget.retries.made
@@ -234,6 +219,39 @@ inline fn make_run<O: ModelOutput, E>(
   }
 
   model.check(output, inputs, shape)
+}
+
+// The second run of a pair mirrors the first.
+spec fn mirrors_if_second(inputs: [F64], plan: JointPlan) -> Bool {
+  if plan.is_mirrored and Retries.try_run.calls.size % 2 == 1 {
+    last Retries.try_run(_, first) returned _ and uniform.mirrors(inputs, first)
+  }
+}
+
+// The slices are visited in turn. A mirrored plan starts its pairs in the lower half, and their
+// second runs cover the upper half.
+spec fn is_in_next_slice_if_first(inputs: [F64], plan: JointPlan) -> Bool {
+  made = Retries.try_run.calls.size
+  if plan.slicing is some(slicing) and made % runs_in_one(plan) == 0 {
+    last uniform.draw_in_slice(slice, slices) returned drawn
+      and slicing.input < inputs.size
+      and identical(inputs[slicing.input], drawn)
+      and slices == slicing.slices
+      and slice == made / runs_in_one(plan) % (slices / runs_in_one(plan))
+  }
+}
+
+// Each observation is made from the run or the pair that has just been made, and no run is in two
+// of them.
+spec fn is_latest_observation(output: Run, plan: JointPlan) -> Bool {
+  runs = make_run.calls
+  runs.size == (subtract_corrections.calls.size + 1) * runs_in_one(plan)
+    and runs[runs.size - 1].result is some(some(latest))
+    and if plan.is_mirrored {
+      runs[runs.size - 2].result is some(some(first)) and output.is_between(first, latest)
+    } else {
+      identical(output, latest)
+    }
 }
 
 // Whether the tally was dealt just the results of these calls.
