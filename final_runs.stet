@@ -1,4 +1,8 @@
 // The runs that make up the final average.
+//
+// `must only panic explicitly` can't use claims in a generic function, so where `stet check` can't
+// show that a call meets its `require`, a `prove` step does. See "Working on the package" in
+// README.md.
 
 import random { Rng }
 import ./averages { Average }
@@ -118,13 +122,13 @@ pub fn measure<O: ModelOutput, E>(
     invariant has_runs(tally, budget.runs(), make_run.calls)
     invariant has_observations(tally, subtract_corrections.calls)
 
-    // This is the `require` of `observe`.
+    // This proves that `observe` won't panic at its `require`.
     prove can_draw(plan.slicing, tally.next_stratum, inputs.size)
     runs_given_up = observe(plan, shape, edit inputs, edit budget, edit tally, edit rng, simulate)
     if runs_given_up > 0 { break }
   }
 
-  // This is the `require` of `averages`.
+  // This proves that `averages` won't panic at its `require`.
   prove tally.has_enough()
     and plan.corrections.size == tally.strata.size
     and plan.corrections.all(own => can_correct(own, shape))

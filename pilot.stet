@@ -1,5 +1,9 @@
 // The runs that choose the plan. They're all mirrored pairs, since each half of a pair is also a
 // plain run, so the same runs can try every plan.
+//
+// `must only panic explicitly` can't use claims in a generic function, so where `stet check` can't
+// show that a call meets its `require`, a `prove` step does. See "Working on the package" in
+// README.md.
 
 import random { Rng }
 import ./budget { Split }
@@ -136,20 +140,20 @@ pub fn run<O: ModelOutput, E>(
     pairs.push(Pair { inputs, first, second })
   }
 
-  // This is the `require` of `after`.
+  // This proves that `after` won't panic at its `require`.
   prove 0 <= retries.made <= split.spare_calls()
   slices = split.after(retries.made).slice_count()
 
-  // This is the `require` of `doubted_helpers` and `try_plans`.
+  // This proves that `doubted_helpers` and `try_plans` won't panic at their `require`s.
   prove is_pilot(pairs) and pairs[0].first.has_shape(weights.size, shape.helper_means.size)
   doubted_helpers = doubts.doubted_helpers(pairs, shape.helper_means)
   tried = trials.try_plans(pairs, slices, doubted_helpers, weights)
 
-  // This is the `require` of `best`.
+  // This proves that `best` won't panic at its `require`.
   prove tried.size > 0
   winner = tried[plan.best(tried)].plan
 
-  // This is the rest of the `require` of `add_helpers`.
+  // With the step on the pairs, this proves that `add_helpers` won't panic at its `require`.
   prove winner.corrections.size == weights.size
     and (winner.slicing?.input else -1) < pairs[0].inputs.size
   chosen = unweighted.add_helpers(winner, pairs, doubted_helpers, weights)

@@ -1,4 +1,8 @@
 // Estimates the averages of a simulation's values, with their standard errors.
+//
+// `must only panic explicitly` can't use claims in a generic function, so where `stet check` can't
+// show that a call meets its `require`, a `prove` step does. See "Working on the package" in
+// README.md.
 
 pub module
 
@@ -145,7 +149,7 @@ pub fn estimate<E>(setup: Setup, simulate: fn([F64]) -> Output fails E) -> Repor
 
   joint = estimate_runs(setup, [1.0], simulate)
 
-  // This is the `require` of `for_value`.
+  // This proves that `for_value` won't panic at its `require`.
   prove every trial in joint.trials { trial.plan.corrections.size == 1 }
   trials = joint.trials.map(trial => Trial {
     plan: trial.plan.for_value(0),
@@ -209,7 +213,7 @@ pub fn estimate_jointly<E>(
 
   weighting.check(weights)
 
-  // This is the `require` of `estimate_runs`.
+  // This proves that `estimate_runs` won't panic at its `require`.
   prove weights.size >= 1
   estimate_runs(setup, weights, simulate)
 }
@@ -344,12 +348,11 @@ fn estimate_runs<O: model.ModelOutput, E>(
   findings = pilot.run(shape, weights, split, setup.retries_per_run, edit pilot_rng, simulate)
   chosen = findings.chosen
 
-  // This is the `require` of `after`.
+  // This proves that `after` won't panic at its `require`.
   prove 0 <= findings.retries <= split.spare_calls()
   calls_left = split.after(findings.retries).final_calls
 
-  // `must only panic explicitly` can't use claims in a generic function, and every importer would
-  // have to prove a `proved require` again. So a step shows that each call meets its `require`.
+  // This proves that `measure` won't panic at its `require`.
   prove final_runs.can_follow(chosen, shape, calls_left) and O.suits(shape.values)
   measurement =
     final_runs.measure(chosen, shape, calls_left, setup.retries_per_run, edit final_rng, simulate)
