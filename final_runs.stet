@@ -8,7 +8,7 @@ import random { Rng }
 import ./averages { Average }
 import ./correcting { can_correct, subtract_corrections }
 import ./final_budget { FinalBudget }
-import ./model { ModelOutput, Run, Shape }
+import ./model { Run, Shape }
 import ./plan { JointPlan, Sampling, Slicing }
 import ./retrying { Retries }
 import ./tally { Tally }
@@ -33,15 +33,15 @@ pub fn can_follow(plan: JointPlan, shape: Shape, most_calls: Int) -> Bool {
 // That doesn't bias the average, even if the largest values fail most often. The finished
 // observations would have fitted in any order, so each is as likely to be large as its stratum's
 // first, which is never given up. Going on to another observation would spoil that.
-pub fn measure<O: ModelOutput, E>(
+pub fn measure<E>(
   plan: JointPlan,
   shape: Shape,
   most_calls: Int,
   retries_each: Int,
   edit rng: Rng,
-  simulate: fn([F64]) -> O fails E,
+  simulate: fn([F64]) -> Run? fails E,
 ) -> Measurement {
-  require can_follow(plan, shape, most_calls) and O.suits(shape.values)
+  require can_follow(plan, shape, most_calls)
   claim model.attempt.calls.size <= most_calls except [simulate]
   claim before Retries.try_run(retries) { retries.per_run == retries_each } except [simulate]
   claim if succeeds { make_run never failed and model.check never failed } except [simulate]
@@ -138,16 +138,15 @@ pub fn measure<O: ModelOutput, E>(
 
 // Makes one run or one mirrored pair, and adds it to the tally. Returns how many runs were given up
 // instead.
-inline fn observe<O: ModelOutput, E>(
+inline fn observe<E>(
   plan: JointPlan,
   shape: Shape,
   edit inputs: [F64],
   edit budget: FinalBudget,
   edit tally: Tally,
   edit rng: Rng,
-  simulate: fn([F64]) -> O fails E,
+  simulate: fn([F64]) -> Run? fails E,
 ) -> Int {
-  require O.suits(shape.values)
   require can_draw(plan.slicing, tally.next_stratum, inputs.size)
   require tally.spreads.size == shape.values and tally.strata.size == shape.values
 
@@ -194,13 +193,12 @@ fn can_draw(slicing: Slicing?, slice: Int, input_count: Int) -> Bool {
 
 // Returns none if the run is given up. If it weren't inline, the package's cost for each run would
 // be about half as much again.
-inline fn make_run<O: ModelOutput, E>(
+inline fn make_run<E>(
   shape: Shape,
   inputs: [F64],
   edit budget: FinalBudget,
-  simulate: fn([F64]) -> O fails E,
+  simulate: fn([F64]) -> Run? fails E,
 ) -> Run? {
-  require O.suits(shape.values)
   claim if succeeds and result is some(run) { run.is_good(shape) }
   claim before Retries.try_run(_, given) {
     identical(given, inputs) and Retries.try_run never called

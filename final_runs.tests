@@ -1,5 +1,4 @@
 import random
-import ./model { JointOutput, Output }
 import ./plan { Correction, Plan, SliceCount }
 import ./problem { Problem }
 import ./tests/common { TimedOut, chance }
@@ -9,12 +8,12 @@ const quarters = Slicing { input: 0, slices: 4 }
 fn without_helpers(inputs: Size) -> Shape { Shape { inputs, helper_means: [] } }
 
 // Measures a model that never fails.
-fn measure_runs<O: ModelOutput>(
+fn measure_runs(
   plan: JointPlan,
   shape: Shape,
   most_calls: Int,
   edit rng: Rng,
-  simulate: fn([F64]) -> O,
+  simulate: fn([F64]) -> Run?,
 ) -> Measurement {
   measure(plan, shape, most_calls, 0, edit rng, simulate)
 }
@@ -24,7 +23,7 @@ fn measure_values(plan: Plan, values: [F64]) -> Measurement {
   var rng = random.new(1), next = 0
   measure_runs(alone(plan), without_helpers(1), values.size, edit rng, _ => {
     next += 1
-    Output { value: values[next - 1] }
+    Run { first_value: values[next - 1] }
   })
 }
 
@@ -49,7 +48,7 @@ test "the second run of a pair mirrors every input of the first" {
   var rng = random.new(1), seen = List<List<F64>>()
   _ = measure_runs(alone(Plan { is_mirrored: true }), without_helpers(3), 100, edit rng, u => {
     seen.push(u)
-    Output { value: 0.0 }
+    Run { first_value: 0.0 }
   })
 
   expect seen.size == 100
@@ -77,7 +76,7 @@ test "every slice gets the same share of the runs" {
   var rng = random.new(1), visits = List.filled(8, 0)
   _ = measure_runs(alone(plan), without_helpers(3), 80, edit rng, u => {
     visits[uniform.slice_of(u[1], 8)] += 1
-    Output { value: 0.0 }
+    Run { first_value: 0.0 }
   })
 
   expect visits == List.filled(8, 10)
@@ -98,7 +97,7 @@ test "no slice gets over one run more than another, for any slicing and number o
     edit rng,
     u => {
       visits[uniform.slice_of(u[1], slices)] += 1
-      Output { value: 0.0 }
+      Run { first_value: 0.0 }
     },
   )
 
@@ -117,7 +116,7 @@ test "the plan's coefficient is used as it is, even where another would fit bett
     edit rng,
     _ => {
       run += 1.0
-      Output { value: run, helpers: [100.0, run] }
+      Run { first_value: run, helpers: [100.0, run] }
     },
   )
 
@@ -160,7 +159,7 @@ test "each value has its own corrections, least error and plain runs" (
   plan = JointPlan { is_mirrored, slicing: quarters, corrections }
   shape = Shape { inputs: 2, values: 3, helper_means: [0.5, 0.25] }
   var rng = random.new(seed)
-  together = measure_runs(plan, shape, 41, edit rng, three_values)
+  together = measure_runs(plan, shape, 41, edit rng, u => three_values(u))
   for value, own in corrections {
     rng = random.new(seed)
     found = measure_runs(
@@ -169,8 +168,8 @@ test "each value has its own corrections, least error and plain runs" (
       41,
       edit rng,
       u => {
-        output = three_values(u)
-        Output { value: output.values[value], helpers: output.helpers }
+        run = three_values(u)
+        Run { first_value: run.value(value), helpers: run.helpers }
       },
     )
 
@@ -178,9 +177,9 @@ test "each value has its own corrections, least error and plain runs" (
   }
 }
 
-fn three_values(u: [F64]) -> JointOutput {
-  values: List<F64> = [u[0].exp(), chance(u[0] < 0.26), u[1] / u[0]]
-  JointOutput { values, helpers: [u[1], u[0] * u[1]] }
+fn three_values(u: [F64]) -> Run {
+  other_values: List<F64> = [chance(u[0] < 0.26), u[1] / u[0]]
+  Run { first_value: u[0].exp(), other_values, helpers: [u[1], u[0] * u[1]] }
 }
 
 // Each run tosses a fair coin. It's worth 1 for heads, but then fails `failures` times first. The
@@ -197,7 +196,7 @@ fn measure_tosses(plan: Plan, most_calls: Int, failures: Int, edit heads: List<B
 
     failed = 0
     run += 1
-    Output { value: if heads[run - 1] { 1.0 } else { 0.0 } }
+    Run { first_value: if heads[run - 1] { 1.0 } else { 0.0 } }
   })
 
   found.values[0].estimate
@@ -250,7 +249,7 @@ test "the model runs once on the given inputs, and any finite output is passed o
   budget.observations = Int(finished)
   found = make_run(shape, inputs, edit budget, given => {
     seen.push(given.map(input => input.bits()))
-    JointOutput { values: [output.first_value] + output.other_values, helpers: output.helpers }
+    output
   }) catch problem {
     expect not is_finite and problem is Problem(:output_not_finite(_)) and seen.size == 1
     return

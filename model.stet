@@ -2,7 +2,7 @@
 
 must only panic explicitly
 
-import ./problem { JointProblem, Problem }
+import ./problem { Problem }
 
 // What one run of a model returns.
 pub data Output {
@@ -24,50 +24,25 @@ pub data JointOutput {
 // making a list for a lone value would add about half to the package's cost for each run.
 pub data Run { first_value: F64, other_values: List<F64> = [], helpers: List<F64> = [] }
 
-pub type ValueCount = Size where it >= 1
+pub fn Run.of_one(take output: Output) -> Run {
+  claim result.value_count() == 1 and identical(result.value(0), output.value)
+  claim identical(result.helpers, output.helpers)
 
-// What a model may return. Each type has its own `Failure`, so that asking for one value can't fail
-// with a `JointProblem`.
-pub trait ModelOutput {
-  type Failure
-
-  // Whether this type suits a request for this many values.
-  suits(count: Int) -> Bool
-
-  // Given a count that the type suits, this fails unless the output has that many values. Nothing
-  // else counts them.
-  into_run(take self, count: ValueCount) -> Run fails Self.Failure
+  Run { first_value: output.value, helpers: output.helpers }
 }
 
-pub Output is ModelOutput {
-  fn suits(count: Int) -> Bool { count == 1 }
-
-  fn into_run(take self, _count: ValueCount) -> Run fails nothing {
-    claim result.value_count() == 1 and identical(result.value(0), @value)
-    claim identical(result.helpers, @helpers)
-
-    Run { first_value: @value, helpers: @helpers }
+// Returns none if there are no values, since a run always has a first.
+pub fn Run.of_several(take output: JointOutput) -> Run? {
+  claim (result is none) == (old output).values.is_empty()
+  claim if result is some(run) {
+    run.value_count() == (old output).values.size
+      and identical(run.helpers, (old output).helpers)
+      and every at, value in (old output).values { identical(run.value(at), value) }
   }
-}
 
-pub JointOutput is ModelOutput {
-  fn suits(count: Int) -> Bool { count >= 1 }
-
-  fn into_run(take self, count: ValueCount) -> Run fails JointProblem {
-    claim succeeds == ((old self).values.size == count)
-    claim if succeeds {
-      result.value_count() == count
-        and identical(result.helpers, (old self).helpers)
-        and every at, value in (old self).values { identical(result.value(at), value) }
-    }
-
-    if @values.size != count {
-      fail :wrong_value_count(expected: count, found: @values.size)
-    }
-
-    first_value = @values.remove(0)
-    Run { first_value, other_values: @values, helpers: @helpers }
-  }
+  if output.values.is_empty() { return none }
+  first_value = output.values.remove(0)
+  Run { first_value, other_values: output.values, helpers: output.helpers }
 }
 
 pub fn Run.value_count(self) -> Int { 1 + @other_values.size }
@@ -89,19 +64,30 @@ fn Run.is_finite(self) -> Bool {
 }
 
 // What a model takes and returns.
-pub data Shape { inputs: Size, values: ValueCount = 1, helper_means: List<F64> }
+pub data Shape { inputs: Size, values: Size = 1, helper_means: List<F64> }
 
 // Every call of the model has to go through here, because the claims about the budget count this
 // function's calls.
-pub fn attempt<O, E>(inputs: [F64], simulate: fn([F64]) -> O fails E) -> O { simulate(inputs) }
+pub fn attempt<E>(inputs: [F64], simulate: fn([F64]) -> Run? fails E) -> Run? { simulate(inputs) }
 
-// Makes a run of what the model returned for these inputs. A bad output always ends the estimate,
-// since skipping it would bias the average.
-pub fn check<O: ModelOutput>(take output: O, inputs: [F64], shape: Shape) -> Run {
-  require O.suits(shape.values)
-  claim if succeeds { result.is_good(shape) }
+// This isn't a `JointProblem`, because a model may fail with one of those itself, and `estimate`
+// has to tell the two apart. It never leaves the package.
+pub data WrongValueCount { expected: Int, found: Int }
 
-  run = output.into_run(shape.values)
+// Checks what the model returned for these inputs. A bad output always ends the estimate, since
+// skipping it would bias the average.
+pub fn check(take output: Run?, inputs: [F64], shape: Shape) -> Run {
+  claim if succeeds {
+    result.is_good(shape) and identical(some(result), old output)
+  }
+
+  claim if (old output) is some(given) and given.is_good(shape) { succeeds }
+
+  run = output else fail WrongValueCount { expected: shape.values, found: 0 }
+  if run.value_count() != shape.values {
+    fail WrongValueCount { expected: shape.values, found: run.value_count() }
+  }
+
   if run.helpers.size != shape.helper_means.size {
     fail Problem.wrong_helper_count(expected: shape.helper_means.size, found: run.helpers.size)
   }

@@ -8,7 +8,7 @@
 import random { Rng }
 import ./budget { Split }
 import ./doubts
-import ./model { ModelOutput, Run, Shape }
+import ./model { Run, Shape }
 import ./pairs { Pair, is_pilot }
 import ./plan { JointPlan, JointTrial }
 import ./retrying { Retries }
@@ -25,15 +25,15 @@ pub data Findings {
 
 // Each run may be retried `retries_each` times, for as long as the split has calls to spare. None
 // is given up.
-pub fn run<O: ModelOutput, E>(
+pub fn run<E>(
   shape: Shape,
   weights: [F64],
   split: Split,
   retries_each: Int,
   edit rng: Rng,
-  simulate: fn([F64]) -> O fails E,
+  simulate: fn([F64]) -> Run? fails E,
 ) -> Findings {
-  require weights.size == shape.values and O.suits(shape.values)
+  require weights.size == shape.values
   claim model.attempt.calls.size <= 2 * split.pilot_pairs + split.spare_calls() except [simulate]
   claim if succeeds {
     model.attempt.calls.size == 2 * split.pilot_pairs + result.retries
@@ -161,15 +161,13 @@ pub fn run<O: ModelOutput, E>(
 }
 
 // A run that's out of retries fails the estimate, since the pilot has to be finished.
-inline fn make_run<O: ModelOutput, E>(
+inline fn make_run<E>(
   shape: Shape,
   inputs: [F64],
   split: Split,
   edit retries: Retries,
-  simulate: fn([F64]) -> O fails E,
+  simulate: fn([F64]) -> Run? fails E,
 ) -> Run {
-  require O.suits(shape.values)
-
   model.check(retries.try_run(inputs, split.spare_calls(), simulate), inputs, shape)
 }
 

@@ -12,7 +12,7 @@ import random
 import ./budget
 import ./final_runs
 import ./gaussian
-import ./model
+import ./model { Run, WrongValueCount }
 import ./pilot
 import ./plan
 import ./problem
@@ -147,7 +147,13 @@ pub fn estimate<E>(setup: Setup, simulate: fn([F64]) -> Output fails E) -> Repor
     result.estimate.is_finite() and result.standard_error.is_finite()
   }
 
-  joint = estimate_runs(setup, [1.0], simulate)
+  joint = estimate_runs(
+    setup,
+    [1.0],
+    inputs => Run.of_one(simulate(inputs)),
+  ) catch WrongValueCount(_) {
+    never  // One value is asked for, and an `Output` has just one.
+  }
 
   // This proves that `for_value` won't panic at its `require`.
   prove every trial in joint.trials { trial.plan.corrections.size == 1 }
@@ -212,20 +218,21 @@ pub fn estimate_jointly<E>(
   } except [simulate]
 
   weighting.check(weights)
-
-  // This proves that `estimate_runs` won't panic at its `require`.
-  prove weights.size >= 1
-  estimate_runs(setup, weights, simulate)
+  estimate_runs(
+    setup,
+    weights,
+    inputs => Run.of_several(simulate(inputs)),
+  ) catch WrongValueCount(wrong) {
+    fail JointProblem.wrong_value_count(expected: wrong.expected, found: wrong.found)
+  }
 }
 
 // Makes the pilot and the final runs, for both ways to ask.
-fn estimate_runs<O: model.ModelOutput, E>(
+fn estimate_runs<E>(
   setup: Setup,
   weights: [F64],
-  simulate: fn([F64]) -> O fails E,
-) -> JointReport fails E | O.Failure | Problem {
-  require O.suits(weights.size)
-
+  simulate: fn([F64]) -> Run? fails E,
+) -> JointReport fails E | Problem | WrongValueCount {
   // The budget is never exceeded, and the report says how much of it was spent.
   claim model.attempt.calls.size <= max(setup.budget, 0) except [simulate]
   claim if succeeds {
@@ -353,7 +360,7 @@ fn estimate_runs<O: model.ModelOutput, E>(
   calls_left = split.after(findings.retries).final_calls
 
   // This proves that `measure` won't panic at its `require`.
-  prove final_runs.can_follow(chosen, shape, calls_left) and O.suits(shape.values)
+  prove final_runs.can_follow(chosen, shape, calls_left)
   measurement =
     final_runs.measure(chosen, shape, calls_left, setup.retries_per_run, edit final_rng, simulate)
   pilot_runs = 2 * split.pilot_pairs
