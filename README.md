@@ -1,11 +1,28 @@
 # sharpen
 
-A Stet package that gets more precision from each run of a simulation. You give it a function of
-random inputs and a budget of runs. A pilot tries three ways to cut the error, and the rest of the
-budget follows the plan that looked best. You get an estimate, its standard error, and about how
-many plain runs that saved. One budget can also give [several values](#several-values).
+This Stet package estimates the average outcome of a random simulation, such as what an option is
+worth or how late a project will be. Plain averaging improves slowly: halving the error takes four
+times as many runs. This package gets more precision from the same runs.
 
-Add it to your program with `stet add PATH/TO/THIS/FOLDER vendor/sharpen`.
+You give it a *model*, which is a function of random inputs, and a *budget*, which is the most times
+that it may call that function. It spends a small part of the budget on a *pilot*, which tries
+[three ways to cut the error](#the-techniques). The rest goes to the *final runs*, which follow the
+plan that looked best. You get an estimate, its standard error, and about how many plain runs that
+saved. One budget can also give [several values](#several-values).
+
+Before you rely on an answer, read [what it can't know](#what-it-cant-know). The end of this page
+says [what's proved](#whats-proved) and [what's only tested](#whats-only-tested).
+
+## A first estimate
+Make a program, and add the package to it:
+
+```sh
+stet new pricing tool empty
+cd pricing
+stet add PATH/TO/THIS/FOLDER vendor/sharpen
+```
+
+Put this in src/main.stet. A *helper* is another output of the same run whose true average you know.
 
 ```stet
 import vendor/sharpen { Output, Setup }
@@ -26,19 +43,19 @@ fn main() {
 }
 ```
 
-It prints this, and the exact answer is 7.966:
+Then `stet run src/main.stet` prints this. The exact answer is 7.966.
 
 ```text
 7.964 ± 0.003
 about 16117212 plain runs saved
 ```
 
-demo/main.stet is a larger example, which also prints what the pilot found. To build it, run
-`stet build demo/main.stet -o tmp/demo`.
+demo/main.stet is a larger example, which also prints what the pilot found. To see it, run
+`stet run demo/main.stet` in this folder.
 
 ## Your model
-It gets a list of numbers, each uniform and strictly between 0 and 1, and should take all of its
-randomness from them. Turn each into what you need in a way that keeps its order, as
+Your model gets a list of numbers, each uniform and strictly between 0 and 1, and should take all of
+its randomness from them. Turn each into what you need in a way that keeps its order, as
 `sharpen.normal(u)` does for a normal number, or `-u.ln() / rate` for a waiting time. It may be a
 closure and use ports. If it fails, `estimate` fails with the same failure, unless you allow
 [retries](#retries).
@@ -185,14 +202,20 @@ from the standard error that's reported, and the estimate, the plan and the tria
   it could be by its `coefficient` in the report's `corrections`.
 - **If some estimates fail, those that don't may be biased.** If your largest values fail most
   often, it's the estimates that met most of them that run out of retries, or have too few final
-  runs. So allow more retries or a larger budget, rather than asking again with another seed.
+  runs. For a chance of a half whose 1s fail one try in three, a budget of 52 lost 27% of its
+  estimates, and the rest averaged 0.487. So allow more retries or a larger budget, rather than
+  asking again with another seed.
 - **A right mean is sometimes doubted,** if the helper has a long tail that the pilot saw too little
   of. That costs the helper's precision, but doesn't bias the estimate.
 - **The standard error only reflects what the runs saw.** If a rare outcome never came up, it's too
-  small. That includes one that only a helper has, if it doesn't get the helper doubted. It's also
-  rough with a long tail, or a budget under a few hundred, so that two standard errors then cover
-  the truth less often than 95% of the time. It leaves out the rounding of the estimate's last
-  digits.
+  small. That includes one that only a helper has, if it doesn't get the helper doubted. It also
+  leaves out the rounding of the estimate's last digits.
+- **The standard error is rough with a long tail, or a budget under a few hundred.** Two standard
+  errors then cover the truth less often than 95% of the time. At a budget of 40, it's worse than
+  rough. For the waiting time `-u.ln()`, 162 of the seeds 0 to 999 are over 5 standard errors out.
+- **A chance can be reported as 0 ± 0, even though the pilot saw it happen.** The estimate and the
+  least error go by the final runs alone. Take a value that's 1 if `u < 0.02` and else 0, with a
+  budget of 100 and seed 22. Two pilot runs give 1 and no final run does, so the answer is 0 ± 0.
 - **A tiny standard error or a huge saving can be as false as 0 or infinity.** With one value in the
   final runs, or seven or more, there's no least error. If the plan then removes all the variation
   that those runs saw, the standard error is 0 or mere rounding, however wrong the estimate is. That
@@ -225,93 +248,161 @@ time, whatever the pilot's size. For 200 that's up to about 2 seconds for each v
 with the fourth power of their number, to over a minute for 600.
 
 ## What's proved
-These rules hold for both ways to ask, and for any number of values. Three limits apply to them all:
+Stet's compiler proves the rules below, for both ways to ask and for any number of values. Three
+limits apply to them all:
 
-- The proofs follow the calls of one small function, whose job is to call your model. It's only
-  tested that nothing else calls the model, that this function calls it once with the inputs that
-  it's given, and that the output is passed on unchanged.
+- The proofs don't see your model. They follow the calls of one small function, whose job is to call
+  it.
 - They leave out any runs that your model makes by calling this package itself.
-- They say which numbers go into each calculation. The arithmetic of the estimate, the standard
-  error, the scores and the test of a helper's mean is [only tested](#whats-only-tested).
+- They say which numbers go into each calculation, and not that its arithmetic is right.
 
-The rules are:
+[What's only tested](#whats-only-tested) has the rest, under the same headings.
 
-- **The budget.** The model is never called more often than the budget allows, retries included,
-  even if the estimate then fails. A report counts every call, as a pilot run, a final run, a retry
-  or a run given up, and they leave at most one call of the budget unused.
-- **A retry repeats the try that failed.** It gets exactly the same inputs. No run is retried more
-  than `retries_per_run` times, or once it has given an output, even a bad one. The rest is only
-  tested: that each retry that the budget can cover is made, that you get the last try's failure,
-  and that allowing retries changes no figure if the model never fails.
-- **Only the last run or pair is ever given up,** and no call is made after that. The run failed on
+### Calling your model
+- The model is never called more often than the budget allows, even if the estimate then fails.
+- A report counts every call, as a pilot run, a final run, a retry or a run given up. They leave at
+  most one call of the budget unused.
+- The model gets `inputs` numbers, each strictly between 0 and 1.
+- Weights are refused just when they're bad, and the model is then never run.
+- If any run has a bad output, the estimate fails. So it does if a run fails on its last try and
+  isn't reported as given up.
+
+### Retries and runs given up
+- A retry gets exactly the inputs of the try that failed.
+- No run is retried more than `retries_per_run` times, or once it has given an output, even a bad
+  one.
+- Only the last run or pair is ever given up, and no call is made after that. The run failed on
   every try, it had a retry left that the budget couldn't cover, and enough final runs were
-  finished. That you then always get an answer, and that it isn't biased, is only tested.
-- **The plan comes from the pilot.** The plans are tried on the pilot's outputs, before any final
-  run is made. The final runs are given one of those plans, and the report has it. The one change is
-  that a value of weight 0 has its corrections fitted again, to the same pilot runs.
-- **No pilot run enters the final average.** Each number that's averaged is one final run, or the
+  finished.
+
+### Choosing the plan
+- The plans are tried on the pilot's outputs, before any final run is made. The final runs are given
+  one of those plans, and the report has it. The one change is that a value of weight 0 has its
+  corrections fitted again, to the same pilot runs.
+- `trials` has every combination of the techniques, with two exceptions. Slices need an input, and a
+  combination with helpers is missing if none was kept for a weighted value.
+- A technique that looked worse, or only tied, is left out. The chosen plan gained over a millionth
+  on each trial that uses just some of its techniques. No trial scored lower than it, except one
+  that gained no more than a millionth on some earlier trial. Even if a score were NaN, plain runs
+  would only be passed over for a lower score.
+- A plan's score is a weighted average of the values' own scores. It's the same whatever a value of
+  weight 0 scores.
+
+### Helpers
+- Each helper is judged on its values in all the pilot's runs, against its stated mean. The report
+  lists just those that are doubted, in rising order, and they're in no trial and no plan.
+- The helpers that the search keeps score better than having none. Dropping or adding one wouldn't
+  score better, once each helper is charged a margin for luck.
+
+### The final runs
+- A mirrored pair's second run has `1 - u` for each input `u` of the first. The pair is one
+  observation, in which its values and all of its helpers are averaged.
+- The runs ask for their sliced input from each slice in turn. A mirrored plan's pairs do that over
+  the lower half, and mirror it.
+- The final runs are given a random generator that the pilot never had.
+
+### The figures
+- No pilot run enters the final average. Each number that's averaged is one final run, or the
   average of a final pair, less that value's corrections. Every final run is used exactly once, and
-  no run that was given up. The reported estimate and standard error are worked out from those
-  numbers, and the standard error also allows for the rounding of the helpers' means and for the
-  least error. The final runs are given a random generator that the pilot never had.
-- **A doubted helper is never used.** Each helper is judged on its values in all the pilot's runs,
-  against its stated mean. The report lists just those that are doubted, in rising order, and
-  they're in no trial and no plan. That the rest is chosen as if they weren't there is only tested.
-- **Two to six different values are never called exact.** If the final runs' own values take that
-  many different numbers, the standard error is above 0, and at least their range over the number of
-  final runs. Otherwise there's no least error. If the range is too large for a float, only the
-  "above 0" is proved.
-- **The final runs visit the slices in turn.** Each asks for its sliced input from the next slice. A
-  mirrored plan's pairs do that over the lower half, and mirror it. That the input lands in that
-  slice, and its mirror image in the opposite one, is only tested.
-- **A mirrored pair is one observation.** Its second run has `1 - u` for each input `u` of the
-  first. In the final runs, its values and all of its helpers are averaged.
-- **A technique that looked worse, or only tied, is left out.** The chosen plan gained over a
-  millionth on each trial that uses just some of its techniques. No trial scored lower than it,
-  except one that gained no more than a millionth on some earlier trial. `trials` has every
-  combination of the techniques, with two exceptions. Slices need an input, and a combination with
-  helpers is missing if none was kept for a weighted value. That no score is NaN is only tested.
-  Even if one were, plain runs would only be passed over for a lower score.
-- **A value of weight 0 doesn't count in a plan's score.** That score is a weighted average of the
-  values' own scores, and is the same whatever such a value scores. The rest is only tested: that
-  the other values count in proportion to their weights, that a value of weight 0 changes neither
-  the sliced input nor another value's figures, and that it gets the helpers that pay for it.
-- **No one change would improve the search's choice of helpers.** Any that it keeps score better
-  than having none, and dropping or adding one wouldn't score better, once each helper is charged a
-  margin for luck. That the plan then gets just those helpers, with their fitted coefficients, is
-  only tested.
-- **There are always enough runs for a standard error.** In any report, every slice, or mirrored
-  pair of slices, had at least two observations.
-- **Inputs and bad runs.** The model gets `inputs` numbers, each strictly between 0 and 1. If any
-  run has a bad output, or fails on its last try and isn't reported as given up, the estimate fails.
-  Weights are refused just when they're bad, and the model is then never run.
-- **The package's own loops end, and it fails none of its own run-time checks,** such as those on
-  indexes. There are two exceptions. A count could overflow after 2^56 calls, and there's one
-  `panic`, for a run with the wrong number of values. It's only tested that such a run is refused
-  before it gets there. `stet add` reports that `panic`, and also some "unproved guards", because it
-  doesn't use the proofs that rule them out. Your model can still panic or never return, `normal`
-  panics unless its input is strictly between 0 and 1, and a huge pilot can run out of memory.
+  no run that was given up is used.
+- The reported estimate and standard error are worked out from those numbers. The standard error
+  also allows for the rounding of the helpers' means, and for the least error.
+- In any report, every slice, or mirrored pair of slices, had the two observations that a standard
+  error needs.
+- If the final runs' own values take two to six different numbers, the standard error is above 0,
+  and at least their range over the number of final runs. Otherwise there's no least error. If the
+  range is too large for a float, only the "above 0" is proved.
+
+### Crashes and hangs
+- The package's own loops end, and it fails none of its own run-time checks, such as those on
+  indexes. There are two exceptions. A count could overflow after 2^56 calls, and the proofs leave
+  out one check, which is listed under the same heading below. `stet add` reports more "unproved
+  guards" than that, because it doesn't use the proofs that rule them out.
+- That doesn't stop your model from panicking or never returning. Also, `normal` panics unless its
+  input is strictly between 0 and 1, and a huge pilot can run out of memory.
 
 ## What's checked on every call
 Each output, estimate and standard error is finite, or else the call fails.
 
 ## What's only tested
-- **The floating-point arithmetic.** Plain versions in tests/ work out the estimate, the standard
-  error and the runs saved again from the recorded runs. They do the same for each trial's score,
-  coefficients, helpers and sliced input, and for which helpers are doubted. With helpers that are
-  much alike, no plan scores better than its coefficients really did in the pilot. For several
-  values, the plain versions also work out the combined scores and the choice.
-- **That the reports tell the truth.** On five models with known answers, over 400 seeds each, the
-  estimates show no bias, and the standard errors and the runs saved match the real errors. So do
-  those of four values that are asked for together, under weights that suit different ones, and
-  those of models whose largest values need a retry. Other tests try very large and very small
-  units, and a large offset in the value or the helpers.
-- **Which retries are made.** For generated failures, a plain version works out every call that the
-  model should get, which runs are given up, and whether the estimate fails.
-- **That giving up a run doesn't bias the estimate.** For a coin whose heads always need retries,
-  the estimates from every way that it can fall average exactly a half.
-- **Speed.** test/weights.py times equal weights against a single weight, for several shapes of
-  model.
-- That the inputs are uniform and independent, and that a sliced input lands in its slice.
-- That a good model isn't refused.
-- `normal`.
+Many of these tests use a *plain version*, which works the same thing out again in the simplest way,
+and shares no code with the package.
+
+### Calling your model
+- Nothing calls the model but the function that the proofs follow. That function calls it once, with
+  the inputs that it's given, and the output is passed on unchanged.
+- The inputs are uniform and independent.
+- A good model isn't refused.
+- `normal` gives the right normal number for its input.
+
+### Retries and runs given up
+- Each retry that the budget can cover is made, and you get the last try's failure. You always get
+  an answer once a run is given up. For generated failures, a plain version works out every call
+  that the model should get, which runs are given up, and whether the estimate fails.
+- Allowing retries changes no figure if the model never fails.
+- Giving up a run doesn't bias the estimate. For a coin whose heads always need retries, the
+  estimates from every way that it can fall average exactly a half.
+
+### Choosing the plan
+- Each trial's score, coefficients, helpers and sliced input are those of a plain version. For
+  several values, so are the combined scores and the choice.
+- No score is NaN.
+- The values count in proportion to their weights. A value of weight 0 changes neither the sliced
+  input nor another value's figures, and it gets the helpers that pay for it.
+- Equal weights take at most four times as long as a single weight, for several shapes of model.
+
+### Helpers
+- The helpers that are doubted are those that a plain version doubts, and the rest is chosen as if
+  they weren't there.
+- The plan gets just the helpers that the search kept, with their fitted coefficients.
+- With helpers that are much alike, no plan scores better than its coefficients really did in the
+  pilot.
+
+### The final runs
+- A sliced input lands in its slice, and its mirror image in the opposite one.
+
+### The figures
+- The estimate, the standard error and the runs saved are those that a plain version works out from
+  the recorded runs.
+- The reports tell the truth. On five models with known answers, over 400 seeds each, the estimates
+  show no bias, and the standard errors and the runs saved match the real errors. So do those of
+  four values that are asked for together, under weights that suit different ones, and those of
+  models whose largest values need a retry.
+- The figures hold up in very large and very small units, and with a large offset in the value or
+  the helpers.
+
+### Crashes and hangs
+- `estimate` never fails its check that a run has just one value, which is all that an `Output` can
+  hold.
+
+## Working on the package
+`stet test` runs the tests. A change has to pass `stet prove --thorough`, and then
+`stet test --thorough --scripts`. NOTES.md has the rules that must always hold, and some finer ones.
+
+Start reading at `estimate_runs` in sharpen.stet, which runs the pilot and then the final runs.
+`stet doc FILE --code` prints a file without its claims.
+
+| Files | Their job |
+|-|-|
+| sharpen.stet, plan.stet, problem.stet | They have what a program calls, and the types that it gets back. |
+| model.stet, retrying.stet, budget.stet | They call the model, check its output, retry it and divide the budget. |
+| pilot.stet, pairs.stet, doubts.stet | They make the pilot's runs, and find the doubted helpers. |
+| trials.stet | It tries each plan, by way of pilot_table.stet, fitting.stet, sliced_input.stet and scoring.stet. |
+| weighting.stet, unweighted.stet | They give each value its say, and help those of weight 0. |
+| final_runs.stet, final_budget.stet | They make the final runs, and decide when one is given up. |
+| correcting.stet, tally.stet, averages.stet, outcomes.stet | They turn the final runs into the figures. |
+| folds.stet, scatter.stet, moments.stet, uniform.stet, gaussian.stet | They do the arithmetic, and draw the inputs. |
+
+There are tests in three places, because Stet treats each differently:
+
+- **A .tests file beside a module** can see that module's private names.
+- **tests/** has the tests that import the package as a user would, including the plain versions.
+  The small models and helpers that several files use are in tests/common.tests.
+- **test/** is where `stet test --scripts` looks for scripts, which can build and time a program.
+  Its one script times bench/daily.stet.
+
+Some `prove` steps say that a call won't panic at its `require`. Most modules get that from the line
+`must only panic explicitly`, but that line can't use claims in a generic function, and any function
+that calls the model is generic. A `proved require` would do, except that every program that imports
+the package would have to prove it again. So when you add such a call to sharpen.stet, pilot.stet or
+final_runs.stet, and `stet check -v sharpen.stet` lists its guard as unproved, add a step.
