@@ -204,14 +204,30 @@ inline fn make_run<E>(
     identical(given, inputs) and Retries.try_run never called
   } except [simulate]
 
+  // Its retries are counted and stay within the spare calls. Nothing else in the budget changes.
+  spec most = max((old budget).spare_calls() - old budget.retries.made, 0)
+  claim 0 <= budget.retries.made - old budget.retries.made <= most
+  claim model.attempt.calls.size <= 1 + most except [simulate]
+  claim model.attempt.calls.size == 1 + budget.retries.made - old budget.retries.made
+    and Retries.try_run.calls.size == 1 except [simulate]
+  claim identical(budget, FinalBudget { ..old budget, retries: budget.retries })
+    and budget.retries.per_run == old budget.retries.per_run
+
   // A run that gave an output is never given up, even if that's a bad one.
-  claim if succeeds { (result is none) == (Retries.try_run failed) } except [simulate]
+  claim if succeeds {
+    (result is none) == (Retries.try_run failed) and model.check never failed
+  } except [simulate]
 
   // One that gave none is given up just if it has a retry left, and enough runs are finished.
   claim if Retries.try_run failed {
     has_retry_left = budget.retries.made - old budget.retries.made < old budget.retries.per_run
     succeeds == (has_retry_left and (old budget).runs() >= old budget.least_runs)
   } except [simulate]
+
+  claim if succeeds and result is none {
+    budget.retries.made - old budget.retries.made == most
+      and (old budget).runs() >= old budget.least_runs
+  }
 
   earlier_retries = budget.retries.made
   spare_calls = budget.spare_calls()
