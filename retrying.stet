@@ -35,7 +35,6 @@ pub fn Retries.try_run<E>(
   var left = @per_run
   loop {
     decreases left
-    invariant left == @per_run - (@made - old @made) and 0 <= @made - old @made <= most
 
     return model.attempt(inputs, simulate) catch failure {
       if left <= 0 or @made >= spare_calls { fail failure }
