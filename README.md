@@ -14,7 +14,8 @@ Before you rely on an answer, read [what it can't know](#what-it-cant-know). The
 says [what's proved](#whats-proved) and [what's only tested](#whats-only-tested).
 
 ## A first estimate
-Make a program, and add the package to it:
+Make a program, and add the package to it. The first `stet add` on a machine checks the package's
+proofs, which takes a minute or two.
 
 ```sh
 stet new pricing tool empty

@@ -67,7 +67,8 @@ fn Run.is_finite(self) -> Bool {
 pub data Shape { inputs: Size, values: Size = 1, helper_means: List<F64> }
 
 // Every call of the model has to go through here, because the claims about the budget count this
-// function's calls.
+// function's calls. `simulate` is the model, with its output put through `Run.of_one` or
+// `Run.of_several`, so none stands for an output with no values.
 pub fn attempt<E>(inputs: [F64], simulate: fn([F64]) -> Run? fails E) -> Run? { simulate(inputs) }
 
 // This isn't a `JointProblem`, because a model may fail with one of those itself, and `estimate`
